@@ -1,0 +1,18 @@
+# Notes
+
+## Open questions
+- **What if a scenario is applied after another has changed the same line?** SPEC.md doesn't say.
+  Replacing the line would silently undo the other's numbers, and merging its bytes could make a
+  number that neither wrote. So the apply is refused, unless the caller asks to overwrite.
+- **Does a reset or an apply move a scenario to the newest base?** We say no, and take "the base it
+  started from" literally. To work on the newest base, start a new scenario.
+
+## Rules that must always hold
+1. A scenario reads as its own changes over the base that it started from, whatever is written to,
+   reset, discarded or applied elsewhere.
+2. An overlay becomes a full page exactly when it passes the chosen density.
+3. A comparison lists precisely the lines whose bytes differ.
+4. Applying a scenario puts its changed lines in the base, and touches no other line. It never
+   undoes another's applied change without being asked to.
+5. The memory account is exact, and nothing is kept that no scenario can see.
+6. A call that's refused changes nothing.
