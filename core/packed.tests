@@ -1,0 +1,35 @@
+import sim
+
+type Step = put(Position, u8) | remove(Position)
+
+test "it agrees with a plain array of optional items" (steps: List<Step>) {
+  var packed = Packed<u8>.new(), model = List<u8?>.filled(64, none)
+  for step in steps {
+    match step {
+      :put(position, item) => {
+        packed.put(position, item)
+        model[position] = item
+      }
+      :remove(position) => {
+        packed.remove(position)
+        model[position] = none
+      }
+    }
+  }
+
+  for position in 0..64 { expect packed.get(position) == model[position] }
+  expect packed.size() == model.count(item => item is not none)
+}
+
+test "each new item takes its own size from the heap, even after a removal" {
+  var packed = Packed<[u8; 64]>.new()
+  for position in reverse 0..64 {
+    expect sim.bytes_allocated(() => packed.put(position, [u8(1); 64])) == 64
+  }
+
+  packed.remove(9)
+  expect sim.bytes_allocated(() => packed.put(9, [u8(1); 64])) == 64
+}
+
+expect positions(0).list() == []
+expect positions(0x8000_0000_0000_0005).list() == [0, 2, 63]
