@@ -34,6 +34,12 @@ pub fn Packed.remove(edit self, position: Position) {
   @bitmap &= ~bit(position)
 }
 
+// Gives every unused position an item.
+pub fn Packed.fill_gaps<T: Owned + Copy>(edit self, missing: pure fn(Position) -> T) {
+  @items = List.filled_by(64, position => @get(position) else missing(position))
+  @bitmap = u64.max_value()
+}
+
 // An item's index in the list is the number of positions in use below its own.
 fn rank(bitmap: u64, position: Position) -> Int { (bitmap & (bit(position) - 1)).count_ones() }
 
