@@ -6,6 +6,15 @@ pub const page_size = line_size * lines_per_page
 
 pub type Line = [u8; line_size]
 
+// Makes a whole line, with zeros for any part that's past the table's end.
+pub fn padded(bytes: [u8]) -> Line {
+  require bytes.size <= line_size
+
+  var line = [u8(0); line_size]
+  line[..bytes.size].copy_from(bytes)
+  line
+}
+
 // The part of a run of bytes that lies in one line or page. That unit has the given `number`, and
 // from its `offset` on it holds `size` bytes of the run, which come after the run's first `start`.
 pub data Piece { number: Size, offset: Size, start: Size, size: Size }

@@ -1,0 +1,63 @@
+import line_overlays { OutOfRange, Table, UnknownScenario }
+
+fn dots(size: Int) -> List<u8> { List.filled(size, u8('.')) }
+
+test "a write is seen by its own scenario alone" {
+  var table = Table.new(dots(6))
+  (ours, theirs) = (table.start(), table.start())
+  table.write(ours, 2, "ab")
+  expect table.read(ours, 0, 6) == "..ab..".bytes
+  expect table.read(theirs, 0, 6) == dots(6) and table.base_bytes() == dots(6)
+}
+
+test "a write may cross a line, a page or a group of pages" {
+  edge = each(64, 4096, 64 * 4096)
+  var table = Table.new(dots(edge + 3), each(0, 1, 63))
+  scenario = table.start()
+  table.write(scenario, edge - 2, "abcd")
+  expect table.read(scenario, edge - 3, 6) == ".abcd.".bytes
+}
+
+test "a page becomes full with the line that passes the density, and a reset undoes that" {
+  var table = Table.new(dots(8192), max_overlay_lines: 2)
+  scenario = table.start()
+  empty = table.usage(scenario)
+  for at in [4096, 4097, 8191] { table.write(scenario, at, "x") }
+  expect table.page_state(scenario, 4096) == :overlay(2)
+  table.write(scenario, 5000, "x")
+  expect table.page_state(scenario, 4096) == :full
+  expect table.page_state(scenario, 4095) == :unchanged
+
+  table.reset(scenario)
+  expect table.read(scenario, 0, 8192) == dots(8192) and table.usage(scenario) == empty
+}
+
+test "a range that's outside the table is refused, and nothing is written" {
+  var table = Table.new(dots(100))
+  scenario = table.start()
+  at = each(Int.min_value(), -1, 99, 100, Int.max_value())
+  expect table.write(scenario, at, "ab") fails OutOfRange { size: 2, table_size: 100, .. }
+  expect table.read(scenario, at, each(2, -1, Int.max_value())) fails OutOfRange { .. }
+  expect table.page_state(scenario, 100) fails OutOfRange { .. }
+  expect table.read(scenario, 0, 100) == dots(100)
+}
+
+test "a table may be empty" {
+  var table = Table.new([])
+  scenario = table.start()
+  table.write(scenario, 0, "")
+  expect table.read(scenario, 0, 0) == [] and table.usage(scenario).bytes() == 0
+}
+
+test "a discarded scenario isn't mistaken for the one that takes its place" {
+  var table = Table.new(dots(1))
+  gone = table.start()
+  table.discard(gone)
+  next = table.start()
+  table.write(next, 0, "a")
+  expect table.read(gone, 0, 1) fails UnknownScenario {}
+  expect table.write(gone, 0, "b") fails UnknownScenario {}
+  expect table.reset(gone) fails UnknownScenario {}
+  expect table.discard(gone) fails UnknownScenario {}
+  expect table.read(next, 0, 1) == "a".bytes
+}
