@@ -3,7 +3,7 @@
 
 pub module
 
-import ./core/base { Base }
+import ./core/base { Base, Version }
 import ./core/layer { Layer }
 import ./core/overlay
 import ./core/roster { Roster }
@@ -26,7 +26,7 @@ pub type PageState = unchanged | overlay(Int) | full
 // A base, and the scenarios that were started from it.
 pub type Table { base: Base, scenarios: Roster<State>, pub readonly max_overlay_lines: Density }
 
-type State { changes: Layer }
+type State { version: Version, changes: Layer }
 
 pub data UnknownScenario {}
 pub data OutOfRange { at: Int, size: Int, table_size: Int }
@@ -53,7 +53,10 @@ pub fn Table.size(self) -> Size { @base.bytes.size }
 pub fn Table.base_bytes(self) -> [u8] { @base.bytes }
 
 // Starts a scenario with no changes, from the base as it is now.
-pub fn Table.start(edit self) -> Scenario { @scenarios.add(State { changes: Layer.new(@size()) }) }
+pub fn Table.start(edit self) -> Scenario {
+  version = @base.hold()
+  @scenarios.add(State { version, changes: Layer.new(@size()) })
+}
 
 // Drops a scenario's changes, so that it reads as the base that it started from.
 pub fn Table.reset(edit self, scenario: Scenario) fails UnknownScenario {
@@ -63,7 +66,8 @@ pub fn Table.reset(edit self, scenario: Scenario) fails UnknownScenario {
 
 // Ends a scenario and frees its memory.
 pub fn Table.discard(edit self, scenario: Scenario) fails UnknownScenario {
-  _ = @state(scenario)
+  version = @state(scenario).version
+  @base.release(version)
   @scenarios.remove(scenario)
 }
 
@@ -82,7 +86,7 @@ pub fn Table.read_into(self, scenario: Scenario, at: Int, edit out: [u8])
   @check_range(at, out.size)
   state = @state(scenario)
   for piece in pieces(at, out.size, line_size) {
-    line = state.changes.line(piece.number) else @base.line(piece.number)
+    line = state.changes.line(piece.number) else @base.line(state.version, piece.number)
     out[piece.start..piece.end()].copy_from(line[piece.offset..piece.offset + piece.size])
   }
 }
@@ -97,7 +101,7 @@ pub fn Table.write(edit self, scenario: Scenario, at: Int, bytes: [u8])
     part = bytes[piece.start..piece.end()]
     state.changes.edit_page(piece.number, (edit lines) => {
       overlay.write(edit lines, piece.offset, part, @max_overlay_lines, position => {
-        padded(@base.line(first_line + position))
+        padded(@base.line(state.version, first_line + position))
       })
     })
   }

@@ -1,11 +1,79 @@
-// The bytes that all scenarios share.
-import ./units { line_size }
+// The bytes that all scenarios share, and the earlier versions of them that are still in use.
+//
+// A scenario may change nearly every page, so keeping old pages would copy the table at each apply.
+// An earlier version keeps just the lines that were replaced between it and the next version that's
+// in use, and reads the others from that one.
+import ./layer { Layer }
+import ./units { line_size, padded }
 
-pub type Base { pub readonly bytes: List<u8> }
+pub type Version = Int
 
-pub fn Base.new(take bytes: List<u8>) -> Base { Base { bytes } }
+// `users` counts the scenarios that started from the newest version. `past` is oldest first.
+pub type Base {
+  pub readonly bytes: List<u8>,
+  pub readonly newest: Version,
+  users: Size,
+  past: List<Past>,
+}
 
-// A line is cut short where the table ends, and any after that is empty.
-pub fn Base.line(self, number: Size) -> [u8] {
+pub data Past { version: Version, users: Size, replaced: Layer }
+
+pub fn Base.new(take bytes: List<u8>) -> Base { Base { bytes, newest: 0, users: 0, past: [] } }
+
+// Keeps the newest version readable until it's released.
+pub fn Base.hold(edit self) -> Version {
+  @users += 1
+  @newest
+}
+
+pub fn Base.release(edit self, version: Version) {
+  if version == @newest {
+    @users -= 1
+    return
+  }
+
+  index = @past_index(version)
+  @past[index].users -= 1
+  if @past[index].users > 0 { return }
+
+  // The version before this one was reading through it.
+  unused = @past.remove(index)
+  @past.shrink_to_fit()
+  if index > 0 { @past[index - 1].replaced.add_missing(unused.replaced) }
+}
+
+// The past versions that a reader of `version` has to look through, in order.
+pub fn Base.since(self, version: Version) -> [Past] {
+  if version == @newest { [] } else { @past[@past_index(version)..] }
+}
+
+fn Base.past_index(self, version: Version) -> Int {
+  @past.partition_point(past => past.version < version)
+}
+
+// A line of a version that's held. Past the table's end, its bytes are either missing or zero.
+pub fn Base.line(self, version: Version, number: Size) -> [u8] {
+  for past in @since(version) {
+    if past.replaced.line(number) is some(line) { return line }
+  }
+
   @bytes[min(number * line_size, @bytes.size)..].first_items(line_size)
+}
+
+// Makes a new version, in which the lines with these numbers come from `changes`.
+pub fn Base.advance(edit self, changes: Layer, numbers: [Int]) {
+  if @users > 0 {
+    @past.reserve_exact(1)
+    @past.push(Past { version: @newest, users: @users, replaced: Layer.new(@bytes.size) })
+  }
+
+  @newest += 1
+  @users = 0
+  for number in numbers {
+    edit line = @bytes[number * line_size..].first_items(line_size)
+    replacement = (changes.line(number) else panic("the numbers are of changed lines"))[..line.size]
+    if line == replacement { continue }
+    if edit @past.last() is some(past) { past.replaced.add_if_missing(number, padded(line)) }
+    line.copy_from(replacement)
+  }
 }

@@ -1,7 +1,7 @@
 // The overlays of a whole table, and an account of their memory.
 import ./overlay { Overlay }
 import ./packed { Packed }
-import ./units { line_size, lines_per_page, page_size }
+import ./units { Line, line_size, lines_per_page, page_size }
 
 pub const pages_per_group = 64
 
@@ -68,5 +68,23 @@ pub fn Layer.edit_page(edit self, page: Size, change: fn(edit Overlay)) {
     change(edit lines)
     @usage.count_page(lines.size(), 1)
     if lines.size() > 0 { group.put(position, lines) }
+  }
+}
+
+pub fn Layer.add_if_missing(edit self, number: Size, line: Line) {
+  position = number % lines_per_page
+  @edit_page(number / lines_per_page, (edit lines) => {
+    if not lines.has(position) { lines.put(position, line) }
+  })
+}
+
+// Takes each line of `other` that this layer doesn't have.
+pub fn Layer.add_missing(edit self, other: Layer) {
+  for group_number, group in other.groups {
+    group.each((page_position, theirs) => {
+      @edit_page(group_number * pages_per_group + page_position, (edit ours) => {
+        theirs.each((position, line) => if not ours.has(position) { ours.put(position, line) })
+      })
+    })
   }
 }

@@ -16,6 +16,10 @@ pub fn Packed.get(self, position: Position) -> edit T? {
   if @has(position) { @items[rank(@bitmap, position)] } else { none }
 }
 
+pub fn Packed.each(self, visit: fn(Position, T)) {
+  for position in positions(@bitmap) { visit(position, @items[rank(@bitmap, position)]) }
+}
+
 pub fn Packed.put(edit self, position: Position, take item: T) {
   index = rank(@bitmap, position)
   if @has(position) {
