@@ -8,6 +8,7 @@ import ./core/layer { Layer }
 import ./core/overlay
 import ./core/roster { Roster }
 import ./core/units { lines_per_page, padded, pieces }
+import ./core/view { View, differences }
 
 pub const line_size = units.line_size
 pub const page_size = units.page_size
@@ -84,11 +85,7 @@ pub fn Table.read(self, scenario: Scenario, at: Int, size: Int) -> List<u8>
 pub fn Table.read_into(self, scenario: Scenario, at: Int, edit out: [u8])
     fails UnknownScenario | OutOfRange {
   @check_range(at, out.size)
-  state = @state(scenario)
-  for piece in pieces(at, out.size, line_size) {
-    line = state.changes.line(piece.number) else @base.line(state.version, piece.number)
-    out[piece.start..piece.end()].copy_from(line[piece.offset..piece.offset + piece.size])
-  }
+  @view(scenario).read_into(at, edit out)
 }
 
 // Changes what one scenario sees from offset `at` on.
@@ -107,6 +104,27 @@ pub fn Table.write(edit self, scenario: Scenario, at: Int, bytes: [u8])
   }
 }
 
+// The numbers of the lines whose bytes differ between two scenarios, in order. Line n begins at
+// offset n * line_size.
+pub fn Table.compare(self, a: Scenario, b: Scenario) -> List<Int> fails UnknownScenario {
+  differences(@view(a), @view(b))
+}
+
+// The lines in which a scenario differs from the base as it is now.
+pub fn Table.compare_with_base(self, scenario: Scenario) -> List<Int> fails UnknownScenario {
+  @compare_with_version(scenario, @base.newest)
+}
+
+// The lines in which a scenario differs from the base that it started from.
+pub fn Table.changed_lines(self, scenario: Scenario) -> List<Int> fails UnknownScenario {
+  @compare_with_version(scenario, @state(scenario).version)
+}
+
+fn Table.compare_with_version(self, scenario: Scenario, version: Version) -> List<Int> {
+  no_changes = Layer.new(@size())
+  differences(@view(scenario), View { base: @base, version, changes: no_changes })
+}
+
 // Says how a scenario holds the page that the byte at offset `at` is in.
 pub fn Table.page_state(self, scenario: Scenario, at: Int) -> PageState
     fails UnknownScenario | OutOfRange {
@@ -122,6 +140,11 @@ pub fn Table.usage(self, scenario: Scenario) -> Usage fails UnknownScenario {
 
 fn Table.state(self, scenario: Scenario) -> read State {
   @scenarios.get(scenario) else fail UnknownScenario {}
+}
+
+fn Table.view(self, scenario: Scenario) -> View {
+  state = @state(scenario)
+  View { base: @base, version: state.version, changes: state.changes }
 }
 
 fn Table.check_range(self, at: Int, size: Int) {

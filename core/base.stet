@@ -47,6 +47,11 @@ pub fn Base.since(self, version: Version) -> [Past] {
   if version == @newest { [] } else { @past[@past_index(version)..] }
 }
 
+// The past versions that hold every line in which two versions may differ.
+pub fn Base.between(self, a: Version, b: Version) -> [Past] {
+  @past[@past_index(min(a, b))..@past_index(max(a, b))]
+}
+
 fn Base.past_index(self, version: Version) -> Int {
   @past.partition_point(past => past.version < version)
 }

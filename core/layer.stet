@@ -48,6 +48,14 @@ pub fn Layer.page(self, page: Size) -> read Overlay? {
   @groups[page / pages_per_group].get(page % pages_per_group)
 }
 
+pub fn Layer.group_count(self) -> Size { @groups.size }
+
+// Which pages of a group have an overlay.
+pub fn Layer.page_bitmap(self, group: Size) -> u64 { @groups[group].bitmap }
+
+// Which lines of a page are in its overlay.
+pub fn Layer.line_bitmap(self, page: Size) -> u64 { @page(page)?.bitmap else 0 }
+
 // Finds a line by its number in the whole table.
 pub fn Layer.line(self, number: Size) -> [u8]? {
   lines = try @page(number / lines_per_page)
