@@ -24,6 +24,10 @@ pub type Usage = layer.Usage
 // How a scenario holds a page. An overlay comes with its number of lines.
 pub type PageState = unchanged | overlay(Int) | full
 
+// What `apply` does about a line that both the scenario and the base have changed since the
+// scenario started, and that now differs between them.
+pub type OnConflict = refuse | overwrite
+
 // A base, and the scenarios that were started from it.
 pub type Table { base: Base, scenarios: Roster<State>, pub readonly max_overlay_lines: Density }
 
@@ -31,6 +35,7 @@ type State { version: Version, changes: Layer }
 
 pub data UnknownScenario {}
 pub data OutOfRange { at: Int, size: Int, table_size: Int }
+pub data Conflict { lines: List<Int> }
 
 UnknownScenario is Shown {
   fn text(self) -> Text { "the scenario was discarded, or belongs to another table" }
@@ -39,6 +44,12 @@ UnknownScenario is Shown {
 OutOfRange is Shown {
   fn text(self) -> Text {
     "a table of {@table_size} bytes doesn't have {@size} at offset {@at}"
+  }
+}
+
+Conflict is Shown {
+  fn text(self) -> Text {
+    "the base has its own changes to {@lines.size} of the lines that the scenario changed"
   }
 }
 
@@ -123,6 +134,21 @@ pub fn Table.changed_lines(self, scenario: Scenario) -> List<Int> fails UnknownS
 fn Table.compare_with_version(self, scenario: Scenario, version: Version) -> List<Int> {
   no_changes = Layer.new(@size())
   differences(@view(scenario), View { base: @base, version, changes: no_changes })
+}
+
+// Copies a scenario's changed lines into the base, where scenarios that start later will see them.
+// No existing scenario reads any differently afterward, and that includes this one.
+pub fn Table.apply(edit self, scenario: Scenario, on_conflict: OnConflict = :refuse)
+    fails UnknownScenario | Conflict {
+  changed = @changed_lines(scenario)
+  if on_conflict is :refuse {
+    seen = @view(scenario)
+    lines = changed.filter(number => seen.conflicts_at(number))
+    if not lines.is_empty() { fail Conflict { lines } }
+  }
+
+  state = @scenarios.get(scenario) else fail UnknownScenario {}
+  @base.advance(state.changes, changed)
 }
 
 // Says how a scenario holds the page that the byte at offset `at` is in.

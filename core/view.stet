@@ -18,6 +18,12 @@ pub fn View.read_into(self, at: Size, edit out: [u8]) {
   }
 }
 
+// Whether the newest base has changed a line to something that this view doesn't have.
+pub fn View.conflicts_at(self, number: Size) -> Bool {
+  newest = padded(@base.line(@base.newest, number))
+  newest != padded(@base.line(@version, number)) and newest != padded(@line(number))
+}
+
 // The numbers of the lines whose bytes differ between two views of one Base, in order.
 pub fn differences(a: View, b: View) -> List<Int> {
   between = a.base.between(a.version, b.version)
