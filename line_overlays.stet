@@ -21,6 +21,18 @@ pub type Scenario = roster.Ticket
 
 pub type Usage = layer.Usage
 
+// All the bytes that a Table has asked the heap for and still holds.
+pub data Memory {
+  base_bytes: Int,
+  scenario_bytes: Int,  // The sum of each scenario's `usage`.
+  history_bytes: Int,   // Replaced lines of the base that older scenarios started from.
+  roster_bytes: Int,    // The list of scenarios, which doubles when it's full and never shrinks.
+}
+
+pub fn Memory.bytes(self) -> Int {
+  @base_bytes + @scenario_bytes + @history_bytes + @roster_bytes
+}
+
 // How a scenario holds a page. An overlay comes with its number of lines.
 pub type PageState = unchanged | overlay(Int) | full
 
@@ -32,6 +44,9 @@ pub type OnConflict = refuse | overwrite
 pub type Table { base: Base, scenarios: Roster<State>, pub readonly max_overlay_lines: Density }
 
 type State { version: Version, changes: Layer }
+
+// The size of a Roster's slot for a State. tests/memory.tests checks it against the heap.
+const slot_size = 80
 
 pub data UnknownScenario {}
 pub data OutOfRange { at: Int, size: Int, table_size: Int }
@@ -162,6 +177,16 @@ pub fn Table.page_state(self, scenario: Scenario, at: Int) -> PageState
 // The memory that a scenario's own changes take.
 pub fn Table.usage(self, scenario: Scenario) -> Usage fails UnknownScenario {
   @state(scenario).changes.usage
+}
+
+// Takes time in proportion to the number of scenarios, and not to their changes.
+pub fn Table.memory(self) -> Memory {
+  Memory {
+    base_bytes: @size(),
+    scenario_bytes: @scenarios.sum(state => state.changes.usage.bytes()),
+    history_bytes: @base.history_bytes(),
+    roster_bytes: @scenarios.capacity() * slot_size,
+  }
 }
 
 fn Table.state(self, scenario: Scenario) -> read State {

@@ -18,6 +18,9 @@ pub type Base {
 
 pub data Past { version: Version, users: Size, replaced: Layer }
 
+// The size of a Past. tests/memory.tests checks it against the heap.
+const past_size = 72
+
 pub fn Base.new(take bytes: List<u8>) -> Base { Base { bytes, newest: 0, users: 0, past: [] } }
 
 // Keeps the newest version readable until it's released.
@@ -81,4 +84,8 @@ pub fn Base.advance(edit self, changes: Layer, numbers: [Int]) {
     if edit @past.last() is some(past) { past.replaced.add_if_missing(number, padded(line)) }
     line.copy_from(replacement)
   }
+}
+
+pub fn Base.history_bytes(self) -> Int {
+  @past.sum(past => past_size + past.replaced.usage.bytes())
 }

@@ -1,0 +1,54 @@
+import line_overlays { Memory, Table, Usage }
+import sim
+
+const size = 100 * 4096
+
+// The heap only reports what's asked of it, so `step` mustn't free anything.
+fn expect_exact_growth(
+  edit table: Table,
+  step: fn(edit Table) fails line_overlays.UnknownScenario | line_overlays.OutOfRange,
+) {
+  before = table.memory().bytes()
+  allocated = sim.bytes_allocated(() => step(edit table))
+  expect table.memory().bytes() - before == allocated
+}
+
+test "the account grows by just what each start and write takes from the heap" {
+  var table = Table.new(List.filled(size, u8(0)))
+  for _ in 0..9 {
+    expect_exact_growth(edit table, (edit it) => { _ = it.start() })
+  }
+
+  scenario = table.start()
+  for at in 0..size by 1000 {
+    expect_exact_growth(edit table, (edit it) => it.write(scenario, at, "x"))
+  }
+}
+
+test "a copy of a table with full pages and history takes just what the account says" {
+  var table = Table.new(List.filled(size, u8(0)), max_overlay_lines: 4)
+  for byte in 1..=3 {
+    scenario = table.start()
+    for at in 0..size by 1000 { table.write(scenario, at, [u8(byte)]) }
+    table.apply(scenario)
+    expect table.usage(scenario).full_pages > 0 and table.usage(scenario).overlay_pages > 0
+  }
+
+  var twin = Table.new([])
+  expect sim.bytes_allocated(() => { twin = copy table }) == table.memory().bytes()
+  expect twin.memory() == table.memory()
+}
+
+test "an apply keeps old lines and not old pages, and only while a scenario started from them" {
+  var table = Table.new(List.filled(size, u8(0)))
+  (applied, other) = (table.start(), table.start())
+  for page in 0..100 { table.write(applied, page * 4096, "x") }
+  expect table.usage(applied) == Usage { overlay_pages: 100, overlay_lines: 100, index_bytes: 3264 }
+
+  table.apply(applied)
+  table.discard(applied)
+  expect table.memory().history_bytes == 100 * 64 + 3264 + 72
+  table.discard(other)
+  expect table.memory()
+    == Memory { base_bytes: size, scenario_bytes: 0, history_bytes: 0, roster_bytes: 160 }
+}
