@@ -130,6 +130,27 @@ pub fn Table.write(edit self, scenario: Scenario, at: Int, bytes: [u8])
   }
 }
 
+// Numbers are 8 bytes in little-endian order, and may begin at any offset.
+pub fn Table.read_u64(self, scenario: Scenario, at: Int) -> u64 fails UnknownScenario | OutOfRange {
+  var bytes = [u8(0); 8]
+  @read_into(scenario, at, edit bytes)
+  bytes.load_le64(0)
+}
+
+pub fn Table.write_u64(edit self, scenario: Scenario, at: Int, value: u64)
+    fails UnknownScenario | OutOfRange {
+  @write(scenario, at, value.le_bytes())
+}
+
+pub fn Table.read_f64(self, scenario: Scenario, at: Int) -> F64 fails UnknownScenario | OutOfRange {
+  F64.from_bits(@read_u64(scenario, at))
+}
+
+pub fn Table.write_f64(edit self, scenario: Scenario, at: Int, value: F64)
+    fails UnknownScenario | OutOfRange {
+  @write_u64(scenario, at, value.bits())
+}
+
 // The numbers of the lines whose bytes differ between two scenarios, in order. Line n begins at
 // offset n * line_size.
 pub fn Table.compare(self, a: Scenario, b: Scenario) -> List<Int> fails UnknownScenario {

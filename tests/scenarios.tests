@@ -61,3 +61,15 @@ test "a discarded scenario isn't mistaken for the one that takes its place" {
   expect table.discard(gone) fails UnknownScenario {}
   expect table.read(next, 0, 1) == "a".bytes
 }
+
+test "a number reads back from any offset, and is stored with its low byte first" {
+  var table = Table.new(dots(4104))
+  scenario = table.start()
+  at = each(4088..=4096)
+  table.write_u64(scenario, at, 0x0807_0605_0403_0201)
+  expect table.read(scenario, at, 8) == [1, 2, 3, 4, 5, 6, 7, 8]
+  expect table.read_u64(scenario, at) == 0x0807_0605_0403_0201
+  table.write_f64(scenario, at, -1.5)
+  expect table.read_f64(scenario, at) == -1.5
+  expect table.read_u64(scenario, 4097) fails OutOfRange { .. }
+}
