@@ -1,0 +1,148 @@
+// Takes the same steps in a Table and in the plain version, and compares all that they show.
+import line_overlays { Conflict, Density, Scenario, Table }
+import random
+import ./plain { Model, differing_lines }
+
+// `scenarios` is in the same order as the plain version's.
+data Pair { table: Table, scenarios: List<Scenario>, plain: Model, rng: random.Rng }
+
+fn Pair.new(size: Int, max_lines: Density, seed: u32) -> Pair {
+  base = List.filled_by(size, at => u8(at % 251))
+  Pair {
+    table: Table.new(base, max_lines),
+    scenarios: [],
+    plain: Model { base, max_lines },
+    rng: random.new(seed),
+  }
+}
+
+fn Pair.step(edit self) {
+  if @rng.below(6) >= @scenarios.size and @rng.below(3) == 0 or @scenarios.is_empty() {
+    @scenarios.push(@table.start())
+    @plain.start()
+    return
+  }
+
+  index = @rng.below(@scenarios.size)
+  match @rng.below(16) {
+    0 => {
+      @table.reset(@scenarios[index])
+      @plain.reset(index)
+    }
+    1 | 2 => {
+      @table.discard(@scenarios.remove(index))
+      @plain.scenarios.remove(index)
+    }
+    3..=5 => @apply(index)
+    else => @write(index)
+  }
+}
+
+fn Pair.apply(edit self, index: Int) {
+  conflicts = @plain.conflicts(index)
+  if @rng.below(2) == 0 {
+    @table.apply(@scenarios[index], :overwrite)
+  } else {
+    @table.apply(@scenarios[index]) catch Conflict(refusal) {
+      expect refusal.lines == conflicts and not conflicts.is_empty()
+      return
+    }
+
+    expect conflicts == []
+  }
+
+  @plain.apply(index)
+}
+
+// Writes crowd around a few edges and use few values, so that they often meet or undo each other.
+fn Pair.write(edit self, index: Int) {
+  size = @plain.base.size
+  edge = [0, size / 4096 * 4096, size / 8192 * 4096, size, @rng.below(size + 1)][@rng.below(5)]
+  at = (edge + @rng.below(260) - 130).clamp(0, size)
+  length = min([0, 1, 8, 8, 64, 200, 3000, 4096][@rng.below(8)], size - at)
+  bytes = match @rng.below(4) {
+    0 => copy @plain.scenarios[index].original[at..at + length]
+    1 => copy @plain.base[at..at + length]
+    else => List.filled(length, u8(@rng.below(2)))
+  }
+
+  if length == 8 {
+    @table.write_u64(@scenarios[index], at, bytes.load_le64(0))
+  } else {
+    @table.write(@scenarios[index], at, bytes)
+  }
+
+  @plain.write(index, at, bytes)
+}
+
+fn Pair.expect_agreement(self) {
+  expect @table.base_bytes() == @plain.base
+  for index in 0..@scenarios.size {
+    @expect_same_bytes(index)
+    @expect_same_pages(index)
+  }
+
+  memory = @table.memory()
+  expect memory.history_bytes == @plain.history_bytes()
+  expect memory.scenario_bytes == @scenarios.sum(scenario => @table.usage(scenario).bytes())
+}
+
+fn Pair.expect_same_bytes(self, index: Int) {
+  scenario = @scenarios[index]
+  copies = @plain.scenarios[index]
+  expect @table.read(scenario, 0, @table.size()) == copies.bytes
+  for at in 0..@table.size() - 7 by 1021 {
+    expect @table.read_u64(scenario, at) == copies.bytes.load_le64(at)
+    part = copies.bytes[at..].first_items(200)
+    expect @table.read(scenario, at, part.size) == part
+  }
+
+  expect @table.changed_lines(scenario) == copies.changed_lines()
+  expect @table.compare_with_base(scenario) == differing_lines(copies.bytes, @plain.base)
+  for i, other in @scenarios {
+    expect @table.compare(scenario, other)
+      == differing_lines(copies.bytes, @plain.scenarios[i].bytes)
+  }
+}
+
+fn Pair.expect_same_pages(self, index: Int) {
+  copies = @plain.scenarios[index]
+  changed = copies.changed_lines()
+  var held = Set.of(changed), overlay_pages = 0
+  for page in 0..@table.size().ceil_div(4096) {
+    count = changed.count(line => line / 64 == page)
+    state = @table.page_state(@scenarios[index], page * 4096)
+    if copies.full_pages.has(page) {
+      expect state == :full
+      for line in page * 64..page * 64 + 64 { held.add(line) }
+    } else {
+      expect state == if count == 0 { :unchanged } else { :overlay(count) }
+      overlay_pages += Int(count > 0)
+    }
+  }
+
+  usage = @table.usage(@scenarios[index])
+  expect usage.full_pages == copies.full_pages.size and usage.overlay_pages == overlay_pages
+  expect usage.bytes() == @plain.cost_of(held)
+}
+
+test "a small table agrees with the plain version after every step" (
+  seed: u32,
+  max_lines: Density,
+  tail: u8,
+) {
+  var pair = Pair.new(2 * 4096 + Int(tail), max_lines, seed)
+  for _ in 0..60 {
+    pair.step()
+    pair.expect_agreement()
+  }
+}
+
+test "a table of several groups of pages agrees through a long run" {
+  max_lines = each(0, 2, 48, 63)
+  var pair = Pair.new(128 * 4096 + 70, max_lines, u32(max_lines))
+  for _ in 0..10 {
+    for _ in 0..100 { pair.step() }
+    pair.expect_agreement()
+  }
+}

@@ -1,0 +1,81 @@
+// The plain version, in which each scenario has two whole copies of the table. It's written from
+// SPEC.md and NOTES.md, and calls nothing in the package.
+
+// `applies` has the lines that each apply altered.
+pub data Model {
+  base: List<u8>,
+  max_lines: Int,
+  scenarios: List<Copies> = [],
+  applies: List<List<Int>> = [],
+}
+
+pub data Copies { original: List<u8>, bytes: List<u8>, full_pages: Set<Int>, applies_before: Int }
+
+pub fn differing_lines(a: [u8], b: [u8]) -> List<Int> {
+  var lines = List<Int>()
+  for at in 0..a.size by 64 {
+    end = min(at + 64, a.size)
+    if a[at..end] != b[at..end] { lines.push(at / 64) }
+  }
+
+  lines
+}
+
+pub fn Copies.changed_lines(self) -> List<Int> { differing_lines(@original, @bytes) }
+
+pub fn Model.start(edit self) {
+  @scenarios.push(Copies {
+    original: @base,
+    bytes: @base,
+    full_pages: Set(),
+    applies_before: @applies.size,
+  })
+}
+
+pub fn Model.write(edit self, index: Int, at: Int, bytes: [u8]) {
+  edit scenario = @scenarios[index]
+  scenario.bytes[at..at + bytes.size].copy_from(bytes)
+  for page, lines in scenario.changed_lines().group_by(line => line / 64) {
+    if lines.size > @max_lines { scenario.full_pages.add(page) }
+  }
+}
+
+pub fn Model.reset(edit self, index: Int) {
+  edit scenario = @scenarios[index]
+  scenario.bytes = scenario.original
+  scenario.full_pages = Set()
+}
+
+pub fn Model.conflicts(self, index: Int) -> List<Int> {
+  scenario = @scenarios[index]
+  moved = Set.of(differing_lines(@base, scenario.original))
+  disputed = Set.of(differing_lines(@base, scenario.bytes))
+  scenario.changed_lines().filter(line => moved.has(line) and disputed.has(line))
+}
+
+pub fn Model.apply(edit self, index: Int) {
+  before = copy @base
+  for line in @scenarios[index].changed_lines() {
+    for at in line * 64..min(line * 64 + 64, @base.size) { @base[at] = @scenarios[index].bytes[at] }
+  }
+
+  @applies.push(differing_lines(before, @base))
+}
+
+// README.md's price for holding these lines.
+pub fn Model.cost_of(self, lines: Set<Int>) -> Int {
+  pages = Set.of(lines.map(line => line / 64))
+  64 * lines.size + 32 * pages.size + 32 * @base.size.ceil_div(256 * 1024)
+}
+
+// Each old base that's in use keeps the lines that were altered before the next one that's in use.
+pub fn Model.history_bytes(self) -> Int {
+  var marks = (@scenarios.map(scenario => scenario.applies_before) + [@applies.size]).sorted()
+  marks.dedup()
+  var total = 0
+  for i in 1..marks.size {
+    total += 72 + @cost_of(Set.of(@applies[marks[i - 1]..marks[i]].flatten()))
+  }
+
+  total
+}
