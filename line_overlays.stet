@@ -132,9 +132,8 @@ pub fn Table.write(edit self, scenario: Scenario, at: Int, bytes: [u8])
 
 // Numbers are 8 bytes in little-endian order, and may begin at any offset.
 pub fn Table.read_u64(self, scenario: Scenario, at: Int) -> u64 fails UnknownScenario | OutOfRange {
-  var bytes = [u8(0); 8]
-  @read_into(scenario, at, edit bytes)
-  bytes.load_le64(0)
+  @check_range(at, 8)
+  @view(scenario).read_u64(at)
 }
 
 pub fn Table.write_u64(edit self, scenario: Scenario, at: Int, value: u64)

@@ -46,7 +46,7 @@ pub fn Base.release(edit self, version: Version) {
 }
 
 // The past versions that a reader of `version` has to look through, in order.
-pub fn Base.since(self, version: Version) -> [Past] {
+pub inline fn Base.since(self, version: Version) -> [Past] {
   if version == @newest { [] } else { @past[@past_index(version)..] }
 }
 
@@ -60,7 +60,7 @@ fn Base.past_index(self, version: Version) -> Int {
 }
 
 // A line of a version that's held. Past the table's end, its bytes are either missing or zero.
-pub fn Base.line(self, version: Version, number: Size) -> [u8] {
+pub inline fn Base.line(self, version: Version, number: Size) -> [u8] {
   for past in @since(version) {
     if past.replaced.line(number) is some(line) { return line }
   }

@@ -3,6 +3,8 @@
 
 pub type Position = Int where 0 <= it < 64
 
+pub const all_positions = u64.max_value()
+
 // The list never has spare capacity, which is what makes the memory account exact.
 pub type Packed<T: Owned> { pub readonly bitmap: u64, items: List<T> }
 
@@ -13,11 +15,17 @@ pub fn Packed.size(self) -> Size { @items.size }
 pub fn Packed.has(self, position: Position) -> Bool { is_set(@bitmap, position) }
 
 pub fn Packed.get(self, position: Position) -> edit T? {
-  if @has(position) { @items[rank(@bitmap, position)] } else { none }
+  if @has(position) { @item(position) } else { none }
+}
+
+pub fn Packed.item(self, position: Position) -> edit T {
+  require @has(position)
+
+  @items[rank(@bitmap, position)]
 }
 
 pub fn Packed.each(self, visit: fn(Position, T)) {
-  for position in positions(@bitmap) { visit(position, @items[rank(@bitmap, position)]) }
+  for position in positions(@bitmap) { visit(position, @item(position)) }
 }
 
 pub fn Packed.put(edit self, position: Position, take item: T) {
@@ -41,7 +49,7 @@ pub fn Packed.remove(edit self, position: Position) {
 // Gives every unused position an item.
 pub fn Packed.fill_gaps<T: Owned + Copy>(edit self, missing: pure fn(Position) -> T) {
   @items = List.filled_by(64, position => @get(position) else missing(position))
-  @bitmap = u64.max_value()
+  @bitmap = all_positions
 }
 
 // An item's index in the list is the number of positions in use below its own.

@@ -7,12 +7,35 @@ pub const page_size = line_size * lines_per_page
 pub type Line = [u8; line_size]
 
 // Makes a whole line, with zeros for any part that's past the table's end.
-pub fn padded(bytes: [u8]) -> Line {
+pub inline fn padded(bytes: [u8]) -> Line {
   require bytes.size <= line_size
 
   var line = [u8(0); line_size]
-  line[..bytes.size].copy_from(bytes)
+
+  // A copy of a known size takes a few vector moves, where any other takes a call.
+  if bytes.size == line_size {
+    line.copy_from(bytes[..line_size])
+  } else {
+    line[..bytes.size].copy_from(bytes)
+  }
+
   line
+}
+
+// This is `a != b`, without the call or the branches.
+pub inline fn differ(a: Line, b: Line) -> Bool {
+  var bits: u64 = 0
+  for word in 0..8 { bits |= a.load_le64(8 * word) ^ b.load_le64(8 * word) }
+  bits != 0
+}
+
+// A bitmap of the lines that `size` bytes touch, from an offset in their page.
+pub fn lines_touched(offset: Size, size: Size) -> u64 {
+  require size > 0, offset + size <= page_size
+
+  first = offset / line_size
+  last = (offset + size - 1) / line_size
+  (u64.max_value() <<% first) & (u64.max_value() >> (63 - last))
 }
 
 // The part of a run of bytes that lies in one line or page. That unit has the given `number`, and
@@ -47,3 +70,12 @@ expect pieces(126, 67, 64).list() == [
   Piece { number: 2, offset: 0, start: 2, size: 64 },
   Piece { number: 3, offset: 0, start: 66, size: 1 },
 ]
+
+expect lines_touched(0, 4096) == u64.max_value() and lines_touched(127, 66) == 0b1110
+
+test "lines differ if any one bit does" {
+  var line = [u8(0); line_size]
+  expect not differ(line, line)
+  line[each(0..64)] = u8(1) << each(0..8)
+  expect differ(line, [u8(0); line_size])
+}

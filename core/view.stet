@@ -1,27 +1,63 @@
 // What a scenario sees: its changes over one version of the base.
 import ./base { Base, Version }
 import ./layer { Layer, pages_per_group }
-import ./packed { is_set, positions }
-import ./units { line_size, lines_per_page, padded, pieces }
+import ./packed { all_positions, is_set, positions }
+import ./units { differ, line_size, lines_per_page, lines_touched, padded, page_size, pieces }
 
 pub data View { base: read Base, version: Version, changes: read Layer }
 
 // Past the table's end, a line's bytes are either missing or zero.
-pub fn View.line(self, number: Size) -> [u8] {
+pub inline fn View.line(self, number: Size) -> [u8] {
   @changes.line(number) else @base.line(@version, number)
 }
 
+pub inline fn View.read_u64(self, at: Size) -> u64 {
+  offset = at % line_size
+  if offset + 8 <= line_size { return @line(at / line_size).load_le64(offset) }
+  var bytes = [u8(0); 8]
+  @read_into(at, edit bytes)
+  bytes.load_le64(0)
+}
+
 pub fn View.read_into(self, at: Size, edit out: [u8]) {
-  for piece in pieces(at, out.size, line_size) {
-    line = @line(piece.number)
-    out[piece.start..piece.end()].copy_from(line[piece.offset..piece.offset + piece.size])
+  for piece in pieces(at, out.size, page_size) {
+    @read_in_page(at + piece.start, edit out[piece.start..piece.end()])
   }
+}
+
+// Copies from the newest base in one go, and then replaces the lines that the layers have.
+fn View.read_in_page(self, at: Size, edit out: [u8]) {
+  if @changes.line_bitmap(at / page_size) != all_positions {
+    out.copy_from(@base.bytes[at..at + out.size])
+  }
+
+  var wanted = lines_touched(at % page_size, out.size)
+  copy_lines(@changes, at, edit out, edit wanted)
+  for past in @base.since(@version) {
+    if wanted == 0 { break }
+    copy_lines(past.replaced, at, edit out, edit wanted)
+  }
+}
+
+// Copies the wanted lines that a layer has, and takes them out of `wanted`. `out` stands for the
+// table's bytes from `at` on, within one page.
+fn copy_lines(source: Layer, at: Size, edit out: [u8], edit wanted: u64) {
+  lines = source.page(at / page_size) else return
+  for position in positions(lines.bitmap & wanted) {
+    line = lines.item(position)
+    start = position * line_size - at % page_size
+    (low, high) = (max(start, 0), min(start + line_size, out.size))
+    out[low..high].copy_from(line[low - start..high - start])
+  }
+
+  wanted &= ~lines.bitmap
 }
 
 // Whether the newest base has changed a line to something that this view doesn't have.
 pub fn View.conflicts_at(self, number: Size) -> Bool {
+  if @version == @base.newest { return false }
   newest = padded(@base.line(@base.newest, number))
-  newest != padded(@base.line(@version, number)) and newest != padded(@line(number))
+  differ(newest, padded(@base.line(@version, number))) and differ(newest, padded(@line(number)))
 }
 
 // The numbers of the lines whose bytes differ between two views of one Base, in order.
@@ -52,7 +88,7 @@ fn compare_page(a: View, b: View, page: Size, replaced: u64, edit found: List<In
   known = ((surely_changed(in_a) & ~in_b) | (surely_changed(in_b) & ~in_a)) & ~replaced
   for position in positions(in_a | in_b | replaced) {
     number = page * lines_per_page + position
-    if is_set(known, position) or padded(a.line(number)) != padded(b.line(number)) {
+    if is_set(known, position) or differ(padded(a.line(number)), padded(b.line(number))) {
       found.push(number)
     }
   }
@@ -60,5 +96,5 @@ fn compare_page(a: View, b: View, page: Size, replaced: u64, edit found: List<In
 
 // Each line of an overlay differs from the original, but a full page has unchanged lines too.
 fn surely_changed(held: u64) -> u64 {
-  if held == u64.max_value() { 0 } else { held }
+  if held == all_positions { 0 } else { held }
 }
