@@ -21,7 +21,7 @@ test "the account follows a page from nothing to an overlay to a full page" {
   layer.put(70, 3, 1)
   layer.put(70, 9, 1)
   expect layer.usage == Usage { overlay_pages: 1, overlay_lines: 2, index_bytes: 96 }
-  layer.edit_page(70, (edit lines) => lines.fill_gaps(_ => [u8(0); 64]))
+  layer.edit_page(70, (edit lines) => { lines = Packed.of(packed.all_positions, _ => [u8(0); 64]) })
   expect layer.usage == Usage { full_pages: 1, index_bytes: 96 }
 }
 

@@ -10,6 +10,14 @@ pub type Packed<T: Owned> { pub readonly bitmap: u64, items: List<T> }
 
 pub fn Packed.new() -> Packed<T> { Packed { bitmap: 0, items: [] } }
 
+// Makes an item for each position in the bitmap.
+pub fn Packed.of(bitmap: u64, make: pure fn(Position) -> T) -> Packed<T> {
+  var items = List<T>()
+  items.reserve_exact(bitmap.count_ones())
+  for position in positions(bitmap) { items.push(make(position)) }
+  Packed { bitmap, items }
+}
+
 pub fn Packed.size(self) -> Size { @items.size }
 
 pub fn Packed.has(self, position: Position) -> Bool { is_set(@bitmap, position) }
@@ -44,12 +52,6 @@ pub fn Packed.remove(edit self, position: Position) {
   _ = @items.remove(rank(@bitmap, position))
   @items.shrink_to_fit()
   @bitmap &= ~bit(position)
-}
-
-// Gives every unused position an item.
-pub fn Packed.fill_gaps<T: Owned + Copy>(edit self, missing: pure fn(Position) -> T) {
-  @items = List.filled_by(64, position => @get(position) else missing(position))
-  @bitmap = all_positions
 }
 
 // An item's index in the list is the number of positions in use below its own.
