@@ -3,7 +3,7 @@
 
 pub module
 
-import ./core/base { Base, Version }
+import ./core/base { Base, Version, lookahead }
 import ./core/layer { Layer }
 import ./core/overlay
 import ./core/roster { Roster }
@@ -148,6 +148,23 @@ pub fn Table.read_f64(self, scenario: Scenario, at: Int) -> F64 fails UnknownSce
 pub fn Table.write_f64(edit self, scenario: Scenario, at: Int, value: F64)
     fails UnknownScenario | OutOfRange {
   @write_u64(scenario, at, value.bits())
+}
+
+// Replaces the number at each offset in turn with `change(index in offsets, its value)`. On a large
+// table that's faster than separate calls, since it loads lines before they're needed.
+pub fn Table.update_u64s(edit self, scenario: Scenario, offsets: [Int], change: fn(Int, u64) -> u64)
+    fails UnknownScenario | OutOfRange {
+  for at in offsets { @check_range(at, 8) }
+  _ = @state(scenario)
+  for i, at in offsets {
+    if offsets.get(i + lookahead) is some(later) { @base.prefetch(later / line_size) }
+    @write_u64(scenario, at, change(i, @read_u64(scenario, at)))
+  }
+}
+
+pub fn Table.update_f64s(edit self, scenario: Scenario, offsets: [Int], change: fn(Int, F64) -> F64)
+    fails UnknownScenario | OutOfRange {
+  @update_u64s(scenario, offsets, (i, bits) => change(i, F64.from_bits(bits)).bits())
 }
 
 // The numbers of the lines whose bytes differ between two scenarios, in order. Line n begins at

@@ -32,7 +32,7 @@ fn Bench.run(edit self) {
   pages = @table.size() / page_size
   count = @scenarios.size
   few = min(count - 1, 20)
-  time("write a number, page by page", count * pages * numbers_per_page, () => @alter_every_page())
+  time("update a number, in a batch", count * pages * numbers_per_page, () => @alter_every_page())
   @print_memory()
   time("read a number at random", random_calls, () => @read_at_random())
   time("read a page, in order", few * pages, () => @scan(few))
@@ -58,11 +58,11 @@ fn Bench.run(edit self) {
 
 fn Bench.alter_every_page(edit self) -> Int {
   for scenario in @scenarios {
-    for page_start in 0..@table.size() by page_size {
-      for _ in 0..numbers_per_page {
-        @table.write_f64(scenario, page_start + 8 * @rng.below(page_size / 8), 1.5)
-      }
-    }
+    offsets = List.filled_by(@table.size() / page_size * numbers_per_page, i => {
+      i / numbers_per_page * page_size + 8 * @rng.below(page_size / 8)
+    })
+
+    @table.update_u64s(scenario, offsets, (_, value) => value ^ 1)
   }
 
   @table.memory().scenario_bytes

@@ -8,6 +8,9 @@ import ./units { line_size, padded }
 
 pub type Version = Int
 
+// How many lines a loop prefetches ahead of the one that it's working on.
+pub const lookahead = 16
+
 // `users` counts the scenarios that started from the newest version. `past` is oldest first.
 pub type Base {
   pub readonly bytes: List<u8>,
@@ -68,6 +71,12 @@ pub inline fn Base.line(self, version: Version, number: Size) -> [u8] {
   @bytes[min(number * line_size, @bytes.size)..].first_items(line_size)
 }
 
+// Starts loading a line of the newest version. It may straddle two of the processor's own lines.
+pub inline fn Base.prefetch(self, number: Size) {
+  @bytes.prefetch(number * line_size)
+  @bytes.prefetch(number * line_size + line_size - 1)
+}
+
 // Makes a new version, in which the lines with these numbers come from `changes`.
 pub fn Base.advance(edit self, changes: Layer, numbers: [Int]) {
   if @users > 0 {
@@ -77,7 +86,8 @@ pub fn Base.advance(edit self, changes: Layer, numbers: [Int]) {
 
   @newest += 1
   @users = 0
-  for number in numbers {
+  for i, number in numbers {
+    if numbers.get(i + lookahead) is some(later) { @prefetch(later) }
     edit line = @bytes[number * line_size..].first_items(line_size)
     replacement = (changes.line(number) else panic("the numbers are of changed lines"))[..line.size]
     if line == replacement { continue }

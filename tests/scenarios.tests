@@ -73,3 +73,18 @@ test "a number reads back from any offset, and is stored with its low byte first
   expect table.read_f64(scenario, at) == -1.5
   expect table.read_u64(scenario, 4097) fails OutOfRange { .. }
 }
+
+test "a batch updates its numbers in turn, so a repeated offset sees the earlier update" {
+  var table = Table.new(List.filled(8192, u8(0)))
+  scenario = table.start()
+  offsets = List.filled_by(40, i => 8184 - i % 20 * 404)
+  table.update_f64s(scenario, offsets, (i, value) => value + F64(i))
+  for i, at in offsets[..20] { expect table.read_f64(scenario, at) == F64(i + i + 20) }
+}
+
+test "a batch with one bad offset changes nothing" {
+  var table = Table.new(dots(100))
+  scenario = table.start()
+  expect table.update_u64s(scenario, [0, 93], (_, _) => 1) fails OutOfRange { at: 93, .. }
+  expect table.changed_lines(scenario) == []
+}
