@@ -54,6 +54,32 @@ fn Bench.run(edit self) {
     for scenario in @scenarios { @table.reset(scenario) }
     @table.memory().scenario_bytes
   })
+
+  @run_with_many_bases()
+}
+
+// The hard case for history: each scenario is applied before the next starts, and all are kept.
+fn Bench.run_with_many_bases(edit self) {
+  count = @scenarios.size
+  for scenario in @scenarios.take() { @table.discard(scenario) }
+  time("start, update and apply", count, () => {
+    for round in 0..count {
+      scenario = @table.start()
+      offsets =
+        List.filled_by(@table.size() / page_size, page => page * page_size + round % 16 * 64)
+      @table.update_u64s(scenario, offsets, (_, _) => u64(round))
+      @table.apply(scenario)
+      @scenarios.push(scenario)
+    }
+
+    @table.memory().history_bytes
+  })
+
+  time("read from the oldest of them", random_calls, () => @read_at_random())
+  time("discard them, newest first", count, () => {
+    for scenario in reverse @scenarios { @table.discard(scenario) }
+    @table.memory().history_bytes
+  })
 }
 
 fn Bench.alter_every_page(edit self) -> Int {
@@ -99,14 +125,20 @@ fn Bench.write_at_random(edit self) -> Int {
     @table.write_u64(scenario, at, u64(n))
   }
 
-  @table.usage(scenario).bytes()
+  @weigh_and_discard(scenario)
 }
 
 fn Bench.write_whole_pages(edit self) -> Int {
   scenario = @table.start()
   page = [u8(255); page_size]
   for at in 0..@table.size() by page_size { @table.write(scenario, at, page) }
-  @table.usage(scenario).bytes()
+  @weigh_and_discard(scenario)
+}
+
+fn Bench.weigh_and_discard(edit self, scenario: Scenario) -> Int {
+  bytes = @table.usage(scenario).bytes()
+  @table.discard(scenario)
+  bytes
 }
 
 fn Bench.print_memory(self) {

@@ -4,19 +4,23 @@
 // An earlier version keeps just the lines that were replaced between it and the next version that's
 // in use, and reads the others from that one.
 import ./layer { Layer }
-import ./units { line_size, padded }
+import ./packed { bit, is_set }
+import ./units { line_size, lines_per_page, padded, page_size }
 
 pub type Version = Int
 
 // How many lines a loop prefetches ahead of the one that it's working on.
 pub const lookahead = 16
 
-// `users` counts the scenarios that started from the newest version. `past` is oldest first.
 pub type Base {
   pub readonly bytes: List<u8>,
   pub readonly newest: Version,
-  users: Size,
-  past: List<Past>,
+  users: Size,       // The scenarios that started from the newest version.
+  past: List<Past>,  // Oldest first.
+
+  // For each page, the lines that some past version may hold, so that a read of any other line
+  // needn't search them all. It's empty while `past` is.
+  ever_replaced: List<u64>,
 }
 
 pub data Past { version: Version, users: Size, replaced: Layer }
@@ -24,7 +28,9 @@ pub data Past { version: Version, users: Size, replaced: Layer }
 // The size of a Past. tests/memory.tests checks it against the heap.
 const past_size = 72
 
-pub fn Base.new(take bytes: List<u8>) -> Base { Base { bytes, newest: 0, users: 0, past: [] } }
+pub fn Base.new(take bytes: List<u8>) -> Base {
+  Base { bytes, newest: 0, users: 0, past: [], ever_replaced: [] }
+}
 
 // Keeps the newest version readable until it's released.
 pub fn Base.hold(edit self) -> Version {
@@ -45,7 +51,8 @@ pub fn Base.release(edit self, version: Version) {
   // The version before this one was reading through it.
   unused = @past.remove(index)
   @past.shrink_to_fit()
-  if index > 0 { @past[index - 1].replaced.add_missing(unused.replaced) }
+  if index > 0 { @past[index - 1].replaced.add_missing(take unused.replaced) }
+  if @past.is_empty() { @ever_replaced = [] }
 }
 
 // The past versions that a reader of `version` has to look through, in order.
@@ -64,8 +71,11 @@ fn Base.past_index(self, version: Version) -> Int {
 
 // A line of a version that's held. Past the table's end, its bytes are either missing or zero.
 pub inline fn Base.line(self, version: Version, number: Size) -> [u8] {
-  for past in @since(version) {
-    if past.replaced.line(number) is some(line) { return line }
+  if version != @newest
+      and is_set(@ever_replaced[number / lines_per_page], number % lines_per_page) {
+    for past in @since(version) {
+      if past.replaced.line(number) is some(line) { return line }
+    }
   }
 
   @bytes[min(number * line_size, @bytes.size)..].first_items(line_size)
@@ -80,6 +90,10 @@ pub inline fn Base.prefetch(self, number: Size) {
 // Makes a new version, in which the lines with these numbers come from `changes`.
 pub fn Base.advance(edit self, changes: Layer, numbers: [Int]) {
   if @users > 0 {
+    if @past.is_empty() {
+      @ever_replaced = List.filled(@bytes.size.ceil_div(page_size), u64(0))
+    }
+
     @past.reserve_exact(1)
     @past.push(Past { version: @newest, users: @users, replaced: Layer.new(@bytes.size) })
   }
@@ -91,11 +105,15 @@ pub fn Base.advance(edit self, changes: Layer, numbers: [Int]) {
     edit line = @bytes[number * line_size..].first_items(line_size)
     replacement = (changes.line(number) else panic("the numbers are of changed lines"))[..line.size]
     if line == replacement { continue }
-    if edit @past.last() is some(past) { past.replaced.add_if_missing(number, padded(line)) }
+    if edit @past.last() is some(past) {
+      past.replaced.add_if_missing(number, padded(line))
+      @ever_replaced[number / lines_per_page] |= bit(number % lines_per_page)
+    }
+
     line.copy_from(replacement)
   }
 }
 
 pub fn Base.history_bytes(self) -> Int {
-  @past.sum(past => past_size + past.replaced.usage.bytes())
+  8 * @ever_replaced.size + @past.sum(past => past_size + past.replaced.usage.bytes())
 }

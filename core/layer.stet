@@ -87,11 +87,17 @@ pub fn Layer.add_if_missing(edit self, number: Size, line: Line) {
 }
 
 // Takes each line of `other` that this layer doesn't have.
-pub fn Layer.add_missing(edit self, other: Layer) {
+pub fn Layer.add_missing(edit self, take other: Layer) {
+  // Moving the smaller layer into the larger keeps a run of merges from taking quadratic time.
+  is_swapped = other.usage.bytes() > @usage.bytes()
+  if is_swapped { swap(edit self, edit other) }
+
   for group_number, group in other.groups {
     group.each((page_position, theirs) => {
       @edit_page(group_number * pages_per_group + page_position, (edit ours) => {
-        theirs.each((position, line) => if not ours.has(position) { ours.put(position, line) })
+        theirs.each((position, line) => {
+          if is_swapped or not ours.has(position) { ours.put(position, line) }
+        })
       })
     })
   }

@@ -72,7 +72,7 @@ pub fn Model.cost_of(self, lines: Set<Int>) -> Int {
 pub fn Model.history_bytes(self) -> Int {
   var marks = (@scenarios.map(scenario => scenario.applies_before) + [@applies.size]).sorted()
   marks.dedup()
-  var total = 0
+  var total = if marks.size > 1 { 8 * @base.size.ceil_div(4096) } else { 0 }
   for i in 1..marks.size {
     total += 72 + @cost_of(Set.of(@applies[marks[i - 1]..marks[i]].flatten()))
   }
