@@ -21,6 +21,10 @@ pub fn write(
 ) {
   require bytes.size > 0, offset + bytes.size <= page_size
 
+  // No overlay is left past the density, and a full page stays full.
+  claim is_full(overlay) or overlay.size() <= max_lines
+  claim if is_full(old overlay) { is_full(overlay) }
+
   if offset % line_size + bytes.size <= line_size {
     write_in_line(edit overlay, offset, bytes, max_lines, original)
   } else {
@@ -62,6 +66,9 @@ fn write_across_lines(
   max_lines: Density,
   original: pure fn(Position) -> Line,
 ) {
+  claim is_full(overlay) or overlay.size() <= max_lines
+  claim if is_full(old overlay) { is_full(overlay) }
+
   var written = [[u8(0); line_size]; lines_per_page], changed: u64 = 0
   for piece in pieces(offset, bytes.size, line_size) {
     position: Position = piece.number
@@ -75,7 +82,11 @@ fn write_across_lines(
   changed |= overlay.bitmap & ~touched
   held = if is_full(overlay) { all_positions } else { lines_to_hold(changed, max_lines) }
   if held == overlay.bitmap {
-    for position in positions(held & touched) { overlay.put(position, written[position]) }
+    for position in positions(held & touched) {
+      invariant overlay.bitmap == held and (_rest.rest & ~held) == 0
+
+      overlay.put(position, written[position])
+    }
   } else {
     overlay = Packed.of(held, position => {
       if is_set(touched, position) { return written[position] }
@@ -86,6 +97,9 @@ fn write_across_lines(
 
 // The density rule, on bitmaps: a page holds its changed lines, or all of them if too many changed.
 fn lines_to_hold(changed: u64, max_lines: Density) -> u64 {
+  claim (result.count_ones() == 64) == (changed.count_ones() > max_lines)
+  claim (result & changed) == changed
+
   if changed.count_ones() > max_lines { all_positions } else { changed }
 }
 

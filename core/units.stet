@@ -24,6 +24,8 @@ pub inline fn padded(bytes: [u8]) -> Line {
 
 // This is `a != b`, without the call or the branches.
 pub inline fn differ(a: Line, b: Line) -> Bool {
+  claim result == (a != b)
+
   var bits: u64 = 0
   for word in 0..8 { bits |= a.load_le64(8 * word) ^ b.load_le64(8 * word) }
   bits != 0
@@ -32,6 +34,9 @@ pub inline fn differ(a: Line, b: Line) -> Bool {
 // A bitmap of the lines that `size` bytes touch, from an offset in their page.
 pub fn lines_touched(offset: Size, size: Size) -> u64 {
   require size > 0, offset + size <= page_size
+  claim every line in 0..64 {
+    (((result >> line) & 1) == 1) == (line * 64 < offset + size and offset < (line + 1) * 64)
+  }
 
   first = offset / line_size
   last = (offset + size - 1) / line_size
