@@ -121,8 +121,6 @@ proof fn ranks_rise(bitmap: u64, position: Position) {
     if position < other {
       rank(bitmap, position) + Int(is_set(bitmap, position)) <= rank(bitmap, other)
     }
-  } by {
-    rank_rises(bitmap, position, other)
   }
 }
 
