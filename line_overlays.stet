@@ -23,7 +23,7 @@ pub type Usage = layer.Usage
 
 // All the bytes that a Table has asked the heap for and still holds.
 pub data Memory {
-  base_bytes: Int,
+  base_bytes: Int,      // The table's size, without any spare capacity that its list came with.
   scenario_bytes: Int,  // The sum of each scenario's `usage`.
   history_bytes: Int,   // Replaced lines of the base that older scenarios started from.
   roster_bytes: Int,    // The list of scenarios, which doubles when it's full and never shrinks.

@@ -33,3 +33,11 @@ test "each new item takes its own size from the heap, even after a removal" {
 
 expect positions(0).list() == []
 expect positions(0x8000_0000_0000_0005).list() == [0, 2, 63]
+
+test "no spare capacity is left by making one whole, or by emptying it" (bitmap: u64) {
+  var packed = Packed<[u8; 64]>.new()
+  allocated = sim.bytes_allocated(() => { packed = Packed.of(bitmap, _ => [u8(1); 64]) })
+  expect allocated == 64 * bitmap.count_ones()
+  for position in 0..64 { packed.remove(position) }
+  expect sim.bytes_allocated(() => packed.put(9, [u8(1); 64])) == 64
+}

@@ -52,3 +52,21 @@ test "an apply keeps old lines and not old pages, and only while a scenario star
   expect table.memory()
     == Memory { base_bytes: size, scenario_bytes: 0, history_bytes: 0, roster_bytes: 160 }
 }
+
+test "a table takes over its base without copying it" {
+  allocated = sim.bytes_allocated(() => { _ = Table.new(List.filled(size, u8(0))) })
+  expect allocated == size
+}
+
+test "2,000 scenarios that each alter every page take a fortieth of what page copies would" {
+  var table = Table.new(List.filled(size, u8(0)))
+  offsets = List.filled_by(100, page => page * 4096 + page * 8)
+  scenarios = List.filled_by(2000, _ => table.start())
+  for n, scenario in scenarios { table.update_u64s(scenario, offsets, (_, _) => u64(n + 1)) }
+  table.apply(scenarios[0])
+  for n, scenario in scenarios {
+    expect table.read_u64(scenario, offsets[n % 100]) == u64(n + 1)
+  }
+
+  expect table.memory().bytes() < 2000 * size / 40
+}
