@@ -16,3 +16,14 @@
    undoes another's applied change without being asked to.
 5. The memory account is exact, and nothing is kept that no scenario can see.
 6. A call that's refused changes nothing.
+
+## Other rules
+- A line counts as changed only while its bytes differ from the base that the scenario started from.
+  Writing what's already there records nothing, and restoring a line takes it out of its overlay.
+- Density is judged at the end of each write, and each number in a batch is its own write.
+- A full page stays full until a reset, even if its lines are restored.
+- A table may end partway through a line or a page. That last page has the same density limit, and
+  the same price when it's full, as any other.
+- A scenario's own earlier apply counts as a change to the base. If it alters an applied line again,
+  a second apply conflicts, and if it restores the line, a second apply leaves the base's as it is.
+- `write_f64` and `update_f64s` store every NaN as the same bits.
