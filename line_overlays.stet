@@ -3,12 +3,14 @@
 
 pub module
 
-import ./core/base { Base, Version, lookahead }
+import ./core/base { Base, Version }
+import ./core/batch
 import ./core/layer { Layer }
 import ./core/overlay
 import ./core/roster { Roster }
-import ./core/units { lines_per_page, padded, pieces }
+import ./core/units { lines_per_page }
 import ./core/view { View, differences }
+import ./core/writer { Writer }
 
 pub const line_size = units.line_size
 pub const page_size = units.page_size
@@ -119,15 +121,8 @@ pub fn Table.write(edit self, scenario: Scenario, at: Int, bytes: [u8])
     fails UnknownScenario | OutOfRange {
   @check_range(at, bytes.size)
   edit state = @scenarios.get(scenario) else fail UnknownScenario {}
-  for piece in pieces(at, bytes.size, page_size) {
-    first_line = piece.number * lines_per_page
-    part = bytes[piece.start..piece.end()]
-    state.changes.edit_page(piece.number, (edit lines) => {
-      overlay.write(edit lines, piece.offset, part, @max_overlay_lines, position => {
-        padded(@base.line(state.version, first_line + position))
-      })
-    })
-  }
+  writer = Writer { base: @base, version: state.version, max_lines: @max_overlay_lines }
+  writer.write(edit state.changes, at, bytes)
 }
 
 // Numbers are 8 bytes in little-endian order, and may begin at any offset.
@@ -155,11 +150,9 @@ pub fn Table.write_f64(edit self, scenario: Scenario, at: Int, value: F64)
 pub fn Table.update_u64s(edit self, scenario: Scenario, offsets: [Int], change: fn(Int, u64) -> u64)
     fails UnknownScenario | OutOfRange {
   for at in offsets { @check_range(at, 8) }
-  _ = @state(scenario)
-  for i, at in offsets {
-    if offsets.get(i + lookahead) is some(later) { @base.prefetch(later / line_size) }
-    @write_u64(scenario, at, change(i, @read_u64(scenario, at)))
-  }
+  edit state = @scenarios.get(scenario) else fail UnknownScenario {}
+  writer = Writer { base: @base, version: state.version, max_lines: @max_overlay_lines }
+  batch.update(writer, edit state.changes, offsets, change)
 }
 
 pub fn Table.update_f64s(edit self, scenario: Scenario, offsets: [Int], change: fn(Int, F64) -> F64)
@@ -207,8 +200,11 @@ pub fn Table.apply(edit self, scenario: Scenario, on_conflict: OnConflict = :ref
 pub fn Table.page_state(self, scenario: Scenario, at: Int) -> PageState
     fails UnknownScenario | OutOfRange {
   @check_range(at, 1)
-  lines = @state(scenario).changes.page(at / page_size) else return :unchanged
-  if overlay.is_full(lines) { :full } else { :overlay(lines.size()) }
+  match @state(scenario).changes.line_bitmap(at / page_size).count_ones() {
+    0 => :unchanged
+    units.lines_per_page => :full
+    lines => :overlay(lines)
+  }
 }
 
 // The memory that a scenario's own changes take.

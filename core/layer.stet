@@ -1,15 +1,36 @@
 // The overlays of a whole table, and an account of their memory.
-import ./overlay { Overlay }
-import ./packed { Packed }
-import ./units { Line, line_size, lines_per_page, page_size }
+//
+// Each group of pages may have a sheet, which holds many pages' overlays together. Any other page
+// with lines is loose, which means that its overlay has an allocation of its own. A page leaves its
+// sheet for any change that the sheet can't make cheaply.
+import ./overlay { Density, Overlay }
+import ./packed { Packed, Position, bit, is_set, positions }
+import ./sheet { Sheet }
+import ./units {
+  Bitmaps, Line, group_size, line_size, lines_per_group, lines_per_page, no_lines, page_size,
+  pages_per_group,
+}
 
-pub const pages_per_group = 64
+// The sizes of an Overlay, a Group and a Sheet, without their lists' items. layer.tests checks them
+// against the heap.
+const overlay_header_size = 32
+const group_header_size = 48
+const sheet_header_size = 672
 
-// A Packed is a bitmap of 8 bytes and a list's header of 24.
-const packed_size = 32
+// With fewer pages, a sheet takes more memory than loose pages and the allocator's overhead on
+// them.
+pub const min_sheet_pages = 16
 
-// Only a page with at least one line has an overlay.
-pub type Layer { groups: List<Packed<Overlay>>, pub readonly usage: Usage }
+// A sheet is copied to add lines only if that copies at most so many old lines for each new one.
+const max_copies_per_line = 16
+
+// A sheet is copied for each page that leaves it, so once so many are loose, the rest go together.
+const max_loose_pages = 4
+
+pub type Layer { groups: List<Group>, pub readonly usage: Usage }
+
+// No page is both loose and on the sheet, and neither an overlay nor a sheet is ever empty.
+type Group { loose: Packed<Overlay>, sheet: Box<Sheet>? }
 
 // The memory that one scenario's changes take.
 pub data Usage {
@@ -23,10 +44,10 @@ pub fn Usage.bytes(self) -> Int {
   @overlay_lines * line_size + @full_pages * page_size + @index_bytes
 }
 
-// Counts a page that holds so many lines in (+1) or out (-1).
+// Counts a loose page that holds so many lines in (+1) or out (-1).
 fn Usage.count_page(edit self, lines: Size, sign: Int) {
   if lines == 0 { return }
-  @index_bytes += sign * packed_size
+  @index_bytes += sign * overlay_header_size
   if lines == lines_per_page {
     @full_pages += sign
   } else {
@@ -35,48 +56,153 @@ fn Usage.count_page(edit self, lines: Size, sign: Int) {
   }
 }
 
-// An empty layer, for a table of so many bytes.
-pub fn Layer.new(table_size: Size) -> Layer {
-  group_count = table_size.ceil_div(page_size * pages_per_group)
-  Layer {
-    groups: List.filled(group_count, Packed<Overlay>.new()),
-    usage: Usage { index_bytes: group_count * packed_size },
-  }
+// The same for a sheet, which never has a full page.
+fn Usage.count_sheet(edit self, sheet: Sheet, sign: Int) {
+  @index_bytes += sign * sheet_header_size
+  @overlay_pages += sign * sheet.pages.count_ones()
+  @overlay_lines += sign * sheet.size()
 }
 
-pub fn Layer.page(self, page: Size) -> read Overlay? {
-  @groups[page / pages_per_group].get(page % pages_per_group)
+// An empty layer, for a table of so many bytes.
+pub fn Layer.new(table_size: Size) -> Layer {
+  group_count = table_size.ceil_div(group_size)
+  Layer {
+    groups: List.filled_by(group_count, _ => Group { loose: Packed.new(), sheet: none }),
+    usage: Usage { index_bytes: group_count * group_header_size },
+  }
 }
 
 pub fn Layer.group_count(self) -> Size { @groups.size }
 
 // Which pages of a group have an overlay.
-pub fn Layer.page_bitmap(self, group: Size) -> u64 { @groups[group].bitmap }
-
-// Which lines of a page are in its overlay.
-pub fn Layer.line_bitmap(self, page: Size) -> u64 { @page(page)?.bitmap else 0 }
-
-// Finds a line by its number in the whole table.
-pub fn Layer.line(self, number: Size) -> [u8]? {
-  lines = try @page(number / lines_per_page)
-  (try lines.get(number % lines_per_page))[..]
+pub fn Layer.page_bitmap(self, group: Size) -> u64 {
+  @groups[group].loose.bitmap | @groups[group].sheet_pages()
 }
 
-// Every change to a layer goes through here, so that the account stays right.
+// Which lines of a page are in its overlay.
+pub inline fn Layer.line_bitmap(self, page: Size) -> u64 {
+  group = @groups[page / pages_per_group]
+  if group.loose.get(page % pages_per_group) is some(lines) { return lines.bitmap }
+  if group.sheet is some(sheet) { sheet.bitmaps[page % pages_per_group] } else { 0 }
+}
+
+// Finds a line by its number in the whole table.
+pub inline fn Layer.line(self, number: Size) -> [u8]? {
+  @groups[number / lines_per_group].line(
+    number / lines_per_page % pages_per_group,
+    number % lines_per_page,
+  )
+}
+
+// A line that's known to be on a sheet.
+pub inline fn Layer.sheet_line(self, number: Size) -> edit Line {
+  edit sheet = @groups[number / lines_per_group].sheet else panic("the line is on a sheet")
+  sheet.line(number / lines_per_page % pages_per_group, number % lines_per_page)
+}
+
+fn Group.sheet_pages(self) -> u64 { @sheet?.pages else 0 }
+
+inline fn Group.line(self, page: Position, position: Position) -> [u8]? {
+  if @sheet is some(sheet) and sheet.has(page, position) { return sheet.line(page, position)[..] }
+  (try (try @loose.get(page)).get(position))[..]
+}
+
+// Makes any change to a page, which is loose afterward.
 pub fn Layer.edit_page(edit self, page: Size, change: fn(edit Overlay)) {
-  edit group = @groups[page / pages_per_group]
   position = page % pages_per_group
-  if edit group.get(position) is some(lines) {
+  if is_set(@groups[page / pages_per_group].sheet_pages(), position) { @loosen(page) }
+  edit loose = @groups[page / pages_per_group].loose
+  if edit loose.get(position) is some(lines) {
     @usage.count_page(lines.size(), -1)
     change(edit lines)
     @usage.count_page(lines.size(), 1)
-    if lines.size() == 0 { group.remove(position) }
+    if lines.size() == 0 { loose.remove(position) }
   } else {
     var lines = Overlay.new()
     change(edit lines)
     @usage.count_page(lines.size(), 1)
-    if lines.size() > 0 { group.put(position, lines) }
+    if lines.size() > 0 { loose.put(position, lines) }
   }
+}
+
+// Takes a page off its sheet.
+fn Layer.loosen(edit self, page: Size) {
+  edit group = @groups[page / pages_per_group]
+  sheet = group.sheet else panic("the page is on a sheet")
+  leaving = if group.loose.size() < max_loose_pages {
+    bit(page % pages_per_group)
+  } else {
+    sheet.pages
+  }
+
+  var dropped = no_lines
+  for position in positions(leaving) {
+    dropped[position] = sheet.bitmaps[position]
+    group.loose.put(position, sheet.overlay(position))
+    @usage.count_page(dropped[position].count_ones(), 1)
+  }
+
+  @narrow_sheet(page / pages_per_group, dropped)
+}
+
+// Puts the wanted lines on a group's sheet where that's worthwhile, and has `make` supply those
+// that are new by their numbers. Returns the pages that it did this for, which are left with at
+// most `max_lines` lines. If there are any, none of the other wanted pages is on the sheet.
+pub inline fn Layer.widen_sheet(
+  edit self,
+  number: Size,
+  wanted: [u64],
+  max_lines: Density,
+  make: pure fn(Size) -> Line,
+) -> u64 {
+  require wanted.size == pages_per_group
+
+  group = @groups[number]
+  held = group.sheet?.bitmaps else no_lines
+  var bitmaps = copy held, pages: u64 = 0, added = 0
+  for page in 0..pages_per_group {
+    joined = held[page] | wanted[page]
+    if joined.count_ones() > max_lines or group.loose.has(page) {
+      if held[page] != 0 { return 0 }
+    } else {
+      bitmaps[page] = joined
+      pages |= u64(wanted[page] != 0) << page
+      added += (joined ^ held[page]).count_ones()
+    }
+  }
+
+  if added == 0 { return pages }
+  if (pages | group.sheet_pages()).count_ones() < min_sheet_pages { return 0 }
+  first = number * lines_per_group
+  widened = if group.sheet is some(sheet) {
+    if sheet.size() > max_copies_per_line * added { return 0 }
+    Sheet.of(bitmaps, (page, position) => {
+      if sheet.has(page, position) { return sheet.line(page, position) }
+      make(first + page * lines_per_page + position)
+    })
+  } else {
+    Sheet.of(bitmaps, (page, position) => make(first + page * lines_per_page + position))
+  }
+
+  @replace_sheet(number, widened)
+  pages
+}
+
+// Takes lines off a group's sheet.
+pub fn Layer.narrow_sheet(edit self, number: Size, dropped: Bitmaps) {
+  sheet = @groups[number].sheet else panic("the lines are on a sheet")
+  var kept = copy sheet.bitmaps
+  for page in 0..pages_per_group { kept[page] &= ~dropped[page] }
+  narrowed = Sheet.of(kept, (page, position) => sheet.line(page, position))
+  @replace_sheet(number, narrowed)
+}
+
+fn Layer.replace_sheet(edit self, number: Size, take sheet: Sheet) {
+  edit group = @groups[number]
+  if group.sheet.take() is some(replaced) { @usage.count_sheet(replaced, -1) }
+  if sheet.size() == 0 { return }
+  @usage.count_sheet(sheet, 1)
+  group.sheet = Box.of(sheet)
 }
 
 pub fn Layer.add_if_missing(edit self, number: Size, line: Line) {
@@ -92,13 +218,15 @@ pub fn Layer.add_missing(edit self, take other: Layer) {
   is_swapped = other.usage.bytes() > @usage.bytes()
   if is_swapped { swap(edit self, edit other) }
 
-  for group_number, group in other.groups {
-    group.each((page_position, theirs) => {
-      @edit_page(group_number * pages_per_group + page_position, (edit ours) => {
-        theirs.each((position, line) => {
-          if is_swapped or not ours.has(position) { ours.put(position, line) }
-        })
+  for group in 0..other.group_count() {
+    for page_position in positions(other.page_bitmap(group)) {
+      page = group * pages_per_group + page_position
+      @edit_page(page, (edit ours) => {
+        for position in positions(other.line_bitmap(page)) {
+          line = other.line(page * lines_per_page + position) else panic("its bit is set")
+          if is_swapped or not ours.has(position) { ours.put(position, units.padded(line)) }
+        }
       })
-    })
+    }
   }
 }

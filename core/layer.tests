@@ -17,12 +17,12 @@ test "a line is found by its number, on either side of a group's edge" {
 
 test "the account follows a page from nothing to an overlay to a full page" {
   var layer = Layer.new(two_groups)
-  expect layer.usage == Usage { index_bytes: 64 }
+  expect layer.usage == Usage { index_bytes: 96 }
   layer.put(70, 3, 1)
   layer.put(70, 9, 1)
-  expect layer.usage == Usage { overlay_pages: 1, overlay_lines: 2, index_bytes: 96 }
+  expect layer.usage == Usage { overlay_pages: 1, overlay_lines: 2, index_bytes: 128 }
   layer.edit_page(70, (edit lines) => { lines = Packed.of(packed.all_positions, _ => [u8(0); 64]) })
-  expect layer.usage == Usage { full_pages: 1, index_bytes: 96 }
+  expect layer.usage == Usage { full_pages: 1, index_bytes: 128 }
 }
 
 test "a page with no lines takes no memory" {
@@ -41,4 +41,39 @@ test "the account agrees with the heap" (lines: List<(u8, packed.Position)>) {
   })
 
   expect layer.usage.bytes() == allocated
+}
+
+// Asks for the same lines on the first few pages of the second group, each filled with its page.
+fn Layer.widen(edit self, pages: Int, bitmap: u64) -> u64 {
+  var wanted = no_lines
+  wanted[..pages].fill(bitmap)
+  @widen_sheet(1, wanted, 4, number => [u8(number / 64); 64])
+}
+
+test "a sheet is made for enough pages, and takes from the heap what the account says" {
+  var layer = Layer.new(two_groups), widened: u64 = 0
+  expect layer.widen(15, 0b101) == 0 and layer == Layer.new(two_groups)
+  allocated = sim.bytes_allocated(() => { widened = layer.widen(16, 0b101) })
+  expect widened == 0xffff and allocated == 672 + 32 * 64
+  expect layer.usage == Usage { overlay_pages: 16, overlay_lines: 32, index_bytes: 96 + 672 }
+  expect (try layer.line(79 * 64 + 2))[0] == 79 and layer.line(79 * 64 + 1) is none
+}
+
+test "a sheet takes no page that's loose or would pass the density" {
+  var layer = Layer.new(two_groups)
+  layer.put(64, 9, 1)
+  expect layer.widen(20, 0b11111) == 0
+  expect layer.widen(20, 0b1111) == 0xffffe
+  expect layer.widen(30, 0b10000) == 0 and layer.usage.overlay_lines == 1 + 19 * 4
+}
+
+test "pages leave a sheet one at a time at first, and then all together" {
+  var layer = Layer.new(two_groups)
+  _ = layer.widen(20, 0b1)
+  for count in 1..=5 {
+    layer.put(64 + count, 1, 0)
+    expect layer.usage.index_bytes == 96 + if count < 5 { 672 + 32 * count } else { 32 * 20 }
+    expect layer.usage.overlay_pages == 20 and layer.usage.overlay_lines == 20 + count
+    for page in 64..84 { expect (try layer.line(page * 64))[0] == page }
+  }
 }

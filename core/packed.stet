@@ -78,7 +78,7 @@ pub fn Packed.remove(edit self, position: Position) {
 }
 
 // An item's index in the list is the number of positions in use below its own.
-fn rank(bitmap: u64, position: Position) -> Int {
+pub fn rank(bitmap: u64, position: Position) -> Int {
   claim result + Int(is_set(bitmap, position)) <= bitmap.count_ones() by bits
 
   (bitmap & (bit(position) - 1)).count_ones()

@@ -1,10 +1,20 @@
-// Lines and pages, and how a run of bytes falls across them.
+// Lines, pages and groups of pages, and how a run of bytes falls across them.
 
 pub const line_size = 64
 pub const lines_per_page = 64
 pub const page_size = line_size * lines_per_page
+pub const pages_per_group = 64
+pub const lines_per_group = lines_per_page * pages_per_group
+pub const group_size = page_size * pages_per_group
 
 pub type Line = [u8; line_size]
+
+// A set of a group's lines, as a bitmap for each page.
+pub type Bitmaps = [u64; pages_per_group]
+
+pub const no_lines = [u64(0); pages_per_group]
+
+pub fn count_lines(bitmaps: [u64]) -> Size { bitmaps.sum(bitmap => bitmap.count_ones()) }
 
 // Makes a whole line, with zeros for any part that's past the table's end.
 pub inline fn padded(bytes: [u8]) -> Line {

@@ -1,8 +1,10 @@
 // What a scenario sees: its changes over one version of the base.
 import ./base { Base, Version }
-import ./layer { Layer, pages_per_group }
+import ./layer { Layer }
 import ./packed { all_positions, is_set, positions }
-import ./units { differ, line_size, lines_per_page, lines_touched, padded, page_size, pieces }
+import ./units {
+  differ, line_size, lines_per_page, lines_touched, padded, page_size, pages_per_group, pieces,
+}
 
 pub data View { base: read Base, version: Version, changes: read Layer }
 
@@ -42,15 +44,16 @@ fn View.read_in_page(self, at: Size, edit out: [u8]) {
 // Copies the wanted lines that a layer has, and takes them out of `wanted`. `out` stands for the
 // table's bytes from `at` on, within one page.
 fn copy_lines(source: Layer, at: Size, edit out: [u8], edit wanted: u64) {
-  lines = source.page(at / page_size) else return
-  for position in positions(lines.bitmap & wanted) {
-    line = lines.item(position)
+  page = at / page_size
+  held = source.line_bitmap(page)
+  for position in positions(held & wanted) {
+    line = source.line(page * lines_per_page + position) else panic("its bit is set")
     start = position * line_size - at % page_size
     (low, high) = (max(start, 0), min(start + line_size, out.size))
     out[low..high].copy_from(line[low - start..high - start])
   }
 
-  wanted &= ~lines.bitmap
+  wanted &= ~held
 }
 
 // Whether the newest base has changed a line to something that this view doesn't have.

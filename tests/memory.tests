@@ -43,11 +43,11 @@ test "an apply keeps old lines and not old pages, and only while a scenario star
   var table = Table.new(List.filled(size, u8(0)))
   (applied, other) = (table.start(), table.start())
   for page in 0..100 { table.write(applied, page * 4096, "x") }
-  expect table.usage(applied) == Usage { overlay_pages: 100, overlay_lines: 100, index_bytes: 3264 }
+  expect table.usage(applied) == Usage { overlay_pages: 100, overlay_lines: 100, index_bytes: 3296 }
 
   table.apply(applied)
   table.discard(applied)
-  expect table.memory().history_bytes == 100 * 64 + 3264 + 72 + 100 * 8
+  expect table.memory().history_bytes == 100 * 64 + 3296 + 72 + 100 * 8
   table.discard(other)
   expect table.memory()
     == Memory { base_bytes: size, scenario_bytes: 0, history_bytes: 0, roster_bytes: 160 }

@@ -1,6 +1,7 @@
 // Takes the same steps in a Table and in the plain version, and compares all that they show.
-import line_overlays { Conflict, Density, Scenario, Table }
+import line_overlays { Conflict, Density, Scenario, Table, Usage }
 import random
+import sim
 import ./plain { Model, differing_lines }
 
 // `scenarios` is in the same order as the plain version's.
@@ -34,6 +35,7 @@ fn Pair.step(edit self) {
       @plain.scenarios.remove(index)
     }
     3..=5 => @apply(index)
+    6..=8 => @update(index)
     else => @write(index)
   }
 }
@@ -75,6 +77,56 @@ fn Pair.write(edit self, index: Int) {
   @plain.write(index, at, bytes)
 }
 
+// Alters many numbers. Each is left as it is, restored, or given one of a few values.
+fn Pair.update(edit self, index: Int) {
+  offsets = @many_offsets()
+  var before = List<u64>(), after = List<u64>()
+  for at in offsets {
+    copies = @plain.scenarios[index]
+    before.push(copies.bytes.load_le64(at))
+    value = match @rng.below(8) {
+      0 => copies.bytes.load_le64(at)
+      1 | 2 => copies.original.load_le64(at)
+      else => u64(@rng.below(3))
+    }
+
+    after.push(value)
+    @plain.write(index, at, value.le_bytes())
+  }
+
+  var calls = 0
+  @table.update_u64s(@scenarios[index], offsets, (i, value) => {
+    expect i == calls and value == before[i]
+    calls += 1
+    after[i]
+  })
+
+  expect calls == offsets.size
+}
+
+// Picks from the first few lines of each page in a range, so that offsets repeat and batches meet.
+fn Pair.many_offsets(edit self) -> List<Int> {
+  pages = @plain.base.size.ceil_div(4096)
+  first = @rng.below(2) * @rng.below(pages)
+  (per_page, lines) = [(1, 1), (1, 64), (3, 2), (3, 64), (6, 4)][@rng.below(5)]
+  var offsets = List<Int>()
+  for page in first..min(first + 80, pages) {
+    for _ in 0..@rng.below(per_page + 2) {
+      at = page * 4096 + @rng.below(lines) * 64 + @rng.below(2) * 53
+      if at + 8 <= @plain.base.size { offsets.push(at) }
+    }
+  }
+
+  match @rng.below(6) {
+    0 => @rng.shuffle(edit offsets)
+    1 => offsets += offsets.reversed()
+    2 => offsets.insert(@rng.below(offsets.size + 1), 60)  // This number lies across two lines.
+    else => {}
+  }
+
+  offsets
+}
+
 fn Pair.expect_agreement(self) {
   expect @table.base_bytes() == @plain.base
   for index in 0..@scenarios.size {
@@ -83,8 +135,27 @@ fn Pair.expect_agreement(self) {
   }
 
   memory = @table.memory()
-  expect memory.history_bytes == @plain.history_bytes()
+  (history, kept) = (line_overlays.history_usage(@table), @plain.history())
+  expect history.size == kept.size
+  for i, usage in history { @expect_account_of(kept[i], usage) }
+  expect memory.history_bytes == history.sum(usage => usage.bytes()) + @plain.history_overhead()
   expect memory.scenario_bytes == @scenarios.sum(scenario => @table.usage(scenario).bytes())
+
+  var twin = Table.new([])
+  expect sim.bytes_allocated(() => { twin = copy @table }) == memory.bytes()
+  expect twin.memory() == memory
+}
+
+// The index's size depends on which pages are on sheets. Here it has to fit README.md's prices, and
+// the copy above shows that it's exact.
+fn Pair.expect_account_of(self, lines: Set<Int>, usage: Usage) {
+  pages = Set.of(lines.map(line => line / 64))
+  groups = Set.of(pages.map(page => page / 64))
+  expect usage.overlay_pages + usage.full_pages == pages.size
+  expect usage.bytes() == 64 * lines.size + usage.index_bytes
+  page_bytes = usage.index_bytes - 48 * @plain.base.size.ceil_div(256 * 1024)
+  if pages.size == 0 or @plain.base.size <= 15 * 4096 { expect page_bytes == 32 * pages.size }
+  expect page_bytes <= 32 * pages.size + 640 * groups.size
 }
 
 fn Pair.expect_same_bytes(self, index: Int) {
@@ -123,7 +194,7 @@ fn Pair.expect_same_pages(self, index: Int) {
 
   usage = @table.usage(@scenarios[index])
   expect usage.full_pages == copies.full_pages.size and usage.overlay_pages == overlay_pages
-  expect usage.bytes() == @plain.cost_of(held)
+  @expect_account_of(held, usage)
 }
 
 test "a small table agrees with the plain version after every step" (
@@ -143,6 +214,14 @@ test "a table of several groups of pages agrees through a long run" {
   var pair = Pair.new(128 * 4096 + 70, max_lines, u32(max_lines))
   for _ in 0..10 {
     for _ in 0..100 { pair.step() }
+    pair.expect_agreement()
+  }
+}
+
+test "a table that's large enough for sheets agrees with the plain version" (seed: u32, tail: u8) {
+  var pair = Pair.new(90 * 4096 + Int(tail), [1, 3, 5, 48][seed % 4], seed)
+  for _ in 0..2 {
+    for _ in 0..15 { pair.step() }
     pair.expect_agreement()
   }
 }

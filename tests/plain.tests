@@ -35,7 +35,11 @@ pub fn Model.start(edit self) {
 pub fn Model.write(edit self, index: Int, at: Int, bytes: [u8]) {
   edit scenario = @scenarios[index]
   scenario.bytes[at..at + bytes.size].copy_from(bytes)
-  for page, lines in scenario.changed_lines().group_by(line => line / 64) {
+  for page in at / 4096..(at + bytes.size).ceil_div(4096) {
+    lines = differing_lines(
+      scenario.original.chunk_up_to(page, 4096),
+      scenario.bytes.chunk_up_to(page, 4096),
+    )
     if lines.size > @max_lines { scenario.full_pages.add(page) }
   }
 }
@@ -62,20 +66,15 @@ pub fn Model.apply(edit self, index: Int) {
   @applies.push(differing_lines(before, @base))
 }
 
-// README.md's price for holding these lines.
-pub fn Model.cost_of(self, lines: Set<Int>) -> Int {
-  pages = Set.of(lines.map(line => line / 64))
-  64 * lines.size + 32 * pages.size + 32 * @base.size.ceil_div(256 * 1024)
-}
-
 // Each old base that's in use keeps the lines that were altered before the next one that's in use.
-pub fn Model.history_bytes(self) -> Int {
+pub fn Model.history(self) -> List<Set<Int>> {
   var marks = (@scenarios.map(scenario => scenario.applies_before) + [@applies.size]).sorted()
   marks.dedup()
-  var total = if marks.size > 1 { 8 * @base.size.ceil_div(4096) } else { 0 }
-  for i in 1..marks.size {
-    total += 72 + @cost_of(Set.of(@applies[marks[i - 1]..marks[i]].flatten()))
-  }
+  List.filled_by(marks.size - 1, i => Set.of(@applies[marks[i]..marks[i + 1]].flatten()))
+}
 
-  total
+// README.md's price for history, apart from each old base's lines and their index.
+pub fn Model.history_overhead(self) -> Int {
+  old_bases = @history().size
+  if old_bases == 0 { 0 } else { 72 * old_bases + 8 * @base.size.ceil_div(4096) }
 }

@@ -88,3 +88,24 @@ test "a batch with one bad offset changes nothing" {
   expect table.update_u64s(scenario, [0, 93], (_, _) => 1) fails OutOfRange { at: 93, .. }
   expect table.changed_lines(scenario) == []
 }
+
+test "a batch that restores or doesn't alter its numbers records nothing" {
+  var table = Table.new(dots(100 * 4096))
+  scenario = table.start()
+  empty = table.usage(scenario)
+  offsets = List.filled_by(100, page => page * 4096)
+  table.update_u64s(scenario, offsets, (_, value) => value)
+  expect table.usage(scenario) == empty
+  table.update_u64s(scenario, offsets + offsets, (_, value) => ~value)
+  expect table.usage(scenario) == empty
+  for _ in 0..2 { table.update_u64s(scenario, offsets, (_, value) => ~value) }
+  expect table.usage(scenario) == empty
+}
+
+test "a batch judges the density after each number" {
+  var table = Table.new(dots(64 * 4096), max_overlay_lines: 1)
+  scenario = table.start()
+  others = List.filled_by(62, page => (page + 2) * 4096)
+  table.update_u64s(scenario, [0, 0, 64, 4096, 4160, 4096] + others, (_, value) => ~value)
+  expect table.page_state(scenario, 0) == :overlay(1) and table.page_state(scenario, 4096) == :full
+}
