@@ -117,7 +117,7 @@ pub fn Table.read_into(self, scenario: Scenario, at: Int, edit out: [u8])
 }
 
 // Changes what one scenario sees from offset `at` on.
-pub fn Table.write(edit self, scenario: Scenario, at: Int, bytes: [u8])
+pub inline fn Table.write(edit self, scenario: Scenario, at: Int, bytes: [u8])
     fails UnknownScenario | OutOfRange {
   @check_range(at, bytes.size)
   edit state = @scenarios.get(scenario) else fail UnknownScenario {}
@@ -126,7 +126,8 @@ pub fn Table.write(edit self, scenario: Scenario, at: Int, bytes: [u8])
 }
 
 // Numbers are 8 bytes in little-endian order, and may begin at any offset.
-pub fn Table.read_u64(self, scenario: Scenario, at: Int) -> u64 fails UnknownScenario | OutOfRange {
+pub inline fn Table.read_u64(self, scenario: Scenario, at: Int) -> u64
+    fails UnknownScenario | OutOfRange {
   @check_range(at, 8)
   @view(scenario).read_u64(at)
 }
@@ -136,7 +137,8 @@ pub fn Table.write_u64(edit self, scenario: Scenario, at: Int, value: u64)
   @write(scenario, at, value.le_bytes())
 }
 
-pub fn Table.read_f64(self, scenario: Scenario, at: Int) -> F64 fails UnknownScenario | OutOfRange {
+pub inline fn Table.read_f64(self, scenario: Scenario, at: Int) -> F64
+    fails UnknownScenario | OutOfRange {
   F64.from_bits(@read_u64(scenario, at))
 }
 
@@ -222,15 +224,15 @@ pub fn Table.memory(self) -> Memory {
   }
 }
 
-fn Table.state(self, scenario: Scenario) -> read State {
+inline fn Table.state(self, scenario: Scenario) -> read State {
   @scenarios.get(scenario) else fail UnknownScenario {}
 }
 
-fn Table.view(self, scenario: Scenario) -> View {
+inline fn Table.view(self, scenario: Scenario) -> View {
   state = @state(scenario)
   View { base: @base, version: state.version, changes: state.changes }
 }
 
-fn Table.check_range(self, at: Int, size: Int) {
+inline fn Table.check_range(self, at: Int, size: Int) {
   if at < 0 or size < 0 or at > @size() - size { fail OutOfRange { at, size, table_size: @size() } }
 }

@@ -3,6 +3,7 @@
 // A scenario may change nearly every page, so keeping old pages would copy the table at each apply.
 // An earlier version keeps just the lines that were replaced between it and the next version that's
 // in use, and reads the others from that one.
+import hint
 import ./layer { Layer }
 import ./packed { bit, is_set }
 import ./units { line_size, lines_per_page, padded, page_size }
@@ -69,16 +70,32 @@ fn Base.past_index(self, version: Version) -> Int {
   @past.partition_point(past => past.version < version)
 }
 
+// Whether a version that's held is known to have the same line as the newest.
+pub inline fn Base.is_current(self, version: Version, number: Size) -> Bool {
+  version == @newest or not is_set(@ever_replaced[number / lines_per_page], number % lines_per_page)
+}
+
 // A line of a version that's held. Past the table's end, its bytes are either missing or zero.
 pub inline fn Base.line(self, version: Version, number: Size) -> [u8] {
-  if version != @newest
-      and is_set(@ever_replaced[number / lines_per_page], number % lines_per_page) {
-    for past in @since(version) {
-      if past.replaced.line(number) is some(line) { return line }
-    }
+  if @is_current(version, number) { @newest_line(number) } else { @search_past(version, number) }
+}
+
+inline fn Base.newest_line(self, number: Size) -> [u8] {
+  at = number * line_size
+  if at + line_size <= @bytes.size {
+    @bytes[at..at + line_size]
+  } else {
+    @bytes[min(at, @bytes.size)..]
+  }
+}
+
+fn Base.search_past(self, version: Version, number: Size) -> [u8] {
+  hint.no_inline()
+  for past in @since(version) {
+    if past.replaced.line(number) is some(line) { return line }
   }
 
-  @bytes[min(number * line_size, @bytes.size)..].first_items(line_size)
+  @newest_line(number)
 }
 
 // Starts loading a line of the newest version. It may straddle two of the processor's own lines.

@@ -113,7 +113,7 @@ inline fn Marks.update(
   page = at / page_size - @first_page
   if @touched[page] == 0 {
     value = read_number(writer, changes, at)
-    writer.write(edit changes, at, change(value).le_bytes())
+    writer.write_loose(edit changes, at, change(value).le_bytes())
     return
   }
 

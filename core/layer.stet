@@ -3,6 +3,7 @@
 // Each group of pages may have a sheet, which holds many pages' overlays together. Any other page
 // with lines is loose, which means that its overlay has an allocation of its own. A page leaves its
 // sheet for any change that the sheet can't make cheaply.
+import hint
 import ./overlay { Density, Overlay }
 import ./packed { Packed, Position, bit, is_set, positions }
 import ./sheet { Sheet }
@@ -15,7 +16,7 @@ import ./units {
 // against the heap.
 const overlay_header_size = 32
 const group_header_size = 48
-const sheet_header_size = 672
+const sheet_header_size = 680
 
 // With fewer pages, a sheet takes more memory than loose pages and the allocator's overhead on
 // them.
@@ -37,7 +38,7 @@ pub data Usage {
   overlay_pages: Size = 0,  // Pages that hold just their changed lines.
   overlay_lines: Size = 0,  // The lines in those pages.
   full_pages: Size = 0,
-  index_bytes: Size = 0,  // The bitmaps and list headers that lead to a line.
+  index_bytes: Size = 0,  // The bitmaps and headers that lead to a line, and any room for more.
 }
 
 pub fn Usage.bytes(self) -> Int {
@@ -58,9 +59,9 @@ fn Usage.count_page(edit self, lines: Size, sign: Int) {
 
 // The same for a sheet, which never has a full page.
 fn Usage.count_sheet(edit self, sheet: Sheet, sign: Int) {
-  @index_bytes += sign * sheet_header_size
+  @index_bytes += sign * (sheet_header_size + sheet.room() * line_size)
   @overlay_pages += sign * sheet.pages.count_ones()
-  @overlay_lines += sign * sheet.size()
+  @overlay_lines += sign * sheet.size
 }
 
 // An empty layer, for a table of so many bytes.
@@ -105,6 +106,63 @@ fn Group.sheet_pages(self) -> u64 { @sheet?.pages else 0 }
 inline fn Group.line(self, page: Position, position: Position) -> [u8]? {
   if @sheet is some(sheet) and sheet.has(page, position) { return sheet.line(page, position)[..] }
   (try (try @loose.get(page)).get(position))[..]
+}
+
+// This is `line(number) is none`, in fewer instructions.
+pub inline fn Layer.lacks(self, number: Size) -> Bool {
+  (page, position) = (number / lines_per_page % pages_per_group, number % lines_per_page)
+  group = @groups[number / lines_per_group]
+  if group.sheet is some(sheet) and sheet.has(page, position) { return false }
+  not group.loose.has(page) or not group.loose.item(page).has(position)
+}
+
+// Writes bytes in a line and returns true, if the line is on a sheet or can go at the end of one.
+// It then starts as `original`, and its page is left with at most `max_lines`.
+pub inline fn Layer.write_on_sheet(
+  edit self,
+  at: Size,
+  bytes: [u8],
+  original: [u8],
+  max_lines: Density,
+) -> Bool {
+  (page, position, offset) =
+    (at / page_size % pages_per_group, at / line_size % lines_per_page, at % line_size)
+  if @groups[at / group_size].sheet is none
+      and (max_lines == 0 or not @open_sheet(at / group_size)) {
+    return false
+  }
+
+  edit group = @groups[at / group_size]
+  edit sheet = group.sheet else panic("it was opened above")
+  if sheet.has(page, position) {
+    sheet.line(page, position)[offset..offset + bytes.size].copy_from(bytes)
+    return true
+  }
+
+  count = sheet.bitmaps[page].count_ones()
+  if count >= max_lines or not sheet.ends_by(page) or group.loose.has(page) { return false }
+  room = sheet.room()
+  sheet.append(page, position, original)[offset..offset + bytes.size].copy_from(bytes)
+  @usage.overlay_pages += Int(count == 0)
+  @usage.overlay_lines += 1
+  @usage.index_bytes += (sheet.room() - room) * line_size
+  true
+}
+
+// Gives an untouched group an empty sheet and returns true, if the group before it has enough pages
+// for one. Writes that go through the table in order will fill it, and are done with that group.
+fn Layer.open_sheet(edit self, group: Size) -> Bool {
+  hint.no_inline()
+  if group == 0 or @page_bitmap(group) != 0 { return false }
+  if @page_bitmap(group - 1).count_ones() < min_sheet_pages { return false }
+  if edit @groups[group - 1].sheet is some(finished) and finished.room() > 0 {
+    @usage.index_bytes -= finished.room() * line_size
+    finished.trim()
+  }
+
+  @groups[group].sheet = Box.of(Sheet.new())
+  @usage.index_bytes += sheet_header_size
+  true
 }
 
 // Makes any change to a page, which is loose afterward.
@@ -175,7 +233,7 @@ pub inline fn Layer.widen_sheet(
   if (pages | group.sheet_pages()).count_ones() < min_sheet_pages { return 0 }
   first = number * lines_per_group
   widened = if group.sheet is some(sheet) {
-    if sheet.size() > max_copies_per_line * added { return 0 }
+    if sheet.size > max_copies_per_line * added { return 0 }
     Sheet.of(bitmaps, (page, position) => {
       if sheet.has(page, position) { return sheet.line(page, position) }
       make(first + page * lines_per_page + position)
@@ -200,7 +258,7 @@ pub fn Layer.narrow_sheet(edit self, number: Size, dropped: Bitmaps) {
 fn Layer.replace_sheet(edit self, number: Size, take sheet: Sheet) {
   edit group = @groups[number]
   if group.sheet.take() is some(replaced) { @usage.count_sheet(replaced, -1) }
-  if sheet.size() == 0 { return }
+  if sheet.size == 0 { return }
   @usage.count_sheet(sheet, 1)
   group.sheet = Box.of(sheet)
 }

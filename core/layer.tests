@@ -54,8 +54,8 @@ test "a sheet is made for enough pages, and takes from the heap what the account
   var layer = Layer.new(two_groups), widened: u64 = 0
   expect layer.widen(15, 0b101) == 0 and layer == Layer.new(two_groups)
   allocated = sim.bytes_allocated(() => { widened = layer.widen(16, 0b101) })
-  expect widened == 0xffff and allocated == 672 + 32 * 64
-  expect layer.usage == Usage { overlay_pages: 16, overlay_lines: 32, index_bytes: 96 + 672 }
+  expect widened == 0xffff and allocated == 680 + 32 * 64
+  expect layer.usage == Usage { overlay_pages: 16, overlay_lines: 32, index_bytes: 96 + 680 }
   expect (try layer.line(79 * 64 + 2))[0] == 79 and layer.line(79 * 64 + 1) is none
 }
 
@@ -72,8 +72,42 @@ test "pages leave a sheet one at a time at first, and then all together" {
   _ = layer.widen(20, 0b1)
   for count in 1..=5 {
     layer.put(64 + count, 1, 0)
-    expect layer.usage.index_bytes == 96 + if count < 5 { 672 + 32 * count } else { 32 * 20 }
+    expect layer.usage.index_bytes == 96 + if count < 5 { 680 + 32 * count } else { 32 * 20 }
     expect layer.usage.overlay_pages == 20 and layer.usage.overlay_lines == 20 + count
     for page in 64..84 { expect (try layer.line(page * 64))[0] == page }
+  }
+}
+
+// Writes a byte at the start of a line of zeros, at a density of 2.
+fn Layer.mark(edit self, page: Size, position: packed.Position) -> Bool {
+  @write_on_sheet(page * page_size + position * line_size, [1], units.blank_line, 2)
+}
+
+test "a write opens a sheet only after a group that's well filled" {
+  var layer = Layer.new(two_groups)
+  for page in 0..16 {
+    expect not layer.mark(page, 0) and not layer.mark(64, 0)
+    layer.put(page, 0, 1)
+  }
+
+  expect layer.mark(64, 0)
+}
+
+test "a sheet takes new lines only at its end, and only up to the density" {
+  var layer = Layer.new(two_groups)
+  _ = layer.widen(20, 0b10)
+  layer.put(90, 0, 1)
+  expect layer.mark(70, 1) and not layer.mark(70, 0) and not layer.mark(90, 1)
+  expect layer.mark(83, 0) and not layer.mark(83, 2) and layer.mark(127, 63)
+  expect layer.usage.overlay_pages == 22 and layer.usage.overlay_lines == 23
+  expect (try layer.line(83 * 64))[..2] == [1, 0] and (try layer.line(83 * 64 + 1))[..2] == [83, 83]
+}
+
+test "a sheet's room is counted, and is given up when writes move on to the next group" {
+  var layer = Layer.new(3 * group_size)
+  _ = layer.widen(20, 0b1)
+  for page in [84, 128] {
+    expect layer.mark(page, 0)
+    expect layer.usage.index_bytes == 3 * 48 + page / 64 * 680 + 15 * 64
   }
 }

@@ -9,6 +9,8 @@ pub const group_size = page_size * pages_per_group
 
 pub type Line = [u8; line_size]
 
+pub const blank_line = [u8(0); line_size]
+
 // A set of a group's lines, as a bitmap for each page.
 pub type Bitmaps = [u64; pages_per_group]
 

@@ -1,8 +1,9 @@
 // Writes to a scenario's changes.
+import hint
 import ./base { Base, Version }
 import ./layer { Layer }
 import ./overlay { Density }
-import ./units { Line, lines_per_page, padded, page_size, pieces }
+import ./units { Line, line_size, lines_per_page, padded, page_size, pieces }
 
 // What a write has to know besides the changes: the base that they lie over, and the density.
 pub data Writer { base: read Base, version: Version, max_lines: Density }
@@ -10,7 +11,24 @@ pub data Writer { base: read Base, version: Version, max_lines: Density }
 // A line of the base that the scenario started from.
 pub inline fn Writer.original(self, number: Size) -> Line { padded(@base.line(@version, number)) }
 
-pub fn Writer.write(self, edit changes: Layer, at: Size, bytes: [u8]) {
+pub inline fn Writer.write(self, edit changes: Layer, at: Size, bytes: [u8]) {
+  offset = at % line_size
+  if 0 < bytes.size <= line_size - offset {
+    // Only bytes that match the original can restore a line, which a sheet couldn't let go of.
+    original = @base.line(@version, at / line_size)
+    if original[offset..offset + bytes.size] == bytes {
+      if changes.lacks(at / line_size) { return }
+    } else if changes.write_on_sheet(at, bytes, original, @max_lines) {
+      return
+    }
+  }
+
+  @write_loose(edit changes, at, bytes)
+}
+
+// Makes any write, and leaves the pages that it touches loose.
+pub fn Writer.write_loose(self, edit changes: Layer, at: Size, bytes: [u8]) {
+  hint.no_inline()
   for piece in pieces(at, bytes.size, page_size) {
     first_line = piece.number * lines_per_page
     part = bytes[piece.start..piece.end()]

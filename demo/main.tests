@@ -5,7 +5,7 @@ test "the flood's reserves stay as they were when inflation is applied" {
   code = with Console = edit stdout, Log = FakeLog.new() { main() }
   expect code == 0
   expect stdout.out.utf8_lossy() == """
-    inflation: reserves of 250000, in 75,520 bytes
+    inflation: reserves of 250000, in 75,648 bytes
     flood: reserves of 215000, in 1,056 bytes
     calm: reserves of 200000, in 768 bytes
     flood and calm differ in lines [0, 64, 128]

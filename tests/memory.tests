@@ -43,7 +43,10 @@ test "an apply keeps old lines and not old pages, and only while a scenario star
   var table = Table.new(List.filled(size, u8(0)))
   (applied, other) = (table.start(), table.start())
   for page in 0..100 { table.write(applied, page * 4096, "x") }
-  expect table.usage(applied) == Usage { overlay_pages: 100, overlay_lines: 100, index_bytes: 3296 }
+
+  // The first group's pages are loose, and the second's are on a sheet with room for 12 more lines.
+  index_bytes = 2 * 48 + 64 * 32 + 680 + 12 * 64
+  expect table.usage(applied) == Usage { overlay_pages: 100, overlay_lines: 100, index_bytes }
 
   table.apply(applied)
   table.discard(applied)

@@ -77,7 +77,8 @@ fn Pair.write(edit self, index: Int) {
   @plain.write(index, at, bytes)
 }
 
-// Alters many numbers. Each is left as it is, restored, or given one of a few values.
+// Alters many numbers, in a batch or singly. Each is left alone, restored, or given one of a few
+// values.
 fn Pair.update(edit self, index: Int) {
   offsets = @many_offsets()
   var before = List<u64>(), after = List<u64>()
@@ -92,6 +93,15 @@ fn Pair.update(edit self, index: Int) {
 
     after.push(value)
     @plain.write(index, at, value.le_bytes())
+  }
+
+  if @rng.below(3) == 0 {
+    for i, at in offsets {
+      expect @table.read_u64(@scenarios[index], at) == before[i]
+      @table.write_u64(@scenarios[index], at, after[i])
+    }
+
+    return
   }
 
   var calls = 0
@@ -155,7 +165,7 @@ fn Pair.expect_account_of(self, lines: Set<Int>, usage: Usage) {
   expect usage.bytes() == 64 * lines.size + usage.index_bytes
   page_bytes = usage.index_bytes - 48 * @plain.base.size.ceil_div(256 * 1024)
   if pages.size == 0 or @plain.base.size <= 15 * 4096 { expect page_bytes == 32 * pages.size }
-  expect page_bytes <= 32 * pages.size + 640 * groups.size
+  expect page_bytes <= 32 * pages.size + (648 + 16 * 64) * groups.size + 8 * lines.size
 }
 
 fn Pair.expect_same_bytes(self, index: Int) {
