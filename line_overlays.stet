@@ -5,11 +5,12 @@ pub module
 
 import ./core/base { Base, Version }
 import ./core/batch
+import ./core/comparison { differences }
 import ./core/layer { Layer }
 import ./core/overlay
 import ./core/roster { Roster }
 import ./core/units { lines_per_page }
-import ./core/view { View, differences }
+import ./core/view { View }
 import ./core/writer { Writer }
 
 pub const line_size = units.line_size

@@ -5,8 +5,11 @@
 // in use, and reads the others from that one.
 import hint
 import ./layer { Layer }
-import ./packed { bit, is_set }
-import ./units { line_size, lines_per_page, padded, page_size }
+import ./packed { Position, is_set }
+import ./units {
+  Bitmaps, Line, bitmaps_by, differ, is_empty, line_number, line_size, lines_per_group,
+  lines_per_page, no_lines, padded, pages_per_group,
+}
 
 pub type Version = Int
 
@@ -19,18 +22,31 @@ pub type Base {
   users: Size,       // The scenarios that started from the newest version.
   past: List<Past>,  // Oldest first.
 
-  // For each page, the lines that some past version may hold, so that a read of any other line
-  // needn't search them all. It's empty while `past` is.
-  ever_replaced: List<u64>,
+  traces: List<Trace>,  // One for each group of pages, or none while `past` is empty.
+}
+
+// What's known about a group's lines without searching the past versions.
+type Trace {
+  // The lines that some past version may hold.
+  replaced: Bitmaps,
+
+  // The lines that may have gone back to bytes that a past version holds. Every copy of any other
+  // line is different, so a comparison needn't read them.
+  recurring: Bitmaps,
 }
 
 pub data Past { version: Version, users: Size, replaced: Layer }
 
-// The size of a Past. tests/memory.tests checks it against the heap.
+// The sizes of a Past and a Trace. tests/memory.tests checks them against the heap.
 const past_size = 72
+const trace_size = 1024
+
+// With more past versions, an apply takes a line that's replaced again for a recurring one, so that
+// its time doesn't grow with their number.
+const max_checked_versions = 64
 
 pub fn Base.new(take bytes: List<u8>) -> Base {
-  Base { bytes, newest: 0, users: 0, past: [], ever_replaced: [] }
+  Base { bytes, newest: 0, users: 0, past: [], traces: [] }
 }
 
 // Keeps the newest version readable until it's released.
@@ -53,7 +69,7 @@ pub fn Base.release(edit self, version: Version) {
   unused = @past.remove(index)
   @past.shrink_to_fit()
   if index > 0 { @past[index - 1].replaced.add_missing(take unused.replaced) }
-  if @past.is_empty() { @ever_replaced = [] }
+  if @past.is_empty() { @traces = [] }
 }
 
 // The past versions that a reader of `version` has to look through, in order.
@@ -72,7 +88,18 @@ fn Base.past_index(self, version: Version) -> Int {
 
 // Whether a version that's held is known to have the same line as the newest.
 pub inline fn Base.is_current(self, version: Version, number: Size) -> Bool {
-  version == @newest or not is_set(@ever_replaced[number / lines_per_page], number % lines_per_page)
+  version == @newest
+    or not is_set(@replaced_in_page(number / lines_per_page), number % lines_per_page)
+}
+
+// The lines of a page that some past version may hold. There has to be a past version.
+pub inline fn Base.replaced_in_page(self, page: Size) -> u64 {
+  @traces[page / pages_per_group].replaced[page % pages_per_group]
+}
+
+// The lines of a group that may be the same in two versions, though they were replaced in between.
+pub inline fn Base.recurring(self, group: Size) -> Bitmaps {
+  @traces.get(group)?.recurring else no_lines
 }
 
 // A line of a version that's held. Past the table's end, its bytes are either missing or zero.
@@ -80,13 +107,13 @@ pub inline fn Base.line(self, version: Version, number: Size) -> [u8] {
   if @is_current(version, number) { @newest_line(number) } else { @search_past(version, number) }
 }
 
-inline fn Base.newest_line(self, number: Size) -> [u8] {
+pub inline fn Base.newest_line(self, number: Size) -> [u8] { line_of(@bytes, number) }
+
+inline fn line_of(bytes: [u8], number: Size) -> [u8] {
   at = number * line_size
-  if at + line_size <= @bytes.size {
-    @bytes[at..at + line_size]
-  } else {
-    @bytes[min(at, @bytes.size)..]
-  }
+  if at + line_size <= bytes.size { return bytes[at..at + line_size] }
+  hint.cold_path()
+  bytes[min(at, bytes.size)..]
 }
 
 fn Base.search_past(self, version: Version, number: Size) -> [u8] {
@@ -104,11 +131,36 @@ pub inline fn Base.prefetch(self, number: Size) {
   @bytes.prefetch(number * line_size + line_size - 1)
 }
 
-// Makes a new version, in which the lines with these numbers come from `changes`.
+// Visits the wanted lines of a group that a version reads from the past, in no particular order,
+// and returns the others. That's quicker than a search for each.
+pub inline fn Base.each_past_line(
+  self,
+  version: Version,
+  group: Size,
+  wanted: Bitmaps,
+  visit: fn(Position, Position, Line),
+) -> Bitmaps {
+  if version == @newest { return wanted }
+  var sought = bitmaps_by(page => wanted[page] & @traces[group].replaced[page])
+  var found = copy no_lines
+  for past in @since(version) {
+    if past.replaced.page_bitmap(group) == 0 { continue }
+    if is_empty(sought) { break }
+    past.replaced.prefetch(group + 1)
+    past.replaced.each_line(group, sought, visit)
+    past.replaced.add_bitmaps(group, edit found)
+    for page in 0..pages_per_group { sought[page] &= ~found[page] }
+  }
+
+  bitmaps_by(page => wanted[page] & ~found[page])
+}
+
+// Makes a new version, in which the lines with these numbers, in order, come from `changes`.
 pub fn Base.advance(edit self, changes: Layer, numbers: [Int]) {
   if @users > 0 {
     if @past.is_empty() {
-      @ever_replaced = List.filled(@bytes.size.ceil_div(page_size), u64(0))
+      @traces =
+        List.filled(changes.group_count(), Trace { replaced: no_lines, recurring: no_lines })
     }
 
     @past.reserve_exact(1)
@@ -117,20 +169,64 @@ pub fn Base.advance(edit self, changes: Layer, numbers: [Int]) {
 
   @newest += 1
   @users = 0
-  for i, number in numbers {
-    if numbers.get(i + lookahead) is some(later) { @prefetch(later) }
-    edit line = @bytes[number * line_size..].first_items(line_size)
-    replacement = (changes.line(number) else panic("the numbers are of changed lines"))[..line.size]
-    if line == replacement { continue }
-    if edit @past.last() is some(past) {
-      past.replaced.add_if_missing(number, padded(line))
-      @ever_replaced[number / lines_per_page] |= bit(number % lines_per_page)
-    }
-
-    line.copy_from(replacement)
+  for in_group in numbers.chunks_by(number => number / lines_per_group) {
+    @replace_lines(in_group[0] / lines_per_group, changes, in_group)
   }
 }
 
+simd fn Base.replace_lines(edit self, group: Size, changes: Layer, numbers: [Int]) {
+  for number in numbers { @prefetch(number) }
+  var altered = copy no_lines
+  for number in numbers {
+    is_altered = differ(padded(@newest_line(number)), changed_line(changes, number))
+    altered[number / lines_per_page % pages_per_group] |= u64(is_altered)
+      << (number % lines_per_page)
+  }
+
+  if not @past.is_empty() {
+    @trace(group, altered, changes)
+    edit kept = @past[@past.size - 1].replaced
+    held = kept.bitmaps(group)
+    kept.put_lines(
+      group,
+      bitmaps_by(page => altered[page] & ~held[page]),
+      number => padded(line_of(@bytes, number)),
+    )
+  }
+
+  changes.each_line(group, altered, (page, position, line) => {
+    at = line_number(group, page, position) * line_size
+    if at + line_size <= @bytes.size {
+      @bytes[at..at + line_size].copy_from(line)
+    } else {
+      @bytes[at..].copy_from(line[..@bytes.size - at])
+    }
+  })
+}
+
+// Records that lines are about to be replaced by those of `changes`.
+inline fn Base.trace(edit self, group: Size, altered: Bitmaps, changes: Layer) {
+  edit trace = @traces[group]
+  again = bitmaps_by(page => altered[page] & trace.replaced[page])
+  for page in 0..pages_per_group { trace.replaced[page] |= altered[page] }
+  if @past.size > max_checked_versions {
+    for page in 0..pages_per_group { trace.recurring[page] |= again[page] }
+    return
+  }
+
+  for past in @past {
+    past.replaced.prefetch(group + 1)
+    past.replaced.each_line(group, again, (page, position, line) => {
+      is_back = not differ(line, changed_line(changes, line_number(group, page, position)))
+      trace.recurring[page] |= u64(is_back) << position
+    })
+  }
+}
+
+inline fn changed_line(changes: Layer, number: Size) -> Line {
+  padded(changes.line(number) else panic("the numbers are of changed lines"))
+}
+
 pub fn Base.history_bytes(self) -> Int {
-  8 * @ever_replaced.size + @past.sum(past => past_size + past.replaced.usage.bytes())
+  trace_size * @traces.size + @past.sum(past => past_size + past.replaced.usage.bytes())
 }

@@ -1,7 +1,10 @@
 // Makes a version in which each of these lines is filled with one byte.
 fn Base.fill(edit self, numbers: [Int], byte: u8) {
   var changes = Layer.new(@bytes.size)
-  for number in numbers { changes.add_if_missing(number, [byte; 64]) }
+  for number in numbers {
+    changes.edit_page(0, (edit lines) => lines.put(number, [byte; 64]))
+  }
+
   @advance(changes, numbers)
 }
 
@@ -35,4 +38,16 @@ test "a version is kept until its last user releases it" {
   expect base.first_bytes(ours) == [0, 0, 0]
   base.release(ours)
   expect base.past.is_empty()
+}
+
+test "a line is marked as recurring only once it goes back to bytes that are still held" {
+  var base = Base.new(List.filled(130, u8(0)))
+  for byte in 1..=3 {
+    _ = base.hold()
+    base.fill([0, 1, 2], u8(byte))
+  }
+
+  expect base.recurring(0)[0] == 0
+  base.fill([1], each(0, 1, 2))
+  expect base.recurring(0)[0] == 0b10
 }

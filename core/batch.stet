@@ -3,24 +3,24 @@
 // Knowing all the offsets, it can put the lines that they touch on sheets first, and then alter the
 // numbers where they lie. A page that might pass the density is left to ordinary writes, since
 // whether it does depends on their order.
-import masks
 import ./base { lookahead }
 import ./layer { Layer, min_sheet_pages }
-import ./packed { bit, is_set, positions }
+import ./packed { bit, positions }
 import ./units {
-  differ, group_size, line_size, lines_per_page, no_lines, page_size, pages_per_group,
+  Bitmaps, bitmaps_by, differ, each_place, is_empty, line_number, padded, group_size, line_size,
+  lines_per_page, no_lines, page_size, pages_per_group,
 }
 import ./view { View }
 import ./writer { Writer }
 
-// Marks on the lines of the pages from `first_page` on.
+// Marks on the lines of the groups from `first_group` on.
 type Marks {
-  first_page: Size,
-  touched: List<u64>,
+  first_group: Size,
+  touched: List<Bitmaps>,
 
   // A new line that's altered once differs from the original, but these have to be compared with
   // it.
-  doubtful: List<u64>,
+  doubtful: List<Bitmaps>,
 }
 
 // Each offset has to have a whole number at it.
@@ -30,7 +30,7 @@ pub simd fn update(
   offsets: [Int],
   change: fn(Int, u64) -> u64,
 ) {
-  var marks = Marks { first_page: 0, touched: [], doubtful: [] }, start = 0
+  var marks = Marks { first_group: 0, touched: [], doubtful: [] }, start = 0
   while start < offsets.size {
     (end, first_group, last_group) = next_stretch(offsets, start)
     groups = last_group + 1 - first_group
@@ -70,18 +70,18 @@ inline fn next_stretch(offsets: [Int], start: Size) -> (Size, Size, Size) {
 
 // Marks the lines that the offsets touch. Returns false if a number lies across two lines.
 inline fn Marks.mark(edit self, offsets: [Int], first_group: Size, groups: Size) -> Bool {
-  @first_page = first_group * pages_per_group
+  @first_group = first_group
   @touched.clear()
-  @touched.grow_to(groups * pages_per_group, 0)
+  @touched.grow_to(groups, no_lines)
   @doubtful.clear()
-  @doubtful.grow_to(groups * pages_per_group, 0)
+  @doubtful.grow_to(groups, no_lines)
   for offset in offsets {
     at: Size = offset
     if at % line_size > line_size - 8 { return false }
-    page = at / page_size - @first_page
+    (index, page) = (at / group_size - first_group, at / page_size % pages_per_group)
     line = bit(at / line_size % lines_per_page)
-    @doubtful[page] |= @touched[page] & line
-    @touched[page] |= line
+    @doubtful[index][page] |= @touched[index][page] & line
+    @touched[index][page] |= line
   }
 
   true
@@ -89,17 +89,24 @@ inline fn Marks.mark(edit self, offsets: [Int], first_group: Size, groups: Size)
 
 // Puts the touched lines on sheets, and takes the marks off any page that has to do without.
 inline fn Marks.widen_sheets(edit self, writer: Writer, edit changes: Layer) {
-  for start in 0..@touched.size by pages_per_group {
-    group = (@first_page + start) / pages_per_group
-    edit touched = @touched[start..start + pages_per_group]
-    edit doubtful = @doubtful[start..start + pages_per_group]
-    for page in positions(changes.page_bitmap(group)) {
-      doubtful[page] |= touched[page] & changes.line_bitmap(group * pages_per_group + page)
-    }
+  for index in 0..@touched.size {
+    group = @first_group + index
+    edit touched = @touched[index]
+    held = changes.bitmaps(group)
+    widened = changes.widen_sheet(
+      group,
+      touched,
+      writer.max_lines,
+      number => padded(writer.base.newest_line(number)),
+    )
+    for page in positions(~widened) { (touched[page], @doubtful[index][page]) = (0, 0) }
+    for page in 0..pages_per_group { @doubtful[index][page] |= touched[page] & held[page] }
+    if writer.version == writer.base.newest { continue }
 
-    widened =
-      changes.widen_sheet(group, touched, writer.max_lines, number => writer.original(number))
-    for page in positions(~widened) { (touched[page], doubtful[page]) = (0, 0) }
+    added = bitmaps_by(page => touched[page] & ~held[page])
+    _ = writer.base.each_past_line(writer.version, group, added, (page, position, line) => {
+      changes.sheet_line(line_number(group, page, position)) = line
+    })
   }
 }
 
@@ -110,8 +117,8 @@ inline fn Marks.update(
   at: Size,
   change: fn(u64) -> u64,
 ) {
-  page = at / page_size - @first_page
-  if @touched[page] == 0 {
+  (index, page) = (at / group_size - @first_group, at / page_size % pages_per_group)
+  if @touched[index][page] == 0 {
     value = read_number(writer, changes, at)
     writer.write_loose(edit changes, at, change(value).le_bytes())
     return
@@ -121,25 +128,22 @@ inline fn Marks.update(
   before = line.load_le64(at % line_size)
   after = change(before)
   line.store_le64(at % line_size, after)
-  if after == before { @doubtful[page] |= bit(at / line_size % lines_per_page) }
+  if after == before {
+    @doubtful[index][page] |= bit(at / line_size % lines_per_page)
+  }
 }
 
 inline fn Marks.drop_restored_lines(self, writer: Writer, edit changes: Layer) {
-  for start in 0..@doubtful.size by pages_per_group {
-    doubtful = @doubtful[start..start + pages_per_group]
-    var restored = no_lines, is_any_restored = false
-    for page in positions(masks.bitmask_x64(page => doubtful[page] != 0)) {
-      for position in positions(doubtful[page]) {
-        number = (@first_page + start + page) * lines_per_page + position
-        if differ(changes.sheet_line(number), writer.original(number)) { continue }
-        restored[page] |= bit(position)
-        is_any_restored = true
-      }
-    }
+  for index, doubtful in @doubtful {
+    group = @first_group + index
+    var restored = copy no_lines
+    each_place(doubtful, (page, position) => {
+      number = line_number(group, page, position)
+      restored[page] |= u64(not differ(changes.sheet_line(number), writer.original(number)))
+        << position
+    })
 
-    if is_any_restored {
-      changes.narrow_sheet((@first_page + start) / pages_per_group, restored)
-    }
+    if not is_empty(restored) { changes.narrow_sheet(group, restored) }
   }
 }
 

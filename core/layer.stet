@@ -4,12 +4,13 @@
 // with lines is loose, which means that its overlay has an allocation of its own. A page leaves its
 // sheet for any change that the sheet can't make cheaply.
 import hint
+import masks
 import ./overlay { Density, Overlay }
 import ./packed { Packed, Position, bit, is_set, positions }
 import ./sheet { Sheet }
 import ./units {
-  Bitmaps, Line, group_size, line_size, lines_per_group, lines_per_page, no_lines, page_size,
-  pages_per_group,
+  Bitmaps, Line, bitmaps_by, line_number, padded, pages_of, group_size, line_size, lines_per_group,
+  lines_per_page, no_lines, page_size, pages_per_group,
 }
 
 // The sizes of an Overlay, a Group and a Sheet, without their lists' items. layer.tests checks them
@@ -85,6 +86,52 @@ pub inline fn Layer.line_bitmap(self, page: Size) -> u64 {
   group = @groups[page / pages_per_group]
   if group.loose.get(page % pages_per_group) is some(lines) { return lines.bitmap }
   if group.sheet is some(sheet) { sheet.bitmaps[page % pages_per_group] } else { 0 }
+}
+
+// Which lines of a group are here.
+pub inline fn Layer.bitmaps(self, group: Size) -> Bitmaps {
+  var bitmaps = copy no_lines
+  @add_bitmaps(group, edit bitmaps)
+  bitmaps
+}
+
+// Adds those to a set.
+pub inline fn Layer.add_bitmaps(self, group: Size, edit bitmaps: Bitmaps) {
+  if @groups[group].sheet is some(sheet) {
+    for page in 0..pages_per_group { bitmaps[page] |= sheet.bitmaps[page] }
+  }
+
+  loose = @groups[group].loose
+  for page in positions(loose.bitmap) { bitmaps[page] |= loose.item(page).bitmap }
+}
+
+// Starts loading a group's index, if there is such a group.
+pub inline fn Layer.prefetch(self, group: Size) {
+  if @groups.get(group)?.sheet is some(sheet) { sheet.prefetch() }
+}
+
+// Visits the wanted lines of a group that are here, by page and position, in no particular order.
+pub inline fn Layer.each_line(
+  self,
+  group: Size,
+  wanted: Bitmaps,
+  visit: fn(Position, Position, Line),
+) {
+  if @groups[group].sheet is some(sheet) {
+    for page in positions(masks.bitmask_x64(page => (wanted[page] & sheet.bitmaps[page]) != 0)) {
+      for position in positions(wanted[page] & sheet.bitmaps[page]) {
+        visit(page, position, sheet.line(page, position))
+      }
+    }
+  }
+
+  loose = @groups[group].loose
+  for page in positions(loose.bitmap) {
+    lines = loose.item(page)
+    for position in positions(wanted[page] & lines.bitmap) {
+      visit(page, position, lines.item(position))
+    }
+  }
 }
 
 // Finds a line by its number in the whole table.
@@ -209,12 +256,10 @@ fn Layer.loosen(edit self, page: Size) {
 pub inline fn Layer.widen_sheet(
   edit self,
   number: Size,
-  wanted: [u64],
+  wanted: Bitmaps,
   max_lines: Density,
   make: pure fn(Size) -> Line,
 ) -> u64 {
-  require wanted.size == pages_per_group
-
   group = @groups[number]
   held = group.sheet?.bitmaps else no_lines
   var bitmaps = copy held, pages: u64 = 0, added = 0
@@ -263,11 +308,23 @@ fn Layer.replace_sheet(edit self, number: Size, take sheet: Sheet) {
   group.sheet = Box.of(sheet)
 }
 
-pub fn Layer.add_if_missing(edit self, number: Size, line: Line) {
-  position = number % lines_per_page
-  @edit_page(number / lines_per_page, (edit lines) => {
-    if not lines.has(position) { lines.put(position, line) }
-  })
+// Puts a set of a group's lines in the layer, in place of any that it has. `make` supplies them by
+// their numbers.
+pub fn Layer.put_lines(edit self, group: Size, wanted: Bitmaps, make: pure fn(Size) -> Line) {
+  held = @bitmaps(group)
+  widened = @widen_sheet(group, wanted, lines_per_page - 1, make)
+  for page in positions(pages_of(wanted)) {
+    first = line_number(group, page, 0)
+    if is_set(widened, page) {
+      for position in positions(wanted[page] & held[page]) {
+        @sheet_line(first + position) = make(first + position)
+      }
+    } else {
+      @edit_page(group * pages_per_group + page, (edit lines) => {
+        for position in positions(wanted[page]) { lines.put(position, make(first + position)) }
+      })
+    }
+  }
 }
 
 // Takes each line of `other` that this layer doesn't have.
@@ -277,14 +334,9 @@ pub fn Layer.add_missing(edit self, take other: Layer) {
   if is_swapped { swap(edit self, edit other) }
 
   for group in 0..other.group_count() {
-    for page_position in positions(other.page_bitmap(group)) {
-      page = group * pages_per_group + page_position
-      @edit_page(page, (edit ours) => {
-        for position in positions(other.line_bitmap(page)) {
-          line = other.line(page * lines_per_page + position) else panic("its bit is set")
-          if is_swapped or not ours.has(position) { ours.put(position, units.padded(line)) }
-        }
-      })
-    }
+    if other.page_bitmap(group) == 0 { continue }
+    (ours, theirs) = (@bitmaps(group), other.bitmaps(group))
+    wanted = if is_swapped { theirs } else { bitmaps_by(page => theirs[page] & ~ours[page]) }
+    @put_lines(group, wanted, number => padded(other.line(number) else panic("its bit is set")))
   }
 }

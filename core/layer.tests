@@ -111,3 +111,28 @@ test "a sheet's room is counted, and is given up when writes move on to the next
     expect layer.usage.index_bytes == 3 * 48 + page / 64 * 680 + 15 * 64
   }
 }
+
+test "a merge keeps a layer's own lines, whichever is larger and however they're held" {
+  var ours = Layer.new(two_groups), theirs = Layer.new(two_groups), wanted = copy no_lines
+  (our_pages, their_pages) = (each(2, 20, 60), each(3, 30))
+  wanted[..our_pages].fill(0b011)
+  ours.put_lines(1, wanted, _ => [u8(1); 64])
+  wanted = no_lines
+  wanted[..their_pages].fill(0b110)
+  theirs.put_lines(1, wanted, _ => [u8(2); 64])
+
+  ours.add_missing(theirs)
+  for page in 0..64 {
+    for position in 0..4 {
+      expected = if page < our_pages and position < 2 {
+        1
+      } else if page < their_pages and 1 <= position <= 2 {
+        2
+      } else {
+        0
+      }
+
+      expect (ours.line(line_number(1, page, position))?.first() else 0) == expected
+    }
+  }
+}

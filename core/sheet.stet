@@ -44,6 +44,12 @@ pub inline fn Sheet.line(self, page: Position, position: Position) -> edit Line 
   @lines[Int(@starts[page]) + rank(@bitmaps[page], position)]
 }
 
+// Starts loading all but the lines.
+pub inline fn Sheet.prefetch(self) {
+  for page in 0..pages_per_group by 8 { @bitmaps.prefetch(page) }
+  for page in [0, 32, 63] { @starts.prefetch(page) }
+}
+
 // A copy of one page's overlay.
 pub fn Sheet.overlay(self, page: Position) -> Packed<Line> {
   Packed.of(@bitmaps[page], position => @line(page, position))

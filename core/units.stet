@@ -1,4 +1,6 @@
 // Lines, pages and groups of pages, and how a run of bytes falls across them.
+import masks
+import ./packed { Position, positions }
 
 pub const line_size = 64
 pub const lines_per_page = 64
@@ -16,7 +18,35 @@ pub type Bitmaps = [u64; pages_per_group]
 
 pub const no_lines = [u64(0); pages_per_group]
 
-pub fn count_lines(bitmaps: [u64]) -> Size { bitmaps.sum(bitmap => bitmap.count_ones()) }
+pub inline fn count_lines(bitmaps: Bitmaps) -> Size { bitmaps.sum(bitmap => bitmap.count_ones()) }
+
+pub inline fn is_empty(bitmaps: Bitmaps) -> Bool {
+  var joined: u64 = 0
+  for page in 0..pages_per_group { joined |= bitmaps[page] }
+  joined == 0
+}
+
+// The pages that have any of the lines.
+pub inline fn pages_of(bitmaps: Bitmaps) -> u64 { masks.bitmask_x64(page => bitmaps[page] != 0) }
+
+// Makes a set of lines from each page's bitmap.
+pub inline fn bitmaps_by(bitmap: pure fn(Position) -> u64) -> Bitmaps {
+  var bitmaps = [u64(0); pages_per_group]
+  for page in 0..pages_per_group { bitmaps[page] = bitmap(page) }
+  bitmaps
+}
+
+// Visits a set of lines in order, each by its page and its position in that.
+pub inline fn each_place(bitmaps: Bitmaps, visit: fn(Position, Position)) {
+  for page in positions(pages_of(bitmaps)) {
+    for position in positions(bitmaps[page]) { visit(page, position) }
+  }
+}
+
+// A line's number in the whole table.
+pub inline fn line_number(group: Size, page: Position, position: Position) -> Size {
+  group * lines_per_group + page * lines_per_page + position
+}
 
 // Makes a whole line, with zeros for any part that's past the table's end.
 pub inline fn padded(bytes: [u8]) -> Line {

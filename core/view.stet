@@ -2,10 +2,8 @@
 import hint
 import ./base { Base, Version }
 import ./layer { Layer }
-import ./packed { all_positions, is_set, positions }
-import ./units {
-  differ, line_size, lines_per_page, lines_touched, padded, page_size, pages_per_group, pieces,
-}
+import ./packed { all_positions, positions }
+import ./units { differ, line_size, lines_per_page, lines_touched, padded, page_size, pieces }
 
 pub data View { base: read Base, version: Version, changes: read Layer }
 
@@ -77,43 +75,4 @@ pub fn View.conflicts_at(self, number: Size) -> Bool {
   if @version == @base.newest { return false }
   newest = padded(@base.line(@base.newest, number))
   differ(newest, padded(@base.line(@version, number))) and differ(newest, padded(@line(number)))
-}
-
-// The numbers of the lines whose bytes differ between two views of one Base, in order.
-pub fn differences(a: View, b: View) -> List<Int> {
-  between = a.base.between(a.version, b.version)
-  var found = List<Int>()
-  for group in 0..a.changes.group_count() {
-    var pages = a.changes.page_bitmap(group) | b.changes.page_bitmap(group)
-    for past in between { pages |= past.replaced.page_bitmap(group) }
-
-    for position in positions(pages) {
-      page = group * pages_per_group + position
-      var replaced: u64 = 0
-      for past in between { replaced |= past.replaced.line_bitmap(page) }
-      compare_page(a, b, page, replaced, edit found)
-    }
-  }
-
-  found
-}
-
-// `replaced` marks the lines in which the two views' versions of the base may differ.
-fn compare_page(a: View, b: View, page: Size, replaced: u64, edit found: List<Int>) {
-  in_a = a.changes.line_bitmap(page)
-  in_b = b.changes.line_bitmap(page)
-
-  // If one view changed a line and the other still has the original, there's no need to read it.
-  known = ((surely_changed(in_a) & ~in_b) | (surely_changed(in_b) & ~in_a)) & ~replaced
-  for position in positions(in_a | in_b | replaced) {
-    number = page * lines_per_page + position
-    if is_set(known, position) or differ(padded(a.line(number)), padded(b.line(number))) {
-      found.push(number)
-    }
-  }
-}
-
-// Each line of an overlay differs from the original, but a full page has unchanged lines too.
-fn surely_changed(held: u64) -> u64 {
-  if held == all_positions { 0 } else { held }
 }

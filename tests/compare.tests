@@ -26,3 +26,17 @@ test "a full page and an overlay with the same bytes don't differ" {
   expect table.page_state(full, 0) == :full and table.page_state(sparse, 0) == :overlay(1)
   expect table.compare(full, sparse) == []
 }
+
+test "a line that an apply put back doesn't differ, however many bases are in use" {
+  var table = Table.new(List.filled(128, u8(0)))
+  first = table.start()
+  rounds = each(1, 2, 63, 64, 70)
+  for round in 1..=rounds + 1 {
+    scenario = table.start()
+    table.write(scenario, 63, [u8(round % (rounds + 1)), u8(round)])
+    table.apply(scenario)
+  }
+
+  last = table.start()
+  expect table.compare_with_base(first) == [1] and table.compare(last, first) == [1]
+}

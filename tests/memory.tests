@@ -50,7 +50,7 @@ test "an apply keeps old lines and not old pages, and only while a scenario star
 
   table.apply(applied)
   table.discard(applied)
-  expect table.memory().history_bytes == 100 * 64 + 3296 + 72 + 100 * 8
+  expect table.memory().history_bytes == 100 * 64 + 2 * (48 + 680 + 1024) + 72
   table.discard(other)
   expect table.memory()
     == Memory { base_bytes: size, scenario_bytes: 0, history_bytes: 0, roster_bytes: 160 }

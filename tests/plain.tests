@@ -76,5 +76,5 @@ pub fn Model.history(self) -> List<Set<Int>> {
 // README.md's price for history, apart from each old base's lines and their index.
 pub fn Model.history_overhead(self) -> Int {
   old_bases = @history().size
-  if old_bases == 0 { 0 } else { 72 * old_bases + 8 * @base.size.ceil_div(4096) }
+  if old_bases == 0 { 0 } else { 72 * old_bases + 1024 * @base.size.ceil_div(256 * 1024) }
 }
