@@ -8,7 +8,7 @@ import ./layer { Layer }
 import ./packed { Position, is_set }
 import ./units {
   Bitmaps, Line, bitmaps_by, differ, is_empty, line_number, line_size, lines_per_group,
-  lines_per_page, no_lines, padded, pages_per_group,
+  lines_per_page, no_lines, padded, page_size, pages_per_group,
 }
 
 pub type Version = Int
@@ -123,6 +123,19 @@ fn Base.search_past(self, version: Version, number: Size) -> [u8] {
   }
 
   @newest_line(number)
+}
+
+// Copies bytes from within one page of the newest version.
+pub inline fn Base.read_newest(self, at: Size, edit out: [u8]) {
+  source = @bytes[at..at + out.size]
+  if out.size != page_size { return out.copy_from(source) }
+
+  // The processor's own prefetching stops at the end of each page. This runs on into the next one,
+  // which then loads while a caller that scans the table is busy with this one.
+  for start in 0..page_size by line_size {
+    @bytes.prefetch(at + start + page_size / 2)
+    out[start..start + line_size].copy_from(source[start..start + line_size])
+  }
 }
 
 // Starts loading a line of the newest version. It may straddle two of the processor's own lines.

@@ -88,6 +88,13 @@ pub inline fn Layer.line_bitmap(self, page: Size) -> u64 {
   if group.sheet is some(sheet) { sheet.bitmaps[page % pages_per_group] } else { 0 }
 }
 
+// The same bitmap, with the packed list of those lines.
+pub inline fn Layer.page(self, page: Size) -> (u64, [Line]) {
+  group = @groups[page / pages_per_group]
+  if group.loose.get(page % pages_per_group) is some(lines) { return (lines.bitmap, lines.items) }
+  if group.sheet is some(sheet) { sheet.page(page % pages_per_group) } else { (0, []) }
+}
+
 // Which lines of a group are here.
 pub inline fn Layer.bitmaps(self, group: Size) -> Bitmaps {
   var bitmaps = copy no_lines

@@ -6,7 +6,7 @@ pub type Position = Int where 0 <= it < 64
 pub const all_positions = u64.max_value()
 
 // The list never has spare capacity, which is what makes the memory account exact.
-pub type Packed<T: Owned> { pub readonly bitmap: u64, items: List<T> }
+pub type Packed<T: Owned> { pub readonly bitmap: u64, pub readonly items: List<T> }
   claim @items.size == @bitmap.count_ones()
 
 pub fn Packed.new() -> Packed<T> { Packed { bitmap: 0, items: [] } }

@@ -44,6 +44,12 @@ pub inline fn Sheet.line(self, page: Position, position: Position) -> edit Line 
   @lines[Int(@starts[page]) + rank(@bitmaps[page], position)]
 }
 
+// A page's bitmap, and its packed list.
+pub inline fn Sheet.page(self, page: Position) -> (u64, [Line]) {
+  (bitmap, start) = (@bitmaps[page], Int(@starts[page]))
+  (bitmap, @lines[start..start + bitmap.count_ones()])
+}
+
 // Starts loading all but the lines.
 pub inline fn Sheet.prefetch(self) {
   for page in 0..pages_per_group by 8 { @bitmaps.prefetch(page) }

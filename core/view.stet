@@ -2,7 +2,7 @@
 import hint
 import ./base { Base, Version }
 import ./layer { Layer }
-import ./packed { all_positions, positions }
+import ./packed { all_positions, positions, rank }
 import ./units { differ, line_size, lines_per_page, lines_touched, padded, page_size, pieces }
 
 pub data View { base: read Base, version: Version, changes: read Layer }
@@ -35,20 +35,20 @@ fn find_u64(base: Base, version: Version, changes: Layer, at: Size) -> u64 {
   bytes.load_le64(0)
 }
 
-pub fn View.read_into(self, at: Size, edit out: [u8]) {
+pub simd fn View.read_into(self, at: Size, edit out: [u8]) {
   for piece in pieces(at, out.size, page_size) {
     @read_in_page(at + piece.start, edit out[piece.start..piece.end()])
   }
 }
 
 // Copies from the newest base in one go, and then replaces the lines that the layers have.
-fn View.read_in_page(self, at: Size, edit out: [u8]) {
-  if @changes.line_bitmap(at / page_size) != all_positions {
-    out.copy_from(@base.bytes[at..at + out.size])
-  }
+inline fn View.read_in_page(self, at: Size, edit out: [u8]) {
+  if @changes.line_bitmap(at / page_size) != all_positions { @base.read_newest(at, edit out) }
 
   var wanted = lines_touched(at % page_size, out.size)
   copy_lines(@changes, at, edit out, edit wanted)
+  if @version == @base.newest { return }
+  wanted &= @base.replaced_in_page(at / page_size)
   for past in @base.since(@version) {
     if wanted == 0 { break }
     copy_lines(past.replaced, at, edit out, edit wanted)
@@ -57,14 +57,17 @@ fn View.read_in_page(self, at: Size, edit out: [u8]) {
 
 // Copies the wanted lines that a layer has, and takes them out of `wanted`. `out` stands for the
 // table's bytes from `at` on, within one page.
-fn copy_lines(source: Layer, at: Size, edit out: [u8], edit wanted: u64) {
-  page = at / page_size
-  held = source.line_bitmap(page)
+inline fn copy_lines(source: Layer, at: Size, edit out: [u8], edit wanted: u64) {
+  (held, lines) = source.page(at / page_size)
   for position in positions(held & wanted) {
-    line = source.line(page * lines_per_page + position) else panic("its bit is set")
+    line = lines[rank(held, position)]
     start = position * line_size - at % page_size
-    (low, high) = (max(start, 0), min(start + line_size, out.size))
-    out[low..high].copy_from(line[low - start..high - start])
+    if 0 <= start and start + line_size <= out.size {
+      out[start..start + line_size].copy_from(line)
+    } else {
+      (low, high) = (max(start, 0), min(start + line_size, out.size))
+      out[low..high].copy_from(line[low - start..high - start])
+    }
   }
 
   wanted &= ~held
