@@ -10,6 +10,7 @@ import ./core/layer { Layer }
 import ./core/overlay
 import ./core/roster { Roster }
 import ./core/units { lines_per_page }
+import ./core/usage
 import ./core/view { View }
 import ./core/writer { Writer }
 
@@ -22,7 +23,7 @@ pub type Density = overlay.Density
 // Names a scenario. Use it only with the Table that started it.
 pub type Scenario = roster.Ticket
 
-pub type Usage = layer.Usage
+pub type Usage = usage.Usage
 
 // All the bytes that a Table has asked the heap for and still holds.
 pub data Memory {
@@ -203,7 +204,7 @@ pub fn Table.apply(edit self, scenario: Scenario, on_conflict: OnConflict = :ref
 pub fn Table.page_state(self, scenario: Scenario, at: Int) -> PageState
     fails UnknownScenario | OutOfRange {
   @check_range(at, 1)
-  match @state(scenario).changes.line_bitmap(at / page_size).count_ones() {
+  match @state(scenario).changes.page(at / page_size).0.count_ones() {
     0 => :unchanged
     units.lines_per_page => :full
     lines => :overlay(lines)

@@ -157,11 +157,11 @@ pub inline fn Base.each_past_line(
   var sought = bitmaps_by(page => wanted[page] & @traces[group].replaced[page])
   var found = copy no_lines
   for past in @since(version) {
-    if past.replaced.page_bitmap(group) == 0 { continue }
+    if past.replaced.groups[group].pages() == 0 { continue }
     if is_empty(sought) { break }
     past.replaced.prefetch(group + 1)
-    past.replaced.each_line(group, sought, visit)
-    past.replaced.add_bitmaps(group, edit found)
+    past.replaced.groups[group].each_line(sought, visit)
+    past.replaced.groups[group].add_bitmaps(edit found)
     for page in 0..pages_per_group { sought[page] &= ~found[page] }
   }
 
@@ -172,8 +172,7 @@ pub inline fn Base.each_past_line(
 pub fn Base.advance(edit self, changes: Layer, numbers: [Int]) {
   if @users > 0 {
     if @past.is_empty() {
-      @traces =
-        List.filled(changes.group_count(), Trace { replaced: no_lines, recurring: no_lines })
+      @traces = List.filled(changes.groups.size, Trace { replaced: no_lines, recurring: no_lines })
     }
 
     @past.reserve_exact(1)
@@ -199,15 +198,15 @@ simd fn Base.replace_lines(edit self, group: Size, changes: Layer, numbers: [Int
   if not @past.is_empty() {
     @trace(group, altered, changes)
     edit kept = @past[@past.size - 1].replaced
-    held = kept.bitmaps(group)
+    held = kept.groups[group].bitmaps()
     kept.put_lines(
       group,
       bitmaps_by(page => altered[page] & ~held[page]),
-      number => padded(line_of(@bytes, number)),
+      (page, position) => padded(line_of(@bytes, line_number(group, page, position))),
     )
   }
 
-  changes.each_line(group, altered, (page, position, line) => {
+  changes.groups[group].each_line(altered, (page, position, line) => {
     at = line_number(group, page, position) * line_size
     if at + line_size <= @bytes.size {
       @bytes[at..at + line_size].copy_from(line)
@@ -229,7 +228,7 @@ inline fn Base.trace(edit self, group: Size, altered: Bitmaps, changes: Layer) {
 
   for past in @past {
     past.replaced.prefetch(group + 1)
-    past.replaced.each_line(group, again, (page, position, line) => {
+    past.replaced.groups[group].each_line(again, (page, position, line) => {
       is_back = not differ(line, changed_line(changes, line_number(group, page, position)))
       trace.recurring[page] |= u64(is_back) << position
     })

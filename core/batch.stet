@@ -4,11 +4,12 @@
 // numbers where they lie. A page that might pass the density is left to ordinary writes, since
 // whether it does depends on their order.
 import ./base { lookahead }
-import ./layer { Layer, min_sheet_pages }
+import ./group { Group, min_sheet_pages }
+import ./layer { Layer }
 import ./packed { bit, positions }
 import ./units {
-  Bitmaps, bitmaps_by, differ, each_place, is_empty, line_number, padded, group_size, line_size,
-  lines_per_page, no_lines, page_size, pages_per_group,
+  Bitmaps, bitmaps_by, differ, each_place, group_size, is_empty, line_number, line_size,
+  lines_per_page, no_lines, padded, page_size, pages_per_group,
 }
 import ./view { View }
 import ./writer { Writer }
@@ -92,20 +93,24 @@ inline fn Marks.widen_sheets(edit self, writer: Writer, edit changes: Layer) {
   for index in 0..@touched.size {
     group = @first_group + index
     edit touched = @touched[index]
-    held = changes.bitmaps(group)
-    widened = changes.widen_sheet(
-      group,
-      touched,
-      writer.max_lines,
-      number => padded(writer.base.newest_line(number)),
-    )
+    held = changes.groups[group].bitmaps()
+    var widened: u64 = 0
+    changes.edit_group(group, (edit pages, edit account) => {
+      widened = pages.widen_sheet(
+        edit account,
+        touched,
+        writer.max_lines,
+        (page, position) => padded(writer.base.newest_line(line_number(group, page, position))),
+      )
+    })
+
     for page in positions(~widened) { (touched[page], @doubtful[index][page]) = (0, 0) }
     for page in 0..pages_per_group { @doubtful[index][page] |= touched[page] & held[page] }
     if writer.version == writer.base.newest { continue }
 
     added = bitmaps_by(page => touched[page] & ~held[page])
     _ = writer.base.each_past_line(writer.version, group, added, (page, position, line) => {
-      changes.sheet_line(line_number(group, page, position)) = line
+      changes.edit_group(group, (edit pages, edit _) => { pages.sheet_line(page, position) = line })
     })
   }
 }
@@ -124,13 +129,14 @@ inline fn Marks.update(
     return
   }
 
-  edit line = changes.sheet_line(at / line_size)
-  before = line.load_le64(at % line_size)
-  after = change(before)
-  line.store_le64(at % line_size, after)
-  if after == before {
-    @doubtful[index][page] |= bit(at / line_size % lines_per_page)
-  }
+  position = at / line_size % lines_per_page
+  changes.edit_group(at / group_size, (edit pages, edit _) => {
+    edit line = pages.sheet_line(page, position)
+    before = line.load_le64(at % line_size)
+    after = change(before)
+    line.store_le64(at % line_size, after)
+    if after == before { @doubtful[index][page] |= bit(position) }
+  })
 }
 
 inline fn Marks.drop_restored_lines(self, writer: Writer, edit changes: Layer) {
@@ -139,11 +145,17 @@ inline fn Marks.drop_restored_lines(self, writer: Writer, edit changes: Layer) {
     var restored = copy no_lines
     each_place(doubtful, (page, position) => {
       number = line_number(group, page, position)
-      restored[page] |= u64(not differ(changes.sheet_line(number), writer.original(number)))
-        << position
+      restored[page] |= u64(
+        not differ(changes.groups[group].sheet_line(page, position), writer.original(number))
+      ) << position
     })
 
-    if not is_empty(restored) { changes.narrow_sheet(group, restored) }
+    if not is_empty(restored) {
+      changes.edit_group(
+        group,
+        (edit pages, edit account) => pages.narrow_sheet(edit account, restored),
+      )
+    }
   }
 }
 

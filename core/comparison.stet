@@ -3,8 +3,8 @@ import masks
 import ./base { Past }
 import ./packed { all_positions }
 import ./units {
-  Bitmaps, bitmaps_by, count_lines, differ, each_place, is_empty, line_number, lines_per_page,
-  no_lines, padded, pages_per_group,
+  Bitmaps, bitmaps_by, count_lines, differ, each_place, is_empty, line_number, no_lines, padded,
+  pages_per_group,
 }
 import ./view { View }
 
@@ -12,11 +12,11 @@ import ./view { View }
 pub simd fn differences(a: View, b: View) -> List<Int> {
   between = a.base.between(a.version, b.version)
   var found = List<(Size, Bitmaps)>(), count = 0
-  for group in 0..a.changes.group_count() {
+  for group in 0..a.changes.groups.size {
     a.changes.prefetch(group + 2)
     b.changes.prefetch(group + 2)
-    if (a.changes.page_bitmap(group) | b.changes.page_bitmap(group)) == 0
-        and between.all(past => past.replaced.page_bitmap(group) == 0) {
+    if (a.changes.groups[group].pages() | b.changes.groups[group].pages()) == 0
+        and between.all(past => past.replaced.groups[group].pages() == 0) {
       continue
     }
 
@@ -30,11 +30,11 @@ pub simd fn differences(a: View, b: View) -> List<Int> {
 
 // `between` has the lines in which the two views' versions of the base may differ.
 inline fn compare_group(a: View, b: View, between: [Past], group: Size) -> Bitmaps {
-  (in_a, in_b) = (a.changes.bitmaps(group), b.changes.bitmaps(group))
+  (in_a, in_b) = (a.changes.groups[group].bitmaps(), b.changes.groups[group].bitmaps())
   var replaced = copy no_lines
   for past in between {
     past.replaced.prefetch(group + 1)
-    past.replaced.add_bitmaps(group, edit replaced)
+    past.replaced.groups[group].add_bitmaps(edit replaced)
   }
 
   // A line surely differs if just one view changed it and their bases agree on it, or if neither
@@ -48,8 +48,7 @@ inline fn compare_group(a: View, b: View, between: [Past], group: Size) -> Bitma
   })
 
   doubtful = bitmaps_by(page => (in_a[page] | in_b[page] | replaced[page]) & ~found[page])
-  b.changes.each_line(
-    group,
+  b.changes.groups[group].each_line(
     bitmaps_by(page => doubtful[page] & in_a[page]),
     (page, position, line) => {
       found[page] |= u64(differ(line, padded(a.line(line_number(group, page, position)))))

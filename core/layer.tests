@@ -1,5 +1,6 @@
 import sim
-import ./packed
+import ./packed { Packed }
+import ./units { line_number, no_lines, page_size }
 
 const two_groups = 128 * 4096
 
@@ -47,7 +48,7 @@ test "the account agrees with the heap" (lines: List<(u8, packed.Position)>) {
 fn Layer.widen(edit self, pages: Int, bitmap: u64) -> u64 {
   var wanted = no_lines
   wanted[..pages].fill(bitmap)
-  @widen_sheet(1, wanted, 4, number => [u8(number / 64); 64])
+  @groups[1].widen_sheet(edit @usage, wanted, 4, (page, _) => [u8(64 + page); 64])
 }
 
 test "a sheet is made for enough pages, and takes from the heap what the account says" {
@@ -116,10 +117,10 @@ test "a merge keeps a layer's own lines, whichever is larger and however they're
   var ours = Layer.new(two_groups), theirs = Layer.new(two_groups), wanted = copy no_lines
   (our_pages, their_pages) = (each(2, 20, 60), each(3, 30))
   wanted[..our_pages].fill(0b011)
-  ours.put_lines(1, wanted, _ => [u8(1); 64])
+  ours.put_lines(1, wanted, (_, _) => [u8(1); 64])
   wanted = no_lines
   wanted[..their_pages].fill(0b110)
-  theirs.put_lines(1, wanted, _ => [u8(2); 64])
+  theirs.put_lines(1, wanted, (_, _) => [u8(2); 64])
 
   ours.add_missing(theirs)
   for page in 0..64 {

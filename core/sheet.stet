@@ -66,9 +66,8 @@ pub fn Sheet.ends_by(self, page: Position) -> Bool { (@pages >> page) <= 1 }
 
 // Adds a line near the end, where at most one page's lines have to move.
 pub inline fn Sheet.append(edit self, page: Position, position: Position, line: [u8]) -> edit Line {
-  require @ends_by(page), not @has(page, position)
+  require @ends_by(page), not @has(page, position), @room() > 0
 
-  if @size == @lines.size { @grow() }
   bitmap = @bitmaps[page]
   start = @size - bitmap.count_ones()
   index = start + rank(bitmap, position)
@@ -81,11 +80,13 @@ pub inline fn Sheet.append(edit self, page: Position, position: Position, line: 
   @lines[index]
 }
 
-fn Sheet.grow(edit self) {
+// Makes room for more lines, and returns how many.
+pub fn Sheet.grow(edit self) -> Size {
   hint.no_inline()
   more = max(min_growth, @size / 8)
   @lines.reserve_exact(more)
   @lines.grow_by(more, blank_line)
+  more
 }
 
 // Gives up the room for more lines.

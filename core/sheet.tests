@@ -28,6 +28,7 @@ test "a sheet may hold every line of its group, and has no spare capacity" {
 test "appending lines page by page makes the same sheet" (lines: List<(Position, Position)>) {
   var bitmaps = units.no_lines, sheet = Sheet.new()
   for (page, position) in lines.sorted_by(line => line.0) {
+    if sheet.room() == 0 { _ = sheet.grow() }
     if not sheet.has(page, position) { _ = sheet.append(page, position, marked(page, position)) }
     bitmaps[page] |= bit(position)
   }

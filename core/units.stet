@@ -1,6 +1,6 @@
 // Lines, pages and groups of pages, and how a run of bytes falls across them.
 import masks
-import ./packed { Position, positions }
+import ./packed { Position, bit, positions }
 
 pub const line_size = 64
 pub const lines_per_page = 64
@@ -46,6 +46,11 @@ pub inline fn each_place(bitmaps: Bitmaps, visit: fn(Position, Position)) {
 // A line's number in the whole table.
 pub inline fn line_number(group: Size, page: Position, position: Position) -> Size {
   group * lines_per_group + page * lines_per_page + position
+}
+
+// The reverse: the group, the page in that and the position in that of a line.
+pub inline fn place_of(number: Size) -> (Size, Position, Position) {
+  (number / lines_per_group, number / lines_per_page % pages_per_group, number % lines_per_page)
 }
 
 // Makes a whole line, with zeros for any part that's past the table's end.

@@ -3,7 +3,7 @@ import hint
 import ./base { Base, Version }
 import ./layer { Layer }
 import ./packed { all_positions, positions, rank }
-import ./units { differ, line_size, lines_per_page, lines_touched, padded, page_size, pieces }
+import ./units { differ, line_size, lines_touched, padded, page_size, pieces }
 
 pub data View { base: read Base, version: Version, changes: read Layer }
 
@@ -43,7 +43,7 @@ pub simd fn View.read_into(self, at: Size, edit out: [u8]) {
 
 // Copies from the newest base in one go, and then replaces the lines that the layers have.
 inline fn View.read_in_page(self, at: Size, edit out: [u8]) {
-  if @changes.line_bitmap(at / page_size) != all_positions { @base.read_newest(at, edit out) }
+  if @changes.page(at / page_size).0 != all_positions { @base.read_newest(at, edit out) }
 
   var wanted = lines_touched(at % page_size, out.size)
   copy_lines(@changes, at, edit out, edit wanted)

@@ -1,0 +1,39 @@
+// The account of a layer's memory.
+import ./sheet { Sheet }
+import ./units { line_size, lines_per_page, page_size }
+
+// The sizes of an Overlay and a Sheet, without their lines. layer.tests checks them against the
+// heap.
+const overlay_header_size = 32
+const sheet_header_size = 680
+
+// The memory that one scenario's changes take.
+pub data Usage {
+  overlay_pages: Size = 0,  // Pages that hold just their changed lines.
+  overlay_lines: Size = 0,  // The lines in those pages.
+  full_pages: Size = 0,
+  index_bytes: Size = 0,  // The bitmaps and headers that lead to a line, and any room for more.
+}
+
+pub fn Usage.bytes(self) -> Int {
+  @overlay_lines * line_size + @full_pages * page_size + @index_bytes
+}
+
+// Counts a loose page that holds so many lines in (+1) or out (-1).
+pub fn count_page(edit usage: Usage, lines: Size, sign: Int) {
+  if lines == 0 { return }
+  usage.index_bytes += sign * overlay_header_size
+  if lines == lines_per_page {
+    usage.full_pages += sign
+  } else {
+    usage.overlay_pages += sign
+    usage.overlay_lines += sign * lines
+  }
+}
+
+// The same for a sheet, which never has a full page.
+pub fn count_sheet(edit usage: Usage, sheet: Sheet, sign: Int) {
+  usage.index_bytes += sign * (sheet_header_size + sheet.room() * line_size)
+  usage.overlay_pages += sign * sheet.pages.count_ones()
+  usage.overlay_lines += sign * sheet.size
+}
