@@ -7,7 +7,7 @@ import hint
 import ./layer { Layer }
 import ./packed { Position, is_set }
 import ./units {
-  Bitmaps, Line, bitmaps_by, differ, is_empty, line_number, line_size, lines_per_group,
+  Bitmaps, Line, bitmaps_by, differ, each_place, is_empty, line_number, line_size, lines_per_group,
   lines_per_page, no_lines, padded, page_size, pages_per_group,
 }
 
@@ -144,28 +144,48 @@ pub inline fn Base.prefetch(self, number: Size) {
   @bytes.prefetch(number * line_size + line_size - 1)
 }
 
-// Visits the wanted lines of a group that a version reads from the past, in no particular order,
-// and returns the others. That's quicker than a search for each.
-pub inline fn Base.each_past_line(
+// Visits a set of a group's lines in a version, in no particular order. That's quicker than a
+// search for each.
+pub inline fn Base.each_line(
   self,
   version: Version,
   group: Size,
   wanted: Bitmaps,
   visit: fn(Position, Position, Line),
-) -> Bitmaps {
-  if version == @newest { return wanted }
-  var sought = bitmaps_by(page => wanted[page] & @traces[group].replaced[page])
+) {
   var found = copy no_lines
-  for past in @since(version) {
-    if past.replaced.groups[group].pages() == 0 { continue }
-    if is_empty(sought) { break }
-    past.replaced.prefetch(group + 1)
-    past.replaced.groups[group].each_line(sought, visit)
-    past.replaced.groups[group].add_bitmaps(edit found)
-    for page in 0..pages_per_group { sought[page] &= ~found[page] }
+  if version != @newest {
+    var sought = bitmaps_by(page => wanted[page] & @traces[group].replaced[page])
+    for past in @since(version) {
+      replaced = past.replaced.groups[group]
+      if replaced.pages() == 0 { continue }
+      if is_empty(sought) { break }
+      past.replaced.prefetch(group + 1)
+      replaced.each_line(sought, visit)
+      replaced.add_bitmaps(edit found)
+      for page in 0..pages_per_group { sought[page] &= ~found[page] }
+    }
   }
 
-  bitmaps_by(page => wanted[page] & ~found[page])
+  each_place(bitmaps_by(page => wanted[page] & ~found[page]), (page, position) => {
+    visit(page, position, padded(@newest_line(line_number(group, page, position))))
+  })
+}
+
+// Which of those differ from the lines that `other` gives.
+pub inline fn Base.differing(
+  self,
+  version: Version,
+  group: Size,
+  wanted: Bitmaps,
+  other: pure fn(Position, Position) -> Line,
+) -> Bitmaps {
+  var found = copy no_lines
+  @each_line(version, group, wanted, (page, position, line) => {
+    found[page] |= u64(differ(line, other(page, position))) << position
+  })
+
+  found
 }
 
 // Makes a new version, in which the lines with these numbers, in order, come from `changes`.

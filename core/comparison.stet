@@ -1,31 +1,64 @@
 // Finds the lines whose bytes differ between two views, mostly from bitmaps alone.
 import masks
+import parallel
 import ./base { Past }
-import ./packed { all_positions }
+import ./packed { all_positions, positions }
 import ./units {
-  Bitmaps, bitmaps_by, count_lines, differ, each_place, is_empty, line_number, no_lines, padded,
+  Bitmaps, bitmaps_by, count_lines, differ, is_empty, line_number, no_lines, padded, pages_of,
   pages_per_group,
 }
 import ./view { View }
 
+// Fewer changed lines than this aren't worth waking other cores for.
+const min_parallel_lines = 8192
+
+// The groups that one core takes at a time.
+const groups_per_part = 16
+
+// The differing lines in some groups, as a set for each group that might have any.
+type Part { groups: List<(Size, Bitmaps)> = [], count: Size = 0 }
+
 // The numbers of the lines whose bytes differ between two views of one Base, in order.
-pub simd fn differences(a: View, b: View) -> List<Int> {
+pub fn differences(a: View, b: View) -> List<Int> {
   between = a.base.between(a.version, b.version)
-  var found = List<(Size, Bitmaps)>(), count = 0
-  for group in 0..a.changes.groups.size {
-    a.changes.prefetch(group + 2)
-    b.changes.prefetch(group + 2)
+  group_count = a.changes.groups.size
+  held = a.changes.line_count()
+    + b.changes.line_count()
+    + between.sum(past => past.replaced.line_count())
+  if held < min_parallel_lines {
+    part = compare_groups(a, b, between, 0, group_count)
+    var numbers = List.filled(part.count, 0)
+    part.list(edit numbers)
+    return numbers
+  }
+
+  parts = parallel.filled_by(group_count.ceil_div(groups_per_part), i => {
+    compare_groups(a, b, between, i * groups_per_part, min((i + 1) * groups_per_part, group_count))
+  })
+
+  var bounds: List<Int> = [0]
+  for i, part in parts { bounds.push(bounds[i] + part.count) }
+  var numbers = List.filled(bounds[parts.size], 0)
+  parallel.parts(edit numbers, bounds, (i, edit out) => parts[i].list(edit out))
+  numbers
+}
+
+simd fn compare_groups(a: View, b: View, between: [Past], first: Size, end: Size) -> Part {
+  var part = Part {}
+  for group in first..end {
+    a.changes.prefetch(group + 1)
+    b.changes.prefetch(group + 1)
     if (a.changes.groups[group].pages() | b.changes.groups[group].pages()) == 0
         and between.all(past => past.replaced.groups[group].pages() == 0) {
       continue
     }
 
     lines = compare_group(a, b, between, group)
-    count += count_lines(lines)
-    found.push((group, lines))
+    part.count += count_lines(lines)
+    part.groups.push((group, lines))
   }
 
-  list_numbers(found, count)
+  part
 }
 
 // `between` has the lines in which the two views' versions of the base may differ.
@@ -76,16 +109,13 @@ simd fn compare_with_base(
   edit found: Bitmaps,
 ) {
   if is_empty(lines) { return }
-  current = other.base.each_past_line(other.version, group, lines, (page, position, line) => {
-    found[page] |= u64(differ(line, padded(view.line(line_number(group, page, position)))))
-      << position
-  })
-
-  each_place(current, (page, position) => {
-    number = line_number(group, page, position)
-    found[page] |= u64(differ(padded(other.base.newest_line(number)), padded(view.line(number))))
-      << position
-  })
+  differing = other.base.differing(
+    other.version,
+    group,
+    lines,
+    (page, position) => padded(view.line(line_number(group, page, position))),
+  )
+  for page in 0..pages_per_group { found[page] |= differing[page] }
 }
 
 // Each line of an overlay differs from the original, but a full page has unchanged lines too.
@@ -93,18 +123,24 @@ inline fn surely_changed(held: u64) -> u64 {
   if held == all_positions { 0 } else { held }
 }
 
-// Lists `count` lines, which are given as a set for each of some groups.
+// Lists the lines' numbers.
 //
-// A loop that stopped at each page's last line would be mispredicted, so this one writes eight
-// numbers at a time, and the next page writes over any that are too many.
-inline fn list_numbers(groups: [(Size, Bitmaps)], count: Size) -> List<Int> {
-  if count == 0 { return [] }
-  var numbers = List.filled(count + 8, 0), size = 0
-  for (group, lines) in groups {
-    for page in 0..pages_per_group {
+// A loop that stopped at each page's last line would be mispredicted, so where there's room, this
+// one writes eight numbers at a time, and the next page writes over any that are too many.
+simd fn Part.list(self, edit numbers: [Int]) {
+  var size = 0
+  for (group, lines) in @groups {
+    for page in positions(pages_of(lines)) {
       first = line_number(group, page, 0)
       var rest = lines[page], at = size
       size += rest.count_ones()
+      if size + 8 > numbers.size {
+        for position in positions(rest) {
+          numbers[at] = first + position
+          at += 1
+        }
+      }
+
       while at < size {
         edit block = numbers[at..at + 8]
         for i in 0..8 {
@@ -116,7 +152,4 @@ inline fn list_numbers(groups: [(Size, Bitmaps)], count: Size) -> List<Int> {
       }
     }
   }
-
-  numbers.truncate(count)
-  numbers
 }

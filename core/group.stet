@@ -58,6 +58,15 @@ pub inline fn Group.sheet_line(self, page: Position, position: Position) -> edit
   sheet.line(page, position)
 }
 
+// The sheet, which has to exist.
+pub inline fn Group.sheet(self) -> read Sheet { (@sheet else panic("the group has a sheet")).value }
+
+// The bytes of all its lines.
+pub inline fn Group.sheet_lines(self) -> edit [Line] {
+  edit sheet = @sheet else panic("the group has a sheet")
+  sheet.all_lines()
+}
+
 // Which lines are here.
 pub inline fn Group.bitmaps(self) -> Bitmaps {
   var bitmaps = copy no_lines

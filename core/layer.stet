@@ -1,12 +1,14 @@
 // The overlays of a whole table, and an account of their memory.
 import hint
+import parallel
 import ./group { Group, min_sheet_pages }
 import ./overlay { Density, Overlay }
 import ./packed { Position, bit }
 import ./units {
-  Bitmaps, Line, bitmaps_by, group_size, line_size, padded, pages_per_group, place_of,
+  Bitmaps, Line, bitmaps_by, group_size, line_size, lines_per_page, padded, pages_per_group,
+  place_of,
 }
-import ./usage { Usage }
+import ./usage { Usage, count_change }
 
 // The size of a Group, without what it points to. layer.tests checks it against the heap.
 const group_header_size = 48
@@ -21,6 +23,8 @@ pub fn Layer.new(table_size: Size) -> Layer {
     usage: Usage { index_bytes: group_count * group_header_size },
   }
 }
+
+pub fn Layer.line_count(self) -> Int { @usage.overlay_lines + @usage.full_pages * lines_per_page }
 
 // A page's bitmap, and its packed list of lines.
 pub inline fn Layer.page(self, page: Size) -> (u64, [Line]) {
@@ -44,9 +48,28 @@ pub inline fn Layer.prefetch(self, index: Size) {
   if index < @groups.size { @groups[index].prefetch() }
 }
 
-// Changes a group. `change` has to count what it does in the account, as Group's methods do.
-pub inline fn Layer.edit_group(edit self, index: Size, change: fn(edit Group, edit Usage)) {
-  change(edit @groups[index], edit @usage)
+// Changes a group for each job, from the `first` on. `change` is given the group's index, and has
+// to count what it does in the account, as Group's methods do.
+pub inline fn Layer.edit_groups<Job: Owned>(
+  edit self,
+  first: Size,
+  edit jobs: [Job],
+  is_parallel: Bool,
+  change: pure fn(Size, edit Group, edit Usage, edit Job),
+) {
+  edit groups = @groups[first..first + jobs.size]
+  if not is_parallel {
+    for i in 0..jobs.size { change(first + i, edit groups[i], edit @usage, edit jobs[i]) }
+    return
+  }
+
+  before = copy @usage
+  var accounts = List.filled(jobs.size, before)
+  parallel.each_index(
+    jobs.size,
+    i => change(first + i, edit groups[i], edit accounts[i], edit jobs[i]),
+  )
+  for after in accounts { count_change(edit @usage, before, after) }
 }
 
 // Makes any change to a page, which is loose afterward.

@@ -41,8 +41,15 @@ pub fn Sheet.has(self, page: Position, position: Position) -> Bool {
 pub inline fn Sheet.line(self, page: Position, position: Position) -> edit Line {
   require @has(page, position)
 
-  @lines[Int(@starts[page]) + rank(@bitmaps[page], position)]
+  @lines[@index(page, position)]
 }
+
+// Where a line is among `all_lines`.
+pub inline fn Sheet.index(self, page: Position, position: Position) -> Size {
+  Int(@starts[page]) + rank(@bitmaps[page], position)
+}
+
+pub inline fn Sheet.all_lines(self) -> edit [Line] { @lines[..@size] }
 
 // A page's bitmap, and its packed list.
 pub inline fn Sheet.page(self, page: Position) -> (u64, [Line]) {

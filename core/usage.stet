@@ -37,3 +37,11 @@ pub fn count_sheet(edit usage: Usage, sheet: Sheet, sign: Int) {
   usage.overlay_pages += sign * sheet.pages.count_ones()
   usage.overlay_lines += sign * sheet.size
 }
+
+// Adds a change that was counted in another copy of the account.
+pub fn count_change(edit usage: Usage, before: Usage, after: Usage) {
+  usage.overlay_pages += after.overlay_pages - before.overlay_pages
+  usage.overlay_lines += after.overlay_lines - before.overlay_lines
+  usage.full_pages += after.full_pages - before.full_pages
+  usage.index_bytes += after.index_bytes - before.index_bytes
+}

@@ -4,12 +4,18 @@ import ./base { Base, Version }
 import ./layer { Layer }
 import ./overlay { Density }
 import ./units { Line, line_size, lines_per_page, padded, page_size, pieces }
+import ./view { View }
 
 // What a write has to know besides the changes: the base that they lie over, and the density.
 pub data Writer { base: read Base, version: Version, max_lines: Density }
 
 // A line of the base that the scenario started from.
 pub inline fn Writer.original(self, number: Size) -> Line { padded(@base.line(@version, number)) }
+
+// What the scenario sees.
+pub inline fn Writer.view(self, changes: Layer) -> View {
+  View { base: @base, version: @version, changes }
+}
 
 pub inline fn Writer.write(self, edit changes: Layer, at: Size, bytes: [u8]) {
   offset = at % line_size

@@ -48,3 +48,15 @@ test "the same change twice is no conflict" {
   for scenario in [first, second] { table.write(scenario, 191, "x") }
   for scenario in [first, second, first] { expect table.apply(scenario) succeeds }
 }
+
+test "a batch on a middle base reads a line that only an earlier base had replaced" {
+  var table = Table.new(List.filled(64 * 4096, u8(0)))
+  offsets = List.filled_by(64, page => page * 4096)
+  oldest = table.start()
+  table.update_u64s(oldest, offsets, (i, _) => u64(i))
+  table.apply(oldest)
+  middle = table.start()
+  table.apply(oldest)
+  table.update_u64s(middle, offsets, (_, value) => value + 1)
+  for i, at in offsets { expect table.read_u64(middle, at) == u64(i + 1) }
+}

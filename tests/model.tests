@@ -35,7 +35,11 @@ fn Pair.step(edit self) {
       @plain.scenarios.remove(index)
     }
     3..=5 => @apply(index)
-    6..=8 => @update(index)
+    6..=8 => {
+      offsets = @many_offsets()
+      is_singly = @rng.below(3) == 0
+      @update(index, offsets, is_singly)
+    }
     else => @write(index)
   }
 }
@@ -79,8 +83,7 @@ fn Pair.write(edit self, index: Int) {
 
 // Alters many numbers, in a batch or singly. Each is left alone, restored, or given one of a few
 // values.
-fn Pair.update(edit self, index: Int) {
-  offsets = @many_offsets()
+fn Pair.update(edit self, index: Int, offsets: [Int], is_singly: Bool) {
   var before = List<u64>(), after = List<u64>()
   for at in offsets {
     copies = @plain.scenarios[index]
@@ -95,7 +98,7 @@ fn Pair.update(edit self, index: Int) {
     @plain.write(index, at, value.le_bytes())
   }
 
-  if @rng.below(3) == 0 {
+  if is_singly {
     for i, at in offsets {
       expect @table.read_u64(@scenarios[index], at) == before[i]
       @table.write_u64(@scenarios[index], at, after[i])
@@ -119,10 +122,11 @@ fn Pair.many_offsets(edit self) -> List<Int> {
   pages = @plain.base.size.ceil_div(4096)
   first = @rng.below(2) * @rng.below(pages)
   (per_page, lines) = [(1, 1), (1, 64), (3, 2), (3, 64), (6, 4)][@rng.below(5)]
+  in_line = [8, 56, 56, 53, 3][@rng.below(5)]
   var offsets = List<Int>()
   for page in first..min(first + 80, pages) {
     for _ in 0..@rng.below(per_page + 2) {
-      at = page * 4096 + @rng.below(lines) * 64 + @rng.below(2) * 53
+      at = page * 4096 + @rng.below(lines) * 64 + @rng.below(2) * in_line
       if at + 8 <= @plain.base.size { offsets.push(at) }
     }
   }
@@ -234,4 +238,23 @@ test "a table that's large enough for sheets agrees with the plain version" (see
     for _ in 0..15 { pair.step() }
     pair.expect_agreement()
   }
+}
+
+test "batches and comparisons that are large enough for several cores agree with the plain version" {
+  is_shuffled = each(false, true)
+  var pair = Pair.new(1100 * 4096 + 8, 11, 1)
+  for round in 0..4 {
+    if round < 3 {
+      pair.scenarios.push(pair.table.start())
+      pair.plain.start()
+    }
+
+    var offsets = List.filled_by(9000, i => i / 9 * 4096 + 8 * pair.rng.below(512))
+    if is_shuffled { pair.rng.shuffle(edit offsets) }
+    pair.update(round % 3, offsets + [1100 * 4096], is_singly: false)
+    pair.table.apply(pair.scenarios[round % 3], :overwrite)
+    pair.plain.apply(round % 3)
+  }
+
+  pair.expect_agreement()
 }
