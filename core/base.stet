@@ -4,17 +4,21 @@
 // An earlier version keeps just the lines that were replaced between it and the next version that's
 // in use, and reads the others from that one.
 import hint
+import parallel
 import ./layer { Layer }
 import ./packed { Position, is_set }
 import ./units {
-  Bitmaps, Line, bitmaps_by, differ, each_place, is_empty, line_number, line_size, lines_per_group,
-  lines_per_page, no_lines, padded, page_size, pages_per_group,
+  Bitmaps, Line, bitmaps_by, differ, each_place, group_size, is_empty, line_number, line_size,
+  lines_per_group, lines_per_page, no_lines, padded, page_size, pages_per_group, place_of,
 }
 
 pub type Version = Int
 
 // How many lines a loop prefetches ahead of the one that it's working on.
 pub const lookahead = 16
+
+// An apply of fewer lines than this isn't worth waking other cores for.
+const min_parallel_lines = 2048
 
 pub type Base {
   pub readonly bytes: List<u8>,
@@ -201,58 +205,97 @@ pub fn Base.advance(edit self, changes: Layer, numbers: [Int]) {
 
   @newest += 1
   @users = 0
-  for in_group in numbers.chunks_by(number => number / lines_per_group) {
-    @replace_lines(in_group[0] / lines_per_group, changes, in_group)
-  }
-}
-
-simd fn Base.replace_lines(edit self, group: Size, changes: Layer, numbers: [Int]) {
-  for number in numbers { @prefetch(number) }
-  var altered = copy no_lines
-  for number in numbers {
-    is_altered = differ(padded(@newest_line(number)), changed_line(changes, number))
-    altered[number / lines_per_page % pages_per_group] |= u64(is_altered)
-      << (number % lines_per_page)
+  in_groups = numbers.chunks_by(number => number / lines_per_group)
+  is_parallel = numbers.size >= min_parallel_lines
+  plans = if is_parallel {
+    parallel.map(in_groups, it => @plan(changes, it))
+  } else {
+    in_groups.map(it => @plan(changes, it))
   }
 
-  if not @past.is_empty() {
-    @trace(group, altered, changes)
-    edit kept = @past[@past.size - 1].replaced
-    held = kept.groups[group].bitmaps()
-    kept.put_lines(
-      group,
-      bitmaps_by(page => altered[page] & ~held[page]),
-      (page, position) => padded(line_of(@bytes, line_number(group, page, position))),
-    )
-  }
-
-  changes.groups[group].each_line(altered, (page, position, line) => {
-    at = line_number(group, page, position) * line_size
-    if at + line_size <= @bytes.size {
-      @bytes[at..at + line_size].copy_from(line)
-    } else {
-      @bytes[at..].copy_from(line[..@bytes.size - at])
+  if not @past.is_empty() { @keep_lines(plans, is_parallel) }
+  if not is_parallel {
+    for plan in plans {
+      plan.copy_lines(changes, edit @bytes.chunk_up_to(plan.group, group_size))
     }
-  })
-}
 
-// Records that lines are about to be replaced by those of `changes`.
-inline fn Base.trace(edit self, group: Size, altered: Bitmaps, changes: Layer) {
-  edit trace = @traces[group]
-  again = bitmaps_by(page => altered[page] & trace.replaced[page])
-  for page in 0..pages_per_group { trace.replaced[page] |= altered[page] }
-  if @past.size > max_checked_versions {
-    for page in 0..pages_per_group { trace.recurring[page] |= again[page] }
     return
   }
 
+  @bytes.parallel_chunks(group_size, (start, edit bytes) => {
+    if plan_for(plans, start / group_size) is some(plan) { plan.copy_lines(changes, edit bytes) }
+  })
+}
+
+// What an apply does to a group: the lines that it alters, and those of them that may recur.
+type Plan { group: Size, altered: Bitmaps, recurring: Bitmaps }
+
+fn plan_for(plans: [Plan], group: Size) -> read Plan? {
+  plan = try plans.get(plans.partition_point(it => it.group < group))
+  if plan.group == group { plan } else { none }
+}
+
+// `numbers` are those of some changed lines, all in one group.
+simd fn Base.plan(self, changes: Layer, numbers: [Int]) -> Plan {
+  group: Size = numbers[0] / lines_per_group
+  for number in numbers { @prefetch(number) }
+  var altered = copy no_lines
+  for number in numbers {
+    (_, page, position) = place_of(number)
+    altered[page] |= u64(differ(padded(@newest_line(number)), changed_line(changes, number)))
+      << position
+  }
+
+  if @past.is_empty() { return Plan { group, altered, recurring: no_lines } }
+  again = bitmaps_by(page => altered[page] & @traces[group].replaced[page])
+  if @past.size > max_checked_versions { return Plan { group, altered, recurring: again } }
+  var recurring = copy no_lines
   for past in @past {
     past.replaced.prefetch(group + 1)
     past.replaced.groups[group].each_line(again, (page, position, line) => {
       is_back = not differ(line, changed_line(changes, line_number(group, page, position)))
-      trace.recurring[page] |= u64(is_back) << position
+      recurring[page] |= u64(is_back) << position
     })
   }
+
+  Plan { group, altered, recurring }
+}
+
+// Gives the latest past version each line that's about to be altered, unless it has an older copy.
+fn Base.keep_lines(edit self, plans: [Plan], is_parallel: Bool) {
+  for plan in plans {
+    edit trace = @traces[plan.group]
+    for page in 0..pages_per_group {
+      trace.replaced[page] |= plan.altered[page]
+      trace.recurring[page] |= plan.recurring[page]
+    }
+  }
+
+  edit kept = @past[@past.size - 1].replaced
+  bytes = @bytes[..]
+  var jobs = List<Size?>.filled(kept.groups.size, none)
+  for i, plan in plans { jobs[plan.group] = i }
+  kept.edit_groups(0, edit jobs, is_parallel, (group, edit pages, edit account, edit job) => {
+    plan = plans[job else return]
+    held = pages.bitmaps()
+    pages.put_lines(
+      edit account,
+      bitmaps_by(page => plan.altered[page] & ~held[page]),
+      (page, position) => padded(line_of(bytes, line_number(group, page, position))),
+    )
+  })
+}
+
+// Copies the altered lines into the group's bytes.
+simd fn Plan.copy_lines(self, changes: Layer, edit bytes: [u8]) {
+  changes.groups[@group].each_line(@altered, (page, position, line) => {
+    at = line_number(0, page, position) * line_size
+    if at + line_size <= bytes.size {
+      bytes[at..at + line_size].copy_from(line)
+    } else {
+      bytes[at..].copy_from(line[..bytes.size - at])
+    }
+  })
 }
 
 inline fn changed_line(changes: Layer, number: Size) -> Line {

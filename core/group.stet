@@ -33,6 +33,8 @@ pub fn Group.pages(self) -> u64 { @loose.bitmap | @sheet_pages() }
 
 fn Group.sheet_pages(self) -> u64 { @sheet?.pages else 0 }
 
+pub fn Group.is_loose(self, page: Position) -> Bool { @loose.has(page) }
+
 pub fn Group.has_sheet(self) -> Bool { @sheet is not none }
 
 // A page's bitmap, and its packed list of lines.
@@ -50,6 +52,15 @@ pub inline fn Group.line(self, page: Position, position: Position) -> [u8]? {
 pub inline fn Group.lacks(self, page: Position, position: Position) -> Bool {
   if @sheet is some(sheet) and sheet.has(page, position) { return false }
   not @loose.has(page) or not @loose.item(page).has(position)
+}
+
+// Finds a line if its page is full.
+pub inline fn Group.full_page_line(self, page: Position, position: Position) -> edit Line? {
+  if edit @loose.get(page) is some(lines) and overlay.is_full(lines) {
+    lines.item(position)
+  } else {
+    none
+  }
 }
 
 // A line that's known to be on the sheet.

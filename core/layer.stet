@@ -43,6 +43,10 @@ pub inline fn Layer.lacks(self, number: Size) -> Bool {
   @groups[index].lacks(page, position)
 }
 
+pub inline fn Layer.is_loose(self, page: Size) -> Bool {
+  @groups[page / pages_per_group].is_loose(page % pages_per_group)
+}
+
 // Starts loading a group's index, if there is such a group.
 pub inline fn Layer.prefetch(self, index: Size) {
   if index < @groups.size { @groups[index].prefetch() }
@@ -85,6 +89,14 @@ pub fn Layer.put_lines(
   make: pure fn(Position, Position) -> Line,
 ) {
   @groups[index].put_lines(edit @usage, wanted, make)
+}
+
+// Writes bytes in a line and returns true, if its page is full.
+pub inline fn Layer.write_in_full_page(edit self, at: Size, bytes: [u8]) -> Bool {
+  (index, page, position) = place_of(at / line_size)
+  edit line = @groups[index].full_page_line(page, position) else return false
+  line[at % line_size..at % line_size + bytes.size].copy_from(bytes)
+  true
 }
 
 // Writes bytes in a line and returns true, if the line is on a sheet or can go at the end of one.

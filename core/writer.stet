@@ -20,12 +20,16 @@ pub inline fn Writer.view(self, changes: Layer) -> View {
 pub inline fn Writer.write(self, edit changes: Layer, at: Size, bytes: [u8]) {
   offset = at % line_size
   if 0 < bytes.size <= line_size - offset {
-    // Only bytes that match the original can restore a line, which a sheet couldn't let go of.
-    original = @base.line(@version, at / line_size)
-    if original[offset..offset + bytes.size] == bytes {
-      if changes.lacks(at / line_size) { return }
-    } else if changes.write_on_sheet(at, bytes, original, @max_lines) {
-      return
+    if changes.is_loose(at / page_size) {
+      if changes.write_in_full_page(at, bytes) { return }
+    } else {
+      // Only bytes that match the original can restore a line, which a sheet couldn't let go of.
+      original = @base.line(@version, at / line_size)
+      if original[offset..offset + bytes.size] == bytes {
+        if changes.lacks(at / line_size) { return }
+      } else if changes.write_on_sheet(at, bytes, original, @max_lines) {
+        return
+      }
     }
   }
 
@@ -38,6 +42,10 @@ pub fn Writer.write_loose(self, edit changes: Layer, at: Size, bytes: [u8]) {
   for piece in pieces(at, bytes.size, page_size) {
     first_line = piece.number * lines_per_page
     part = bytes[piece.start..piece.end()]
+    for offset in line_size..part.size by line_size {
+      @base.bytes.prefetch(at + piece.start + offset)
+    }
+
     changes.edit_page(piece.number, (edit lines) => {
       overlay.write(
         edit lines,
