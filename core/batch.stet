@@ -20,6 +20,9 @@ import ./writer { Writer }
 
 const words_per_line = line_size / 8
 
+// A batch that's spread more thinly than this is quicker as ordinary writes.
+const min_numbers_per_group = 4
+
 // Fewer numbers than this aren't worth waking other cores for.
 const min_parallel_numbers = 2048
 
@@ -43,7 +46,7 @@ type Job {
 // Each offset has to have a whole number at it.
 pub fn update(writer: Writer, edit changes: Layer, offsets: [Int], change: fn(Int, u64) -> u64) {
   (first, last, is_aligned, is_in_order) = survey(offsets)
-  if offsets.size < max(min_sheet_pages, last - first) or not is_aligned {
+  if offsets.size < max(min_sheet_pages, min_numbers_per_group * (last - first)) or not is_aligned {
     return update_singly(writer, edit changes, offsets, 0, offsets.size, change)
   }
 

@@ -12,6 +12,9 @@ import ./view { View }
 // Fewer changed lines than this aren't worth waking other cores for.
 const min_parallel_lines = 8192
 
+// So few of a group's pages are quicker to compare one at a time.
+const few_pages = 8
+
 // The groups that one core takes at a time.
 const groups_per_part = 16
 
@@ -48,17 +51,35 @@ simd fn compare_groups(a: View, b: View, between: [Past], first: Size, end: Size
   for group in first..end {
     a.changes.prefetch(group + 1)
     b.changes.prefetch(group + 1)
-    if (a.changes.groups[group].pages() | b.changes.groups[group].pages()) == 0
-        and between.all(past => past.replaced.groups[group].pages() == 0) {
-      continue
+    pages = a.changes.groups[group].pages() | b.changes.groups[group].pages()
+    is_same_base = between.all(past => past.replaced.groups[group].pages() == 0)
+    if is_same_base and pages == 0 { continue }
+    lines = if is_same_base and pages.count_ones() <= few_pages {
+      compare_pages(a, b, group, pages)
+    } else {
+      compare_group(a, b, between, group)
     }
 
-    lines = compare_group(a, b, between, group)
     part.count += count_lines(lines)
     part.groups.push((group, lines))
   }
 
   part
+}
+
+// Compares some pages of a group in which the two views have the same base.
+inline fn compare_pages(a: View, b: View, group: Size, pages: u64) -> Bitmaps {
+  var found = copy no_lines
+  for page in positions(pages) {
+    (in_a, in_b) = (a.changes.groups[group].page(page).0, b.changes.groups[group].page(page).0)
+    found[page] = changed_by_one(in_a, in_b)
+    for position in positions((in_a | in_b) & ~found[page]) {
+      number = line_number(group, page, position)
+      found[page] |= u64(differ(padded(a.line(number)), padded(b.line(number)))) << position
+    }
+  }
+
+  found
 }
 
 // `between` has the lines in which the two views' versions of the base may differ.
@@ -74,10 +95,9 @@ inline fn compare_group(a: View, b: View, between: [Past], group: Size) -> Bitma
   // changed it and their bases disagree.
   recurring = a.base.recurring(group)
   var found = bitmaps_by(page => {
-    (only_a, only_b) =
-      (surely_changed(in_a[page]) & ~in_b[page], surely_changed(in_b[page]) & ~in_a[page])
     neither = ~(in_a[page] | in_b[page])
-    ((only_a | only_b) & ~replaced[page]) | (neither & replaced[page] & ~recurring[page])
+    (changed_by_one(in_a[page], in_b[page]) & ~replaced[page])
+      | (neither & replaced[page] & ~recurring[page])
   })
 
   doubtful = bitmaps_by(page => (in_a[page] | in_b[page] | replaced[page]) & ~found[page])
@@ -116,6 +136,11 @@ simd fn compare_with_base(
     (page, position) => padded(view.line(line_number(group, page, position))),
   )
   for page in 0..pages_per_group { found[page] |= differing[page] }
+}
+
+// The lines of a page that one view has surely changed, and the other surely hasn't.
+inline fn changed_by_one(in_a: u64, in_b: u64) -> u64 {
+  (surely_changed(in_a) & ~in_b) | (surely_changed(in_b) & ~in_a)
 }
 
 // Each line of an overlay differs from the original, but a full page has unchanged lines too.

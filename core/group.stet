@@ -179,6 +179,7 @@ pub inline fn Group.widen_sheet(
   max_lines: Density,
   make: pure fn(Position, Position) -> Line,
 ) -> u64 {
+  if not @has_sheet() and pages_of(wanted).count_ones() < min_sheet_pages { return 0 }
   held = @sheet?.bitmaps else no_lines
   crowded = masks.bitmask_x64(page => (held[page] | wanted[page]).count_ones() > max_lines)
   if (crowded & @sheet_pages()) != 0 { return 0 }
