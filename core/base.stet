@@ -3,7 +3,6 @@
 // A scenario may change nearly every page, so keeping old pages would copy the table at each apply.
 // An earlier version keeps just the lines that were replaced between it and the next version that's
 // in use, and reads the others from that one.
-import hint
 import parallel
 import ./layer { Layer }
 import ./packed { Position, is_set }
@@ -116,12 +115,10 @@ pub inline fn Base.newest_line(self, number: Size) -> [u8] { line_of(@bytes, num
 inline fn line_of(bytes: [u8], number: Size) -> [u8] {
   at = number * line_size
   if at + line_size <= bytes.size { return bytes[at..at + line_size] }
-  hint.cold_path()
   bytes[min(at, bytes.size)..]
 }
 
 fn Base.search_past(self, version: Version, number: Size) -> [u8] {
-  hint.no_inline()
   for past in @since(version) {
     if past.replaced.line(number) is some(line) { return line }
   }

@@ -6,7 +6,6 @@
 // its own order, and last each group stores them.
 //
 // A page that might pass the density is left to ordinary writes, since that depends on their order.
-import hint
 import ./base { Base, lookahead }
 import ./group { Group, min_sheet_pages }
 import ./layer { Layer }
@@ -135,7 +134,6 @@ fn update_singly(
   end: Size,
   change: fn(Int, u64) -> u64,
 ) {
-  hint.no_inline()
   for i in start..end {
     if offsets.get(i + lookahead) is some(later) { writer.base.prefetch(later / line_size) }
     value = change(i, writer.view(changes).read_u64(offsets[i]))

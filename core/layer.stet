@@ -1,5 +1,4 @@
 // The overlays of a whole table, and an account of their memory.
-import hint
 import parallel
 import ./group { Group, min_sheet_pages }
 import ./overlay { Density, Overlay }
@@ -118,7 +117,6 @@ pub inline fn Layer.write_on_sheet(
 // Gives an untouched group a sheet, if the group before it has enough pages for one. Writes that go
 // through the table in order will fill it, and are done with that group.
 fn Layer.open_sheet_if_in_order(edit self, index: Size) {
-  hint.no_inline()
   if index == 0 or @groups[index].pages() != 0 { return }
   if @groups[index - 1].pages().count_ones() < min_sheet_pages { return }
   @groups[index - 1].trim_sheet(edit @usage)

@@ -40,10 +40,6 @@ pub fn Packed.item(self, position: Position) -> edit T {
   @items[rank(@bitmap, position)]
 }
 
-pub fn Packed.each(self, visit: fn(Position, T)) {
-  for position in positions(@bitmap) { visit(position, @item(position)) }
-}
-
 pub fn Packed.put(edit self, position: Position, take item: T) {
   claim @bitmap == (old @bitmap | bit(position))
   claim identical(@get(position), some(old item))

@@ -1,6 +1,5 @@
 // The overlays of a group of pages, with their packed lists laid end to end in one allocation.
 // That's quick to make, read and free, but slow to change anywhere except at its end.
-import hint
 import ./packed { Packed, Position, bit, is_set, positions, rank }
 import ./units { Bitmaps, Line, blank_line, count_lines, no_lines, padded, pages_per_group }
 
@@ -89,7 +88,6 @@ pub inline fn Sheet.append(edit self, page: Position, position: Position, line: 
 
 // Makes room for more lines, and returns how many.
 pub fn Sheet.grow(edit self) -> Size {
-  hint.no_inline()
   more = max(min_growth, @size / 8)
   @lines.reserve_exact(more)
   @lines.grow_by(more, blank_line)

@@ -1,5 +1,4 @@
 // What a scenario sees: its changes over one version of the base.
-import hint
 import ./base { Base, Version }
 import ./layer { Layer }
 import ./packed { all_positions, positions, rank }
@@ -14,24 +13,17 @@ pub inline fn View.line(self, number: Size) -> [u8] {
 
 // Random reads wait for memory, and the fewer instructions each takes, the more can wait at once.
 pub inline fn View.read_u64(self, at: Size) -> u64 {
-  number = at / line_size
-  if at % line_size <= line_size - 8
-      and @changes.lacks(number)
-      and @base.is_current(@version, number) {
-    return @base.bytes.load_le64(at)
+  (number, offset) = (at / line_size, at % line_size)
+  if offset <= line_size - 8 {
+    if @changes.lacks(number) and @base.is_current(@version, number) {
+      return @base.bytes.load_le64(at)
+    }
+
+    return @line(number).load_le64(offset)
   }
 
-  find_u64(@base, @version, @changes, at)
-}
-
-fn find_u64(base: Base, version: Version, changes: Layer, at: Size) -> u64 {
-  hint.no_inline()
-  hint.cold_path()
-  view = View { base, version, changes }
-  offset = at % line_size
-  if offset + 8 <= line_size { return view.line(at / line_size).load_le64(offset) }
   var bytes = [u8(0); 8]
-  view.read_into(at, edit bytes)
+  @read_into(at, edit bytes)
   bytes.load_le64(0)
 }
 

@@ -1,5 +1,4 @@
 // Writes to a scenario's changes.
-import hint
 import ./base { Base, Version }
 import ./layer { Layer }
 import ./overlay { Density }
@@ -38,7 +37,6 @@ pub inline fn Writer.write(self, edit changes: Layer, at: Size, bytes: [u8]) {
 
 // Makes any write, and leaves the pages that it touches loose.
 pub fn Writer.write_loose(self, edit changes: Layer, at: Size, bytes: [u8]) {
-  hint.no_inline()
   for piece in pieces(at, bytes.size, page_size) {
     first_line = piece.number * lines_per_page
     part = bytes[piece.start..piece.end()]

@@ -57,6 +57,7 @@ test "a discarded scenario isn't mistaken for the one that takes its place" {
   table.write(next, 0, "a")
   expect table.read(gone, 0, 1) fails UnknownScenario {}
   expect table.write(gone, 0, "b") fails UnknownScenario {}
+  expect table.update_u64s(gone, [], (_, value) => value) fails UnknownScenario {}
   expect table.reset(gone) fails UnknownScenario {}
   expect table.discard(gone) fails UnknownScenario {}
   expect table.read(next, 0, 1) == "a".bytes
