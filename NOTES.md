@@ -14,13 +14,15 @@
 3. A comparison lists precisely the lines whose bytes differ.
 4. Applying a scenario puts its changed lines in the base, and touches no other line. It never
    undoes another's applied change without being asked to.
-5. The memory account is exact, and nothing is kept that no scenario can see.
+5. The memory account is exact, and no line is kept that no scenario can see.
 6. A call that's refused changes nothing.
 
 ## Other rules
 - A line counts as changed only while its bytes differ from the base that the scenario started from.
   Writing what's already there records nothing, and restoring a line takes it out of its overlay.
 - Density is judged at the end of each write, and each number in a batch is its own write.
+- Two scenarios with the same changes may have different `index_bytes`, since the order of the writes
+  decides which pages are on sheets. A sheet's room for more lines is counted there too.
 - A full page stays full until a reset, even if its lines are restored.
 - A table may end partway through a line or a page. That last page has the same density limit, and
   the same price when it's full, as any other.

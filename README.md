@@ -15,7 +15,7 @@ fn main() {
 
   table.write_f64(flood, 4096, 2.5)
   Console.print("{table.compare(flood, calm)}")  // [64], the line at offset 4096
-  Console.print("{table.usage(flood).bytes()}")  // 224
+  Console.print("{table.usage(flood).bytes()}")  // 288
 
   table.apply(flood)
   table.discard(flood)
@@ -34,7 +34,7 @@ demo/main.stet is a longer example: `stet build demo/main.stet -o tmp/demo && tm
 | `start()` | Starts a scenario from the base as it is now. Use it only with this table, since another may take it for one of its own. |
 | `read`, `read_into`, `write` | Read or write any range of a scenario's bytes. |
 | `read_u64`, `write_u64`, `read_f64`, `write_f64` | Read or write a little-endian number at any offset. |
-| `update_u64s`, `update_f64s` | Alter the numbers at many offsets. This is the fast way to fill a scenario. |
+| `update_u64s`, `update_f64s` | Alter the numbers at many offsets. This is the fast way to fill a scenario, above all if the offsets are multiples of 8. |
 | `compare(a, b)` | Lists the numbers of the lines whose bytes differ, in order. |
 | `changed_lines(s)`, `compare_with_base(s)` | The same, against the base that `s` started from, or the base as it is now. |
 | `reset(s)` | Drops its changes. It keeps the base that it started from. |
@@ -49,45 +49,61 @@ the scenario started and the scenario has changed it differently. With `on_confl
 the scenario's whole line wins. A call that fails changes nothing.
 
 ## Memory
+A group is 64 pages, or 256 KiB. If a batch, an apply or writes in order change many of its pages,
+their bitmaps and packed lists go end to end on one *sheet*. Any other changed page is *loose*, and
+has its own allocation. That includes every full page.
+
 | What | Bytes |
 |-|-|
 | A changed line | 64, or 4,096 for all of a full page |
-| A changed page | 32 more |
-| A scenario | 32 for each 256 KiB of the table, and 80 in a list that doubles and never shrinks |
-| An old base that a scenario still uses | 72, and its replaced lines, their pages and each 256 KiB at the prices above |
-| Having any old base | 8 for each page of the table |
+| A loose page | 32 more |
+| A sheet | 680 more. One that single writes are filling has room for up to 16 more lines, or an eighth more if that's greater |
+| A scenario | 48 for each group of the table, and 80 in a list that doubles and never shrinks |
+| An old base that a scenario still uses | 72, and its replaced lines, their pages or sheets and each group at the prices above |
+| Having any old base | 1,024 for each group of the table |
 
 These are the bytes asked of the heap in a native build. They leave out the allocator's overhead,
-which was about 5% in the run below, and any spare capacity in the list given to `Table.new`.
+which is about 14% in the run below, any spare capacity in the list given to `Table.new`, and
+scratch space that a call frees before it returns.
 
 ## Speed
-`stet build bench/main.stet -o tmp/bench && tmp/bench 64 2000` runs 2,000 scenarios that each alter
-three numbers on every page of a 64 MiB table. It needs 7 GiB, where page copies would need 125.
-On one core of a Xeon server:
+`stet build bench/modeler/main.stet -o tmp/modeler && tmp/modeler` fills, reads, compares, applies
+and resets 1,000 scenarios that each alter three numbers on most pages of a 64 MiB table. On a Xeon
+server it takes 4 to 5 s on four cores, or 6 s on one. It accounts for 3,302 MiB and peaks at
+3,774, where page copies would need 60 GiB.
+
+bench/main.stet times single calls. With the arguments `64 2000`, on four cores:
 
 | To | Takes about |
 |-|-|
-| Update a number, in a batch | 120 ns |
-| Write a number at random | 370 ns |
-| Read a number at random | 100 ns |
-| Read a page | 0.5 us |
-| Compare two scenarios | 0.8 ms |
-| Apply a scenario | 11 ms |
-| Reset a scenario | 0.3 ms |
+| Update a number, in a batch | 20 ns |
+| Write a number at random | 300 ns |
+| Read a number at random | 40 ns |
+| Read a page, in order | 0.2 us |
+| Compare two scenarios | 0.2 ms |
+| Apply a scenario | 3 ms |
+| Reset a scenario | 0.04 ms |
+
+Large batches, comparisons and applies use all the cores, and `STET_CORES` limits that. A batch's
+function is still called in order, on the caller's thread.
 
 A scenario on an old base looks for replaced lines through the later bases that are still in use,
 so reads and comparisons slow down as those pile up.
 
 ## What's proved and what's tested
 Proved, for every input:
-- Counting bits finds the line that was put in an overlay. Putting or removing one line leaves the
-  others as they were, and the same goes for a page in the index.
-- A write never leaves a page's overlay past the chosen density, and a full page stays full.
-- The density rule, given a bitmap of changed lines, asks for a full page exactly when they pass the
-  density. That a write gives it the right bitmap is only tested.
+- Counting bits finds the line that was put in a loose page's overlay. Putting or removing one line
+  leaves the others as they were, and the same goes for a loose page in its group.
+- The general write, which makes every change to a scenario's loose pages that aren't full, never
+  leaves an overlay past the chosen density. Given a full page, it leaves it full.
+- The density rule for loose pages, given a bitmap of changed lines, asks for a full page exactly
+  when they pass the density. That a write gives it the right bitmap is only tested.
 - The quick test of whether two lines differ agrees with comparing their bytes.
 
-The rest is only tested: that scenarios never see each other's changes, which lines a comparison
-lists, what an apply does, and the memory account. tests/model.tests takes random steps beside a
-plain version that copies the whole table, and tests/memory.tests checks the account against the
-heap. Any index or sum that the compiler can't prove safe is checked at run time.
+The rest is only tested. That's everything about sheets, which hold most lines in a large run,
+including finding a line on one and that a page leaves it before passing the density. It's also that
+scenarios never see each other's changes, that a batch does what its writes would, which lines a
+comparison lists, what an apply does, and the memory account. tests/model.tests takes random steps
+beside a plain version that copies the whole table, it and tests/memory.tests check the account
+against the heap, and test/cores.sh checks the answers on real threads. Any index or sum that the
+compiler can't prove safe is checked at run time.
