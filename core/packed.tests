@@ -41,3 +41,10 @@ test "no spare capacity is left by making one whole, or by emptying it" (bitmap:
   for position in 0..64 { packed.remove(position) }
   expect sim.bytes_allocated(() => packed.put(9, [u8(1); 64])) == 64
 }
+
+test "the probe for spare capacity finds it" {
+  var lines = List.filled(3, [u8(1); 64])
+  expect not has_spare_capacity(edit lines)
+  lines.truncate(each(0, 2))
+  expect has_spare_capacity(edit lines)
+}

@@ -25,6 +25,14 @@ test "the account grows by just what each start and write takes from the heap" {
   }
 }
 
+// A copy takes just what its lists use, so it shows what the table holds if they have no more.
+fn expect_exact_account(edit table: Table) {
+  var twin = Table.new([])
+  expect sim.bytes_allocated(() => { twin = copy table }) == table.memory().bytes()
+  expect twin.memory() == table.memory()
+  expect line_overlays.unaccounted_lists(edit table) == 0
+}
+
 test "a copy of a table with full pages and history takes just what the account says" {
   var table = Table.new(List.filled(size, u8(0)), max_overlay_lines: 4)
   for byte in 1..=3 {
@@ -34,9 +42,46 @@ test "a copy of a table with full pages and history takes just what the account 
     expect table.usage(scenario).full_pages > 0 and table.usage(scenario).overlay_pages > 0
   }
 
-  var twin = Table.new([])
-  expect sim.bytes_allocated(() => { twin = copy table }) == table.memory().bytes()
-  expect twin.memory() == table.memory()
+  expect_exact_account(edit table)
+}
+
+// From 32 whole pages on, an apply is shared among the cores, and each keeps its own account.
+test "the history's full pages are counted, however large the apply" {
+  pages = each(1, 31, 32, 40, 70)
+  groups = pages.ceil_div(64)
+  var table = Table.new(List.filled(groups * 64 * 4096, u8(0)))
+  scenario = table.start()
+  table.write(scenario, 0, List.filled(pages * 4096, u8(1)))
+  table.apply(scenario)
+  expect table.memory().history_bytes == pages * (4096 + 32) + groups * (48 + 1024) + 72
+  expect_exact_account(edit table)
+}
+
+test "a sheet's room goes back to the heap when writes move on to the next group" {
+  var table = Table.new(List.filled(3 * 64 * 4096, u8(0)))
+  scenario = table.start()
+  for page in (List.filled_by(84, page => page) + [128]) { table.write(scenario, page * 4096, "x") }
+  expect table.usage(scenario).index_bytes == 3 * 48 + 64 * 32 + 2 * 680 + 15 * 64
+  expect_exact_account(edit table)
+}
+
+test "an old base goes back to the heap with its last scenario, in whatever order they end" {
+  var table = Table.new(List.filled(size, u8(0)))
+  var scenarios = List<line_overlays.Scenario>()
+  for round in 0..3 {
+    scenario = table.start()
+    offsets = List.filled_by(30 * (round + 1), page => page * 4096 + round % 2 * 64)
+    table.update_u64s(scenario, offsets, (_, value) => value + 1)
+    table.apply(scenario)
+    scenarios.push(scenario)
+  }
+
+  for index in [each(0..3), each(0..2), 0] {
+    table.discard(scenarios.remove(index))
+    expect_exact_account(edit table)
+  }
+
+  expect table.memory().history_bytes == 0
 }
 
 test "an apply keeps old lines and not old pages, and only while a scenario started from them" {

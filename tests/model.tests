@@ -141,7 +141,7 @@ fn Pair.many_offsets(edit self) -> List<Int> {
   offsets
 }
 
-fn Pair.expect_agreement(self) {
+fn Pair.expect_agreement(edit self) {
   expect @table.base_bytes() == @plain.base
   for index in 0..@scenarios.size {
     @expect_same_bytes(index)
@@ -158,6 +158,7 @@ fn Pair.expect_agreement(self) {
   var twin = Table.new([])
   expect sim.bytes_allocated(() => { twin = copy @table }) == memory.bytes()
   expect twin.memory() == memory
+  expect line_overlays.unaccounted_lists(edit @table) == 0
 }
 
 // The index's size depends on which pages are on sheets. Here it has to fit README.md's prices, and

@@ -1,0 +1,3 @@
+pub fn unaccounted_lists(edit sheet: Sheet) -> Int {
+  Int(packed.has_spare_capacity(edit sheet.lines))
+}
