@@ -1,5 +1,5 @@
 // Takes the same steps in a Table and in the plain version, and compares all that they show.
-import line_overlays { Conflict, Density, Scenario, Table, Usage }
+import line_overlays { Conflict, Density, Holding, Scenario, Table, Usage }
 import random
 import sim
 import ./plain { Model, differing_lines }
@@ -149,10 +149,10 @@ fn Pair.expect_agreement(edit self) {
   }
 
   memory = @table.memory()
-  (history, kept) = (line_overlays.history_usage(@table), @plain.history())
+  (history, kept) = (line_overlays.history(@table), @plain.history())
   expect history.size == kept.size
-  for i, usage in history { @expect_account_of(kept[i], usage) }
-  expect memory.history_bytes == history.sum(usage => usage.bytes()) + @plain.history_overhead()
+  for i, holding in history { @expect_account_of(kept[i], holding) }
+  expect memory.history_bytes == history.sum(it => it.usage.bytes()) + @plain.history_overhead()
   expect memory.scenario_bytes == @scenarios.sum(scenario => @table.usage(scenario).bytes())
 
   var twin = Table.new([])
@@ -161,16 +161,33 @@ fn Pair.expect_agreement(edit self) {
   expect line_overlays.unaccounted_lists(edit @table) == 0
 }
 
-// The index's size depends on which pages are on sheets. Here it has to fit README.md's prices, and
-// the copy above shows that it's exact.
-fn Pair.expect_account_of(self, lines: Set<Int>, usage: Usage) {
-  pages = Set.of(lines.map(line => line / 64))
-  groups = Set.of(pages.map(page => page / 64))
-  expect usage.overlay_pages + usage.full_pages == pages.size
-  expect usage.bytes() == 64 * lines.size + usage.index_bytes
-  page_bytes = usage.index_bytes - 48 * @plain.base.size.ceil_div(256 * 1024)
-  if pages.size == 0 or @plain.base.size <= 15 * 4096 { expect page_bytes == 32 * pages.size }
-  expect page_bytes <= 32 * pages.size + (648 + 16 * 64) * groups.size + 8 * lines.size
+// The table chooses which pages are loose. Given that, README.md's prices say what its lines cost.
+fn Pair.expect_account_of(self, lines: Set<Int>, holding: Holding) {
+  (loose, sheets) = (holding.layout.loose_pages, holding.layout.sheets)
+  var in_page = Map<Int, Int>(), on_sheet = Map<Int, Int>()
+  for line in lines {
+    in_page.increment(line / 64)
+    if not loose.has(line / 64) { on_sheet.increment(line / 4096) }
+  }
+
+  expect loose.all(page => in_page.has(page))
+  expect in_page.all((page, count) => count < 64 or loose.has(page))
+  expect Map.of(sheets, sheet => (sheet.group, sheet.lines)) == on_sheet
+  expect sheets.all(sheet => sheet.room <= max(16, sheet.lines / 8))
+  if @plain.base.size <= 15 * 4096 { expect sheets.is_empty() }
+
+  full_pages = in_page.count((_, count) => count == 64)
+  index_bytes = 48 * @plain.base.size.ceil_div(256 * 1024)
+    + 32 * loose.size
+    + sheets.sum(sheet => 680 + 64 * sheet.room)
+  expect holding.usage == Usage {
+    overlay_pages: in_page.size - full_pages,
+    overlay_lines: lines.size - 64 * full_pages,
+    full_pages,
+    index_bytes,
+  }
+
+  expect holding.usage.bytes() == 64 * lines.size + index_bytes
 }
 
 fn Pair.expect_same_bytes(self, index: Int) {
@@ -209,7 +226,7 @@ fn Pair.expect_same_pages(self, index: Int) {
 
   usage = @table.usage(@scenarios[index])
   expect usage.full_pages == copies.full_pages.size and usage.overlay_pages == overlay_pages
-  @expect_account_of(held, usage)
+  @expect_account_of(held, line_overlays.holding(@table, @scenarios[index]))
 }
 
 test "a small table agrees with the plain version after every step" (
