@@ -4,11 +4,13 @@
 // An earlier version keeps just the lines that were replaced between it and the next version that's
 // in use, and reads the others from that one.
 import parallel
+import ./group { Group }
 import ./layer { Layer }
 import ./packed { Position, is_set }
 import ./units {
-  Bitmaps, Line, bitmaps_by, differ, each_place, group_size, is_empty, line_number, line_size,
-  lines_per_group, lines_per_page, no_lines, padded, page_size, pages_per_group, place_of,
+  Bitmaps, Line, add_lines, bitmaps_by, differ, lines_where, places, group_size, is_empty,
+  line_number, line_size, lines_per_group, lines_per_page, no_lines, padded, page_size,
+  pages_per_group, place_of,
 }
 
 pub type Version = Int
@@ -86,6 +88,7 @@ pub fn Base.between(self, a: Version, b: Version) -> [Past] {
 }
 
 fn Base.past_index(self, version: Version) -> Int {
+  if version == @newest { return @past.size }
   @past.partition_point(past => past.version < version)
 }
 
@@ -111,6 +114,10 @@ pub inline fn Base.line(self, version: Version, number: Size) -> [u8] {
 }
 
 pub inline fn Base.newest_line(self, number: Size) -> [u8] { line_of(@bytes, number) }
+
+pub inline fn Base.newest_padded(self, group: Size, page: Position, position: Position) -> Line {
+  padded(@newest_line(line_number(group, page, position)))
+}
 
 inline fn line_of(bytes: [u8], number: Size) -> [u8] {
   at = number * line_size
@@ -145,35 +152,8 @@ pub inline fn Base.prefetch(self, number: Size) {
   @bytes.prefetch(number * line_size + line_size - 1)
 }
 
-// Visits a set of a group's lines in a version, in no particular order. That's quicker than a
-// search for each.
-pub inline fn Base.each_line(
-  self,
-  version: Version,
-  group: Size,
-  wanted: Bitmaps,
-  visit: fn(Position, Position, Line),
-) {
-  var found = copy no_lines
-  if version != @newest {
-    var sought = bitmaps_by(page => wanted[page] & @traces[group].replaced[page])
-    for past in @since(version) {
-      replaced = past.replaced.groups[group]
-      if replaced.pages() == 0 { continue }
-      if is_empty(sought) { break }
-      past.replaced.prefetch(group + 1)
-      replaced.each_line(sought, visit)
-      replaced.add_bitmaps(edit found)
-      for page in 0..pages_per_group { sought[page] &= ~found[page] }
-    }
-  }
-
-  each_place(bitmaps_by(page => wanted[page] & ~found[page]), (page, position) => {
-    visit(page, position, padded(@newest_line(line_number(group, page, position))))
-  })
-}
-
-// Which of those differ from the lines that `other` gives.
+// Those of a set of a group's lines that differ between a version and the lines that `other` gives.
+// That's quicker than a search for each.
 pub inline fn Base.differing(
   self,
   version: Version,
@@ -181,12 +161,57 @@ pub inline fn Base.differing(
   wanted: Bitmaps,
   other: pure fn(Position, Position) -> Line,
 ) -> Bitmaps {
-  var found = copy no_lines
-  @each_line(version, group, wanted, (page, position, line) => {
-    found[page] |= u64(differ(line, other(page, position))) << position
-  })
+  var found = copy no_lines, rest = copy wanted
+  for index in @past_index(version)..@past.size {
+    replaced = @past[index].replaced.groups[group]
+    if replaced.pages() == 0 { continue }
+    here = @take_held(index, group, edit rest) else break
+    add_lines(
+      edit found,
+      lines_where(
+        here,
+        (page, position) => differ(replaced.held_line(page, position), other(page, position)),
+      ),
+    )
+  }
 
+  add_lines(
+    edit found,
+    lines_where(
+      rest,
+      (page, position) => differ(@newest_padded(group, page, position), other(page, position)),
+    ),
+  )
   found
+}
+
+// Copies a set of a group's lines from a version, over those that `pages` has on its sheet.
+pub inline fn Base.copy_to_sheet(
+  self,
+  version: Version,
+  group: Size,
+  wanted: Bitmaps,
+  edit pages: Group,
+) {
+  var rest = copy wanted
+  for index in @past_index(version)..@past.size {
+    replaced = @past[index].replaced.groups[group]
+    if replaced.pages() == 0 { continue }
+    here = @take_held(index, group, edit rest) else break
+    pages.put_on_sheet(here, (page, position) => replaced.held_line(page, position))
+  }
+
+  pages.put_on_sheet(rest, (page, position) => @newest_padded(group, page, position))
+}
+
+// Moves the lines that a past version holds out of `rest`, or returns none if no version holds any.
+inline fn Base.take_held(self, index: Size, group: Size, edit rest: Bitmaps) -> Bitmaps? {
+  if is_empty(bitmaps_by(page => rest[page] & @traces[group].replaced[page])) { return none }
+  @past[index].replaced.prefetch(group + 1)
+  held = @past[index].replaced.groups[group].bitmaps()
+  here = bitmaps_by(page => rest[page] & held[page])
+  rest = bitmaps_by(page => rest[page] & ~held[page])
+  here
 }
 
 // Makes a new version, in which the lines with these numbers, in order, come from `changes`.
@@ -249,10 +274,18 @@ simd fn Base.plan(self, changes: Layer, numbers: [Int]) -> Plan {
   var recurring = copy no_lines
   for past in @past {
     past.replaced.prefetch(group + 1)
-    past.replaced.groups[group].each_line(again, (page, position, line) => {
-      is_back = not differ(line, changed_line(changes, line_number(group, page, position)))
-      recurring[page] |= u64(is_back) << position
-    })
+    replaced = past.replaced.groups[group]
+    if replaced.pages() == 0 { continue }
+    held = replaced.bitmaps()
+    add_lines(
+      edit recurring,
+      lines_where(bitmaps_by(page => again[page] & held[page]), (page, position) => {
+        not differ(
+          replaced.held_line(page, position),
+          changes.groups[group].held_line(page, position),
+        )
+      }),
+    )
   }
 
   Plan { group, altered, recurring }
@@ -285,14 +318,15 @@ fn Base.keep_lines(edit self, plans: [Plan], is_parallel: Bool) {
 
 // Copies the altered lines into the group's bytes.
 simd fn Plan.copy_lines(self, changes: Layer, edit bytes: [u8]) {
-  changes.groups[@group].each_line(@altered, (page, position, line) => {
+  for (page, position) in places(@altered) {
+    line = changes.groups[@group].held_line(page, position)
     at = line_number(0, page, position) * line_size
     if at + line_size <= bytes.size {
       bytes[at..at + line_size].copy_from(line)
     } else {
       bytes[at..].copy_from(line[..bytes.size - at])
     }
-  })
+  }
 }
 
 inline fn changed_line(changes: Layer, number: Size) -> Line {

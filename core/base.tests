@@ -1,10 +1,8 @@
 // Makes a version in which each of these lines is filled with one byte.
 fn Base.fill(edit self, numbers: [Int], byte: u8) {
-  var changes = Layer.new(@bytes.size)
-  for number in numbers {
-    changes.edit_page(0, (edit lines) => lines.put(number, [byte; 64]))
-  }
-
+  var changes = Layer.new(@bytes.size), wanted = copy no_lines
+  for number in numbers { wanted[0] |= packed.bit(number) }
+  changes.put_lines(0, wanted, (_, _) => [byte; 64])
   @advance(changes, numbers)
 }
 

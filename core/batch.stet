@@ -38,7 +38,7 @@ type Job {
   slots: List<u16> = [],
 
   values: List<u64> = [],
-  words: List<u16> = [],    // For each value, which of the sheet's words it's a copy of.
+  words: List<u16> = [],    // For each value, which of the group's words it's a copy of.
   is_all_new: Bool = true,  // Whether the sheet had none of their lines before.
 }
 
@@ -83,7 +83,7 @@ pub fn update(writer: Writer, edit changes: Layer, offsets: [Int], change: fn(In
     edit jobs,
     is_parallel,
     (index, edit pages, edit account, edit job) => {
-      job.store(writer, index, edit pages, edit account, grouped[job.start..job.start + job.count])
+      job.store(writer, index, edit pages, edit account)
     },
   )
 }
@@ -162,21 +162,17 @@ simd fn Job.prepare(
   held = pages.bitmaps()
   is_newest = writer.version == base.newest
   widened = pages.widen_sheet(edit account, touched, writer.max_lines, (page, position) => {
-    if is_newest {
-      padded(base.newest_line(line_number(index, page, position)))
-    } else {
-      blank_line
-    }
+    if is_newest { base.newest_padded(index, page, position) } else { blank_line }
   })
 
   if widened == 0 { return }
   touched = bitmaps_by(page => if is_set(widened, page) { touched[page] } else { 0 })
   if not is_newest {
-    base.each_line(
+    base.copy_to_sheet(
       writer.version,
       index,
       bitmaps_by(page => touched[page] & ~held[page]),
-      (page, position, line) => { pages.sheet_line(page, position) = line },
+      edit pages,
     )
   }
 
@@ -197,7 +193,7 @@ inline fn Job.copy_numbers(edit self, sheet: Sheet, widened: u64, offsets: [Int]
     word = sheet.index(page, position) * words_per_line + at % line_size / 8
     if slot_of_word[word] == no_slot {
       slot_of_word[word] = u16(used)
-      words[used] = u16(word)
+      words[used] = u16(at % group_size / 8)
       values[used] = sheet.line(page, position).load_le64(at % line_size / 8 * 8)
       used += 1
     }
@@ -244,26 +240,18 @@ inline fn Job.alter(
 }
 
 // Stores the altered numbers, and drops any line that's now the same as the original.
-simd fn Job.store(
-  edit self,
-  writer: Writer,
-  index: Size,
-  edit pages: Group,
-  edit account: Usage,
-  offsets: [Int],
-) {
+simd fn Job.store(edit self, writer: Writer, index: Size, edit pages: Group, edit account: Usage) {
   if @slots.is_empty() { return }
-  edit lines = pages.sheet_lines()
+  pages.prefetch()
   var is_all_altered = true
   for slot, word in @words {
-    edit line = lines[word / words_per_line]
-    offset = Int(word % words_per_line) * 8
-    is_all_altered &= line.load_le64(offset) != @values[slot]
-    line.store_le64(offset, @values[slot])
+    (_, page, position) = place_of(word / words_per_line)
+    before = pages.swap_number(page, position, Int(word % words_per_line) * 8, @values[slot])
+    is_all_altered &= before != @values[slot]
   }
 
   if not (@is_all_new and is_all_altered) {
-    @drop_restored_lines(writer, index, edit pages, edit account, offsets)
+    @drop_restored_lines(writer, index, edit pages, edit account)
   }
 
   // Each core frees its own lists.
@@ -276,12 +264,11 @@ fn Job.drop_restored_lines(
   index: Size,
   edit pages: Group,
   edit account: Usage,
-  offsets: [Int],
 ) {
   var touched = copy no_lines
-  for i, at in offsets {
-    (_, page, position) = place_of(at / line_size)
-    if @slots[i] != no_slot { touched[page] |= bit(position) }
+  for word in @words {
+    (_, page, position) = place_of(word / words_per_line)
+    touched[page] |= bit(position)
   }
 
   changed = writer.base.differing(

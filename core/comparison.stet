@@ -4,8 +4,8 @@ import parallel
 import ./base { Past }
 import ./packed { all_positions, positions }
 import ./units {
-  Bitmaps, bitmaps_by, count_lines, differ, is_empty, line_number, no_lines, padded, pages_of,
-  pages_per_group,
+  Bitmaps, add_lines, lines_where, bitmaps_by, count_lines, differ, is_empty, line_number, no_lines,
+  padded, pages_of, pages_per_group,
 }
 import ./view { View }
 
@@ -101,12 +101,14 @@ inline fn compare_group(a: View, b: View, between: [Past], group: Size) -> Bitma
   })
 
   doubtful = bitmaps_by(page => (in_a[page] | in_b[page] | replaced[page]) & ~found[page])
-  b.changes.groups[group].each_line(
-    bitmaps_by(page => doubtful[page] & in_a[page]),
-    (page, position, line) => {
-      found[page] |= u64(differ(line, padded(a.line(line_number(group, page, position)))))
-        << position
-    },
+  add_lines(
+    edit found,
+    lines_where(bitmaps_by(page => doubtful[page] & in_a[page] & in_b[page]), (page, position) => {
+      differ(
+        a.changes.groups[group].held_line(page, position),
+        b.changes.groups[group].held_line(page, position),
+      )
+    }),
   )
 
   compare_with_base(a, b, group, bitmaps_by(page => doubtful[page] & ~in_b[page]), edit found)
@@ -135,7 +137,7 @@ simd fn compare_with_base(
     lines,
     (page, position) => padded(view.line(line_number(group, page, position))),
   )
-  for page in 0..pages_per_group { found[page] |= differing[page] }
+  add_lines(edit found, differing)
 }
 
 // The lines of a page that one view has surely changed, and the other surely hasn't.

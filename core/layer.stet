@@ -1,11 +1,10 @@
 // The overlays of a whole table, and an account of their memory.
 import parallel
 import ./group { Group, min_sheet_pages }
-import ./overlay { Density, Overlay }
+import ./overlay { Density }
 import ./packed { Position, bit }
 import ./units {
-  Bitmaps, Line, bitmaps_by, group_size, line_size, lines_per_page, padded, pages_per_group,
-  place_of,
+  Bitmaps, Line, bitmaps_by, group_size, line_size, lines_per_page, pages_per_group, place_of,
 }
 import ./usage { Usage, count_change }
 
@@ -75,9 +74,20 @@ pub inline fn Layer.edit_groups<Job: Owned>(
   for after in accounts { count_change(edit @usage, before, after) }
 }
 
-// Makes any change to a page, which is loose afterward.
-pub fn Layer.edit_page(edit self, page: Size, change: fn(edit Overlay)) {
-  @groups[page / pages_per_group].edit_page(edit @usage, page % pages_per_group, change)
+// Does `overlay.write` to a page, which is loose afterward.
+pub fn Layer.write_loose(
+  edit self,
+  page: Size,
+  offset: Size,
+  bytes: [u8],
+  max_lines: Density,
+  under: ProofOnly<List<Line>>,
+  original: pure fn(Position) -> Line,
+) {
+  edit pages = @groups[page / pages_per_group]
+  var lines = pages.take_page(edit @usage, page % pages_per_group)
+  overlay.write(edit lines, offset, bytes, max_lines, under, original)
+  pages.put_page(edit @usage, page % pages_per_group, lines)
 }
 
 // Puts a set of a group's lines in the layer, in place of any that it has.
@@ -93,9 +103,7 @@ pub fn Layer.put_lines(
 // Writes bytes in a line and returns true, if its page is full.
 pub inline fn Layer.write_in_full_page(edit self, at: Size, bytes: [u8]) -> Bool {
   (index, page, position) = place_of(at / line_size)
-  edit line = @groups[index].full_page_line(page, position) else return false
-  line[at % line_size..at % line_size + bytes.size].copy_from(bytes)
-  true
+  @groups[index].write_in_full_page(page, position, at % line_size, bytes)
 }
 
 // Writes bytes in a line and returns true, if the line is on a sheet or can go at the end of one.
@@ -109,9 +117,15 @@ pub inline fn Layer.write_on_sheet(
 ) -> Bool {
   (index, page, position) = place_of(at / line_size)
   if not @groups[index].has_sheet() and max_lines > 0 { @open_sheet_if_in_order(index) }
-  @groups[index].edit_or_append(edit @usage, page, position, original, max_lines, (edit line) => {
-    line[at % line_size..at % line_size + bytes.size].copy_from(bytes)
-  })
+  @groups[index].write_or_append(
+    edit @usage,
+    page,
+    position,
+    at % line_size,
+    bytes,
+    original,
+    max_lines,
+  )
 }
 
 // Gives an untouched group a sheet, if the group before it has enough pages for one. Writes that go
@@ -133,10 +147,6 @@ pub fn Layer.add_missing(edit self, take other: Layer) {
     if source.pages() == 0 { continue }
     (ours, theirs) = (@groups[index].bitmaps(), source.bitmaps())
     wanted = if is_swapped { theirs } else { bitmaps_by(page => theirs[page] & ~ours[page]) }
-    @put_lines(
-      index,
-      wanted,
-      (page, position) => padded(source.line(page, position) else panic("its bit is set")),
-    )
+    @put_lines(index, wanted, (page, position) => source.held_line(page, position))
   }
 }

@@ -4,6 +4,13 @@ import ./units { line_number, no_lines, page_size }
 
 const two_groups = 128 * 4096
 
+fn Layer.edit_page(edit self, page: Size, change: fn(edit overlay.Overlay)) {
+  edit pages = @groups[page / 64]
+  var lines = pages.take_page(edit @usage, page % 64)
+  change(edit lines)
+  pages.put_page(edit @usage, page % 64, lines)
+}
+
 fn Layer.put(edit self, page: Size, position: packed.Position, byte: u8) {
   @edit_page(page, (edit lines) => lines.put(position, [byte; 64]))
 }

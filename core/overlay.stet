@@ -1,6 +1,9 @@
 // One page's replacement lines, and the rule for when they become a full page.
-import ./packed { Packed, Position, all_positions, bit, is_set, positions }
-import ./units { Line, differ, line_size, lines_per_page, lines_touched, page_size, pieces }
+import ./packed { Packed, Position, all_positions, counts_positions, is_set, positions, ranks_rise }
+import ./units {
+  Line, blank_line, differ, line_size, lines_per_page, lines_touched, page_size, patch,
+  patch_overlap, patched,
+}
 
 // A full page is an overlay that has all 64 lines, so readers needn't tell the two apart. Any other
 // overlay that `write` makes holds exactly the lines that differ from the original page.
@@ -11,24 +14,67 @@ pub type Density = Int where 0 <= it < lines_per_page
 
 pub fn is_full(overlay: Overlay) -> Bool { overlay.size() == lines_per_page }
 
+// A line as it reads through an overlay. `under` has the 64 lines of the original page.
+pub spec fn seen(overlay: Overlay, under: [Line], position: Position) -> Line {
+  overlay.get(position) else (under.get(position) else blank_line)
+}
+
+// Whether it's a full page, or has only lines that differ from the original.
+pub spec fn is_minimal(overlay: Overlay, under: [Line]) -> Bool {
+  is_full(overlay) or every position in 0..64 {
+    if overlay.get(position) is some(line) { line != (under.get(position) else blank_line) }
+  }
+}
+
+pub spec fn changed_count(overlay: Overlay, under: [Line]) -> Int {
+  range_list(0, 64).count(
+    position => 0 <= position < 64
+      and seen(overlay, under, position) != (under.get(position) else blank_line)
+  )
+}
+
+pub spec fn has_written(
+  after: Overlay,
+  before: Overlay,
+  under: [Line],
+  offset: Int,
+  bytes: [u8],
+) -> Bool {
+  every position in 0..64 {
+    seen(after, under, position)
+      == patched(seen(before, under, position), offset - position * 64, bytes)
+  }
+}
+
 // Writes bytes at an offset in the page. `original` gives the lines that lie under the overlay.
 pub fn write(
   edit overlay: Overlay,
   offset: Size,
   bytes: [u8],
   max_lines: Density,
+  under: ProofOnly<List<Line>>,
   original: pure fn(Position) -> Line,
 ) {
+  proved require under.size == 64
+  proved require every position in 0..64 {
+    if original(position) returns line { line == under[position] }
+  }
+
   require bytes.size > 0, offset + bytes.size <= page_size
 
   // No overlay is left past the density, and a full page stays full.
   claim is_full(overlay) or overlay.size() <= max_lines
   claim if is_full(old overlay) { is_full(overlay) }
+  claim has_written(overlay, old overlay, under, offset, bytes)
+  claim if is_minimal(old overlay, under) { is_minimal(overlay, under) }
+  claim if is_minimal(old overlay, under) and is_full(overlay) and not is_full(old overlay) {
+    changed_count(overlay, under) > max_lines
+  }
 
   if offset % line_size + bytes.size <= line_size {
-    write_in_line(edit overlay, offset, bytes, max_lines, original)
+    write_in_line(edit overlay, offset, bytes, max_lines, under, original)
   } else {
-    write_across_lines(edit overlay, offset, bytes, max_lines, original)
+    write_across_lines(edit overlay, offset, bytes, max_lines, under, original)
   }
 }
 
@@ -38,11 +84,26 @@ fn write_in_line(
   offset: Size,
   bytes: [u8],
   max_lines: Density,
+  under: ProofOnly<List<Line>>,
   original: pure fn(Position) -> Line,
 ) {
+  proved require under.size == 64
+  proved require every position in 0..64 {
+    if original(position) returns line { line == under[position] }
+  }
+
+  proved require offset % line_size + bytes.size <= line_size
+  claim is_full(overlay) or overlay.size() <= max_lines
+  claim if is_full(old overlay) { is_full(overlay) }
+  claim has_written(overlay, old overlay, under, offset, bytes)
+  claim if is_minimal(old overlay, under) { is_minimal(overlay, under) }
+  claim if is_minimal(old overlay, under) and is_full(overlay) and not is_full(old overlay) {
+    changed_count(overlay, under) > max_lines
+  }
+
   position: Position = offset / line_size
   if is_full(overlay) {
-    patch(edit overlay.item(position), offset % line_size, bytes)
+    patch_held(edit overlay, position, offset % line_size, bytes)
     return
   }
 
@@ -51,9 +112,18 @@ fn write_in_line(
   patch(edit line, offset % line_size, bytes)
   if differ(line, before) { overlay.put(position, line) } else { overlay.remove(position) }
 
+  prove has_written(overlay, old overlay, under, offset, bytes)
+  prove if is_minimal(old overlay, under) { marks_changes(overlay.bitmap, overlay, under) }
+  spec changed = overlay.bitmap
   held = lines_to_hold(overlay.bitmap, max_lines)
   if held != overlay.bitmap {
     overlay = Packed.of(held, it => overlay.get(it) else original(it))
+  }
+
+  prove if is_minimal(old overlay, under) {
+    changed_count(overlay, under) == changed.count_ones()
+  } by {
+    changes_counted(changed, overlay, under)
   }
 }
 
@@ -64,34 +134,73 @@ fn write_across_lines(
   offset: Size,
   bytes: [u8],
   max_lines: Density,
+  under: ProofOnly<List<Line>>,
   original: pure fn(Position) -> Line,
 ) {
+  proved require under.size == 64
+  proved require every position in 0..64 {
+    if original(position) returns line { line == under[position] }
+  }
+
   claim is_full(overlay) or overlay.size() <= max_lines
   claim if is_full(old overlay) { is_full(overlay) }
-
-  var written = [[u8(0); line_size]; lines_per_page], changed: u64 = 0
-  for piece in pieces(offset, bytes.size, line_size) {
-    position: Position = piece.number
-    before = original(position)
-    written[position] = overlay.get(position) else before
-    patch(edit written[position], piece.offset, bytes[piece.start..piece.end()])
-    if differ(written[position], before) { changed |= bit(position) }
+  claim has_written(overlay, old overlay, under, offset, bytes)
+  claim if is_minimal(old overlay, under) { is_minimal(overlay, under) }
+  claim if is_minimal(old overlay, under) and is_full(overlay) and not is_full(old overlay) {
+    changed_count(overlay, under) > max_lines
   }
 
   touched = lines_touched(offset, bytes.size)
-  changed |= overlay.bitmap & ~touched
-  held = if is_full(overlay) { all_positions } else { lines_to_hold(changed, max_lines) }
-  if held == overlay.bitmap {
-    for position in positions(held & touched) {
-      invariant overlay.bitmap == held and (_rest.rest & ~held) == 0
-
-      overlay.put(position, written[position])
+  var written = [[u8(0); line_size]; lines_per_page], changed = overlay.bitmap & ~touched
+  for position in positions(touched) {
+    invariant (_rest.rest & ~touched) == 0
+    invariant every other in 0..64 {
+      if is_set(touched, other) and not is_set(_rest.rest, other) {
+        written[other] == patched(seen(overlay, under, other), offset - other * 64, bytes)
+          and is_set(changed, other) == (written[other] != under[other])
+      } else {
+        is_set(changed, other) == (overlay.has(other) and not is_set(touched, other))
+      }
     }
+
+    before = original(position)
+    written[position] = overlay.get(position) else before
+    patch_overlap(edit written[position], offset - position * line_size, bytes)
+    changed |= u64(differ(written[position], before)) << position
+  }
+
+  held = if is_full(overlay) { all_positions } else { lines_to_hold(changed, max_lines) }
+  prove every position in 0..64 {
+    if is_set(changed, position) { is_set(held, position) }
+  }
+
+  if held == overlay.bitmap {
+    overlay.put_all(held & touched, position => written[position])
   } else {
     overlay = Packed.of(held, position => {
       if is_set(touched, position) { return written[position] }
       overlay.get(position) else original(position)
     })
+  }
+
+  prove overlay.bitmap == held
+  prove every position in 0..64 {
+    seen(overlay, under, position)
+      == if is_set(touched, position) {
+        written[position]
+      } else {
+        seen(old overlay, under, position)
+      }
+  }
+
+  prove if is_minimal(old overlay, under) and not is_full(old overlay) {
+    marks_changes(changed, overlay, under)
+  }
+
+  prove if is_minimal(old overlay, under) and not is_full(old overlay) {
+    changed_count(overlay, under) == changed.count_ones()
+  } by {
+    changes_counted(changed, overlay, under)
   }
 }
 
@@ -103,6 +212,34 @@ fn lines_to_hold(changed: u64, max_lines: Density) -> u64 {
   if changed.count_ones() > max_lines { all_positions } else { changed }
 }
 
-fn patch(edit line: Line, offset: Size, bytes: [u8]) {
-  line[offset..offset + bytes.size].copy_from(bytes)
+// Writes bytes at an offset in a line that the overlay has.
+pub inline fn patch_held(edit overlay: Overlay, position: Position, offset: Size, bytes: [u8]) {
+  claim overlay.bitmap == old overlay.bitmap
+  claim (old overlay).get(position) is some(line)
+    and overlay.get(position) == patched(line, offset, bytes)
+  claim every other in 0..64 {
+    other == position or overlay.get(other) == (old overlay).get(other)
+  }
+
+  proof ranks_rise(overlay.bitmap, position)
+  patch(edit overlay.item(position), offset, bytes)
+}
+
+// Whether a bitmap has just the lines that differ from the original.
+spec fn marks_changes(bitmap: u64, overlay: Overlay, under: [Line]) -> Bool {
+  every position in 0..64 {
+    is_set(bitmap, position)
+      == (seen(overlay, under, position) != (under.get(position) else blank_line))
+  }
+}
+
+proof fn changes_counted(bitmap: u64, overlay: Overlay, under: [Line]) {
+  require marks_changes(bitmap, overlay, under)
+  claim changed_count(overlay, under) == bitmap.count_ones()
+
+  counts_positions(
+    bitmap,
+    position => 0 <= position < 64
+      and seen(overlay, under, position) != (under.get(position) else blank_line),
+  )
 }

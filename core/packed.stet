@@ -1,6 +1,8 @@
 // A sparse array of 64 positions: a bitmap of those in use, and a packed list of their items.
 // It holds the lines of a page, and one level up, the pages of a group.
 
+import masks
+
 pub type Position = Int where 0 <= it < 64
 
 pub const all_positions = u64.max_value()
@@ -14,16 +16,47 @@ pub fn Packed.new() -> Packed<T> { Packed { bitmap: 0, items: [] } }
 // Makes an item for each position in the bitmap.
 pub fn Packed.of(bitmap: u64, make: pure fn(Position) -> T) -> Packed<T> {
   claim result.bitmap == bitmap
+  claim every position in 0..64 {
+    if is_set(bitmap, position) { identical(result.get(position), some(make(position))) }
+  }
 
   var items = List<T>()
   items.reserve_exact(bitmap.count_ones())
-  for position in positions(bitmap) {
-    invariant items.size + _rest.rest.count_ones() == bitmap.count_ones()
+  push_items(edit items, bitmap, make)
+  Packed { bitmap, items }
+}
 
-    items.push(make(position))
+// Adds a packed list to the end of `items`.
+pub inline fn push_items<T: Owned>(edit items: List<T>, bitmap: u64, make: pure fn(Position) -> T) {
+  spec start = old items.size
+
+  claim items.size == start + bitmap.count_ones()
+  claim every i in 0..start { identical(items[i], (old items)[i]) }
+  claim every position in 0..64 {
+    if is_set(bitmap, position) {
+      identical(items[start + rank(bitmap, position)], make(position))
+    }
   }
 
-  Packed { bitmap, items }
+  spec var rest = bitmap
+  for position in positions(bitmap) {
+    spec done = bitmap & ~rest
+
+    invariant rest == _rest.rest
+      and is_tail(rest, bitmap)
+      and items.size == start + done.count_ones()
+    invariant every i in 0..start { identical(items[i], (old items)[i]) }
+    invariant every other in 0..64 {
+      if is_set(done, other) {
+        start + rank(bitmap, other) < items.size
+          and identical(items[start + rank(bitmap, other)], make(other))
+      }
+    }
+
+    proof next_in_tail(bitmap, rest, position)
+    spec rest = rest & ~bit(position)
+    items.push(make(position))
+  }
 }
 
 pub fn Packed.size(self) -> Size { @items.size }
@@ -59,7 +92,47 @@ pub fn Packed.put(edit self, position: Position, take item: T) {
   }
 }
 
+// Puts an item at each position in the bitmap.
+pub fn Packed.put_all(edit self, bitmap: u64, make: pure fn(Position) -> T) {
+  claim @bitmap == (old @bitmap | bitmap)
+  claim every position in 0..64 {
+    identical(
+      @get(position),
+      if is_set(bitmap, position) { some(make(position)) } else { (old self).get(position) },
+    )
+  }
+
+  for position in positions(bitmap) {
+    invariant (_rest.rest & ~bitmap) == 0 and @bitmap == (old @bitmap | (bitmap & ~_rest.rest))
+    invariant every other in 0..64 {
+      identical(
+        @get(other),
+        if is_set(bitmap, other) and not is_set(_rest.rest, other) {
+          some(make(other))
+        } else {
+          (old self).get(other)
+        },
+      )
+    }
+
+    @put(position, make(position))
+  }
+}
+
+// Replaces an item, and returns the one that was there.
+pub fn Packed.exchange(edit self, position: Position, take item: T) -> T {
+  require @has(position)
+  claim @bitmap == old @bitmap and identical((old self).get(position), some(result))
+  claim every other in 0..64 {
+    other == position or identical(@get(other), (old self).get(other))
+  }
+
+  proof ranks_rise(@bitmap, position)
+  replace(edit @item(position), item)
+}
+
 pub fn Packed.remove(edit self, position: Position) {
+  claim @bitmap == (old @bitmap & ~bit(position))
   claim @get(position) is none
   claim every other in 0..64 {
     other == position or identical(@get(other), (old self).get(other))
@@ -84,16 +157,70 @@ pub fn bit(position: Position) -> u64 { u64(1) << position }
 
 pub fn is_set(bitmap: u64, position: Position) -> Bool { (bitmap & bit(position)) != 0 }
 
+// The positions that pass a test, which is tried on all 64 at once.
+pub inline fn positions_by(test: pure fn(Position) -> Bool) -> u64 {
+  claim every position in 0..64 { is_set(result, position) == test(position) }
+
+  masks.bitmask_x64(position => test(position))
+}
+
+// Those of a bitmap's positions that pass a test.
+pub inline fn positions_where(bitmap: u64, test: pure fn(Position) -> Bool) -> u64 {
+  claim every position in 0..64 {
+    is_set(result, position) == (is_set(bitmap, position) and test(position))
+  }
+
+  var found: u64 = 0
+  for position in positions(bitmap) {
+    invariant (_rest.rest & ~bitmap) == 0
+    invariant every other in 0..64 {
+      is_set(found, other)
+        == (is_set(bitmap, other) and not is_set(_rest.rest, other) and test(other))
+    }
+
+    found |= u64(test(position)) << position
+  }
+
+  found
+}
+
 pub type Positions { pub readonly rest: u64 }
 
 // The positions of a bitmap's set bits, lowest first.
-pub fn positions(bitmap: u64) -> Positions { Positions { rest: bitmap } }
+pub fn positions(bitmap: u64) -> Positions {
+  claim every position in 0..64 { result.has(position) == is_set(bitmap, position) }
+
+  Positions { rest: bitmap }
+}
+
+// Whether a position is still to come.
+pub spec fn Positions.has(self, position: Position) -> Bool {
+  opaque
+
+  is_set(@rest, position)
+}
+
+pub spec fn Positions.is_part_of(self, bitmap: u64) -> Bool {
+  every position in 0..64 {
+    if @has(position) { is_set(bitmap, position) }
+  }
+}
 
 pub Positions is Iterator {
   fn next(edit self) -> Position? {
     claim (result is none) == (old @rest == 0)
     claim if result is some(found) {
       is_set(old @rest, found) and @rest == (old @rest & ~bit(found))
+    }
+
+    claim if result is some(found) {
+      (old self).has(found)
+    } else {
+      every position in 0..64 { not @has(position) }
+    }
+
+    claim every position in 0..64 {
+      @has(position) == ((old self).has(position) and result != position)
     }
 
     if @rest == 0 { return none }
@@ -103,8 +230,56 @@ pub Positions is Iterator {
   }
 }
 
+// Whether `rest` is what's left of a bitmap once some of its lowest positions have been visited.
+pub spec fn is_tail(rest: u64, bitmap: u64) -> Bool {
+  (rest & ~bitmap) == 0 and (rest == 0 or (bitmap & ~rest) < (rest & ~(rest -% 1)))
+}
+
+// The items that have been visited are just those that come before the next one.
+pub proof fn next_in_tail(bitmap: u64, rest: u64, position: Position) {
+  require is_tail(rest, bitmap), rest != 0, position == rest.trailing_zeros()
+  claim (bitmap & ~rest).count_ones() == rank(bitmap, position)
+  claim (bitmap & ~(rest & ~bit(position))).count_ones() == rank(bitmap, position) + 1
+  claim is_tail(rest & ~bit(position), bitmap)
+
+  prove (bitmap & ~rest) == (bitmap & (bit(position) - 1))
+  prove (bitmap & ~(rest & ~bit(position))) == ((bitmap & ~rest) | bit(position))
+
+  adding_counts_one(bitmap & ~rest, position)
+}
+
+// Counting a bitmap's bits counts the positions that it stands for.
+pub proof fn counts_positions(bitmap: u64, test: fn(Int) -> Bool) {
+  require every position in 0..64 { is_set(bitmap, position) == test(position) }
+  claim range_list(0, 64).count(test) == bitmap.count_ones()
+
+  counts_below(bitmap, test, 63)
+  prove bitmap.count_ones() == rank(bitmap, 63) + Int(is_set(bitmap, 63)) by bits
+}
+
+proof fn counts_below(bitmap: u64, test: fn(Int) -> Bool, end: Position) {
+  require every position in 0..64 { is_set(bitmap, position) == test(position) }
+  decreases end
+  claim range_list(0, end).count(test) == rank(bitmap, end)
+
+  if end > 0 {
+    counts_below(bitmap, test, end - 1)
+    rank_steps(bitmap, end - 1)
+  }
+}
+
+proof fn rank_steps(bitmap: u64, position: Position) {
+  require position < 63
+  claim rank(bitmap, position + 1) == rank(bitmap, position) + Int(is_set(bitmap, position)) by bits
+}
+
+pub proof fn adding_counts_one(bitmap: u64, position: Position) {
+  claim (bitmap | bit(position)).count_ones()
+    == bitmap.count_ones() + Int(not is_set(bitmap, position))
+}
+
 // Items are in the order of their positions, so no two share an index.
-proof fn ranks_rise(bitmap: u64, position: Position) {
+pub proof fn ranks_rise(bitmap: u64, position: Position) {
   claim every other in 0..64 {
     if other < position {
       rank(bitmap, other) + Int(is_set(bitmap, other)) <= rank(bitmap, position)
@@ -120,14 +295,14 @@ proof fn ranks_rise(bitmap: u64, position: Position) {
   }
 }
 
-proof fn rank_rises(bitmap: u64, low: Position, high: Position) {
+pub proof fn rank_rises(bitmap: u64, low: Position, high: Position) {
   claim if low < high {
     rank(bitmap, low) + Int(is_set(bitmap, low)) <= rank(bitmap, high)
   } by bits
 }
 
 // Setting a bit moves the items above it up by one, and leaves the rest where they are.
-proof fn later_ranks_shift(before: u64, after: u64, position: Position) {
+pub proof fn later_ranks_shift(before: u64, after: u64, position: Position) {
   require not is_set(before, position), after == (before | bit(position))
   claim every other in 0..64 {
     rank(after, other) == rank(before, other) + Int(position < other)
@@ -137,7 +312,7 @@ proof fn later_ranks_shift(before: u64, after: u64, position: Position) {
   }
 }
 
-proof fn rank_shifts(bitmap: u64, position: Position, other: Position) {
+pub proof fn rank_shifts(bitmap: u64, position: Position, other: Position) {
   require not is_set(bitmap, position)
   claim rank(bitmap | bit(position), other) == rank(bitmap, other) + Int(position < other) by bits
   claim is_set(bitmap | bit(position), other) == (other == position or is_set(bitmap, other))

@@ -1,6 +1,5 @@
 // Lines, pages and groups of pages, and how a run of bytes falls across them.
-import masks
-import ./packed { Position, bit, positions }
+import ./packed { Position, bit, is_set, positions, positions_by, positions_where }
 
 pub const line_size = 64
 pub const lines_per_page = 64
@@ -20,27 +19,145 @@ pub const no_lines = [u64(0); pages_per_group]
 
 pub inline fn count_lines(bitmaps: Bitmaps) -> Size { bitmaps.sum(bitmap => bitmap.count_ones()) }
 
+// How many of the wanted lines aren't held.
+pub inline fn count_missing(wanted: Bitmaps, held: Bitmaps) -> Size {
+  claim if result == 0 {
+    every page in 0..64 { (held[page] | wanted[page]) == held[page] }
+  }
+
+  var count: Size = 0
+  for page in 0..pages_per_group {
+    invariant if count == 0 {
+      every done in 0..page { (held[done] | wanted[done]) == held[done] }
+    }
+
+    prove (wanted[page] & ~held[page]).count_ones() > 0 or (held[page] | wanted[page]) == held[page]
+    count += (wanted[page] & ~held[page]).count_ones()
+  }
+
+  count
+}
+
 pub inline fn is_empty(bitmaps: Bitmaps) -> Bool {
+  claim result == every page in 0..64 { bitmaps[page] == 0 }
+
   var joined: u64 = 0
-  for page in 0..pages_per_group { joined |= bitmaps[page] }
+  for page in 0..pages_per_group {
+    invariant (joined == 0) == every earlier in 0..page { bitmaps[earlier] == 0 }
+
+    joined |= bitmaps[page]
+  }
+
   joined == 0
 }
 
 // The pages that have any of the lines.
-pub inline fn pages_of(bitmaps: Bitmaps) -> u64 { masks.bitmask_x64(page => bitmaps[page] != 0) }
+pub inline fn pages_of(bitmaps: Bitmaps) -> u64 {
+  claim every page in 0..64 { is_set(result, page) == (bitmaps[page] != 0) }
+
+  positions_by(page => bitmaps[page] != 0)
+}
 
 // Makes a set of lines from each page's bitmap.
 pub inline fn bitmaps_by(bitmap: pure fn(Position) -> u64) -> Bitmaps {
+  claim every page in 0..64 { result[page] == bitmap(page) }
+
   var bitmaps = [u64(0); pages_per_group]
   for page in 0..pages_per_group { bitmaps[page] = bitmap(page) }
   bitmaps
 }
 
-// Visits a set of lines in order, each by its page and its position in that.
-pub inline fn each_place(bitmaps: Bitmaps, visit: fn(Position, Position)) {
-  for page in positions(pages_of(bitmaps)) {
-    for position in positions(bitmaps[page]) { visit(page, position) }
+// Adds one set of lines to another.
+pub inline fn add_lines(edit lines: Bitmaps, more: Bitmaps) {
+  claim every page in 0..64 { lines[page] == ((old lines)[page] | more[page]) }
+
+  for page in 0..pages_per_group { lines[page] |= more[page] }
+}
+
+// `rest` is what's left of `page`, and `pages` are those that are still to come.
+pub type Places { lines: read Bitmaps, pages: u64, page: Position, rest: u64 }
+  claim not is_set(@pages, @page) or @rest == 0
+  claim every page in 0..64 {
+    if is_set(@pages, page) { @lines[page] != 0 }
   }
+
+// A set of lines in order, each by its page and its position in that.
+pub inline fn places(lines: Bitmaps) -> Places {
+  claim every page in 0..64 {
+    every position in 0..64 { result.has(page, position) == is_set(lines[page], position) }
+  }
+
+  Places { lines, pages: pages_of(lines), page: 0, rest: 0 }
+}
+
+// Whether a line is still to come.
+pub spec fn Places.has(self, page: Position, position: Position) -> Bool {
+  opaque
+
+  (page == @page and is_set(@rest, position))
+    or (is_set(@pages, page) and is_set(@lines[page], position))
+}
+
+pub spec fn Places.is_part_of(self, lines: Bitmaps) -> Bool {
+  every page in 0..64 {
+    every position in 0..64 {
+      if @has(page, position) { is_set(lines[page], position) }
+    }
+  }
+}
+
+pub Places is Iterator {
+  inline fn next(edit self) -> (Position, Position)? {
+    claim if result is some((page, position)) { (old self).has(page, position) }
+    claim every page in 0..64 {
+      every position in 0..64 {
+        @has(page, position) == ((old self).has(page, position) and result != (page, position))
+      }
+    }
+
+    claim if result is none {
+      every page in 0..64 {
+        every position in 0..64 { not @has(page, position) }
+      }
+    }
+
+    if @rest == 0 {
+      if @pages == 0 { return none }
+      @page = @pages.trailing_zeros()
+      @pages &= @pages - 1
+      @rest = @lines[@page]
+    }
+
+    position: Position = @rest.trailing_zeros()
+    @rest &= @rest - 1
+    (@page, position)
+  }
+}
+
+// Those of a set of lines that pass a test, which is given each one's page and its position in
+// that.
+pub inline fn lines_where(wanted: Bitmaps, test: pure fn(Position, Position) -> Bool) -> Bitmaps {
+  claim every page in 0..64 {
+    every position in 0..64 {
+      is_set(result[page], position) == (is_set(wanted[page], position) and test(page, position))
+    }
+  }
+
+  var found = [u64(0); pages_per_group]
+  for page in positions(pages_of(wanted)) {
+    invariant every other in 0..64 {
+      every position in 0..64 {
+        is_set(found[other], position)
+          == (not is_set(_rest.rest, other)
+            and is_set(wanted[other], position)
+            and test(other, position))
+      }
+    }
+
+    found[page] = positions_where(wanted[page], position => test(page, position))
+  }
+
+  found
 }
 
 // A line's number in the whole table.
@@ -56,6 +173,7 @@ pub inline fn place_of(number: Size) -> (Size, Position, Position) {
 // Makes a whole line, with zeros for any part that's past the table's end.
 pub inline fn padded(bytes: [u8]) -> Line {
   require bytes.size <= line_size
+  claim result == line_in(bytes, 0)
 
   var line = [u8(0); line_size]
 
@@ -67,6 +185,43 @@ pub inline fn padded(bytes: [u8]) -> Line {
   }
 
   line
+}
+
+// The line with this number in a run of bytes, with zeros for any part that's past their end.
+pub spec fn line_in(bytes: [u8], number: Int) -> Line {
+  opaque
+
+  claim every i in 0..64 { result[i] == (bytes.get(number * 64 + i) else 0) }
+
+  var line = [u8(0); 64]
+  for i in 0..64 { line[i] = bytes.get(number * 64 + i) else 0 }
+  line
+}
+
+// Writes bytes at an offset in a line.
+pub inline fn patch(edit line: Line, offset: Size, bytes: [u8]) {
+  claim line == patched(old line, offset, bytes)
+
+  line[offset..offset + bytes.size].copy_from(bytes)
+}
+
+// The same for a write that may begin before the line or end after it.
+pub inline fn patch_overlap(edit line: Line, offset: Int, bytes: [u8]) {
+  claim line == patched(old line, offset, bytes)
+
+  (low, high) = (max(offset, 0), min(offset + bytes.size, line_size))
+  line[low..high].copy_from(bytes[low - offset..high - offset])
+}
+
+// A line after a write that begins `offset` bytes into it. The write may reach past either end.
+pub spec fn patched(line: Line, offset: Int, bytes: [u8]) -> Line {
+  opaque
+
+  claim every i in 0..64 { result[i] == (bytes.get(i - offset) else line[i]) }
+
+  var after = line
+  for i in 0..64 { after[i] = bytes.get(i - offset) else line[i] }
+  after
 }
 
 // This is `a != b`, without the call or the branches.
@@ -82,7 +237,7 @@ pub inline fn differ(a: Line, b: Line) -> Bool {
 pub fn lines_touched(offset: Size, size: Size) -> u64 {
   require size > 0, offset + size <= page_size
   claim every line in 0..64 {
-    (((result >> line) & 1) == 1) == (line * 64 < offset + size and offset < (line + 1) * 64)
+    is_set(result, line) == (line * 64 < offset + size and offset < (line + 1) * 64)
   }
 
   first = offset / line_size
@@ -96,7 +251,7 @@ pub data Piece { number: Size, offset: Size, start: Size, size: Size }
 
 pub fn Piece.end(self) -> Int { @start + @size }
 
-pub type Pieces { at: Size, size: Size, unit: Size, done: Size }
+pub data Pieces { at: Size, size: Size, unit: Size, done: Size }
 
 // Cuts the `size` bytes that begin at `at` wherever they cross a multiple of `unit`.
 pub inline fn pieces(at: Size, size: Size, unit: Size) -> Pieces {

@@ -44,14 +44,13 @@ pub fn Writer.write_loose(self, edit changes: Layer, at: Size, bytes: [u8]) {
       @base.bytes.prefetch(at + piece.start + offset)
     }
 
-    changes.edit_page(piece.number, (edit lines) => {
-      overlay.write(
-        edit lines,
-        piece.offset,
-        part,
-        @max_lines,
-        position => @original(first_line + position),
-      )
-    })
+    changes.write_loose(
+      piece.number,
+      piece.offset,
+      part,
+      @max_lines,
+      proof_only([]),
+      position => @original(first_line + position),
+    )
   }
 }
