@@ -7,7 +7,7 @@ pub fn holding(table: Table, scenario: Scenario) -> Holding fails UnknownScenari
 
 // One for each old base that's still in use, oldest first.
 pub fn history(table: Table) -> List<Holding> {
-  table.base.since(0)
+  table.base.between(0, table.base.newest)
     .map(past => Holding { usage: past.replaced.usage, layout: layer.layout(past.replaced) })
 }
 

@@ -9,7 +9,7 @@ import ./core/comparison { differences }
 import ./core/layer { Layer }
 import ./core/overlay
 import ./core/roster { Roster }
-import ./core/units { lines_per_page }
+import ./core/units { group_size, lines_per_page }
 import ./core/usage
 import ./core/view { View }
 import ./core/writer { Writer }
@@ -204,7 +204,7 @@ pub fn Table.apply(edit self, scenario: Scenario, on_conflict: OnConflict = :ref
 pub fn Table.page_state(self, scenario: Scenario, at: Int) -> PageState
     fails UnknownScenario | OutOfRange {
   @check_range(at, 1)
-  match @state(scenario).changes.page(at / page_size).0.count_ones() {
+  match @state(scenario).changes.held(at / group_size, at / page_size % 64).count_ones() {
     0 => :unchanged
     units.lines_per_page => :full
     lines => :overlay(lines)

@@ -162,7 +162,7 @@ simd fn Job.prepare(
   held = pages.bitmaps()
   is_newest = writer.version == base.newest
   widened = pages.widen_sheet(edit account, touched, writer.max_lines, (page, position) => {
-    if is_newest { base.newest_padded(index, page, position) } else { blank_line }
+    if is_newest { base.newest_line(index, page, position) } else { blank_line }
   })
 
   if widened == 0 { return }
@@ -271,12 +271,7 @@ fn Job.drop_restored_lines(
     touched[page] |= bit(position)
   }
 
-  changed = writer.base.differing(
-    writer.version,
-    index,
-    touched,
-    (page, position) => pages.sheet_line(page, position),
-  )
+  changed = writer.base.differing(writer.version, index, touched, pages, writer.version)
   restored = bitmaps_by(page => touched[page] & ~changed[page])
   if not is_empty(restored) { pages.narrow_sheet(edit account, restored) }
 }

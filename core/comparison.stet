@@ -131,12 +131,8 @@ simd fn compare_with_base(
   edit found: Bitmaps,
 ) {
   if is_empty(lines) { return }
-  differing = other.base.differing(
-    other.version,
-    group,
-    lines,
-    (page, position) => padded(view.line(line_number(group, page, position))),
-  )
+  differing =
+    other.base.differing(other.version, group, lines, view.changes.groups[group], view.version)
   add_lines(edit found, differing)
 }
 

@@ -11,8 +11,8 @@ import ./packed {
 }
 import ./sheet { Sheet }
 import ./units {
-  Bitmaps, Line, bitmaps_by, count_missing, is_empty, line_size, lines_per_page, no_lines, pages_of,
-  pages_per_group, line_in, patched,
+  Bitmaps, Line, bitmaps_by, count_missing, differ, lines_where, is_empty, line_size,
+  lines_per_page, no_lines, pages_of, pages_per_group, line_in, patched,
 }
 import ./usage { Usage, count_page, count_sheet }
 
@@ -135,6 +135,15 @@ pub inline fn Group.line(self, page: Position, position: Position) -> [u8]? {
   (try (try @loose.get(page)).get(position))[..]
 }
 
+// The same as a whole line, which is quicker to compare.
+pub inline fn Group.whole_line(self, page: Position, position: Position) -> read Line? {
+  claim never panics
+  claim result == @stored(page, position)
+
+  if @sheet is some(sheet) and sheet.has(page, position) { return sheet.line(page, position) }
+  try (try @loose.get(page)).get(position)
+}
+
 // A line that's known to be here.
 pub inline fn Group.held_line(self, page: Position, position: Position) -> read Line {
   claim @stored(page, position) == result
@@ -237,8 +246,7 @@ pub inline fn Group.put_on_sheet(
 // The sheet, which has to exist.
 pub inline fn Group.sheet(self) -> read Sheet { (@sheet else panic("the group has a sheet")).value }
 
-// A line that's known to be on it.
-pub inline fn Group.sheet_line(self, page: Position, position: Position) -> read Line {
+inline fn Group.sheet_line(self, page: Position, position: Position) -> read Line {
   claim @stored(page, position) == result
 
   @sheet().line(page, position)
@@ -274,6 +282,24 @@ pub inline fn Group.add_bitmaps(self, edit bitmaps: Bitmaps) {
 
     bitmaps[page] |= @loose.item(page).bitmap
   }
+}
+
+// Those of the wanted lines that are here, and in `other` with the same bytes.
+pub inline fn Group.same_lines(self, other: Group, wanted: Bitmaps) -> Bitmaps {
+  claim every page in 0..64 {
+    every position in 0..64 {
+      is_set(result[page], position)
+        == (is_set(wanted[page], position)
+          and @stored(page, position) is some(line)
+          and other.stored(page, position) == line)
+    }
+  }
+
+  lines_where(wanted, (page, position) => {
+    @whole_line(page, position) is some(ours)
+      and other.whole_line(page, position) is some(theirs)
+      and not differ(ours, theirs)
+  })
 }
 
 // Starts loading the sheet's index.

@@ -1,10 +1,11 @@
 // The overlays of a whole table, and an account of their memory.
 import parallel
 import ./group { Group, min_sheet_pages }
-import ./overlay { Density }
-import ./packed { Position, bit }
+import ./overlay { Density, Overlay }
+import ./packed { Position, all_positions, bit, is_set, positions, rank }
 import ./units {
-  Bitmaps, Line, bitmaps_by, group_size, line_size, lines_per_page, pages_per_group, place_of,
+  Bitmaps, Line, bitmaps_by, group_size, line_in, copy_line, number_of, page_size, patched,
+  lines_per_page, pages_per_group, place_of,
 }
 import ./usage { Usage, count_change }
 
@@ -13,8 +14,73 @@ const group_header_size = 48
 
 pub type Layer { pub readonly groups: List<Group>, pub readonly usage: Usage }
 
+pub spec fn Layer.bitmap(self, group: Size, page: Position) -> u64 {
+  if group < @groups.size { @groups[group].bitmap(page) } else { 0 }
+}
+
+pub spec fn Layer.stored(self, group: Size, page: Position, position: Position) -> Line? {
+  claim (result is not none) == is_set(@bitmap(group, page), position)
+
+  if group < @groups.size { @groups[group].stored(page, position) } else { none }
+}
+
+pub spec fn Layer.is_padded(self, table_size: Int) -> Bool {
+  every group: Size {
+    every page in 0..64 {
+      every position in 0..64 {
+        if @stored(group, page, position) is some(line) {
+          units.is_padded(line, number_of(group, page, position), table_size)
+        }
+      }
+    }
+  }
+}
+
+// Whether a page has the same lines in both layers.
+pub spec fn Layer.agrees_on(self, other: Layer, group: Size, page: Position) -> Bool {
+  @bitmap(group, page) == other.bitmap(group, page) and every position in 0..64 {
+    @stored(group, page, position) == other.stored(group, page, position)
+  }
+}
+
+pub spec fn Layer.agrees(self, other: Layer) -> Bool {
+  @groups.size == other.groups.size and every group: Size {
+    every page in 0..64 { @agrees_on(other, group, page) }
+  }
+}
+
+pub spec fn Layer.agrees_except(self, other: Layer, index: Size, changed: Position) -> Bool {
+  @groups.size == other.groups.size and every group: Size {
+    every page in 0..64 {
+      (group == index and page == changed) or @agrees_on(other, group, page)
+    }
+  }
+}
+
+// Whether one line has become `line`, and nothing else has changed.
+pub spec fn Layer.has_put(
+  self,
+  before: Layer,
+  group: Size,
+  page: Position,
+  position: Position,
+  line: Line,
+) -> Bool {
+  @agrees_except(before, group, page)
+    and @bitmap(group, page) == (before.bitmap(group, page) | bit(position))
+    and @stored(group, page, position) == line
+    and every other in 0..64 {
+      other == position or @stored(group, page, other) == before.stored(group, page, other)
+    }
+}
+
 // An empty layer, for a table of so many bytes.
 pub fn Layer.new(table_size: Size) -> Layer {
+  claim result.groups.size == table_size.ceil_div(group_size)
+  claim every group: Size {
+    every page in 0..64 { result.bitmap(group, page) == 0 }
+  }
+
   group_count = table_size.ceil_div(group_size)
   Layer {
     groups: List.filled_by(group_count, _ => Group.new()),
@@ -24,25 +90,81 @@ pub fn Layer.new(table_size: Size) -> Layer {
 
 pub fn Layer.line_count(self) -> Int { @usage.overlay_lines + @usage.full_pages * lines_per_page }
 
-// A page's bitmap, and its packed list of lines.
-pub inline fn Layer.page(self, page: Size) -> (u64, [Line]) {
-  @groups[page / pages_per_group].page(page % pages_per_group)
+// The lines that a page holds.
+pub inline fn Layer.held(self, group: Size, page: Position) -> u64 {
+  claim result == @bitmap(group, page)
+
+  @groups[group].page(page).0
 }
 
 // Finds a line by its number in the whole table.
 pub inline fn Layer.line(self, number: Size) -> [u8]? {
+  spec held = @stored(number / 4096, number / 64 % 64, number % 64)
+
+  claim if result is some(line) { held is some(it) and it == line } else { held is none }
+
   (index, page, position) = place_of(number)
   @groups[index].line(page, position)
 }
 
 // This is `line(number) is none`, in fewer instructions.
 pub inline fn Layer.lacks(self, number: Size) -> Bool {
+  claim result == (@stored(number / 4096, number / 64 % 64, number % 64) is none)
+
   (index, page, position) = place_of(number)
   @groups[index].lacks(page, position)
 }
 
-pub inline fn Layer.is_loose(self, page: Size) -> Bool {
-  @groups[page / pages_per_group].is_loose(page % pages_per_group)
+pub inline fn Layer.is_loose(self, group: Size, page: Position) -> Bool {
+  @groups[group].is_loose(page)
+}
+
+// Copies those of a page's wanted lines that are here, and takes them out of `wanted`. `out` stands
+// for the page's bytes from `offset` on.
+pub inline fn Layer.read_lines(
+  self,
+  group: Size,
+  page: Position,
+  offset: Size,
+  edit out: [u8],
+  edit wanted: u64,
+) {
+  require offset + out.size <= page_size
+  claim every position in 0..64 {
+    is_set(wanted, position)
+      == (is_set(old wanted, position) and @stored(group, page, position) is none)
+  }
+
+  claim every i in 0..out.size {
+    spec position = (offset + i) / 64
+    out[i]
+      == if is_set(old wanted, position) and @stored(group, page, position) is some(line) {
+        line[(offset + i) % 64]
+      } else {
+        (old out)[i]
+      }
+  }
+
+  (held, lines) = @groups[group].page(page)
+  found = held & wanted
+  for position in positions(found) {
+    invariant _rest.is_part_of(found)
+    invariant every i in 0..out.size {
+      spec other = (offset + i) / 64
+      out[i]
+        == if is_set(found, other)
+            and not _rest.has(other)
+            and @stored(group, page, other) is some(line) {
+              line[(offset + i) % 64]
+            } else {
+              (old out)[i]
+            }
+    }
+
+    copy_line(lines[rank(held, position)], position, offset, edit out)
+  }
+
+  wanted &= ~held
 }
 
 // Starts loading a group's index, if there is such a group.
@@ -74,20 +196,27 @@ pub inline fn Layer.edit_groups<Job: Owned>(
   for after in accounts { count_change(edit @usage, before, after) }
 }
 
-// Does `overlay.write` to a page, which is loose afterward.
-pub fn Layer.write_loose(
-  edit self,
-  page: Size,
-  offset: Size,
-  bytes: [u8],
-  max_lines: Density,
-  under: ProofOnly<List<Line>>,
-  original: pure fn(Position) -> Line,
-) {
-  edit pages = @groups[page / pages_per_group]
-  var lines = pages.take_page(edit @usage, page % pages_per_group)
-  overlay.write(edit lines, offset, bytes, max_lines, under, original)
-  pages.put_page(edit @usage, page % pages_per_group, lines)
+// Takes a page's overlay out, to be changed and given to `put_page`.
+pub inline fn Layer.take_page(edit self, group: Size, page: Position) -> Overlay {
+  claim result.bitmap == (old self).bitmap(group, page)
+  claim every position in 0..64 {
+    result.get(position) == (old self).stored(group, page, position)
+  }
+
+  claim @agrees_except(old self, group, page)
+  claim group < @groups.size and not @groups[group].is_on_sheet(page)
+
+  @groups[group].take_page(edit @usage, page)
+}
+
+// Puts back the overlay that `take_page` returned. The page is loose afterward.
+pub inline fn Layer.put_page(edit self, group: Size, page: Position, take lines: Overlay) {
+  proved require group < @groups.size and not @groups[group].is_on_sheet(page)
+  claim @bitmap(group, page) == lines.bitmap
+  claim every position in 0..64 { @stored(group, page, position) == lines.get(position) }
+  claim @agrees_except(old self, group, page)
+
+  @groups[group].put_page(edit @usage, page, lines)
 }
 
 // Puts a set of a group's lines in the layer, in place of any that it has.
@@ -97,40 +226,81 @@ pub fn Layer.put_lines(
   wanted: Bitmaps,
   make: pure fn(Position, Position) -> Line,
 ) {
+  claim @groups.size == old @groups.size
+  claim every group: Size {
+    every page in 0..64 {
+      every position in 0..64 {
+        @stored(group, page, position)
+          == if group == index and is_set(wanted[page], position) {
+            some(make(page, position))
+          } else {
+            (old self).stored(group, page, position)
+          }
+      }
+    }
+  }
+
   @groups[index].put_lines(edit @usage, wanted, make)
 }
 
 // Writes bytes in a line and returns true, if its page is full.
-pub inline fn Layer.write_in_full_page(edit self, at: Size, bytes: [u8]) -> Bool {
-  (index, page, position) = place_of(at / line_size)
-  @groups[index].write_in_full_page(page, position, at % line_size, bytes)
+pub inline fn Layer.write_in_full_page(
+  edit self,
+  group: Size,
+  page: Position,
+  position: Position,
+  offset: Size,
+  bytes: [u8],
+) -> Bool {
+  claim if result {
+    (old self).bitmap(group, page) == all_positions
+      and (old self).stored(group, page, position) is some(line)
+      and @has_put(old self, group, page, position, patched(line, offset, bytes))
+  } else {
+    @agrees(old self)
+  }
+
+  @groups[group].write_in_full_page(page, position, offset, bytes)
 }
 
 // Writes bytes in a line and returns true, if the line is on a sheet or can go at the end of one.
 // It then starts as `original`, and its page is left with at most `max_lines`.
 pub inline fn Layer.write_on_sheet(
   edit self,
-  at: Size,
+  group: Size,
+  page: Position,
+  position: Position,
+  offset: Size,
   bytes: [u8],
   original: [u8],
   max_lines: Density,
 ) -> Bool {
-  (index, page, position) = place_of(at / line_size)
-  if not @groups[index].has_sheet() and max_lines > 0 { @open_sheet_if_in_order(index) }
-  @groups[index].write_or_append(
-    edit @usage,
-    page,
-    position,
-    at % line_size,
-    bytes,
-    original,
-    max_lines,
-  )
+  spec before = (old self).stored(group, page, position)
+
+  claim if result {
+    @has_put(
+      old self,
+      group,
+      page,
+      position,
+      patched(before else line_in(original, 0), offset, bytes),
+    )
+      and @bitmap(group, page) != all_positions
+      and (before is not none or @bitmap(group, page).count_ones() <= max_lines)
+  } else {
+    @agrees(old self)
+  }
+
+  if not @groups[group].has_sheet() and max_lines > 0 { @open_sheet_if_in_order(group) }
+  prove @agrees(old self)
+  @groups[group].write_or_append(edit @usage, page, position, offset, bytes, original, max_lines)
 }
 
 // Gives an untouched group a sheet, if the group before it has enough pages for one. Writes that go
 // through the table in order will fill it, and are done with that group.
 fn Layer.open_sheet_if_in_order(edit self, index: Size) {
+  claim @agrees(old self)
+
   if index == 0 or @groups[index].pages() != 0 { return }
   if @groups[index - 1].pages().count_ones() < min_sheet_pages { return }
   @groups[index - 1].trim_sheet(edit @usage)
@@ -139,14 +309,67 @@ fn Layer.open_sheet_if_in_order(edit self, index: Size) {
 
 // Takes each line of `other` that this layer doesn't have.
 pub fn Layer.add_missing(edit self, take other: Layer) {
+  proved require other.groups.size == @groups.size
+  claim @groups.size == old @groups.size
+  claim every group: Size {
+    every page in 0..64 {
+      every position in 0..64 {
+        @stored(group, page, position)
+          == ((old self).stored(group, page, position) else other.stored(group, page, position))
+      }
+    }
+  }
+
   // Moving the smaller layer into the larger keeps a run of merges from taking quadratic time.
   is_swapped = other.usage.bytes() > @usage.bytes()
   if is_swapped { swap(edit self, edit other) }
 
+  spec larger = self
   for index, source in other.groups {
-    if source.pages() == 0 { continue }
-    (ours, theirs) = (@groups[index].bitmaps(), source.bitmaps())
-    wanted = if is_swapped { theirs } else { bitmaps_by(page => theirs[page] & ~ours[page]) }
-    @put_lines(index, wanted, (page, position) => source.held_line(page, position))
+    invariant @groups.size == other.groups.size
+    invariant every group: Size {
+      every page in 0..64 {
+        every position in 0..64 {
+          spec ours = larger.stored(group, page, position)
+          spec theirs = other.stored(group, page, position)
+          @stored(group, page, position)
+            == if group >= index {
+              ours
+            } else if is_swapped {
+              theirs else ours
+            } else {
+              ours else theirs
+            }
+        }
+      }
+    }
+
+    @take_lines(index, source, is_swapped)
   }
+}
+
+// Takes a group's lines from another layer. If both have one, `is_preferred` says whose is kept.
+fn Layer.take_lines(edit self, index: Size, source: Group, is_preferred: Bool) {
+  claim @groups.size == old @groups.size
+  claim every group: Size {
+    every page in 0..64 {
+      every position in 0..64 {
+        spec ours = (old self).stored(group, page, position)
+        spec theirs = source.stored(page, position)
+        @stored(group, page, position)
+          == if group != index {
+            ours
+          } else if is_preferred {
+            theirs else ours
+          } else {
+            ours else theirs
+          }
+      }
+    }
+  }
+
+  if source.pages() == 0 { return }
+  (held, offered) = (@groups[index].bitmaps(), source.bitmaps())
+  wanted = if is_preferred { offered } else { bitmaps_by(page => offered[page] & ~held[page]) }
+  @put_lines(index, wanted, (page, position) => source.held_line(page, position))
 }

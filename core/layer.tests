@@ -1,14 +1,13 @@
 import sim
 import ./packed { Packed }
-import ./units { line_number, no_lines, page_size }
+import ./units { line_number, no_lines }
 
 const two_groups = 128 * 4096
 
-fn Layer.edit_page(edit self, page: Size, change: fn(edit overlay.Overlay)) {
-  edit pages = @groups[page / 64]
-  var lines = pages.take_page(edit @usage, page % 64)
+fn Layer.edit_page(edit self, page: Size, change: fn(edit Overlay)) {
+  var lines = @take_page(page / 64, page % 64)
   change(edit lines)
-  pages.put_page(edit @usage, page % 64, lines)
+  @put_page(page / 64, page % 64, lines)
 }
 
 fn Layer.put(edit self, page: Size, position: packed.Position, byte: u8) {
@@ -88,7 +87,7 @@ test "pages leave a sheet one at a time at first, and then all together" {
 
 // Writes a byte at the start of a line of zeros, at a density of 2.
 fn Layer.mark(edit self, page: Size, position: packed.Position) -> Bool {
-  @write_on_sheet(page * page_size + position * line_size, [1], units.blank_line, 2)
+  @write_on_sheet(page / 64, page % 64, position, 0, [1], units.blank_line, 2)
 }
 
 test "a write opens a sheet only after a group that's well filled" {

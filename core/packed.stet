@@ -167,15 +167,22 @@ pub inline fn positions_by(test: pure fn(Position) -> Bool) -> u64 {
 // Those of a bitmap's positions that pass a test.
 pub inline fn positions_where(bitmap: u64, test: pure fn(Position) -> Bool) -> u64 {
   claim every position in 0..64 {
-    is_set(result, position) == (is_set(bitmap, position) and test(position))
+    if is_set(bitmap, position) {
+      is_set(result, position) == test(position)
+    } else {
+      not is_set(result, position)
+    }
   }
 
   var found: u64 = 0
   for position in positions(bitmap) {
-    invariant (_rest.rest & ~bitmap) == 0
+    invariant _rest.is_part_of(bitmap)
     invariant every other in 0..64 {
-      is_set(found, other)
-        == (is_set(bitmap, other) and not is_set(_rest.rest, other) and test(other))
+      if is_set(bitmap, other) and not _rest.has(other) {
+        is_set(found, other) == test(other)
+      } else {
+        not is_set(found, other)
+      }
     }
 
     found |= u64(test(position)) << position

@@ -67,6 +67,17 @@ pub inline fn bitmaps_by(bitmap: pure fn(Position) -> u64) -> Bitmaps {
   bitmaps
 }
 
+pub inline fn add_line(edit lines: Bitmaps, added_page: Position, added: Position) {
+  claim every page in 0..64 {
+    every position in 0..64 {
+      is_set(lines[page], position)
+        == (is_set((old lines)[page], position) or (page == added_page and position == added))
+    }
+  }
+
+  lines[added_page] |= bit(added)
+}
+
 // Adds one set of lines to another.
 pub inline fn add_lines(edit lines: Bitmaps, more: Bitmaps) {
   claim every page in 0..64 { lines[page] == ((old lines)[page] | more[page]) }
@@ -139,18 +150,25 @@ pub Places is Iterator {
 pub inline fn lines_where(wanted: Bitmaps, test: pure fn(Position, Position) -> Bool) -> Bitmaps {
   claim every page in 0..64 {
     every position in 0..64 {
-      is_set(result[page], position) == (is_set(wanted[page], position) and test(page, position))
+      if is_set(wanted[page], position) {
+        is_set(result[page], position) == test(page, position)
+      } else {
+        not is_set(result[page], position)
+      }
     }
   }
 
   var found = [u64(0); pages_per_group]
-  for page in positions(pages_of(wanted)) {
+  pages = pages_of(wanted)
+  for page in positions(pages) {
+    invariant _rest.is_part_of(pages)
     invariant every other in 0..64 {
       every position in 0..64 {
-        is_set(found[other], position)
-          == (not is_set(_rest.rest, other)
-            and is_set(wanted[other], position)
-            and test(other, position))
+        if is_set(wanted[other], position) and not _rest.has(other) {
+          is_set(found[other], position) == test(other, position)
+        } else {
+          not is_set(found[other], position)
+        }
       }
     }
 
@@ -162,11 +180,37 @@ pub inline fn lines_where(wanted: Bitmaps, test: pure fn(Position, Position) -> 
 
 // A line's number in the whole table.
 pub inline fn line_number(group: Size, page: Position, position: Position) -> Size {
+  claim result == number_of(group, page, position)
+  claim result / 4096 == group and result / 64 % 64 == page and result % 64 == position
+
   group * lines_per_group + page * lines_per_page + position
+}
+
+// The same for claims, whose numbers have no limit.
+pub spec fn number_of(group: Int, page: Int, position: Int) -> Int {
+  group * 4096 + page * 64 + position
+}
+
+pub spec fn is_ascending(numbers: [Int]) -> Bool {
+  every later in 0..numbers.size {
+    every i in 0..later { numbers[i] < numbers[later] }
+  }
+}
+
+// How many of some numbers, which are in order, are less than a limit.
+pub fn count_below(numbers: [Int], limit: Int) -> Size {
+  claim result <= numbers.size
+  claim if is_ascending(numbers) {
+    every i in 0..numbers.size { (i < result) == (numbers[i] < limit) }
+  }
+
+  numbers.partition_point(number => number < limit)
 }
 
 // The reverse: the group, the page in that and the position in that of a line.
 pub inline fn place_of(number: Size) -> (Size, Position, Position) {
+  claim number == number_of(result.0, result.1, result.2)
+
   (number / lines_per_group, number / lines_per_page % pages_per_group, number % lines_per_page)
 }
 
@@ -198,6 +242,11 @@ pub spec fn line_in(bytes: [u8], number: Int) -> Line {
   line
 }
 
+// Whether a line has zeros for any part that's past the end of a table of this size.
+pub spec fn is_padded(line: Line, number: Int, table_size: Int) -> Bool {
+  every i in 0..64 { number * 64 + i < table_size or line[i] == 0 }
+}
+
 // Writes bytes at an offset in a line.
 pub inline fn patch(edit line: Line, offset: Size, bytes: [u8]) {
   claim line == patched(old line, offset, bytes)
@@ -222,6 +271,21 @@ pub spec fn patched(line: Line, offset: Int, bytes: [u8]) -> Line {
   var after = line
   for i in 0..64 { after[i] = bytes.get(i - offset) else line[i] }
   after
+}
+
+// Copies as much of a line as belongs in `out`, which stands for a run of lines from `offset` on.
+pub inline fn copy_line(line: Line, number: Size, offset: Size, edit out: [u8]) {
+  claim every i in 0..out.size {
+    out[i] == if (offset + i) / 64 == number { line[(offset + i) % 64] } else { (old out)[i] }
+  }
+
+  start = number * line_size - offset
+  if 0 <= start and start + line_size <= out.size {
+    out[start..start + line_size].copy_from(line)
+  } else {
+    (low, high) = (max(start, 0), min(start + line_size, out.size))
+    out[low..high].copy_from(line[low - start..high - start])
+  }
 }
 
 // This is `a != b`, without the call or the branches.

@@ -1,8 +1,8 @@
 // What a scenario sees: its changes over one version of the base.
 import ./base { Base, Version }
 import ./layer { Layer }
-import ./packed { all_positions, positions, rank }
-import ./units { differ, line_size, lines_touched, padded, page_size, pieces }
+import ./packed { all_positions }
+import ./units { differ, line_size, lines_touched, padded, page_size, pieces, place_of }
 
 pub data View { base: read Base, version: Version, changes: read Layer }
 
@@ -35,34 +35,13 @@ pub simd fn View.read_into(self, at: Size, edit out: [u8]) {
 
 // Copies from the newest base in one go, and then replaces the lines that the layers have.
 inline fn View.read_in_page(self, at: Size, edit out: [u8]) {
-  if @changes.page(at / page_size).0 != all_positions { @base.read_newest(at, edit out) }
+  (group, page, _) = place_of(at / line_size)
+  offset = at % page_size
+  if @changes.held(group, page) != all_positions { @base.read_newest(at, edit out) }
 
-  var wanted = lines_touched(at % page_size, out.size)
-  copy_lines(@changes, at, edit out, edit wanted)
-  if @version == @base.newest { return }
-  wanted &= @base.replaced_in_page(at / page_size)
-  for past in @base.since(@version) {
-    if wanted == 0 { break }
-    copy_lines(past.replaced, at, edit out, edit wanted)
-  }
-}
-
-// Copies the wanted lines that a layer has, and takes them out of `wanted`. `out` stands for the
-// table's bytes from `at` on, within one page.
-inline fn copy_lines(source: Layer, at: Size, edit out: [u8], edit wanted: u64) {
-  (held, lines) = source.page(at / page_size)
-  for position in positions(held & wanted) {
-    line = lines[rank(held, position)]
-    start = position * line_size - at % page_size
-    if 0 <= start and start + line_size <= out.size {
-      out[start..start + line_size].copy_from(line)
-    } else {
-      (low, high) = (max(start, 0), min(start + line_size, out.size))
-      out[low..high].copy_from(line[low - start..high - start])
-    }
-  }
-
-  wanted &= ~held
+  var wanted = lines_touched(offset, out.size)
+  @changes.read_lines(group, page, offset, edit out, edit wanted)
+  @base.read_replaced(@version, group, page, offset, edit out, wanted)
 }
 
 // Whether the newest base has changed a line to something that this view doesn't have.

@@ -18,15 +18,16 @@ pub inline fn Writer.view(self, changes: Layer) -> View {
 
 pub inline fn Writer.write(self, edit changes: Layer, at: Size, bytes: [u8]) {
   offset = at % line_size
+  (group, page, position) = units.place_of(at / line_size)
   if 0 < bytes.size <= line_size - offset {
-    if changes.is_loose(at / page_size) {
-      if changes.write_in_full_page(at, bytes) { return }
+    if changes.is_loose(group, page) {
+      if changes.write_in_full_page(group, page, position, offset, bytes) { return }
     } else {
       // Only bytes that match the original can restore a line, which a sheet couldn't let go of.
       original = @base.line(@version, at / line_size)
       if original[offset..offset + bytes.size] == bytes {
         if changes.lacks(at / line_size) { return }
-      } else if changes.write_on_sheet(at, bytes, original, @max_lines) {
+      } else if changes.write_on_sheet(group, page, position, offset, bytes, original, @max_lines) {
         return
       }
     }
@@ -44,13 +45,15 @@ pub fn Writer.write_loose(self, edit changes: Layer, at: Size, bytes: [u8]) {
       @base.bytes.prefetch(at + piece.start + offset)
     }
 
-    changes.write_loose(
-      piece.number,
+    var lines = changes.take_page(piece.number / 64, piece.number % 64)
+    overlay.write(
+      edit lines,
       piece.offset,
       part,
       @max_lines,
       proof_only([]),
-      position => @original(first_line + position),
+      it => @original(first_line + it),
     )
+    changes.put_page(piece.number / 64, piece.number % 64, lines)
   }
 }
