@@ -290,6 +290,22 @@ pub inline fn Base.line(self, version: Version, number: Size) -> [u8] {
   if @is_current(version, number) { line_of(@bytes, number) } else { @search_past(version, number) }
 }
 
+// The same as a whole line, by its place in a group of the table.
+pub inline fn Base.whole_line(
+  self,
+  version: Version,
+  group: Size,
+  page: Position,
+  position: Position,
+) -> Line {
+  require group * group_size < @bytes.size
+  claim never panics
+  claim terminates
+  claim result == @line_at(version, group, page, position)
+
+  padded(@line(version, line_number(group, page, position)))
+}
+
 pub inline fn Base.newest_line(self, group: Size, page: Position, position: Position) -> Line {
   require group * group_size < @bytes.size
   claim never panics
@@ -434,7 +450,7 @@ pub inline fn Base.line_through(
   claim terminates
   claim result == (changes.stored(page, position) else @line_at(version, group, page, position))
 
-  changes.whole_line(page, position) else padded(@line(version, line_number(group, page, position)))
+  changes.whole_line(page, position) else @whole_line(version, group, page, position)
 }
 
 // Those of a set of a group's lines in which a version differs from `changes` over the version

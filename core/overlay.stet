@@ -56,9 +56,7 @@ pub fn write(
   original: pure fn(Position) -> Line,
 ) {
   proved require under.size == 64
-  proved require every position in 0..64 {
-    if original(position) returns line { line == under[position] }
-  }
+  proved require every position in 0..64 { original(position) == under[position] }
 
   require bytes.size > 0, offset + bytes.size <= page_size
 
@@ -88,9 +86,7 @@ fn write_in_line(
   original: pure fn(Position) -> Line,
 ) {
   proved require under.size == 64
-  proved require every position in 0..64 {
-    if original(position) returns line { line == under[position] }
-  }
+  proved require every position in 0..64 { original(position) == under[position] }
 
   proved require offset % line_size + bytes.size <= line_size
   claim is_full(overlay) or overlay.size() <= max_lines
@@ -138,9 +134,7 @@ fn write_across_lines(
   original: pure fn(Position) -> Line,
 ) {
   proved require under.size == 64
-  proved require every position in 0..64 {
-    if original(position) returns line { line == under[position] }
-  }
+  proved require every position in 0..64 { original(position) == under[position] }
 
   claim is_full(overlay) or overlay.size() <= max_lines
   claim if is_full(old overlay) { is_full(overlay) }

@@ -288,6 +288,13 @@ pub inline fn copy_line(line: Line, number: Size, offset: Size, edit out: [u8]) 
   }
 }
 
+// The little-endian number at an offset.
+pub inline fn number_at(bytes: [u8], at: Size) -> u64 {
+  claim at + 8 <= bytes.size and every i in 0..8 { result.le_bytes()[i] == bytes[at + i] }
+
+  bytes.load_le64(at)
+}
+
 // This is `a != b`, without the call or the branches.
 pub inline fn differ(a: Line, b: Line) -> Bool {
   claim result == (a != b)

@@ -1,52 +1,178 @@
 // What a scenario sees: its changes over one version of the base.
-import ./base { Base, Version }
+import ./base { Base, Version, newest_is_bytes }
 import ./layer { Layer }
-import ./packed { all_positions }
-import ./units { differ, line_size, lines_touched, padded, page_size, pieces, place_of }
+import ./packed { Position, all_positions, counts_positions, is_set }
+import ./units {
+  Line, group_size, line_in, number_at, number_of, differ, line_size, lines_touched, padded,
+  page_size, pieces, place_of,
+}
 
 pub data View { base: read Base, version: Version, changes: read Layer }
 
+// A line of the base that it started from.
+pub spec fn View.original(self, group: Size, page: Position, position: Position) -> Line {
+  @base.line_at(@version, group, page, position)
+}
+
+pub spec fn View.seen(self, group: Size, page: Position, position: Position) -> Line {
+  @changes.stored(group, page, position) else @original(group, page, position)
+}
+
+pub spec fn View.byte(self, at: Size) -> u8 {
+  @seen(at / group_size, at / page_size % 64, at / line_size % 64)[at % line_size]
+}
+
+pub spec fn View.is_full(self, group: Size, page: Position) -> Bool {
+  @changes.bitmap(group, page) == all_positions
+}
+
+// Whether a page is full, or else holds only lines that differ from their originals.
+pub spec fn View.is_minimal(self, group: Size, page: Position) -> Bool {
+  @is_full(group, page) or every position in 0..64 {
+    if @changes.stored(group, page, position) is some(line) {
+      line != @original(group, page, position)
+    }
+  }
+}
+
+// How many of a page's lines differ from their originals.
+pub spec fn View.changed_count(self, group: Size, page: Position) -> Int {
+  opaque
+
+  range_list(0, 64).count(
+    position => 0 <= position < 64
+      and @seen(group, page, position) != @original(group, page, position)
+  )
+}
+
 // Past the table's end, a line's bytes are either missing or zero.
 pub inline fn View.line(self, number: Size) -> [u8] {
+  claim result.size <= line_size
+    and line_in(result, 0) == @seen(number / 4096, number / 64 % 64, number % 64)
+
   @changes.line(number) else @base.line(@version, number)
 }
 
 // Random reads wait for memory, and the fewer instructions each takes, the more can wait at once.
 pub inline fn View.read_u64(self, at: Size) -> u64 {
+  proved require at + 8 <= @base.bytes.size
+  claim every i in 0..8 { result.le_bytes()[i] == @byte(at + i) }
+
   (number, offset) = (at / line_size, at % line_size)
   if offset <= line_size - 8 {
-    if @changes.lacks(number) and @base.is_current(@version, number) {
-      return @base.bytes.load_le64(at)
+    spec line = @seen(number / 4096, number / 64 % 64, number % 64)
+    prove every i in 0..8 { @byte(at + i) == line[offset + i] } by {
+      byte_is_in_line(self, at + i, number)
     }
 
-    return @line(number).load_le64(offset)
+    if @changes.lacks(number) and @base.is_current(@version, number) {
+      return number_at(@base.bytes, at)
+    }
+
+    return number_at(@line(number), offset)
   }
 
   var bytes = [u8(0); 8]
   @read_into(at, edit bytes)
-  bytes.load_le64(0)
+  number_at(bytes, 0)
 }
 
 pub simd fn View.read_into(self, at: Size, edit out: [u8]) {
+  require at + out.size <= @base.bytes.size
+  claim every i in 0..out.size { out[i] == @byte(at + i) }
+
   for piece in pieces(at, out.size, page_size) {
+    invariant _rest.at == at
+      and _rest.size == out.size
+      and _rest.unit == page_size
+      and _rest.done <= out.size
+    invariant every i in 0.._rest.done { out[i] == @byte(at + i) }
+
     @read_in_page(at + piece.start, edit out[piece.start..piece.end()])
   }
 }
 
 // Copies from the newest base in one go, and then replaces the lines that the layers have.
 inline fn View.read_in_page(self, at: Size, edit out: [u8]) {
+  require at + out.size <= @base.bytes.size, at % page_size + out.size <= page_size
+  claim every i in 0..out.size { out[i] == @byte(at + i) }
+
   (group, page, _) = place_of(at / line_size)
   offset = at % page_size
   if @changes.held(group, page) != all_positions { @base.read_newest(at, edit out) }
 
   var wanted = lines_touched(offset, out.size)
+  prove every i in 0..out.size { is_set(wanted, (offset + i) / 64) }
+  prove @is_full(group, page) or every i in 0..out.size {
+    out[i] == line_in(@base.bytes, number_of(group, page, (offset + i) / 64))[(offset + i) % 64]
+  }
+
   @changes.read_lines(group, page, offset, edit out, edit wanted)
   @base.read_replaced(@version, group, page, offset, edit out, wanted)
+  prove every i in 0..out.size {
+    out[i] == @seen(group, page, (offset + i) / 64)[(offset + i) % 64]
+  }
+
+  prove every i in 0..out.size {
+    @byte(at + i) == @seen(group, page, (offset + i) / 64)[(offset + i) % 64]
+  } by {
+    byte_is_in_page(self, at + i, group, page, offset + i)
+  }
 }
 
 // Whether the newest base has changed a line to something that this view doesn't have.
 pub fn View.conflicts_at(self, number: Size) -> Bool {
+  spec group = number / 4096
+  spec page = number / 64 % 64
+  spec position = number % 64
+  spec now = line_in(@base.bytes, number)
+
+  claim result == (now != @original(group, page, position) and now != @seen(group, page, position))
+
+  proof newest_is_bytes(@base, group, page, position)
   if @version == @base.newest { return false }
   newest = padded(@base.line(@base.newest, number))
   differ(newest, padded(@base.line(@version, number))) and differ(newest, padded(@line(number)))
+}
+
+pub proof fn byte_is_in_line(view: View, at: Size, number: Size) {
+  require number * 64 <= at < number * 64 + 64
+  claim view.byte(at) == view.seen(number / 4096, number / 64 % 64, number % 64)[at - number * 64]
+
+  prove at / 64 == number and at / 4096 == number / 64 and at / 262_144 == number / 4096
+}
+
+pub proof fn byte_is_in_page(view: View, at: Size, group: Size, page: Position, offset: Int) {
+  require 0 <= offset < page_size, at == number_of(group, page, 0) * 64 + offset
+  claim view.byte(at) == view.seen(group, page, offset / 64)[offset % 64]
+
+  prove at / 262_144 == group
+    and at / 4096 % 64 == page
+    and at / 64 % 64 == offset / 64
+    and at % 64 == offset % 64
+}
+
+// A page that isn't full holds as many lines as it has changed.
+pub proof fn overlay_counts_changes(view: View, group: Size, page: Position) {
+  require view.is_minimal(group, page), not view.is_full(group, page)
+  claim view.changed_count(group, page) == view.changes.bitmap(group, page).count_ones()
+
+  unfold view.changed_count(group, page)
+  counts_positions(
+    view.changes.bitmap(group, page),
+    position => 0 <= position < 64
+      and view.seen(group, page, position) != view.original(group, page, position),
+  )
+}
+
+pub proof fn same_lines_count_the_same(a: View, b: View, group: Size, page: Position) {
+  require every position in 0..64 {
+    a.seen(group, page, position) == b.seen(group, page, position)
+      and a.original(group, page, position) == b.original(group, page, position)
+  }
+
+  claim a.changed_count(group, page) == b.changed_count(group, page)
+
+  unfold a.changed_count(group, page)
+  unfold b.changed_count(group, page)
 }

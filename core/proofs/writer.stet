@@ -1,0 +1,312 @@
+// Why each way of writing does what `has_written` says. None of this is compiled.
+part of writer
+
+// A page's original lines.
+spec fn Writer.under(self, group: Size, page: Position) -> List<Line> {
+  opaque
+
+  claim result.size == 64
+  claim every position in 0..64 {
+    result[position] == @base.line_at(@version, group, page, position)
+  }
+
+  range_list(0, 64).map(position => @base.line_at(@version, group, page, position % 64))
+}
+
+spec fn is_page_of(lines: Overlay, changes: Layer, group: Size, page: Position) -> Bool {
+  lines.bitmap == changes.bitmap(group, page)
+    and every position in 0..64 { lines.get(position) == changes.stored(group, page, position) }
+}
+
+// An overlay by itself reads as its page does in the layer.
+proof fn overlay_is_page(
+  writer: Writer,
+  changes: Layer,
+  group: Size,
+  page: Position,
+  lines: Overlay,
+) {
+  spec view = writer.view(changes)
+  spec under = writer.under(group, page)
+
+  require is_page_of(lines, changes, group, page)
+
+  claim every position in 0..64 {
+    overlay.seen(lines, under, position) == view.seen(group, page, position)
+  }
+
+  claim overlay.is_full(lines) == view.is_full(group, page)
+  claim overlay.is_minimal(lines, under) == view.is_minimal(group, page)
+  claim overlay.changed_count(lines, under) == view.changed_count(group, page)
+
+  prove every position in 0..64 {
+    overlay.seen(lines, under, position) == view.seen(group, page, position)
+  }
+
+  unfold view.changed_count(group, page)
+}
+
+proof fn overlay_written(
+  writer: Writer,
+  before: Layer,
+  after: Layer,
+  group: Size,
+  page: Position,
+  was: Overlay,
+  now: Overlay,
+  offset: Size,
+  bytes: [u8],
+) {
+  spec under = writer.under(group, page)
+  spec at = number_of(group, page, 0) * 64 + offset
+
+  require is_page_of(was, before, group, page), is_page_of(now, after, group, page)
+  require overlay.is_full(now) or now.size() <= writer.max_lines
+  require overlay.is_full(now) or not overlay.is_full(was)
+  require overlay.has_written(now, was, under, offset, bytes)
+  require if overlay.is_minimal(was, under) {
+    overlay.is_minimal(now, under)
+      and (overlay.is_full(was)
+        or not overlay.is_full(now)
+        or overlay.changed_count(now, under) > writer.max_lines)
+  }
+
+  claim writer.has_written_page(before, after, group, page, at, bytes)
+
+  overlay_is_page(writer, before, group, page, was)
+  overlay_is_page(writer, after, group, page, now)
+  unfold writer.has_written_page(before, after, group, page, at, bytes)
+}
+
+// A write to a page holds between any two layers that have the same lines there.
+proof fn written_page_carries_over(
+  writer: Writer,
+  before: Layer,
+  after: Layer,
+  other_before: Layer,
+  other_after: Layer,
+  group: Size,
+  page: Position,
+  at: Int,
+  bytes: [u8],
+) {
+  require writer.has_written_page(before, after, group, page, at, bytes)
+  require other_before.agrees_on(before, group, page), other_after.agrees_on(after, group, page)
+  claim writer.has_written_page(other_before, other_after, group, page, at, bytes)
+
+  same_lines_count_the_same(writer.view(after), writer.view(other_after), group, page)
+  same_page_is_as_tidy(writer, before, other_before, group, page)
+  same_page_is_as_tidy(writer, after, other_after, group, page)
+  unfold writer.has_written_page(before, after, group, page, at, bytes)
+  unfold writer.has_written_page(other_before, other_after, group, page, at, bytes)
+}
+
+pub proof fn same_page_is_as_tidy(writer: Writer, a: Layer, b: Layer, group: Size, page: Position) {
+  require b.agrees_on(a, group, page)
+  claim writer.is_tidy(a, group, page) == writer.is_tidy(b, group, page)
+}
+
+proof fn written_after_nothing(
+  writer: Writer,
+  before: Layer,
+  same: Layer,
+  after: Layer,
+  at: Int,
+  bytes: [u8],
+) {
+  require same.agrees(before), writer.has_written(same, after, at, bytes)
+  claim writer.has_written(before, after, at, bytes)
+
+  prove every group: Size {
+    every page in 0..64 {
+      if is_touched(group, page, at, bytes.size) {
+        writer.has_written_page(before, after, group, page, at, bytes)
+      }
+    }
+  } by {
+    written_page_carries_over(writer, same, after, before, after, group, page, at, bytes)
+  }
+}
+
+// Whether a write has reached the pages that its first `done` bytes are in.
+spec fn Writer.has_written_up_to(
+  self,
+  before: Layer,
+  after: Layer,
+  at: Int,
+  bytes: [u8],
+  done: Int,
+) -> Bool {
+  after.groups.size == before.groups.size and every group: Size {
+    every page in 0..64 {
+      if is_touched(group, page, at, done) {
+        @has_written_page(before, after, group, page, at, bytes)
+      } else {
+        after.agrees_on(before, group, page)
+      }
+    }
+  }
+}
+
+proof fn page_written(
+  writer: Writer,
+  first: Layer,
+  before: Layer,
+  after: Layer,
+  index: Size,
+  changed: Position,
+  at: Int,
+  bytes: [u8],
+  start: Int,
+  end: Int,
+) {
+  spec page_start = number_of(index, changed, 0) * 64
+
+  require 0 <= start < end <= bytes.size,
+    at + start == max(at, page_start),
+    at + end == min(at + bytes.size, page_start + page_size)
+  require writer.has_written_up_to(first, before, at, bytes, start),
+    after.agrees_except(before, index, changed)
+  require writer.has_written_page(before, after, index, changed, at + start, bytes[start..end])
+
+  claim writer.has_written_up_to(first, after, at, bytes, end)
+
+  prove not is_touched(index, changed, at, start)
+  prove before.agrees_on(first, index, changed)
+  only_the_overlap_matters(writer, before, after, index, changed, at, bytes, start, end)
+  written_page_carries_over(writer, before, after, first, after, index, changed, at, bytes)
+  prove every group: Size {
+    every page in 0..64 {
+      is_touched(group, page, at, end)
+        == (is_touched(group, page, at, start) or (group == index and page == changed))
+    }
+  }
+
+  prove every group: Size {
+    every page in 0..64 {
+      if is_touched(group, page, at, start) {
+        writer.has_written_page(first, after, group, page, at, bytes)
+      }
+    }
+  } by {
+    written_page_carries_over(writer, first, before, first, after, group, page, at, bytes)
+  }
+}
+
+proof fn only_the_overlap_matters(
+  writer: Writer,
+  before: Layer,
+  after: Layer,
+  group: Size,
+  page: Position,
+  at: Int,
+  bytes: [u8],
+  start: Int,
+  end: Int,
+) {
+  spec page_start = number_of(group, page, 0) * 64
+
+  require 0 <= start < end <= bytes.size,
+    at + start == max(at, page_start),
+    at + end == min(at + bytes.size, page_start + page_size)
+  require writer.has_written_page(before, after, group, page, at + start, bytes[start..end])
+
+  claim writer.has_written_page(before, after, group, page, at, bytes)
+
+  prove every position in 0..64 {
+    spec line = writer.view(before).seen(group, page, position)
+    spec offset = at - number_of(group, page, position) * 64
+    patched(line, offset + start, bytes[start..end]) == patched(line, offset, bytes)
+  }
+
+  unfold writer.has_written_page(before, after, group, page, at + start, bytes[start..end])
+  unfold writer.has_written_page(before, after, group, page, at, bytes)
+}
+
+// What a write within one line does, if its page is full before and after, or neither.
+spec fn Writer.has_written_line(
+  self,
+  before: Layer,
+  after: Layer,
+  group: Size,
+  page: Position,
+  position: Position,
+  offset: Size,
+  bytes: [u8],
+) -> Bool {
+  original = @view(before).original(group, page, position)
+  line = patched(@view(before).seen(group, page, position), offset, bytes)
+  (after.agrees(before) and before.stored(group, page, position) is none and line == original)
+    or (after.has_put(before, group, page, position, line)
+      and (before.bitmap(group, page) == all_positions
+        or (line != original
+          and after.bitmap(group, page) != all_positions
+          and (before.stored(group, page, position) is not none
+            or after.bitmap(group, page).count_ones() <= @max_lines))))
+}
+
+proof fn line_written(
+  writer: Writer,
+  before: Layer,
+  after: Layer,
+  index: Size,
+  changed: Position,
+  its_position: Position,
+  offset: Size,
+  bytes: [u8],
+) {
+  spec at = number_of(index, changed, its_position) * 64 + offset
+
+  require 0 < bytes.size <= line_size - offset
+  require writer.has_written_line(before, after, index, changed, its_position, offset, bytes)
+
+  claim writer.has_written(before, after, at, bytes)
+
+  prove every group: Size {
+    every page in 0..64 {
+      is_touched(group, page, at, bytes.size) == (group == index and page == changed)
+    }
+  }
+
+  prove every position in 0..64 {
+    spec line = writer.view(before).seen(index, changed, position)
+    position == its_position
+      or patched(line, at - number_of(index, changed, position) * 64, bytes) == line
+  }
+
+  prove every position in 0..64 {
+    writer.view(after).seen(index, changed, position) == patched(
+      writer.view(before).seen(index, changed, position),
+      at - number_of(index, changed, position) * 64,
+      bytes,
+    )
+  }
+
+  adding_again_changes_nothing(before.bitmap(index, changed), its_position)
+  prove before.stored(index, changed, its_position) is none
+    or after.bitmap(index, changed) == before.bitmap(index, changed)
+  prove writer.view(after).is_full(index, changed) == writer.view(before).is_full(index, changed)
+  prove if writer.is_tidy(before, index, changed) { writer.is_tidy(after, index, changed) }
+  prove writer.has_written_page(before, after, index, changed, at, bytes) by {
+    unfold writer.has_written_page(before, after, index, changed, at, bytes)
+  }
+}
+
+proof fn same_bytes_change_nothing(original: [u8], offset: Size, bytes: [u8]) {
+  require offset + bytes.size <= original.size <= 64, original[offset..offset + bytes.size] == bytes
+  claim patched(line_in(original, 0), offset, bytes) == line_in(original, 0)
+}
+
+proof fn other_bytes_change_it(original: [u8], line: Line, offset: Size, bytes: [u8]) {
+  require offset + bytes.size <= original.size <= 64, original[offset..offset + bytes.size] != bytes
+  claim patched(line, offset, bytes) != line_in(original, 0)
+
+  if patched(line, offset, bytes) == line_in(original, 0) {
+    prove every i in 0..bytes.size { patched(line, offset, bytes)[offset + i] == bytes[i] }
+    prove every i in 0..bytes.size { original[offset + i] == bytes[i] }
+  }
+}
+
+proof fn adding_again_changes_nothing(bitmap: u64, position: Position) {
+  claim if is_set(bitmap, position) { (bitmap | bit(position)) == bitmap }
+}
