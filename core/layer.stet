@@ -97,6 +97,13 @@ pub inline fn Layer.held(self, group: Size, page: Position) -> u64 {
   @groups[group].page(page).0
 }
 
+// The same for each page of a group.
+pub inline fn Layer.bitmaps(self, group: Size) -> Bitmaps {
+  claim every page in 0..64 { result[page] == @bitmap(group, page) }
+
+  @groups[group].bitmaps()
+}
+
 // Finds a line by its number in the whole table.
 pub inline fn Layer.line(self, number: Size) -> [u8]? {
   spec held = @stored(number / 4096, number / 64 % 64, number % 64)

@@ -230,6 +230,10 @@ pub Positions is Iterator {
       @has(position) == ((old self).has(position) and result != position)
     }
 
+    claim if result is some(found) {
+      every position in 0..found { not (old self).has(position) }
+    }
+
     if @rest == 0 { return none }
     lowest: Position = @rest.trailing_zeros()
     @rest &= @rest - 1
