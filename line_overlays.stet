@@ -8,6 +8,7 @@ import ./core/batch
 import ./core/comparison { differences }
 import ./core/layer { Layer }
 import ./core/overlay
+import ./core/replica { Replica }
 import ./core/roster { Roster }
 import ./core/units { group_size, lines_per_page }
 import ./core/usage
@@ -156,7 +157,7 @@ pub fn Table.update_u64s(edit self, scenario: Scenario, offsets: [Int], change: 
   for at in offsets { @check_range(at, 8) }
   edit state = @scenarios.get(scenario) else fail UnknownScenario {}
   writer = Writer { base: @base, version: state.version, max_lines: @max_overlay_lines }
-  batch.update(writer, edit state.changes, offsets, change)
+  _ = batch.update(writer, edit state.changes, offsets, change, proof_only(Replica.of([], 0)))
 }
 
 pub fn Table.update_f64s(edit self, scenario: Scenario, offsets: [Int], change: fn(Int, F64) -> F64)

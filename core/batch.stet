@@ -6,18 +6,28 @@
 // its own order, and last each group stores them.
 //
 // A page that might pass the density is left to ordinary writes, since that depends on their order.
-import ./base { Base, lookahead }
-import ./group { Group, min_sheet_pages }
-import ./layer { Layer }
-import ./packed { bit, is_set }
-import ./sheet { Sheet }
-import ./units {
-  bitmaps_by, blank_line, group_size, is_empty, line_number, line_size, no_lines, padded, place_of,
-}
-import ./usage { Usage }
-import ./writer { Writer }
+part proofs/batch
 
-const words_per_line = line_size / 8
+import ./base { lookahead }
+import ./copies {
+  Copies, no_slot, page_without_copies, put_will_show, same_page_will_show, slot_has_number,
+}
+import ./group { Group, min_sheet_pages }
+import ./grouping {
+  are_bounds, are_within, bounds_in_order, count_in, counting_one_more, is_placed, sort_by_group,
+  survey,
+}
+import ./layer { Layer }
+import ./packed { Position, is_set }
+import ./replica { Replica, touches }
+import ./showing {
+  has_followed, has_same_page, is_confined, is_writer_of, page_follows, same_page_is_shown,
+  shown_byte_reads_right, shows, shows_group, shows_groups, shows_page, untouched_page_is_the_same,
+  written_groups_are_shown,
+}
+import ./units { group_size, has_number, line_size }
+import ./writer { Writer }
+import ./usage { Usage }
 
 // A batch that's spread more thinly than this is quicker as ordinary writes.
 const min_numbers_per_group = 4
@@ -25,107 +35,95 @@ const min_numbers_per_group = 4
 // Fewer numbers than this aren't worth waking other cores for.
 const min_parallel_numbers = 2048
 
-// The slot of a number that's left to an ordinary write. A group has only half as many words.
-const no_slot = u16.max_value()
+// What a batch has done to a replica, for its proof. `values` has what the caller's function has
+// returned so far.
+pub spec data Progress { first: Replica, offsets: List<Int>, values: List<u64> }
 
-// One group's part in a batch.
-type Job {
-  start: Size,     // Where its offsets begin, once they're sorted by group.
-  count: Size,     // How many there are.
-  done: Size = 0,  // How many of their numbers have been altered.
+pub spec fn Progress.now(self) -> Replica { @first.write_numbers(@offsets, @values) }
 
-  // For each offset, the index of its number in `values`. It's empty if none has one.
-  slots: List<u16> = [],
+// One group's part in a batch. `done` is how many of its numbers have been altered.
+type Job { copies: Copies, done: Size }
 
-  values: List<u64> = [],
-  words: List<u16> = [],    // For each value, which of the group's words it's a copy of.
-  is_all_new: Bool = true,  // Whether the sheet had none of their lines before.
-}
+// Each offset has to have a whole number at it. The result is what `change` returned for each.
+pub fn update(
+  writer: Writer,
+  edit changes: Layer,
+  offsets: [Int],
+  change: fn(Int, u64) -> u64,
+  model: ProofOnly<Replica>,
+) -> ProofOnly<List<u64>> {
+  proved require is_writer_of(writer, model) and shows(changes, model)
+  proved require every at in offsets { 0 <= at <= model.bytes.size - 8 }
+  claim result.size == offsets.size
+  claim is_writer_of(writer, model.write_numbers(offsets, result))
+    and shows(changes, model.write_numbers(offsets, result))
 
-// Each offset has to have a whole number at it.
-pub fn update(writer: Writer, edit changes: Layer, offsets: [Int], change: fn(Int, u64) -> u64) {
-  (first, last, is_aligned, is_in_order) = survey(offsets)
-  if offsets.size < max(min_sheet_pages, min_numbers_per_group * (last - first)) or not is_aligned {
-    return update_singly(writer, edit changes, offsets, 0, offsets.size, change)
+  var progress: ProofOnly<Progress> = proof_only(Progress { first: model, offsets, values: [] })
+  proof nothing_is_written(model, offsets)
+  found = survey(offsets)
+  (first, last) = (found.first, found.last)
+  if offsets.size < max(min_sheet_pages, min_numbers_per_group * (last - first))
+      or not found.is_aligned {
+    update_singly(
+      writer,
+      edit changes,
+      offsets,
+      0,
+      offsets.size,
+      change,
+      edit progress,
+      proof_only(0),
+      proof_only(changes.groups.size),
+    )
+  } else if found.is_in_order {
+    bounds = bounds_in_order(offsets, first, last)
+    var jobs = prepare(writer, edit changes, first, offsets, bounds, model)
+    alter_in_order(writer, edit changes, first, edit jobs, offsets, bounds, change, edit progress)
+    store(writer, edit changes, first, jobs, offsets.size, proof_only(progress.now()))
+  } else {
+    (sorted, bounds) = sort_by_group(offsets, first, last)
+    var jobs = prepare(writer, edit changes, first, sorted, bounds, model)
+    alter_shuffled(
+      writer,
+      edit changes,
+      first,
+      edit jobs,
+      offsets,
+      change,
+      edit progress,
+      proof_only(sorted),
+      proof_only(bounds),
+    )
+    store(writer, edit changes, first, jobs, offsets.size, proof_only(progress.now()))
   }
 
-  sorted = if is_in_order { [] } else { sort_by_group(offsets, first, last) }
-  grouped = if is_in_order { offsets } else { sorted[..] }
-  is_parallel = offsets.size >= min_parallel_numbers
-  var jobs = plan_jobs(grouped, first, last)
-  changes.edit_groups(
-    first,
-    edit jobs,
-    is_parallel,
-    (index, edit pages, edit account, edit job) => {
-      job.prepare(
-        writer,
-        index,
-        edit pages,
-        edit account,
-        grouped[job.start..job.start + job.count],
-      )
-    },
+  proof_only(progress.values)
+}
+
+// Every call of the caller's function is made here. They come in order, and each is given the
+// number that's at its offset once the earlier ones' results have been written.
+inline fn changed_value(
+  change: fn(Int, u64) -> u64,
+  i: Size,
+  value: u64,
+  edit progress: ProofOnly<Progress>,
+) -> u64 {
+  proved require i == progress.values.size and i < progress.offsets.size
+  proved require has_number(progress.now().bytes, progress.offsets[i], value)
+  claim progress.has_come_from(old progress, i + 1)
+  claim identical(
+    progress.now(),
+    (old progress).now().write(progress.offsets[i], result.le_bytes()),
   )
 
-  var start = 0
-  while start < offsets.size {
-    index = offsets[start] / group_size - first
-    if is_in_order and jobs.get(index + 1) is some(next) { next.prefetch() }
-    edit job = jobs[index]
-    end = start + if is_in_order { job.count } else { 1 }
-    job.alter(writer, edit changes, offsets, start, end, change)
-    start = end
-  }
-
-  changes.edit_groups(
-    first,
-    edit jobs,
-    is_parallel,
-    (index, edit pages, edit account, edit job) => {
-      job.store(writer, index, edit pages, edit account)
-    },
-  )
+  changed = change(i, value)
+  proof one_more_is_written(progress.first, progress.offsets, progress.values, changed)
+  progress = proof_only(Progress { ..progress, values: progress.values + [changed] })
+  changed
 }
 
-// The first and last groups that the offsets are in, whether all are multiples of 8, and whether
-// they never go back to an earlier group.
-simd fn survey(offsets: [Int]) -> (Size, Size, Bool, Bool) {
-  var low = offsets.first() else 0, high = low, bits = low, steps_back = 0
-  for i in 1..offsets.size {
-    (low, high) = (min(low, offsets[i]), max(high, offsets[i]))
-    bits |= offsets[i]
-    steps_back |= Int((offsets[i] & -group_size) < (offsets[i - 1] & -group_size))
-  }
-
-  (low / group_size, high / group_size, bits % 8 == 0, steps_back == 0)
-}
-
-// A counting sort, which keeps each group's offsets in their order.
-fn sort_by_group(offsets: [Int], first: Size, last: Size) -> List<Int> {
-  var starts = List.filled(last + 2 - first, 0), sorted = List.filled(offsets.size, 0)
-  for at in offsets { starts[at / group_size - first + 1] += 1 }
-  for i in 1..starts.size { starts[i] += starts[i - 1] }
-  for at in offsets {
-    edit start = starts[at / group_size - first]
-    sorted[start] = at
-    start += 1
-  }
-
-  sorted
-}
-
-// A job for each group from `first` to `last`, given offsets that are sorted by group.
-fn plan_jobs(grouped: [Int], first: Size, last: Size) -> List<Job> {
-  var end = 0
-  List.filled_by(last + 1 - first, i => {
-    start = end
-    end += grouped[start..].partition_point(at => at < (first + i + 1) * group_size)
-    Job { start, count: end - start }
-  })
-}
-
-// Does `offsets[start..end]` by an ordinary read and write each.
+// Does `offsets[start..end]` by an ordinary read and write each. They're in the groups from `low`
+// up to `high`.
 fn update_singly(
   writer: Writer,
   edit changes: Layer,
@@ -133,81 +131,203 @@ fn update_singly(
   start: Size,
   end: Size,
   change: fn(Int, u64) -> u64,
+  edit progress: ProofOnly<Progress>,
+  low: ProofOnly<Int>,
+  high: ProofOnly<Int>,
 ) {
+  proved require progress.is_at(writer, offsets, start) and start <= end <= offsets.size
+  proved require shows_groups(changes, progress.now(), low, high)
+  proved require every i in start..end { low * group_size <= offsets[i] <= high * group_size - 8 }
+  claim progress.has_come_from(old progress, end) and progress.is_at(writer, offsets, end)
+  claim shows_groups(changes, progress.now(), low, high)
+  claim is_confined(old changes, changes, (old progress).now(), progress.now(), low, high)
+
   for i in start..end {
+    invariant progress.has_come_from(old progress, i) and progress.is_at(writer, offsets, i)
+    invariant shows_groups(changes, progress.now(), low, high)
+    invariant is_confined(old changes, changes, (old progress).now(), progress.now(), low, high)
+
     if offsets.get(i + lookahead) is some(later) { writer.base.prefetch(later / line_size) }
-    value = change(i, writer.view(changes).read_u64(offsets[i]))
-    writer.write(edit changes, offsets[i], value.le_bytes())
-  }
-}
-
-// Puts the lines that a group's offsets touch on its sheet, and copies out their numbers.
-simd fn Job.prepare(
-  edit self,
-  writer: Writer,
-  index: Size,
-  edit pages: Group,
-  edit account: Usage,
-  offsets: [Int],
-) {
-  if offsets.is_empty() { return }
-  base = writer.base
-  var touched = copy no_lines
-  for at in offsets {
-    (_, page, position) = place_of(at / line_size)
-    touched[page] |= bit(position)
-    if base.is_current(writer.version, at / line_size) { base.prefetch(at / line_size) }
-  }
-
-  held = pages.bitmaps()
-  is_newest = writer.version == base.newest
-  widened = pages.widen_sheet(edit account, touched, writer.max_lines, (page, position) => {
-    if is_newest { base.newest_line(index, page, position) } else { blank_line }
-  })
-
-  if widened == 0 { return }
-  touched = bitmaps_by(page => if is_set(widened, page) { touched[page] } else { 0 })
-  if not is_newest {
-    base.copy_to_sheet(
-      writer.version,
-      index,
-      bitmaps_by(page => touched[page] & ~held[page]),
-      edit pages,
+    at = offsets[i]
+    spec (before, was) = (changes, progress.now())
+    current = writer.view(changes).read_u64(at)
+    proof shown_number_reads_right(writer, changes, was, at, current)
+    value = changed_value(change, i, current, edit progress)
+    writer.write(edit changes, at, value.le_bytes())
+    proof written_groups_are_shown(writer, before, changes, was, low, high, at, value.le_bytes())
+    proof confinements_join(
+      old changes,
+      before,
+      changes,
+      (old progress).now(),
+      was,
+      progress.now(),
+      low,
+      high,
     )
   }
-
-  @is_all_new = is_empty(bitmaps_by(page => touched[page] & held[page]))
-  @copy_numbers(pages.sheet(), widened, offsets)
 }
 
-// Gives each different offset on one of the `widened` pages a slot, with a copy of its number.
-inline fn Job.copy_numbers(edit self, sheet: Sheet, widened: u64, offsets: [Int]) {
-  var slot_of_word = List.filled(sheet.size * words_per_line, no_slot), used = 0
-  var slots = List.filled(offsets.size, no_slot)
-  var words = List.filled(min(offsets.size, slot_of_word.size), u16(0))
-  var values = List.filled(words.size, u64(0))
-  for i, offset in offsets {
-    at: Size = offset
-    (_, page, position) = place_of(at / line_size)
-    if not is_set(widened, page) { continue }
-    word = sheet.index(page, position) * words_per_line + at % line_size / 8
-    if slot_of_word[word] == no_slot {
-      slot_of_word[word] = u16(used)
-      words[used] = u16(at % group_size / 8)
-      values[used] = sheet.line(page, position).load_le64(at % line_size / 8 * 8)
-      used += 1
-    }
-
-    slots[i] = slot_of_word[word]
+// Makes a job for each group from `first` on, given offsets that are sorted by group.
+fn prepare(
+  writer: Writer,
+  edit changes: Layer,
+  first: Size,
+  grouped: [Int],
+  bounds: [Size],
+  model: ProofOnly<Replica>,
+) -> List<Job> {
+  proved require is_writer_of(writer, model) and shows(changes, model) and bounds.size > 0
+  claim result.size == bounds.size - 1 and will_show(result, first, changes, model)
+  claim every i, job in result {
+    job.done == 0 and job.copies.has_slots_for(offsets_of(grouped, bounds, i))
   }
 
-  words.truncate(used)
-  (@slots, @words, @values) = (slots, words, values)
+  var jobs = List.filled_by(bounds.size - 1, _ => Job { copies: Copies.new(), done: 0 })
+  is_parallel = grouped.size >= min_parallel_numbers
+  changes.edit_groups(
+    first,
+    edit jobs,
+    is_parallel,
+    (group, edit pages, edit account, edit job) => {
+      job.prepare(writer, group, edit pages, edit account, grouped, bounds, group - first, model)
+    },
+  )
+
+  prove every i, job in jobs {
+    job.copies.will_show_group(changes.groups[first + i], model, first + i)
+  }
+
+  jobs
 }
 
-inline fn Job.prefetch(self) {
-  for i in 0..@values.size by 8 { @values.prefetch(i) }
-  for i in 0..@slots.size by 32 { @slots.prefetch(i) }
+inline fn Job.prepare(
+  edit self,
+  writer: Writer,
+  group: Size,
+  edit pages: Group,
+  edit account: Usage,
+  grouped: [Int],
+  bounds: [Size],
+  index: Size,
+  model: ProofOnly<Replica>,
+) {
+  claim @done == 0 and @copies.has_slots_for(offsets_of(grouped, bounds, index))
+  claim if is_writer_of(writer, model) and shows_group(old pages, model, group) {
+    @copies.will_show_group(pages, model, group)
+  }
+
+  offsets = grouped[bounds[index]..bounds[index + 1]]
+  self = Job { copies: Copies.of(writer, group, edit pages, edit account, offsets, model), done: 0 }
+}
+
+inline fn alter_in_order(
+  writer: Writer,
+  edit changes: Layer,
+  first: Size,
+  edit jobs: [Job],
+  offsets: [Int],
+  bounds: [Size],
+  change: fn(Int, u64) -> u64,
+  edit progress: ProofOnly<Progress>,
+) {
+  proved require progress.is_at(writer, offsets, 0)
+    and will_show(jobs, first, changes, progress.now())
+  proved require bounds.size == jobs.size + 1 and are_bounds(bounds, offsets, first)
+  proved require are_within(offsets, first, first + jobs.size - 1)
+    and every at in offsets { at % 8 == 0 }
+  proved require every i, job in jobs {
+    job.done == 0 and job.copies.has_slots_for(offsets_of(offsets, bounds, i))
+  }
+
+  claim progress.has_come_from(old progress, offsets.size)
+    and progress.is_at(writer, offsets, offsets.size)
+  claim will_show(jobs, first, changes, progress.now())
+
+  proof bounds_are_in_order(bounds, offsets, first, 0)
+  for index in 0..jobs.size {
+    invariant progress.has_come_from(old progress, bounds[index])
+      and progress.is_at(writer, offsets, bounds[index])
+    invariant will_show(jobs, first, changes, progress.now())
+    invariant every later in index..jobs.size { identical(jobs[later], (old jobs)[later]) }
+
+    if jobs.get(index + 1) is some(next) { next.copies.prefetch() }
+    proof bounds_are_in_order(bounds, offsets, first, index)
+    proof run_is_next(jobs[index], offsets, bounds, first, index)
+    spec (jobs_before, before, was) = (jobs, changes, progress.now())
+    jobs[index].alter(
+      writer,
+      edit changes,
+      first + index,
+      offsets,
+      bounds[index],
+      bounds[index + 1],
+      change,
+      edit progress,
+    )
+    proof other_jobs_will_show(
+      jobs_before,
+      jobs,
+      first,
+      index,
+      before,
+      changes,
+      was,
+      progress.now(),
+    )
+  }
+}
+
+// `sorted` and `bounds` are what the jobs were prepared from.
+inline fn alter_shuffled(
+  writer: Writer,
+  edit changes: Layer,
+  first: Size,
+  edit jobs: [Job],
+  offsets: [Int],
+  change: fn(Int, u64) -> u64,
+  edit progress: ProofOnly<Progress>,
+  sorted: ProofOnly<List<Int>>,
+  bounds: ProofOnly<List<Size>>,
+) {
+  proved require progress.is_at(writer, offsets, 0)
+    and will_show(jobs, first, changes, progress.now())
+  proved require bounds.size == jobs.size + 1
+    and every i in 0..offsets.size { is_placed(offsets, i, sorted, bounds, first) }
+  proved require are_within(offsets, first, first + jobs.size - 1)
+    and every at in offsets { at % 8 == 0 }
+  proved require every i, job in jobs {
+    job.done == 0 and job.copies.has_slots_for(offsets_of(sorted, bounds, i))
+  }
+
+  claim progress.has_come_from(old progress, offsets.size)
+    and progress.is_at(writer, offsets, offsets.size)
+  claim will_show(jobs, first, changes, progress.now())
+
+  for i, at in offsets {
+    invariant progress.has_come_from(old progress, i) and progress.is_at(writer, offsets, i)
+    invariant will_show(jobs, first, changes, progress.now())
+    invariant every index, job in jobs {
+      job.done == count_in(offsets, i, first + index)
+        and job.copies.has_same_slots((old jobs)[index].copies)
+    }
+
+    index = at / group_size - first
+    proof offset_is_next(jobs[index], (old jobs)[index], offsets, i, sorted, bounds, first)
+    proof counting_one_more(offsets, i)
+    spec (jobs_before, before, was) = (jobs, changes, progress.now())
+    jobs[index].alter(writer, edit changes, first + index, offsets, i, i + 1, change, edit progress)
+    proof other_jobs_will_show(
+      jobs_before,
+      jobs,
+      first,
+      index,
+      before,
+      changes,
+      was,
+      progress.now(),
+    )
+  }
 }
 
 // Alters the numbers at `offsets[start..end]`, which are this job's next ones.
@@ -215,63 +335,148 @@ inline fn Job.alter(
   edit self,
   writer: Writer,
   edit changes: Layer,
+  group: Size,
   offsets: [Int],
   start: Size,
   end: Size,
   change: fn(Int, u64) -> u64,
+  edit progress: ProofOnly<Progress>,
 ) {
-  if @slots.is_empty() {
-    return update_singly(writer, edit changes, offsets, start, end, change)
-  }
+  proved require progress.is_at(writer, offsets, start) and @are_next(offsets, start, end, group)
+  proved require group < changes.groups.size
+    and @copies.will_show_group(changes.groups[group], progress.now(), group)
+  claim progress.has_come_from(old progress, end) and progress.is_at(writer, offsets, end)
+  claim @done == old @done + end - start and @copies.has_same_slots(old @copies)
+  claim is_confined(old changes, changes, (old progress).now(), progress.now(), group, group + 1)
+  claim @copies.will_show_group(changes.groups[group], progress.now(), group)
 
-  edit values = @values[..]
-  for i, slot in @slots[@done..@done + (end - start)] {
-    if slot != no_slot {
-      values[slot] = change(start + i, values[slot])
-    } else {
-      // This page is kept off the sheet, which mustn't move until its numbers are stored.
-      at = offsets[start + i]
-      value = change(start + i, writer.view(changes).read_u64(at))
-      writer.write_loose(edit changes, at, value.le_bytes())
+  if @copies.pages == 0 {
+    proof group_without_copies(@copies, changes.groups[group], progress.now(), group)
+    update_singly(
+      writer,
+      edit changes,
+      offsets,
+      start,
+      end,
+      change,
+      edit progress,
+      proof_only(group),
+      proof_only(group + 1),
+    )
+    proof group_without_copies(@copies, changes.groups[group], progress.now(), group)
+  } else {
+    for i in start..end {
+      invariant progress.has_come_from(old progress, i) and progress.is_at(writer, offsets, i)
+      invariant @done == old @done and @copies.has_same_slots(old @copies)
+      invariant is_confined(
+        old changes,
+        changes,
+        (old progress).now(),
+        progress.now(),
+        group,
+        group + 1,
+      )
+      invariant @copies.will_show_group(changes.groups[group], progress.now(), group)
+
+      spec (before, was) = (changes, progress.now())
+      slot = @copies.slots[@done + (i - start)]
+      prove @copies.is_slot_for(slot, offsets[i])
+      alter_number(
+        edit @copies,
+        slot,
+        writer,
+        edit changes,
+        group,
+        offsets,
+        i,
+        change,
+        edit progress,
+      )
+      proof confinements_join(
+        old changes,
+        before,
+        changes,
+        (old progress).now(),
+        was,
+        progress.now(),
+        group,
+        group + 1,
+      )
     }
   }
 
   @done += end - start
 }
 
-// Stores the altered numbers, and drops any line that's now the same as the original.
-simd fn Job.store(edit self, writer: Writer, index: Size, edit pages: Group, edit account: Usage) {
-  if @slots.is_empty() { return }
-  pages.prefetch()
-  var is_all_altered = true
-  for slot, word in @words {
-    (_, page, position) = place_of(word / words_per_line)
-    before = pages.swap_number(page, position, Int(word % words_per_line) * 8, @values[slot])
-    is_all_altered &= before != @values[slot]
-  }
+inline fn alter_number(
+  edit copies: Copies,
+  slot: u16,
+  writer: Writer,
+  edit changes: Layer,
+  _group: Size,
+  offsets: [Int],
+  i: Size,
+  change: fn(Int, u64) -> u64,
+  edit progress: ProofOnly<Progress>,
+) {
+  proved require progress.is_at(writer, offsets, i) and i < offsets.size
+  proved require copies.is_slot_for(slot, offsets[i])
+    and offsets[i] % 8 == 0
+    and offsets[i] / group_size == _group
+  proved require _group < changes.groups.size
+    and copies.will_show_group(changes.groups[_group], progress.now(), _group)
+  claim progress.has_come_from(old progress, i + 1) and progress.is_at(writer, offsets, i + 1)
+  claim copies.has_same_slots(old copies)
+  claim is_confined(old changes, changes, (old progress).now(), progress.now(), _group, _group + 1)
+  claim copies.will_show_group(changes.groups[_group], progress.now(), _group)
 
-  if not (@is_all_new and is_all_altered) {
-    @drop_restored_lines(writer, index, edit pages, edit account)
+  spec was = progress.now()
+  if slot != no_slot {
+    proof slot_has_number(copies, changes.groups[_group], was, _group, slot, offsets[i])
+    value = changed_value(change, i, copies.value(slot), edit progress)
+    copies.put(slot, value)
+    proof put_will_show(
+      old copies,
+      copies,
+      changes.groups[_group],
+      was,
+      _group,
+      slot,
+      offsets[i],
+      value,
+    )
+    proof replica_write_is_confined(changes, was, _group, offsets[i], value)
+  } else {
+    // This page is kept off the sheet, where a change could move the lines that have copies.
+    at = offsets[i]
+    current = writer.view(changes).read_u64(at)
+    proof page_without_copies(copies, changes.groups[_group], was, _group, at / 4096 % 64)
+    proof shown_number_reads_right(writer, changes, was, at, current)
+    value = changed_value(change, i, current, edit progress)
+    writer.write_loose(edit changes, at, value.le_bytes())
+    proof loose_write_will_show(writer, copies, old changes, changes, was, _group, at, value)
   }
-
-  // Each core frees its own lists.
-  self = Job { start: @start, count: @count }
 }
 
-fn Job.drop_restored_lines(
-  self,
+// Each core frees the lists of the jobs that it stores.
+fn store(
   writer: Writer,
-  index: Size,
-  edit pages: Group,
-  edit account: Usage,
+  edit changes: Layer,
+  first: Size,
+  take jobs: List<Job>,
+  count: Size,
+  model: ProofOnly<Replica>,
 ) {
-  var touched = copy no_lines
-  for word in @words {
-    (_, page, position) = place_of(word / words_per_line)
-    touched[page] |= bit(position)
-  }
+  proved require is_writer_of(writer, model) and will_show(jobs, first, changes, model)
+  claim shows(changes, model)
 
-  changed = writer.base.differing(writer.version, index, touched, pages, writer.version)
-  restored = bitmaps_by(page => touched[page] & ~changed[page])
-  if not is_empty(restored) { pages.narrow_sheet(edit account, restored) }
+  is_parallel = count >= min_parallel_numbers
+  changes.edit_groups(
+    first,
+    edit jobs,
+    is_parallel,
+    (group, edit pages, edit account, edit job) => {
+      replace(edit job.copies, Copies.new()).store(writer, group, edit pages, edit account, model)
+    },
+  )
 }

@@ -11,8 +11,8 @@ import ./packed {
 }
 import ./sheet { Sheet }
 import ./units {
-  Bitmaps, Line, bitmaps_by, count_missing, differ, lines_where, is_empty, line_size,
-  lines_per_page, no_lines, pages_of, pages_per_group, line_in, patched,
+  Bitmaps, Line, bitmaps_by, count_missing, has_number, number_at, differ, lines_where, is_empty,
+  line_size, lines_per_page, no_lines, pages_of, pages_per_group, line_in, patched,
 }
 import ./usage { Usage, count_page, count_sheet }
 
@@ -208,11 +208,10 @@ pub inline fn Group.swap_number(
   value: u64,
 ) -> u64 {
   claim (old self).stored(page, position) is some(line)
-    and 0 <= offset <= 56
-    and result == line.load_le64(offset)
+    and has_number(line, offset, result)
     and @has_put(old self, page, position, patched(line, offset, value.le_bytes()))
 
-  before = @sheet_line(page, position).load_le64(offset)
+  before = number_at(@sheet().line(page, position), offset)
   @write_on_sheet(page, position, offset, value.le_bytes())
   before
 }
@@ -244,12 +243,14 @@ pub inline fn Group.put_on_sheet(
 }
 
 // The sheet, which has to exist.
-pub inline fn Group.sheet(self) -> read Sheet { (@sheet else panic("the group has a sheet")).value }
+pub inline fn Group.sheet(self) -> read Sheet {
+  claim every page in 0..64 {
+    every position in 0..64 {
+      if result.has(page, position) { @stored(page, position) == result.stored(page, position) }
+    }
+  }
 
-inline fn Group.sheet_line(self, page: Position, position: Position) -> read Line {
-  claim @stored(page, position) == result
-
-  @sheet().line(page, position)
+  (@sheet else panic("the group has a sheet")).value
 }
 
 // Which lines are here.
@@ -624,17 +625,20 @@ inline fn Group.add_to_sheet(
 
 // Takes lines off the sheet.
 pub fn Group.narrow_sheet(edit self, edit account: Usage, dropped: Bitmaps) {
+  require (pages_of(dropped) & ~@sheet_pages()) == 0
+  claim every page in 0..64 { @bitmap(page) == ((old self).bitmap(page) & ~dropped[page]) }
   claim every page in 0..64 {
-    if (old self).is_on_sheet(page) {
-      @bitmap(page) == ((old self).bitmap(page) & ~dropped[page]) and every position in 0..64 {
-        is_set(dropped[page], position)
-          or @stored(page, position) == (old self).stored(page, position)
-      }
-    } else {
-      @agrees_on(old self, page)
+    every position in 0..64 {
+      is_set(dropped[page], position)
+        or @stored(page, position) == (old self).stored(page, position)
     }
   }
 
+  prove every page in 0..64 {
+    not is_set(pages_of(dropped), page) or is_set(@sheet_pages(), page)
+  }
+
+  prove every page in 0..64 { dropped[page] == 0 or @is_on_sheet(page) }
   narrow(edit @sheet, edit account, dropped)
 }
 

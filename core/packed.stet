@@ -284,6 +284,19 @@ proof fn rank_steps(bitmap: u64, position: Position) {
   claim rank(bitmap, position + 1) == rank(bitmap, position) + Int(is_set(bitmap, position)) by bits
 }
 
+pub proof fn removing_counts_no_more(bitmap: u64, removed: u64) {
+  claim (bitmap & ~removed).count_ones() <= bitmap.count_ones() by bits
+}
+
+pub proof fn adding_again_changes_nothing(bitmap: u64, position: Position) {
+  claim if is_set(bitmap, position) { (bitmap | bit(position)) == bitmap }
+}
+
+pub proof fn no_positions_make_zero(bitmap: u64) {
+  require every position in 0..64 { not is_set(bitmap, position) }
+  claim bitmap == 0 by bits
+}
+
 pub proof fn adding_counts_one(bitmap: u64, position: Position) {
   claim (bitmap | bit(position)).count_ones()
     == bitmap.count_ones() + Int(not is_set(bitmap, position))

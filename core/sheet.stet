@@ -355,3 +355,19 @@ proof fn appending_keeps(
     rank_rises(bitmap, position, at)
   }
 }
+
+// No two of a sheet's lines share an index.
+pub proof fn indexes_differ(
+  sheet: Sheet,
+  page: Position,
+  position: Position,
+  other_page: Position,
+  other: Position,
+) {
+  require sheet.has(page, position), sheet.has(other_page, other)
+  claim sheet.index(page, position) != sheet.index(other_page, other)
+    or (page == other_page and position == other)
+
+  rank_rises(sheet.bitmaps[page], position, other)
+  rank_rises(sheet.bitmaps[page], other, position)
+}

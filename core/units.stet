@@ -288,9 +288,14 @@ pub inline fn copy_line(line: Line, number: Size, offset: Size, edit out: [u8]) 
   }
 }
 
+// Whether the eight bytes at an offset are this number, with its low byte first.
+pub spec fn has_number(bytes: [u8], at: Int, value: u64) -> Bool {
+  0 <= at <= bytes.size - 8 and every i in 0..8 { bytes[at + i] == value.le_bytes()[i] }
+}
+
 // The little-endian number at an offset.
 pub inline fn number_at(bytes: [u8], at: Size) -> u64 {
-  claim at + 8 <= bytes.size and every i in 0..8 { result.le_bytes()[i] == bytes[at + i] }
+  claim has_number(bytes, at, result)
 
   bytes.load_le64(at)
 }

@@ -4,7 +4,7 @@ part proofs/writer
 import ./base { Base, Version }
 import ./layer { Layer }
 import ./overlay { Density, Overlay }
-import ./packed { Position, all_positions, bit, is_set }
+import ./packed { Position, all_positions }
 import ./units {
   Line, group_size, line_in, line_size, number_of, page_size, patched, pieces, place_of,
 }

@@ -282,7 +282,7 @@ proof fn line_written(
     )
   }
 
-  adding_again_changes_nothing(before.bitmap(index, changed), its_position)
+  packed.adding_again_changes_nothing(before.bitmap(index, changed), its_position)
   prove before.stored(index, changed, its_position) is none
     or after.bitmap(index, changed) == before.bitmap(index, changed)
   prove writer.view(after).is_full(index, changed) == writer.view(before).is_full(index, changed)
@@ -305,8 +305,4 @@ proof fn other_bytes_change_it(original: [u8], line: Line, offset: Size, bytes: 
     prove every i in 0..bytes.size { patched(line, offset, bytes)[offset + i] == bytes[i] }
     prove every i in 0..bytes.size { original[offset + i] == bytes[i] }
   }
-}
-
-proof fn adding_again_changes_nothing(bitmap: u64, position: Position) {
-  claim if is_set(bitmap, position) { (bitmap | bit(position)) == bitmap }
 }

@@ -1,0 +1,211 @@
+// Sorts a batch's offsets by the group of pages that each is in.
+import ./units { group_size }
+
+// `first` and `last` are the lowest and highest groups that the offsets are in. They're in order if
+// they never go back to an earlier group, and aligned if all are multiples of 8.
+pub data Survey { first: Size, last: Size, is_aligned: Bool, is_in_order: Bool }
+
+pub simd fn survey(offsets: [Int]) -> Survey {
+  proved require every at in offsets { at >= 0 }
+  claim result.first <= result.last and are_within(offsets, result.first, result.last)
+  claim if result.is_aligned {
+    every at in offsets { at % 8 == 0 }
+  }
+
+  claim if result.is_in_order { never_go_back(offsets) }
+
+  if offsets.is_empty() {
+    return Survey { first: 0, last: 0, is_aligned: true, is_in_order: true }
+  }
+
+  var low = offsets[0], high = low, bits = low, steps_back = 0
+  for i in 1..offsets.size {
+    invariant 0 <= low <= high and every at in offsets[..i] { low <= at <= high }
+    invariant bits >= 0
+      and if bits % 8 == 0 {
+        every at in offsets[..i] { at % 8 == 0 }
+      } else {
+        true
+      }
+
+    invariant if steps_back == 0 {
+      every k in 1..i { offsets[k - 1] / group_size <= offsets[k] / group_size }
+    }
+
+    (low, high) = (min(low, offsets[i]), max(high, offsets[i]))
+    bits |= offsets[i]
+    proof start_of_group(offsets[i])
+    proof start_of_group(offsets[i - 1])
+    steps_back |= Int((offsets[i] & -group_size) < (offsets[i - 1] & -group_size))
+  }
+
+  Survey {
+    first: low / group_size,
+    last: high / group_size,
+    is_aligned: bits % 8 == 0,
+    is_in_order: steps_back == 0,
+  }
+}
+
+proof fn start_of_group(at: Int) {
+  require 0 <= at <= Int.max_value()
+  claim (at & -group_size) == at / group_size * group_size
+}
+
+pub spec fn are_within(offsets: [Int], first: Int, last: Int) -> Bool {
+  every at in offsets { at >= 0 and first <= at / group_size <= last }
+}
+
+pub spec fn never_go_back(offsets: [Int]) -> Bool {
+  every later in 0..offsets.size {
+    every i in 0..later { offsets[i] / group_size <= offsets[later] / group_size }
+  }
+}
+
+// Where each group's offsets begin, and last where they all end, if they're in order.
+pub fn bounds_in_order(offsets: [Int], first: Size, last: Size) -> List<Size> {
+  proved require first <= last and are_within(offsets, first, last) and never_go_back(offsets)
+  claim result.size == last + 2 - first and are_bounds(result, offsets, first)
+
+  var bounds = List.filled(last + 2 - first, Size(0))
+  for job in 1..bounds.size {
+    invariant bounds.size == last + 2 - first and bounds[0] == 0
+    invariant every done in 0..job { is_bound(bounds[done], offsets, first + done) }
+
+    start = bounds[job - 1]
+    bounds[job] = start + offsets[start..].partition_point(at => at / group_size < first + job)
+    prove is_bound(bounds[job], offsets, first + job)
+  }
+
+  bounds
+}
+
+pub spec fn are_bounds(bounds: [Size], offsets: [Int], first: Int) -> Bool {
+  every job in 0..bounds.size { is_bound(bounds[job], offsets, first + job) }
+}
+
+// Whether the offsets before `bound` are just those in earlier groups than this.
+pub spec fn is_bound(bound: Int, offsets: [Int], group: Int) -> Bool {
+  0 <= bound <= offsets.size
+    and every i in 0..offsets.size { (i < bound) == (offsets[i] / group_size < group) }
+}
+
+// A counting sort, which keeps each group's offsets in their order. It also returns their bounds.
+pub fn sort_by_group(offsets: [Int], first: Size, last: Size) -> (List<Int>, List<Size>) {
+  proved require first <= last and are_within(offsets, first, last)
+  claim result.1.size == last + 2 - first
+  claim every i in 0..offsets.size { is_placed(offsets, i, result.0, result.1, first) }
+
+  bounds = counted_bounds(offsets, first, last)
+  var next = copy bounds, sorted = List.filled(offsets.size, 0)
+  for i, at in offsets {
+    invariant next.size == bounds.size and sorted.size == offsets.size
+    invariant every job in 0..bounds.size {
+      next[job] == bounds[job] + count_in(offsets, i, first + job)
+    }
+
+    invariant every done in 0..i { is_placed(offsets, done, sorted, bounds, first) }
+
+    prove every done in 0..i {
+      place_for(offsets, done, bounds, first) != place_for(offsets, i, bounds, first)
+    } by {
+      places_differ(offsets, done, i, bounds, first)
+    }
+
+    proof counting_one_more(offsets, i)
+    edit place = next[at / group_size - first]
+    sorted[place] = at
+    place += 1
+  }
+
+  (sorted, bounds)
+}
+
+fn counted_bounds(offsets: [Int], first: Size, last: Size) -> List<Size> {
+  proved require first <= last and are_within(offsets, first, last)
+  claim result.size == last + 2 - first and leave_room(result, offsets, first)
+
+  var bounds = List.filled(last + 2 - first, Size(0))
+  for i, at in offsets {
+    invariant bounds.size == last + 2 - first
+    invariant every job in 1..bounds.size { bounds[job] == count_in(offsets, i, first + job - 1) }
+
+    proof counting_one_more(offsets, i)
+    bounds[at / group_size - first + 1] += 1
+  }
+
+  for job in 1..bounds.size {
+    invariant bounds.size == last + 2 - first
+    invariant every later in job..bounds.size {
+      bounds[later] == count_in(offsets, offsets.size, first + later - 1)
+    }
+
+    invariant leave_room(bounds[..job], offsets, first)
+
+    bounds[job] += bounds[job - 1]
+  }
+
+  bounds
+}
+
+// How many of the offsets before index `end` are in a group.
+pub spec fn count_in(offsets: [Int], end: Int, group: Int) -> Int {
+  opaque
+
+  require 0 <= end <= offsets.size
+  claim 0 <= result <= end
+
+  offsets[..end].count(at => at / group_size == group)
+}
+
+pub proof fn counting_one_more(offsets: [Int], i: Int) {
+  require 0 <= i < offsets.size
+  claim every group: Int {
+    count_in(offsets, i + 1, group)
+      == count_in(offsets, i, group) + Int(offsets[i] / group_size == group)
+  }
+}
+
+// Where an offset goes: after those in earlier groups, and those that came before it in its own.
+pub spec fn place_for(offsets: [Int], i: Int, bounds: [Size], first: Int) -> Int {
+  require 0 <= i < offsets.size
+
+  group = offsets[i] / group_size
+  (bounds.get(group - first) else 0) + count_in(offsets, i, group)
+}
+
+pub spec fn is_placed(offsets: [Int], i: Int, sorted: [Int], bounds: [Size], first: Int) -> Bool {
+  require 0 <= i < offsets.size
+
+  sorted.get(place_for(offsets, i, bounds, first)) == offsets[i]
+}
+
+// Whether each group's offsets fit between its bound and every later one.
+spec fn leave_room(bounds: [Size], offsets: [Int], first: Int) -> Bool {
+  every later in 0..bounds.size {
+    every job in 0..later {
+      bounds[job] + count_in(offsets, offsets.size, first + job) <= bounds[later]
+    }
+  }
+}
+
+proof fn places_differ(offsets: [Int], earlier: Int, i: Int, bounds: [Size], first: Int) {
+  require 0 <= earlier < i < offsets.size,
+    are_within(offsets, first, first + bounds.size - 2),
+    leave_room(bounds, offsets, first)
+  claim place_for(offsets, earlier, bounds, first) != place_for(offsets, i, bounds, first)
+
+  counts_rise(offsets, earlier, i)
+  counts_rise(offsets, earlier, offsets.size)
+  counts_rise(offsets, i, offsets.size)
+}
+
+proof fn counts_rise(offsets: [Int], i: Int, end: Int) {
+  require 0 <= i < end <= offsets.size
+  decreases end
+  claim count_in(offsets, i, offsets[i] / group_size)
+    < count_in(offsets, end, offsets[i] / group_size)
+
+  counting_one_more(offsets, end - 1)
+  if end - 1 > i { counts_rise(offsets, i, end - 1) }
+}

@@ -1,0 +1,63 @@
+// The plain version of a scenario, which the claims hold the real one to. It has two whole copies
+// of the table, and follows SPEC.md and NOTES.md. None of this is compiled.
+import ./units { Line, line_in }
+
+pub spec data Replica {
+  start: List<u8>,  // The base that it started from.
+  bytes: List<u8>,  // What it sees now.
+  full_pages: List<Bool>,
+  max_lines: Int,
+}
+
+pub spec fn Replica.of(base: [u8], max_lines: Int) -> Replica {
+  full_pages = range_list(0, base.size.ceil_div(4096)).map(_ => false)
+  Replica { start: base, bytes: base, full_pages, max_lines }
+}
+
+pub spec fn Replica.line(self, number: Int) -> Line { line_in(@bytes, number) }
+
+pub spec fn Replica.original(self, number: Int) -> Line { line_in(@start, number) }
+
+pub spec fn Replica.has_changed(self, number: Int) -> Bool { @line(number) != @original(number) }
+
+pub spec fn Replica.is_full(self, page: Int) -> Bool { @full_pages.get(page) else false }
+
+// How many of a page's lines have changed.
+pub spec fn Replica.changed_count(self, page: Int) -> Int {
+  opaque
+
+  range_list(0, 64).count(position => @has_changed(page * 64 + position))
+}
+
+// A write replaces just its own bytes. A page that it touches then becomes full if it has passed
+// the density, and stays full if it was.
+pub spec fn Replica.write(self, at: Int, part: [u8]) -> Replica {
+  opaque
+
+  claim result.start == @start and result.max_lines == @max_lines
+  claim result.bytes.size == @bytes.size and result.full_pages.size == @full_pages.size
+
+  bytes = range_list(0, @bytes.size).map(i => part.get(i - at) else @bytes[i])
+  written = Replica { ..self, bytes }
+  full_pages = range_list(0, @full_pages.size).map(page => {
+    @is_full(page) or (touches(at, part.size, page) and written.changed_count(page) > @max_lines)
+  })
+
+  Replica { ..written, full_pages }
+}
+
+// Whether a page has any of the `size` bytes from offset `at` on.
+pub spec fn touches(at: Int, size: Int, page: Int) -> Bool {
+  size > 0 and page * 4096 < at + size and at < (page + 1) * 4096
+}
+
+// Writes each value in turn, at the offset with the same index.
+pub spec fn Replica.write_numbers(self, offsets: [Int], values: [u64]) -> Replica {
+  opaque
+
+  decreases values.size
+
+  value = values.last() else return self
+  at = offsets.get(values.size - 1) else 0
+  @write_numbers(offsets, values[..values.size - 1]).write(at, value.le_bytes())
+}
