@@ -3,16 +3,23 @@
 
 pub module
 
-import ./core/base { Base, Version }
+part proofs/table
+
+import ./core/base { Base, Version, newest_is_bytes }
 import ./core/batch
-import ./core/comparison { differences }
+import ./core/comparison { are_comparable, differences, differs, lists_differences }
 import ./core/layer { Layer }
 import ./core/overlay
-import ./core/replica { Replica }
-import ./core/roster { Roster }
-import ./core/units { group_size, lines_per_page }
+import ./core/packed { Position }
+import ./core/replica { are_differing_lines }
+import ./core/roster { Roster, count_follows, others_are_kept, value_is_counted }
+import ./core/showing {
+  is_start_of, is_writer_of, original_is_start, reads_as, same_lines_have_same_count,
+  shown_byte_reads_right, shown_page_reads_right, shows, shows_page, written_groups_are_shown,
+}
+import ./core/units { group_size, has_number, is_ascending, line_in, lines_per_page, number_of }
 import ./core/usage
-import ./core/view { View }
+import ./core/view { View, overlay_counts_changes }
 import ./core/writer { Writer }
 
 pub const line_size = units.line_size
@@ -25,6 +32,9 @@ pub type Density = overlay.Density
 pub type Scenario = roster.Ticket
 
 pub type Usage = usage.Usage
+
+// For claims: a scenario as two whole copies of the table, which is what it has to behave like.
+pub type Replica = replica.Replica
 
 // All the bytes that a Table has asked the heap for and still holds.
 pub data Memory {
@@ -46,7 +56,57 @@ pub type PageState = unchanged | overlay(Int) | full
 pub type OnConflict = refuse | overwrite
 
 // A base, and the scenarios that were started from it.
-pub type Table { base: Base, scenarios: Roster<State>, pub readonly max_overlay_lines: Density }
+pub type Table {
+  base: Base,
+  scenarios: Roster<State>,
+  pub readonly max_overlay_lines: Density,
+  replicas: ProofOnly<SpecMap<Scenario, Replica>>,
+}
+  // Each scenario's overlays, over its version of the base, stand for its replica.
+  claim are_shown(@base, @scenarios, @max_overlay_lines, @replicas)
+
+  // A version of the base is kept for just the scenarios that started from it.
+  claim every version: Version { @base.users_of(version) == started_from(@scenarios, version) }
+
+// What a scenario has to behave like, or none if the table doesn't have it.
+pub spec fn Table.replica(self, scenario: Scenario) -> Replica? { @replicas.get(scenario) }
+
+// Whether the base and all other scenarios are as they were.
+pub spec fn Table.has_changed_only(self, before: Table, scenario: Scenario) -> Bool {
+  @base_bytes() == before.base_bytes()
+    and @max_overlay_lines == before.max_overlay_lines
+    and every other: Scenario {
+      other == scenario or identical(@replica(other), before.replica(other))
+    }
+}
+
+// Whether one scenario has had these bytes written to it, and nothing else has changed.
+pub spec fn Table.has_written(
+  self,
+  before: Table,
+  scenario: Scenario,
+  at: Int,
+  bytes: [u8],
+) -> Bool {
+  @has_changed_only(before, scenario)
+    and before.replica(scenario) is some(was)
+    and identical(@replica(scenario), some(was.write(at, bytes)))
+}
+
+// The same for a number at each offset in turn.
+pub spec fn Table.has_updated(self, before: Table, scenario: Scenario, offsets: [Int]) -> Bool {
+  @has_changed_only(before, scenario)
+    and before.replica(scenario) is some(was)
+    and any values: List<u64> {
+      values.size == offsets.size
+        and identical(@replica(scenario), some(was.write_numbers(offsets, values)))
+    }
+}
+
+// Whether the table has this scenario, and these bytes.
+pub spec fn Table.covers(self, scenario: Scenario, at: Int, size: Int) -> Bool {
+  @replica(scenario) is not none and 0 <= at and 0 <= size and at + size <= @size()
+}
 
 type State { version: Version, changes: Layer }
 
@@ -75,7 +135,15 @@ Conflict is Shown {
 
 // Makes `bytes` the base, without copying them. There may be any number of them.
 pub fn Table.new(take bytes: List<u8>, max_overlay_lines: Density = 48) -> Table {
-  Table { base: Base.new(bytes), scenarios: Roster.new(), max_overlay_lines }
+  claim result.base_bytes() == bytes and result.max_overlay_lines == max_overlay_lines
+  claim every scenario: Scenario { result.replica(scenario) is none }
+
+  Table {
+    base: Base.new(bytes),
+    scenarios: Roster.new(),
+    max_overlay_lines,
+    replicas: proof_only(SpecMap<Scenario, Replica>()),
+  }
 }
 
 // The number of bytes in the base, and in every scenario.
@@ -86,26 +154,69 @@ pub fn Table.base_bytes(self) -> [u8] { @base.bytes }
 
 // Starts a scenario with no changes, from the base as it is now.
 pub fn Table.start(edit self) -> Scenario {
+  claim (old self).replica(result) is none and @has_changed_only(old self, result)
+  claim identical(@replica(result), some(Replica.of(@base_bytes(), @max_overlay_lines)))
+
   version = @base.hold()
-  @scenarios.add(State { version, changes: Layer.new(@size()) })
+  state = State { version, changes: Layer.new(@base.bytes.size) }
+  proof newest_reads_as_bytes(@base)
+  proof empty_layer_is_shown(@base, state, @base.bytes, @max_overlay_lines)
+  scenario = @scenarios.add(state)
+  @replicas =
+    proof_only(@replicas.with_entry(scenario, Replica.of(@base.bytes, @max_overlay_lines)))
+  proof users_follow(old @scenarios, @scenarios, scenario)
+  proof all_are_shown(old self, @base, @scenarios, @replicas, scenario)
+  scenario
 }
 
 // Drops a scenario's changes, so that it reads as the base that it started from.
 pub fn Table.reset(edit self, scenario: Scenario) fails UnknownScenario {
+  claim if (old self).replica(scenario) is some(was) {
+    succeeds
+      and @has_changed_only(old self, scenario)
+      and identical(@replica(scenario), some(Replica.of(was.start, @max_overlay_lines)))
+  } else {
+    fails and identical(self, old self)
+  }
+
+  proof scenario_is_shown(self, scenario)
+  spec start = @model(scenario).start
   edit state = @scenarios.get(scenario) else fail UnknownScenario {}
   state.changes = Layer.new(@base.bytes.size)
+  proof empty_layer_is_shown(@base, state, start, @max_overlay_lines)
+  @replicas = proof_only(@replicas.with_entry(scenario, Replica.of(start, @max_overlay_lines)))
+  proof users_follow(old @scenarios, @scenarios, scenario)
+  proof all_are_shown(old self, @base, @scenarios, @replicas, scenario)
 }
 
 // Ends a scenario and frees its memory.
 pub fn Table.discard(edit self, scenario: Scenario) fails UnknownScenario {
+  claim fails == ((old self).replica(scenario) is none)
+  claim if succeeds {
+    @replica(scenario) is none and @has_changed_only(old self, scenario)
+  } else {
+    identical(self, old self)
+  }
+
+  proof scenario_is_shown(self, scenario)
   version = @state(scenario).version
   @base.release(version)
   @scenarios.remove(scenario)
+  @replicas = proof_only(@replicas.without(scenario))
+  proof users_follow(old @scenarios, @scenarios, scenario)
+  proof all_are_shown(old self, @base, @scenarios, @replicas, scenario)
 }
 
 // Returns the `size` bytes that a scenario sees from offset `at` on.
 pub fn Table.read(self, scenario: Scenario, at: Int, size: Int) -> List<u8>
     fails UnknownScenario | OutOfRange {
+  claim succeeds == @covers(scenario, at, size)
+  claim if succeeds {
+    @replica(scenario) is some(it)
+      and at + size <= it.bytes.size
+      and result == it.bytes[at..at + size]
+  }
+
   @check_range(at, size)
   var bytes = List.filled(size, u8(0))
   @read_into(scenario, at, edit bytes)
@@ -115,6 +226,17 @@ pub fn Table.read(self, scenario: Scenario, at: Int, size: Int) -> List<u8>
 // Does what `read` does, into the caller's buffer.
 pub fn Table.read_into(self, scenario: Scenario, at: Int, edit out: [u8])
     fails UnknownScenario | OutOfRange {
+  claim succeeds == @covers(scenario, at, out.size)
+  claim if succeeds {
+    @replica(scenario) is some(it)
+      and at + out.size <= it.bytes.size
+      and out == it.bytes[at..at + out.size]
+  } else {
+    out == old out
+  }
+
+  proof scenario_is_shown(self, scenario)
+  proof scenario_reads_right(self, scenario)
   @check_range(at, out.size)
   @view(scenario).read_into(at, edit out)
 }
@@ -122,31 +244,79 @@ pub fn Table.read_into(self, scenario: Scenario, at: Int, edit out: [u8])
 // Changes what one scenario sees from offset `at` on.
 pub inline fn Table.write(edit self, scenario: Scenario, at: Int, bytes: [u8])
     fails UnknownScenario | OutOfRange {
+  claim succeeds == (old self).covers(scenario, at, bytes.size)
+  claim if succeeds {
+    @has_written(old self, scenario, at, bytes)
+  } else {
+    identical(self, old self)
+  }
+
+  proof scenario_is_shown(self, scenario)
+  spec was = @model(scenario)
   @check_range(at, bytes.size)
   edit state = @scenarios.get(scenario) else fail UnknownScenario {}
   writer = Writer { base: @base, version: state.version, max_lines: @max_overlay_lines }
+  spec before = state.changes
   writer.write(edit state.changes, at, bytes)
+  proof written_groups_are_shown(
+    writer,
+    before,
+    state.changes,
+    was,
+    0,
+    before.groups.size,
+    at,
+    bytes,
+  )
+  prove is_shown(@base, state, @max_overlay_lines, was.write(at, bytes))
+  @replicas = proof_only(@replicas.with_entry(scenario, was.write(at, bytes)))
+  proof users_follow(old @scenarios, @scenarios, scenario)
+  proof all_are_shown(old self, @base, @scenarios, @replicas, scenario)
 }
 
 // Numbers are 8 bytes in little-endian order, and may begin at any offset.
 pub inline fn Table.read_u64(self, scenario: Scenario, at: Int) -> u64
     fails UnknownScenario | OutOfRange {
+  claim succeeds == @covers(scenario, at, 8)
+  claim if succeeds {
+    @replica(scenario) is some(it) and has_number(it.bytes, at, result)
+  }
+
+  proof scenario_is_shown(self, scenario)
+  proof scenario_reads_right(self, scenario)
   @check_range(at, 8)
   @view(scenario).read_u64(at)
 }
 
 pub fn Table.write_u64(edit self, scenario: Scenario, at: Int, value: u64)
     fails UnknownScenario | OutOfRange {
+  claim succeeds == (old self).covers(scenario, at, 8)
+  claim if succeeds {
+    @has_written(old self, scenario, at, value.le_bytes())
+  } else {
+    identical(self, old self)
+  }
+
   @write(scenario, at, value.le_bytes())
 }
 
 pub inline fn Table.read_f64(self, scenario: Scenario, at: Int) -> F64
     fails UnknownScenario | OutOfRange {
+  claim succeeds == @covers(scenario, at, 8)
+  claim if succeeds { identical(result, F64.from_bits(@read_u64(scenario, at))) }
+
   F64.from_bits(@read_u64(scenario, at))
 }
 
 pub fn Table.write_f64(edit self, scenario: Scenario, at: Int, value: F64)
     fails UnknownScenario | OutOfRange {
+  claim succeeds == (old self).covers(scenario, at, 8)
+  claim if succeeds {
+    @has_written(old self, scenario, at, value.bits().le_bytes())
+  } else {
+    identical(self, old self)
+  }
+
   @write_u64(scenario, at, value.bits())
 }
 
@@ -154,58 +324,187 @@ pub fn Table.write_f64(edit self, scenario: Scenario, at: Int, value: F64)
 // table that's faster than separate calls, since it loads lines before they're needed.
 pub fn Table.update_u64s(edit self, scenario: Scenario, offsets: [Int], change: fn(Int, u64) -> u64)
     fails UnknownScenario | OutOfRange {
+  claim succeeds
+    == ((old self).replica(scenario) is not none
+      and every at in offsets { (old self).covers(scenario, at, 8) })
+  claim if succeeds { @has_updated(old self, scenario, offsets) } else { identical(self, old self) }
+
+  proof scenario_is_shown(self, scenario)
+  spec was = @model(scenario)
   for at in offsets { @check_range(at, 8) }
   edit state = @scenarios.get(scenario) else fail UnknownScenario {}
   writer = Writer { base: @base, version: state.version, max_lines: @max_overlay_lines }
-  _ = batch.update(writer, edit state.changes, offsets, change, proof_only(Replica.of([], 0)))
+  values = batch.update(writer, edit state.changes, offsets, change, proof_only(was))
+  prove is_shown(@base, state, @max_overlay_lines, was.write_numbers(offsets, values))
+  @replicas = proof_only(@replicas.with_entry(scenario, was.write_numbers(offsets, values)))
+  proof users_follow(old @scenarios, @scenarios, scenario)
+  proof all_are_shown(old self, @base, @scenarios, @replicas, scenario)
 }
 
 pub fn Table.update_f64s(edit self, scenario: Scenario, offsets: [Int], change: fn(Int, F64) -> F64)
     fails UnknownScenario | OutOfRange {
+  claim succeeds
+    == ((old self).replica(scenario) is not none
+      and every at in offsets { (old self).covers(scenario, at, 8) })
+  claim if succeeds { @has_updated(old self, scenario, offsets) } else { identical(self, old self) }
+
   @update_u64s(scenario, offsets, (i, bits) => change(i, F64.from_bits(bits)).bits())
 }
 
 // The numbers of the lines whose bytes differ between two scenarios, in order. Line n begins at
 // offset n * line_size.
 pub fn Table.compare(self, a: Scenario, b: Scenario) -> List<Int> fails UnknownScenario {
-  differences(@view(a), @view(b))
+  claim if @replica(a) is some(ours) and @replica(b) is some(theirs) {
+    succeeds and are_differing_lines(result, ours.bytes, theirs.bytes)
+  } else {
+    fails
+  }
+
+  proof scenario_is_shown(self, a)
+  proof scenario_is_shown(self, b)
+  (ours, theirs) = (@view(a), @view(b))
+  lines = differences(ours, theirs)
+  proof shown_views_compare(ours, theirs, @model(a), @model(b), lines)
+  lines
 }
 
 // The lines in which a scenario differs from the base as it is now.
 pub fn Table.compare_with_base(self, scenario: Scenario) -> List<Int> fails UnknownScenario {
-  @compare_with_version(scenario, @base.newest)
+  claim if @replica(scenario) is some(it) {
+    succeeds and are_differing_lines(result, it.bytes, @base_bytes())
+  } else {
+    fails
+  }
+
+  proof newest_reads_as_bytes(@base)
+  @compare_with_version(scenario, @base.newest, proof_only(@base.bytes))
 }
 
 // The lines in which a scenario differs from the base that it started from.
 pub fn Table.changed_lines(self, scenario: Scenario) -> List<Int> fails UnknownScenario {
-  @compare_with_version(scenario, @state(scenario).version)
+  claim if @replica(scenario) is some(it) {
+    succeeds and are_differing_lines(result, it.bytes, it.start)
+  } else {
+    fails
+  }
+
+  proof scenario_is_shown(self, scenario)
+  @compare_with_version(scenario, @state(scenario).version, proof_only(@model(scenario).start))
 }
 
-fn Table.compare_with_version(self, scenario: Scenario, version: Version) -> List<Int> {
-  no_changes = Layer.new(@size())
-  differences(@view(scenario), View { base: @base, version, changes: no_changes })
+// `bytes` are those of the version.
+fn Table.compare_with_version(
+  self,
+  scenario: Scenario,
+  version: Version,
+  bytes: ProofOnly<List<u8>>,
+) -> List<Int> {
+  proved require bytes.size == @size() and reads_as(@base, version, bytes)
+  claim if @replica(scenario) is some(it) {
+    succeeds and are_differing_lines(result, it.bytes, bytes)
+  } else {
+    fails
+  }
+
+  proof scenario_is_shown(self, scenario)
+  unchanged = State { version, changes: Layer.new(@size()) }
+  proof empty_layer_is_shown(@base, unchanged, bytes, @max_overlay_lines)
+  (ours, theirs) = (@view(scenario), View { base: @base, version, changes: unchanged.changes })
+  lines = differences(ours, theirs)
+  proof shown_views_compare(
+    ours,
+    theirs,
+    @model(scenario),
+    Replica.of(bytes, @max_overlay_lines),
+    lines,
+  )
+  lines
 }
 
 // Copies a scenario's changed lines into the base, where scenarios that start later will see them.
 // No existing scenario reads any differently afterward, and that includes this one.
 pub fn Table.apply(edit self, scenario: Scenario, on_conflict: OnConflict = :refuse)
     fails UnknownScenario | Conflict {
+  spec base = (old self).base_bytes()
+
+  claim if (old self).replica(scenario) is some(it) {
+    fails == (on_conflict is :refuse and any number: Int { it.conflicts_with(base, number) })
+  } else {
+    fails UnknownScenario
+  }
+
+  claim if fails Conflict(refusal) {
+    (old self).replica(scenario) is some(it)
+      and every number: Int { refusal.lines.has(number) == it.conflicts_with(base, number) }
+  }
+
+  claim if succeeds {
+    (old self).replica(scenario) is some(it) and it.is_applied(base, @base_bytes())
+  } else {
+    identical(self, old self)
+  }
+
+  claim @max_overlay_lines == old @max_overlay_lines
+  claim every other: Scenario { identical(@replica(other), (old self).replica(other)) }
+
+  proof scenario_is_shown(self, scenario)
   changed = @changed_lines(scenario)
   if on_conflict is :refuse {
-    seen = @view(scenario)
-    lines = changed.filter(number => seen.conflicts_at(number))
+    lines = conflicts(@view(scenario), changed, proof_only(@model(scenario)))
+    prove lines.is_empty() or @model(scenario).conflicts_with(base, lines[0])
     if not lines.is_empty() { fail Conflict { lines } }
   }
 
   state = @scenarios.get(scenario) else fail UnknownScenario {}
+  proof shown_layer_is_padded(state.changes, @model(scenario))
   @base.advance(state.changes, changed)
+  proof changes_are_applied(state.changes, (old self).model(scenario), changed, base, @base.bytes)
+  proof all_are_still_shown(old self, @base)
+}
+
+// Those of a view's changed lines that the newest base has changed differently.
+fn conflicts(seen: View, changed: [Int], model: ProofOnly<Replica>) -> List<Int> {
+  proved require is_start_of(seen.base, seen.version, model) and shows(seen.changes, model)
+  proved require are_differing_lines(changed, model.bytes, model.start)
+  claim every number: Int {
+    result.has(number) == model.conflicts_with(seen.base.bytes, number)
+  }
+
+  var lines = List<Int>()
+  for i, number in changed {
+    invariant every it: Int {
+      lines.has(it) == (changed[..i].has(it) and model.conflicts_with(seen.base.bytes, it))
+    }
+
+    prove changed.has(number)
+    proof numbered_line_reads_right(seen, model, number)
+    if seen.conflicts_at(number) { lines.push(number) }
+  }
+
+  lines
 }
 
 // Says how a scenario holds the page that the byte at offset `at` is in.
 pub fn Table.page_state(self, scenario: Scenario, at: Int) -> PageState
     fails UnknownScenario | OutOfRange {
+  spec page = at / page_size
+
+  claim succeeds == @covers(scenario, at, 1)
+  claim if succeeds and @replica(scenario) is some(it) {
+    match result {
+      :full => it.is_full(page)
+      :unchanged => not it.is_full(page) and it.changed_count(page) == 0
+      :overlay(lines) =>
+        not it.is_full(page) and it.changed_count(page) == lines and 0 < lines <= @max_overlay_lines
+    }
+  }
+
+  proof scenario_is_shown(self, scenario)
   @check_range(at, 1)
-  match @state(scenario).changes.held(at / group_size, at / page_size % 64).count_ones() {
+  seen = @view(scenario)
+  proof shown_page_is_counted(seen, @model(scenario), at / group_size, at / page_size % 64)
+  prove page == at / group_size * 64 + at / page_size % 64
+  match seen.changes.held(at / group_size, at / page_size % 64).count_ones() {
     0 => :unchanged
     units.lines_per_page => :full
     lines => :overlay(lines)

@@ -1,6 +1,6 @@
 // The plain version of a scenario, which the claims hold the real one to. It has two whole copies
 // of the table, and follows SPEC.md and NOTES.md. None of this is compiled.
-import ./units { Line, line_in }
+import ./units { Line, is_ascending, line_in }
 
 pub spec data Replica {
   start: List<u8>,  // The base that it started from.
@@ -60,4 +60,25 @@ pub spec fn Replica.write_numbers(self, offsets: [Int], values: [u64]) -> Replic
   value = values.last() else return self
   at = offsets.get(values.size - 1) else 0
   @write_numbers(offsets, values[..values.size - 1]).write(at, value.le_bytes())
+}
+
+// Whether these are the numbers of just the lines whose bytes differ between two tables, in order.
+pub spec fn are_differing_lines(numbers: [Int], a: [u8], b: [u8]) -> Bool {
+  is_ascending(numbers) and every number: Int {
+    numbers.has(number) == (line_in(a, number) != line_in(b, number))
+  }
+}
+
+// Whether the base has changed a line since the start, and the replica has changed it differently.
+pub spec fn Replica.conflicts_with(self, base: [u8], number: Int) -> Bool {
+  now = line_in(base, number)
+  @has_changed(number) and now != @original(number) and now != @line(number)
+}
+
+// Whether a base has gained the replica's changed lines, and kept every other.
+pub spec fn Replica.is_applied(self, before: [u8], after: [u8]) -> Bool {
+  after.size == before.size and every number: Int {
+    line_in(after, number)
+      == if @has_changed(number) { @line(number) } else { line_in(before, number) }
+  }
 }

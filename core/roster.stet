@@ -1,5 +1,7 @@
 // Values that come and go, each under a ticket that's never given out again.
 
+part proofs/roster
+
 pub type Ticket { slot: Size, serial: Int }
 
 Ticket is Equal
@@ -9,12 +11,19 @@ type Slot<T: Owned> = vacant(Size?) | taken(Int, T)
 
 pub type Roster<T: Owned> { slots: List<Slot<T>>, first_vacant: Size?, last_serial: Int }
 
-pub fn Roster.new() -> Roster<T> { Roster { slots: [], first_vacant: none, last_serial: 0 } }
+pub fn Roster.new() -> Roster<T> {
+  claim result.capacity() == 0
+
+  Roster { slots: [], first_vacant: none, last_serial: 0 }
+}
 
 // How many slots have been allocated, whether or not they're in use.
 pub fn Roster.capacity(self) -> Size { @slots.size }
 
 pub fn Roster.add(edit self, take value: T) -> Ticket {
+  claim (old self).get(result) is none and identical(@get(result), some(value))
+  claim @agrees_except(old self, result)
+
   slot = @first_vacant else { @grow() }
   :vacant(next) = @slots[slot] else panic("only vacant slots are linked")
   @first_vacant = next
@@ -26,6 +35,11 @@ pub fn Roster.add(edit self, take value: T) -> Ticket {
 // Doubles the slots, and returns the first new one. A list that grew by itself would have spare
 // capacity that the memory account couldn't see.
 fn Roster.grow(edit self) -> Size {
+  claim @slots.size >= old @slots.size and @last_serial == old @last_serial
+  claim every i, slot in @slots {
+    if i < old @slots.size { identical(slot, (old @slots)[i]) } else { slot is :vacant(_) }
+  }
+
   first = @slots.size
   end = max(1, 2 * first)
   @slots.reserve_exact(end - first)
@@ -43,6 +57,9 @@ pub fn Roster.get(self, ticket: Ticket) -> edit T? {
 }
 
 pub fn Roster.remove(edit self, ticket: Ticket) {
+  claim @get(ticket) is none
+  claim if (old self).get(ticket) is not none { @agrees_except(old self, ticket) }
+
   if @get(ticket) is none { return }
   @slots[ticket.slot] = :vacant(@first_vacant)
   @first_vacant = ticket.slot
