@@ -14,10 +14,10 @@ import ./core/packed { Position }
 import ./core/replica { are_differing_lines }
 import ./core/roster { Roster, count_follows, others_are_kept, value_is_counted }
 import ./core/showing {
-  is_start_of, is_writer_of, original_is_start, reads_as, same_lines_have_same_count,
-  shown_byte_reads_right, shown_page_reads_right, shows, shows_page, written_groups_are_shown,
+  is_start_of, reads_as, same_lines_have_same_count, shown_byte_reads_right, shown_page_reads_right,
+  shows, shows_page, written_groups_are_shown,
 }
-import ./core/units { group_size, has_number, is_ascending, line_in, lines_per_page, number_of }
+import ./core/units { group_size, has_number, line_in, number_of }
 import ./core/usage
 import ./core/view { View, overlay_counts_changes }
 import ./core/writer { Writer }

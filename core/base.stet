@@ -8,13 +8,13 @@ part proofs/base
 import parallel
 import ./group { Group }
 import ./layer { Layer }
-import ./usage { Usage }
 import ./packed { Position, is_set }
 import ./units {
-  Bitmaps, Line, count_below, add_line, add_lines, copy_line, is_ascending, blank_line, line_in,
-  number_of, bitmaps_by, differ, lines_where, places, group_size, is_empty, line_number, line_size,
-  lines_per_group, lines_per_page, no_lines, padded, page_size, pages_per_group, place_of,
+  Bitmaps, Line, add_line, add_lines, bitmaps_by, copy_line, count_below, differ, group_size,
+  is_ascending, is_empty, line_in, line_number, line_size, lines_per_group, lines_where, no_lines,
+  number_of, padded, page_size, place_of, places,
 }
+import ./usage { Usage }
 
 pub type Version = Int
 

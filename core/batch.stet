@@ -18,7 +18,7 @@ import ./grouping {
   survey,
 }
 import ./layer { Layer }
-import ./packed { Position, is_set }
+import ./packed { is_set }
 import ./replica { Replica, touches }
 import ./showing {
   has_followed, has_same_page, is_confined, is_writer_of, page_follows, same_page_is_shown,
@@ -26,8 +26,8 @@ import ./showing {
   written_groups_are_shown,
 }
 import ./units { group_size, has_number, line_size }
-import ./writer { Writer }
 import ./usage { Usage }
+import ./writer { Writer }
 
 // A batch that's spread more thinly than this is quicker as ordinary writes.
 const min_numbers_per_group = 4

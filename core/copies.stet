@@ -4,7 +4,7 @@ part proofs/copies
 
 import ./group { Group }
 import ./packed { Position, all_positions, is_set, removing_counts_no_more }
-import ./replica { Replica, touches }
+import ./replica { Replica }
 import ./sheet { Sheet, indexes_differ }
 import ./showing {
   changes_are_among, has_same_page, is_writer_of, original_is_start, replica_page_written,
@@ -383,6 +383,7 @@ fn Copies.drop_restored_lines(
     }
   }
 
+  // allow(slow-guard): it tests 64 bitmaps, which is little beside copying the sheet.
   if not is_empty(restored) { pages.narrow_sheet(edit account, restored) }
   prove every page in 0..64 { @has_narrowed(writer, old pages, pages, group, page) } by {
     lines_are_dropped(self, writer, old pages, pages, restored[page], group, page)

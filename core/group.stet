@@ -3,6 +3,7 @@
 // A group may have a sheet, which holds many pages' overlays together. Any other page with lines is
 // loose, which means that its overlay has an allocation of its own. A page leaves the sheet for any
 // change that the sheet can't make cheaply. Each change is counted in the account that it's given.
+part proofs/group
 
 import ./overlay { Density, Overlay }
 import ./packed {
@@ -11,8 +12,8 @@ import ./packed {
 }
 import ./sheet { Sheet }
 import ./units {
-  Bitmaps, Line, bitmaps_by, count_missing, has_number, number_at, differ, lines_where, is_empty,
-  line_size, lines_per_page, no_lines, pages_of, pages_per_group, line_in, patched,
+  Bitmaps, Line, bitmaps_by, count_missing, differ, has_number, is_empty, line_in, line_size,
+  lines_per_page, lines_where, no_lines, number_at, pages_of, pages_per_group, patched,
 }
 import ./usage { Usage, count_page, count_sheet }
 
@@ -406,16 +407,6 @@ fn copy_overlays(edit loose: Packed<Overlay>, edit account: Usage, sheet: Sheet,
   }
 }
 
-spec fn has_copy(held: Overlay?, sheet: Sheet, page: Position) -> Bool {
-  opaque
-
-  claim if result { held is not none }
-
-  held is some(lines)
-    and lines.bitmap == sheet.bitmaps[page]
-    and every position in 0..64 { lines.get(position) == sheet.stored(page, position) }
-}
-
 // Puts a set of lines here, in place of any that are.
 pub fn Group.put_lines(
   edit self,
@@ -747,45 +738,4 @@ inline fn Group.append(
   account.index_bytes -= line_size
   sheet.append(page, position, line)
   proof sheet_line_changed(old self, self, page, position)
-}
-
-proof fn sheet_line_changed(before: Group, after: Group, page: Position, position: Position) {
-  require identical(after.loose, before.loose)
-  require before.sheet is some(was)
-    and after.sheet is some(now)
-    and now.agrees_except(was, page, position)
-  require every other in 0..64 {
-    other == page or bitmap_on(after.sheet, other) == bitmap_on(before.sheet, other)
-  }
-
-  require bitmap_on(after.sheet, page) == (bitmap_on(before.sheet, page) | bit(position))
-  claim not before.loose.has(page)
-    and before.stored(page, position) == stored_on(before.sheet, page, position)
-  claim stored_on(after.sheet, page, position) is some(line)
-    and after.has_put(before, page, position, line)
-}
-
-proof fn loose_page_changed(before: Group, after: Group, page: Position) {
-  require identical(after.sheet, before.sheet)
-  require every other in 0..64 {
-    other == page or identical(after.loose.get(other), before.loose.get(other))
-  }
-
-  claim after.agrees_except(before, page)
-}
-
-proof fn page_loosened(before: Group, after: Group, page: Position) {
-  require not before.loose.has(page)
-  require before.sheet is some(sheet) and has_copy(after.loose.get(page), sheet, page)
-  claim after.agrees_on(before, page)
-}
-
-proof fn page_left_alone(before: Group, after: Group, page: Position) {
-  require identical(after.loose.get(page), before.loose.get(page))
-  require bitmap_on(after.sheet, page) == bitmap_on(before.sheet, page)
-  require every position in 0..64 {
-    stored_on(after.sheet, page, position) == stored_on(before.sheet, page, position)
-  }
-
-  claim after.agrees_on(before, page)
 }

@@ -1,4 +1,6 @@
 // Sorts a batch's offsets by the group of pages that each is in.
+part proofs/grouping
+
 import ./units { group_size }
 
 // `first` and `last` are the lowest and highest groups that the offsets are in. They're in order if
@@ -45,11 +47,6 @@ pub simd fn survey(offsets: [Int]) -> Survey {
     is_aligned: bits % 8 == 0,
     is_in_order: steps_back == 0,
   }
-}
-
-proof fn start_of_group(at: Int) {
-  require 0 <= at <= Int.max_value()
-  claim (at & -group_size) == at / group_size * group_size
 }
 
 pub spec fn are_within(offsets: [Int], first: Int, last: Int) -> Bool {
@@ -158,14 +155,6 @@ pub spec fn count_in(offsets: [Int], end: Int, group: Int) -> Int {
   offsets[..end].count(at => at / group_size == group)
 }
 
-pub proof fn counting_one_more(offsets: [Int], i: Int) {
-  require 0 <= i < offsets.size
-  claim every group: Int {
-    count_in(offsets, i + 1, group)
-      == count_in(offsets, i, group) + Int(offsets[i] / group_size == group)
-  }
-}
-
 // Where an offset goes: after those in earlier groups, and those that came before it in its own.
 pub spec fn place_for(offsets: [Int], i: Int, bounds: [Size], first: Int) -> Int {
   require 0 <= i < offsets.size
@@ -178,34 +167,4 @@ pub spec fn is_placed(offsets: [Int], i: Int, sorted: [Int], bounds: [Size], fir
   require 0 <= i < offsets.size
 
   sorted.get(place_for(offsets, i, bounds, first)) == offsets[i]
-}
-
-// Whether each group's offsets fit between its bound and every later one.
-spec fn leave_room(bounds: [Size], offsets: [Int], first: Int) -> Bool {
-  every later in 0..bounds.size {
-    every job in 0..later {
-      bounds[job] + count_in(offsets, offsets.size, first + job) <= bounds[later]
-    }
-  }
-}
-
-proof fn places_differ(offsets: [Int], earlier: Int, i: Int, bounds: [Size], first: Int) {
-  require 0 <= earlier < i < offsets.size,
-    are_within(offsets, first, first + bounds.size - 2),
-    leave_room(bounds, offsets, first)
-  claim place_for(offsets, earlier, bounds, first) != place_for(offsets, i, bounds, first)
-
-  counts_rise(offsets, earlier, i)
-  counts_rise(offsets, earlier, offsets.size)
-  counts_rise(offsets, i, offsets.size)
-}
-
-proof fn counts_rise(offsets: [Int], i: Int, end: Int) {
-  require 0 <= i < end <= offsets.size
-  decreases end
-  claim count_in(offsets, i, offsets[i] / group_size)
-    < count_in(offsets, end, offsets[i] / group_size)
-
-  counting_one_more(offsets, end - 1)
-  if end - 1 > i { counts_rise(offsets, i, end - 1) }
 }

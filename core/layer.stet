@@ -4,8 +4,8 @@ import ./group { Group, min_sheet_pages }
 import ./overlay { Density, Overlay }
 import ./packed { Position, all_positions, bit, is_set, positions, rank }
 import ./units {
-  Bitmaps, Line, bitmaps_by, group_size, line_in, copy_line, number_of, page_size, patched,
-  lines_per_page, pages_per_group, place_of,
+  Bitmaps, Line, bitmaps_by, copy_line, group_size, line_in, lines_per_page, number_of, page_size,
+  patched, place_of,
 }
 import ./usage { Usage, count_change }
 

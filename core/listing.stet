@@ -2,7 +2,7 @@
 part proofs/listing
 
 import parallel
-import ./packed { Position, is_set, positions }
+import ./packed { is_set, positions }
 import ./units { Bitmaps, count_lines, is_ascending, line_number, number_of, pages_of }
 
 // The lines in some groups, as a set for each group that might have any.

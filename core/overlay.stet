@@ -1,4 +1,6 @@
 // One page's replacement lines, and the rule for when they become a full page.
+part proofs/overlay
+
 import ./packed { Packed, Position, all_positions, counts_positions, is_set, positions, ranks_rise }
 import ./units {
   Line, blank_line, differ, line_size, lines_per_page, lines_touched, page_size, patch,
@@ -217,23 +219,4 @@ pub inline fn patch_held(edit overlay: Overlay, position: Position, offset: Size
 
   proof ranks_rise(overlay.bitmap, position)
   patch(edit overlay.item(position), offset, bytes)
-}
-
-// Whether a bitmap has just the lines that differ from the original.
-spec fn marks_changes(bitmap: u64, overlay: Overlay, under: [Line]) -> Bool {
-  every position in 0..64 {
-    is_set(bitmap, position)
-      == (seen(overlay, under, position) != (under.get(position) else blank_line))
-  }
-}
-
-proof fn changes_counted(bitmap: u64, overlay: Overlay, under: [Line]) {
-  require marks_changes(bitmap, overlay, under)
-  claim changed_count(overlay, under) == bitmap.count_ones()
-
-  counts_positions(
-    bitmap,
-    position => 0 <= position < 64
-      and seen(overlay, under, position) != (under.get(position) else blank_line),
-  )
 }

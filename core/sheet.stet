@@ -1,7 +1,9 @@
 // The overlays of a group of pages, with their packed lists laid end to end in one allocation.
 // That's quick to make, read and free, but slow to change anywhere except at its end.
+part proofs/sheet
+
 import ./packed {
-  Packed, Position, bit, is_set, adding_counts_one, push_items, rank, rank_rises, rank_shifts,
+  Packed, Position, adding_counts_one, bit, is_set, push_items, rank, rank_rises, rank_shifts,
   ranks_rise,
 }
 import ./units {
@@ -321,53 +323,4 @@ pub fn Sheet.trim(edit self) {
 
   @lines.truncate(@size)
   @lines.shrink_to_fit()
-}
-
-proof fn appending_keeps(
-  before: Sheet,
-  after: Sheet,
-  page: Position,
-  position: Position,
-  other: Position,
-  at: Position,
-) {
-  spec bitmap = before.bitmaps[page]
-  spec start = before.size - bitmap.count_ones()
-  spec index = start + rank(bitmap, position)
-
-  require not is_set(bitmap, position), bitmap == 0 or start == before.starts[page]
-  require after.bitmaps[page] == (bitmap | bit(position)), after.starts[page] == start
-  require other == page
-    or (after.bitmaps[other] == before.bitmaps[other]
-      and after.starts[other] == before.starts[other])
-  require other == page
-    or before.bitmaps[other] == 0
-    or before.starts[other] + before.bitmaps[other].count_ones() <= start
-  require after.lines.size == before.lines.size, before.size < before.lines.size
-  require every i in 0..index { after.lines[i] == before.lines[i] }
-  require every i in index + 1..before.size + 1 { after.lines[i] == before.lines[i - 1] }
-
-  claim (other == page and at == position) or after.stored(other, at) == before.stored(other, at)
-
-  if other == page {
-    rank_shifts(bitmap, position, at)
-    rank_rises(bitmap, at, position)
-    rank_rises(bitmap, position, at)
-  }
-}
-
-// No two of a sheet's lines share an index.
-pub proof fn indexes_differ(
-  sheet: Sheet,
-  page: Position,
-  position: Position,
-  other_page: Position,
-  other: Position,
-) {
-  require sheet.has(page, position), sheet.has(other_page, other)
-  claim sheet.index(page, position) != sheet.index(other_page, other)
-    or (page == other_page and position == other)
-
-  rank_rises(sheet.bitmaps[page], position, other)
-  rank_rises(sheet.bitmaps[page], other, position)
 }

@@ -327,7 +327,12 @@ pub data Piece { number: Size, offset: Size, start: Size, size: Size }
 
 pub fn Piece.end(self) -> Int { @start + @size }
 
-pub data Pieces { at: Size, size: Size, unit: Size, done: Size }
+pub type Pieces {
+  pub readonly at: Size,
+  pub readonly size: Size,
+  pub readonly unit: Size,
+  pub readonly done: Size,
+}
 
 // Cuts the `size` bytes that begin at `at` wherever they cross a multiple of `unit`.
 pub inline fn pieces(at: Size, size: Size, unit: Size) -> Pieces {
