@@ -36,6 +36,9 @@ pub spec fn Replica.write(self, at: Int, part: [u8]) -> Replica {
 
   claim result.start == @start and result.max_lines == @max_lines
   claim result.bytes.size == @bytes.size and result.full_pages.size == @full_pages.size
+  claim if 0 <= at <= @bytes.size - part.size {
+    result.bytes == @bytes[..at] + part + @bytes[at + part.size..]
+  }
 
   bytes = range_list(0, @bytes.size).map(i => part.get(i - at) else @bytes[i])
   written = Replica { ..self, bytes }

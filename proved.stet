@@ -1,0 +1,94 @@
+// Harm that must never come to a modeler, stated through the public calls alone, so that a mistake
+// in Replica couldn't hide it. Each function returns whether its rule held.
+import ./core/units { line_in }
+import ./line_overlays { Scenario, Table }
+
+// Nothing that's done to another scenario shows in this one, not even applying it.
+pub fn others_are_never_seen(
+  edit table: Table,
+  ours: Scenario,
+  theirs: Scenario,
+  at: Int,
+  bytes: [u8],
+  offsets: [Int],
+) -> Bool {
+  require ours != theirs
+  claim if succeeds { result }
+
+  before = table.read(ours, 0, table.size())
+  table.write(theirs, at, bytes)
+  table.update_u64s(theirs, offsets, (_, value) => ~value)
+  table.apply(theirs, :overwrite)
+  table.reset(theirs)
+  table.discard(theirs)
+  _ = table.start()
+  table.read(ours, 0, table.size()) == before
+}
+
+// A write is never lost, and never spills onto the bytes beside it.
+pub fn write_changes_just_its_bytes(
+  edit table: Table,
+  scenario: Scenario,
+  at: Int,
+  bytes: [u8],
+) -> Bool {
+  claim if succeeds { result }
+
+  var expected = table.read(scenario, 0, table.size())
+  table.write(scenario, at, bytes)
+  expected[at..at + bytes.size].copy_from(bytes)
+  table.read(scenario, 0, table.size()) == expected
+}
+
+// A reset goes back to the base that the scenario started from, and not to a newer one.
+pub fn reset_restores_the_start(edit table: Table, other: Scenario, at: Int, bytes: [u8]) -> Bool {
+  claim if succeeds { result }
+
+  start = copy table.base_bytes()
+  scenario = table.start()
+  table.write(scenario, at, bytes)
+  table.apply(other, :overwrite)
+  table.reset(scenario)
+  table.read(scenario, 0, table.size()) == start
+}
+
+// A comparison never misses a byte that differs.
+pub fn no_difference_is_missed(table: Table, a: Scenario, b: Scenario, at: Size) -> Bool {
+  claim if succeeds { result }
+
+  (ours, theirs) = (table.read(a, at, 1), table.read(b, at, 1))
+  lines = table.compare(a, b)
+  proof byte_is_in_its_line(table, a, at)
+  proof byte_is_in_its_line(table, b, at)
+  ours[0] == theirs[0] or lines.has(at / 64)
+}
+
+// Unless it's told to overwrite, an apply never undoes a byte that another has changed.
+pub fn applied_change_is_never_undone(
+  edit table: Table,
+  other: Scenario,
+  at: Size,
+  write_at: Int,
+  bytes: [u8],
+) -> Bool {
+  claim if succeeds { result }
+
+  spec first = table.base_bytes()
+  start = table.base_bytes()[at]
+  scenario = table.start()
+  table.write(scenario, write_at, bytes)
+  table.apply(other, :overwrite)
+  spec second = table.base_bytes()
+  applied = table.base_bytes()[at]
+  table.apply(scenario)
+  prove line_in(first, at / 64)[at % 64] == start and line_in(second, at / 64)[at % 64] == applied
+  prove table.replica(scenario) is some(it) and not it.conflicts_with(second, at / 64)
+  prove line_in(table.base_bytes(), at / 64)[at % 64] == table.base_bytes()[at]
+  applied == start or table.base_bytes()[at] == applied
+}
+
+proof fn byte_is_in_its_line(table: Table, scenario: Scenario, at: Size) {
+  claim if table.replica(scenario) is some(it) and at < it.bytes.size {
+    it.line(at / 64)[at % 64] == it.bytes[at]
+  }
+}
