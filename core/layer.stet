@@ -4,8 +4,8 @@ import ./group { Group, min_sheet_pages }
 import ./overlay { Density, Overlay }
 import ./packed { Position, all_positions, bit, is_set, positions, rank }
 import ./units {
-  Bitmaps, Line, bitmaps_by, copy_line, group_size, line_in, lines_per_page, number_of, page_size,
-  patched, place_of,
+  Bitmaps, Line, bitmaps_by, copy_line, group_size, line_in, line_size, lines_per_page, number_of,
+  page_size, patched, place_of,
 }
 import ./usage { Usage, count_change }
 
@@ -282,6 +282,8 @@ pub inline fn Layer.write_on_sheet(
   original: [u8],
   max_lines: Density,
 ) -> Bool {
+  require original.size <= line_size, offset + bytes.size <= line_size
+
   spec before = (old self).stored(group, page, position)
 
   claim if result {

@@ -134,7 +134,8 @@ fn Pair.many_offsets(edit self) -> List<Int> {
   match @rng.below(6) {
     0 => @rng.shuffle(edit offsets)
     1 => offsets += offsets.reversed()
-    2 => offsets.insert(@rng.below(offsets.size + 1), 60)  // This number lies across two lines.
+    // This number lies across two lines.
+    2 if @plain.base.size >= 68 => offsets.insert(@rng.below(offsets.size + 1), 60)
     else => {}
   }
 
@@ -237,6 +238,16 @@ test "a small table agrees with the plain version after every step" (
   var pair = Pair.new(2 * 4096 + Int(tail), max_lines, seed)
   for _ in 0..60 {
     pair.step()
+    pair.expect_agreement()
+  }
+}
+
+// The proofs only cover calls that return, so this looks for a panic at the table's end.
+test "a table that ends at the edge of a line, a page or a group agrees with the plain version" {
+  size = each(64, 4096, 64 * 4096) + each(-1, 0, 1)
+  var pair = Pair.new(size, each(0, 5), u32(size))
+  for _ in 0..3 {
+    for _ in 0..30 { pair.step() }
     pair.expect_agreement()
   }
 }
