@@ -807,7 +807,7 @@ inline fn Base.recurring_lines(self, group: Size, altered: Bitmaps, changes: Gro
     unreplaced_is_newest(self, 0, group, page, position)
   }
 
-  if @past.size > max_checked_versions { return again }
+  if @past.size > max_checked_versions or is_empty(again) { return again }
   var recurring = copy no_lines
   for index, past in @past {
     invariant every page in 0..64 {
