@@ -5,14 +5,14 @@ pub module
 
 part proofs/table
 
-import ./core/base { Base, Version, newest_is_bytes }
+import ./core/base { Base, Version }
 import ./core/batch
-import ./core/comparison { are_comparable, differences, differs, lists_differences }
+import ./core/comparison { are_comparable, differences, lists_differences }
 import ./core/layer { Layer }
 import ./core/overlay
 import ./core/packed { Position }
 import ./core/replica { are_differing_lines }
-import ./core/roster { Roster, count_follows, others_are_kept, value_is_counted }
+import ./core/roster { Roster, count_follows }
 import ./core/showing {
   is_start_of, reads_as, same_lines_have_same_count, shown_byte_reads_right, shown_page_reads_right,
   shows, shows_page, written_groups_are_shown,
@@ -159,7 +159,6 @@ pub fn Table.start(edit self) -> Scenario {
 
   version = @base.hold()
   state = State { version, changes: Layer.new(@base.bytes.size) }
-  proof newest_reads_as_bytes(@base)
   proof empty_layer_is_shown(@base, state, @base.bytes, @max_overlay_lines)
   scenario = @scenarios.add(state)
   @replicas =
@@ -179,14 +178,12 @@ pub fn Table.reset(edit self, scenario: Scenario) fails UnknownScenario {
     fails and identical(self, old self)
   }
 
-  proof scenario_is_shown(self, scenario)
   spec start = @model(scenario).start
   edit state = @scenarios.get(scenario) else fail UnknownScenario {}
   state.changes = Layer.new(@base.bytes.size)
   proof empty_layer_is_shown(@base, state, start, @max_overlay_lines)
   @replicas = proof_only(@replicas.with_entry(scenario, Replica.of(start, @max_overlay_lines)))
   proof users_follow(old @scenarios, @scenarios, scenario)
-  proof all_are_shown(old self, @base, @scenarios, @replicas, scenario)
 }
 
 // Ends a scenario and frees its memory.
@@ -198,12 +195,10 @@ pub fn Table.discard(edit self, scenario: Scenario) fails UnknownScenario {
     identical(self, old self)
   }
 
-  proof scenario_is_shown(self, scenario)
   version = @state(scenario).version
   @base.release(version)
   @scenarios.remove(scenario)
   @replicas = proof_only(@replicas.without(scenario))
-  proof users_follow(old @scenarios, @scenarios, scenario)
   proof all_are_shown(old self, @base, @scenarios, @replicas, scenario)
 }
 
@@ -235,7 +230,6 @@ pub fn Table.read_into(self, scenario: Scenario, at: Int, edit out: [u8])
     out == old out
   }
 
-  proof scenario_is_shown(self, scenario)
   proof scenario_reads_right(self, scenario)
   @check_range(at, out.size)
   @view(scenario).read_into(at, edit out)
@@ -268,10 +262,8 @@ pub inline fn Table.write(edit self, scenario: Scenario, at: Int, bytes: [u8])
     at,
     bytes,
   )
-  prove is_shown(@base, state, @max_overlay_lines, was.write(at, bytes))
   @replicas = proof_only(@replicas.with_entry(scenario, was.write(at, bytes)))
   proof users_follow(old @scenarios, @scenarios, scenario)
-  proof all_are_shown(old self, @base, @scenarios, @replicas, scenario)
 }
 
 // Numbers are 8 bytes in little-endian order, and may begin at any offset.
@@ -282,7 +274,6 @@ pub inline fn Table.read_u64(self, scenario: Scenario, at: Int) -> u64
     @replica(scenario) is some(it) and has_number(it.bytes, at, result)
   }
 
-  proof scenario_is_shown(self, scenario)
   proof scenario_reads_right(self, scenario)
   @check_range(at, 8)
   @view(scenario).read_u64(at)
@@ -329,16 +320,13 @@ pub fn Table.update_u64s(edit self, scenario: Scenario, offsets: [Int], change: 
       and every at in offsets { (old self).covers(scenario, at, 8) })
   claim if succeeds { @has_updated(old self, scenario, offsets) } else { identical(self, old self) }
 
-  proof scenario_is_shown(self, scenario)
   spec was = @model(scenario)
   for at in offsets { @check_range(at, 8) }
   edit state = @scenarios.get(scenario) else fail UnknownScenario {}
   writer = Writer { base: @base, version: state.version, max_lines: @max_overlay_lines }
   values = batch.update(writer, edit state.changes, offsets, change, proof_only(was))
-  prove is_shown(@base, state, @max_overlay_lines, was.write_numbers(offsets, values))
   @replicas = proof_only(@replicas.with_entry(scenario, was.write_numbers(offsets, values)))
   proof users_follow(old @scenarios, @scenarios, scenario)
-  proof all_are_shown(old self, @base, @scenarios, @replicas, scenario)
 }
 
 pub fn Table.update_f64s(edit self, scenario: Scenario, offsets: [Int], change: fn(Int, F64) -> F64)
@@ -360,8 +348,6 @@ pub fn Table.compare(self, a: Scenario, b: Scenario) -> List<Int> fails UnknownS
     fails
   }
 
-  proof scenario_is_shown(self, a)
-  proof scenario_is_shown(self, b)
   (ours, theirs) = (@view(a), @view(b))
   lines = differences(ours, theirs)
   proof shown_views_compare(ours, theirs, @model(a), @model(b), lines)
@@ -376,7 +362,6 @@ pub fn Table.compare_with_base(self, scenario: Scenario) -> List<Int> fails Unkn
     fails
   }
 
-  proof newest_reads_as_bytes(@base)
   @compare_with_version(scenario, @base.newest, proof_only(@base.bytes))
 }
 
@@ -388,7 +373,6 @@ pub fn Table.changed_lines(self, scenario: Scenario) -> List<Int> fails UnknownS
     fails
   }
 
-  proof scenario_is_shown(self, scenario)
   @compare_with_version(scenario, @state(scenario).version, proof_only(@model(scenario).start))
 }
 
@@ -406,7 +390,6 @@ fn Table.compare_with_version(
     fails
   }
 
-  proof scenario_is_shown(self, scenario)
   unchanged = State { version, changes: Layer.new(@size()) }
   proof empty_layer_is_shown(@base, unchanged, bytes, @max_overlay_lines)
   (ours, theirs) = (@view(scenario), View { base: @base, version, changes: unchanged.changes })
@@ -456,7 +439,6 @@ pub fn Table.apply(edit self, scenario: Scenario, on_conflict: OnConflict = :ref
   }
 
   state = @scenarios.get(scenario) else fail UnknownScenario {}
-  proof shown_layer_is_padded(state.changes, @model(scenario))
   @base.advance(state.changes, changed)
   proof changes_are_applied(state.changes, (old self).model(scenario), changed, base, @base.bytes)
   proof all_are_still_shown(old self, @base)
@@ -476,7 +458,6 @@ fn conflicts(seen: View, changed: [Int], model: ProofOnly<Replica>) -> List<Int>
       lines.has(it) == (changed[..i].has(it) and model.conflicts_with(seen.base.bytes, it))
     }
 
-    prove changed.has(number)
     proof numbered_line_reads_right(seen, model, number)
     if seen.conflicts_at(number) { lines.push(number) }
   }
@@ -499,11 +480,9 @@ pub fn Table.page_state(self, scenario: Scenario, at: Int) -> PageState
     }
   }
 
-  proof scenario_is_shown(self, scenario)
   @check_range(at, 1)
   seen = @view(scenario)
   proof shown_page_is_counted(seen, @model(scenario), at / group_size, at / page_size % 64)
-  prove page == at / group_size * 64 + at / page_size % 64
   match seen.changes.held(at / group_size, at / page_size % 64).count_ones() {
     0 => :unchanged
     units.lines_per_page => :full

@@ -58,8 +58,6 @@ pub fn no_difference_is_missed(table: Table, a: Scenario, b: Scenario, at: Size)
 
   (ours, theirs) = (table.read(a, at, 1), table.read(b, at, 1))
   lines = table.compare(a, b)
-  proof byte_is_in_its_line(table, a, at)
-  proof byte_is_in_its_line(table, b, at)
   ours[0] == theirs[0] or lines.has(at / 64)
 }
 
@@ -82,13 +80,5 @@ pub fn applied_change_is_never_undone(
   applied = table.base_bytes()[at]
   table.apply(scenario)
   prove line_in(first, at / 64)[at % 64] == start and line_in(second, at / 64)[at % 64] == applied
-  prove table.replica(scenario) is some(it) and not it.conflicts_with(second, at / 64)
-  prove line_in(table.base_bytes(), at / 64)[at % 64] == table.base_bytes()[at]
   applied == start or table.base_bytes()[at] == applied
-}
-
-proof fn byte_is_in_its_line(table: Table, scenario: Scenario, at: Size) {
-  claim if table.replica(scenario) is some(it) and at < it.bytes.size {
-    it.line(at / 64)[at % 64] == it.bytes[at]
-  }
 }

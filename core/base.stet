@@ -266,7 +266,6 @@ pub inline fn Base.is_current(self, version: Version, number: Size) -> Bool {
   claim if result { @numbered_line(version, number) == line_in(@bytes, number) }
 
   (group, page, position) = place_of(number)
-  proof newest_is_bytes(self, group, page, position)
   proof unreplaced_is_newest(self, start_of(@past, version), group, page, position)
   version == @newest
     or not (@traces.get(group) is some(trace) and is_set(trace.replaced[page], position))
@@ -312,7 +311,6 @@ pub inline fn Base.newest_line(self, group: Size, page: Position, position: Posi
   claim result == line_in(@bytes, number_of(group, page, position))
   claim result == @line_at(@newest, group, page, position)
 
-  proof newest_is_bytes(self, group, page, position)
   padded(line_of(@bytes, line_number(group, page, position)))
 }
 
@@ -335,11 +333,9 @@ fn Base.search_past(self, version: Version, number: Size) -> [u8] {
     invariant @numbered_line(version, number)
       == line_from(@past, @bytes, index, group, page, position)
 
-    proof look_in(@past, @bytes, index, group, page, position)
     if @past[index].replaced.line(number) is some(line) { return line }
   }
 
-  proof look_in(@past, @bytes, @past.size, group, page, position)
   line_of(@bytes, number)
 }
 
@@ -353,8 +349,6 @@ pub inline fn Base.read_newest(self, at: Size, edit out: [u8]) {
   // The processor's own prefetching stops at the end of each page. This runs on into the next one,
   // which then loads while a caller that scans the table is busy with this one.
   for start in 0..page_size by line_size {
-    invariant every i in 0..start { out[i] == source[i] }
-
     @bytes.prefetch(at + start + page_size / 2)
     out[start..start + line_size].copy_from(source[start..start + line_size])
   }
@@ -385,12 +379,6 @@ pub inline fn Base.read_replaced(
       } else {
         (old out)[i]
       }
-  }
-
-  prove every position in 0..64 {
-    @line_at(@newest, group, page, position) == line_in(@bytes, number_of(group, page, position))
-  } by {
-    newest_is_bytes(self, group, page, position)
   }
 
   if version == @newest { return }
@@ -676,15 +664,6 @@ pub fn Base.advance(edit self, changes: Layer, numbers: [Int]) {
     List.filled_by(changes.groups.size, group => @plan(changes, numbers, group))
   }
 
-  prove every group in 0..plans.size { @is_plan(plans[group], changes, numbers, group) }
-  prove every group: Size {
-    every page in 0..64 {
-      every position in 0..64 {
-        @is_line_planned(plan_of(plans, group), changes, numbers, group, page, position)
-      }
-    }
-  }
-
   @carry_out(plans, changes, is_parallel)
 }
 
@@ -711,12 +690,6 @@ fn Base.begin_version(edit self) {
   @newest += 1
   @users = 0
   proof same_lines_read_the_same(old @past, @past, old @traces, @traces, @bytes)
-  prove every version: Version {
-    @users_of(version) == (old self).users_of(version)
-      and (@users_of(version) == 0 or @keeps(old self, version))
-  } by {
-    new_version_keeps(old self, self, version)
-  }
 }
 
 // What an apply does to a group: the lines that it alters, and those of them that may recur.
@@ -762,9 +735,6 @@ inline fn Base.listed_lines(self, numbers: [Int], group: Size) -> Bitmaps? {
   first = group * lines_per_group
   start = count_below(numbers, first)
   end = count_below(numbers, first + lines_per_group)
-  prove if is_ascending(numbers) {
-    every i in 0..numbers.size { (start <= i < end) == (first <= numbers[i] < first + 4096) }
-  }
 
   if start >= end { return none }
   var listed = copy no_lines
@@ -878,14 +848,6 @@ fn Base.carry_out(edit self, take plans: List<Box<Plan>?>, changes: Layer, is_pa
   prove every group: Size {
     every page in 0..64 {
       every position in 0..64 {
-        is_line_kept(old @past, @past, old @bytes, plan_of(planned, group), group, page, position)
-      }
-    }
-  }
-
-  prove every group: Size {
-    every page in 0..64 {
-      every position in 0..64 {
         is_line_traced(@past, @traces, @bytes, group, page, position)
       }
     }
@@ -918,14 +880,6 @@ fn mark_traces(edit traces: [Trace], plans: [Box<Plan>?]) {
   }
 
   for group in 0..traces.size {
-    invariant every other in 0..traces.size {
-      if other < group {
-        is_marked((old traces)[other], traces[other], plans[other])
-      } else {
-        identical(traces[other], (old traces)[other])
-      }
-    }
-
     plan = plans[group] else continue
     add_lines(edit traces[group].replaced, plan.altered)
     add_lines(edit traces[group].recurring, plan.recurring)
@@ -1003,15 +957,6 @@ inline fn copy_group(edit bytes: [u8], start: Size, plans: [Box<Plan>?], changes
 
   group = start / group_size
   if plans[group] is some(plan) { copy_lines(changes.groups[group], plan.altered, edit bytes) }
-  prove every i in 0..bytes.size {
-    bytes[i] == (new_byte(plans, changes, start + i) else (old bytes)[i])
-  } by {
-    prove (start + i) / 262_144 == group
-      and (start + i) / 4096 % 64 == i / 4096
-      and (start + i) / 64 % 64 == i / 64 % 64
-      and (start + i) % 64 == i % 64
-    unfold new_byte(plans, changes, start + i)
-  }
 }
 
 // Copies a set of a group's lines into its bytes.

@@ -19,11 +19,10 @@ import ./grouping {
 }
 import ./layer { Layer }
 import ./packed { is_set }
-import ./replica { Replica, touches }
+import ./replica { Replica }
 import ./showing {
-  has_followed, has_same_page, is_confined, is_writer_of, page_follows, same_page_is_shown,
-  shown_byte_reads_right, shows, shows_group, shows_groups, shows_page, untouched_page_is_the_same,
-  written_groups_are_shown,
+  has_followed, is_confined, is_writer_of, page_follows, same_page_is_shown, shown_byte_reads_right,
+  shows, shows_group, shows_groups, shows_page, written_groups_are_shown,
 }
 import ./units { group_size, has_number, line_size }
 import ./usage { Usage }
@@ -59,7 +58,6 @@ pub fn update(
     and shows(changes, model.write_numbers(offsets, result))
 
   var progress: ProofOnly<Progress> = proof_only(Progress { first: model, offsets, values: [] })
-  proof nothing_is_written(model, offsets)
   found = survey(offsets)
   (first, last) = (found.first, found.last)
   if offsets.size < max(min_sheet_pages, min_numbers_per_group * (last - first))
@@ -117,7 +115,6 @@ inline fn changed_value(
   )
 
   changed = change(i, value)
-  proof one_more_is_written(progress.first, progress.offsets, progress.values, changed)
   progress = proof_only(Progress { ..progress, values: progress.values + [changed] })
   changed
 }
@@ -143,9 +140,7 @@ fn update_singly(
   claim is_confined(old changes, changes, (old progress).now(), progress.now(), low, high)
 
   for i in start..end {
-    invariant progress.has_come_from(old progress, i) and progress.is_at(writer, offsets, i)
     invariant shows_groups(changes, progress.now(), low, high)
-    invariant is_confined(old changes, changes, (old progress).now(), progress.now(), low, high)
 
     if offsets.get(i + lookahead) is some(later) { writer.base.prefetch(later / line_size) }
     at = offsets[i]
@@ -155,16 +150,6 @@ fn update_singly(
     value = changed_value(change, i, current, edit progress)
     writer.write(edit changes, at, value.le_bytes())
     proof written_groups_are_shown(writer, before, changes, was, low, high, at, value.le_bytes())
-    proof confinements_join(
-      old changes,
-      before,
-      changes,
-      (old progress).now(),
-      was,
-      progress.now(),
-      low,
-      high,
-    )
   }
 }
 
@@ -246,14 +231,10 @@ inline fn alter_in_order(
 
   proof bounds_are_in_order(bounds, offsets, first, 0)
   for index in 0..jobs.size {
-    invariant progress.has_come_from(old progress, bounds[index])
-      and progress.is_at(writer, offsets, bounds[index])
     invariant will_show(jobs, first, changes, progress.now())
-    invariant every later in index..jobs.size { identical(jobs[later], (old jobs)[later]) }
 
     if jobs.get(index + 1) is some(next) { next.copies.prefetch() }
     proof bounds_are_in_order(bounds, offsets, first, index)
-    proof run_is_next(jobs[index], offsets, bounds, first, index)
     spec (jobs_before, before, was) = (jobs, changes, progress.now())
     jobs[index].alter(
       writer,
@@ -305,7 +286,6 @@ inline fn alter_shuffled(
   claim will_show(jobs, first, changes, progress.now())
 
   for i, at in offsets {
-    invariant progress.has_come_from(old progress, i) and progress.is_at(writer, offsets, i)
     invariant will_show(jobs, first, changes, progress.now())
     invariant every index, job in jobs {
       job.done == count_in(offsets, i, first + index)
@@ -313,7 +293,6 @@ inline fn alter_shuffled(
     }
 
     index = at / group_size - first
-    proof offset_is_next(jobs[index], (old jobs)[index], offsets, i, sorted, bounds, first)
     proof counting_one_more(offsets, i)
     spec (jobs_before, before, was) = (jobs, changes, progress.now())
     jobs[index].alter(writer, edit changes, first + index, offsets, i, i + 1, change, edit progress)
@@ -363,24 +342,13 @@ inline fn Job.alter(
       proof_only(group),
       proof_only(group + 1),
     )
-    proof group_without_copies(@copies, changes.groups[group], progress.now(), group)
   } else {
     for i in start..end {
-      invariant progress.has_come_from(old progress, i) and progress.is_at(writer, offsets, i)
-      invariant @done == old @done and @copies.has_same_slots(old @copies)
-      invariant is_confined(
-        old changes,
-        changes,
-        (old progress).now(),
-        progress.now(),
-        group,
-        group + 1,
-      )
+      // The replica has had each write so far, and the group will match it once the copies are
+      // stored.
       invariant @copies.will_show_group(changes.groups[group], progress.now(), group)
 
-      spec (before, was) = (changes, progress.now())
       slot = @copies.slots[@done + (i - start)]
-      prove @copies.is_slot_for(slot, offsets[i])
       alter_number(
         edit @copies,
         slot,
@@ -391,16 +359,6 @@ inline fn Job.alter(
         i,
         change,
         edit progress,
-      )
-      proof confinements_join(
-        old changes,
-        before,
-        changes,
-        (old progress).now(),
-        was,
-        progress.now(),
-        group,
-        group + 1,
       )
     }
   }

@@ -3,9 +3,9 @@ part proofs/comparison
 
 import parallel
 import ./base { Past, is_held_by }
-import ./listing { Part, group_is_listed, group_numbers, is_listing, joined, listings_join }
+import ./listing { Part, group_is_listed, group_numbers, is_listing, joined }
 import ./packed { Position, all_positions, is_set, positions, positions_where }
-import ./units { Bitmaps, add_lines, bitmaps_by, differ, group_size, is_empty, no_lines, number_of }
+import ./units { Bitmaps, add_lines, bitmaps_by, differ, group_size, is_empty, no_lines }
 import ./view { View }
 
 // Fewer changed lines than this aren't worth waking other cores for.
@@ -68,7 +68,6 @@ simd fn compare_groups(a: View, b: View, first: Size, end: Size) -> Part {
 
   between = a.base.between(a.version, b.version)
   var part = Part.new()
-  proof nothing_is_listed(a, b, first)
   for group in first..end {
     invariant if are_comparable(a, b) { lists_differences(part.numbers(), a, b, first, group) }
 
@@ -81,10 +80,6 @@ simd fn compare_groups(a: View, b: View, first: Size, end: Size) -> Part {
         lists_differences(part.numbers(), a, b, first, group + 1)
       } by {
         group_is_added(listed, a, b, first, group, lines)
-      }
-    } else {
-      prove if are_comparable(a, b) { lists_differences(listed, a, b, first, group + 1) } by {
-        group_is_skipped(listed, a, b, first, group)
       }
     }
   }
@@ -109,12 +104,6 @@ inline fn compare_group(a: View, b: View, between: [Past], group: Size) -> Bitma
   pages = a.changes.groups[group].pages() | b.changes.groups[group].pages()
   if pages.count_ones() > few_pages or not is_same_base(between, group) {
     return compare_whole_group(a, b, between, group)
-  }
-
-  prove every page in 0..64 {
-    every position in 0..64 {
-      a.base.tells_apart(a.version, b.version, between, group, page, position)
-    }
   }
 
   prove if are_comparable(a, b) { has_same_originals(a, b, group) }

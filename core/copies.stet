@@ -203,10 +203,6 @@ inline fn widen(
     base.copy_to_sheet(writer.version, group, added, edit pages)
   }
 
-  prove every page in 0..64 {
-    if is_set(widened, page) { is_widened(writer, old pages, pages, touched, group, page) }
-  }
-
   widened
 }
 
@@ -240,30 +236,25 @@ inline fn copy_numbers(sheet: Sheet, pages: u64, offsets: [Int], is_all_new: Boo
     }
 
     invariant every done in 0..i { is_slot_in(words[..used], pages, slots[done], offsets[done]) }
-    invariant every later in i..offsets.size { slots[later] == no_slot }
 
     at: Size = offset
     word = u16(at % group_size / 8)
     (page, position, in_line) = place_of_word(word)
-    prove page == at / 4096 % 64 and position == at / 64 % 64
     if not is_set(pages, page) { continue }
     line = sheet.line(page, position)
     key = sheet.index(page, position) * words_per_line + in_line / 8
     proof word_is_indexed(slot_at, words[..used], sheet, word)
     if slot_at[key] == no_slot {
-      spec (index_before, words_before) = (slot_at, words[..used])
       slot_at[key] = u16(used)
       words[used] = word
       values[used] = number_at(line, in_line)
       used += 1
-      proof word_is_added(index_before, words_before, slot_at, words[..used], sheet, word)
     }
 
     slots[i] = slot_at[key]
   }
 
   words.truncate(used)
-  proof indexed_words_are_distinct(slot_at, words, sheet)
   proof words_cover_offsets(words, pages, slots, offsets)
   Copies { pages, slots, values, words, is_all_new }
 }
@@ -340,9 +331,6 @@ inline fn Copies.store_values(self, edit pages: Group) -> Bool {
   var is_all_altered = true
   proof nothing_is_stored(self, pages)
   for slot, word in @words {
-    invariant @has_stored(old pages, pages, slot)
-    invariant if is_all_altered { @has_altered(old pages, slot) }
-
     (page, position, in_line) = place_of_word(word)
     spec before = pages
     replaced = pages.swap_number(page, position, in_line, @values[slot])

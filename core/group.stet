@@ -272,7 +272,6 @@ pub inline fn Group.add_bitmaps(self, edit bitmaps: Bitmaps) {
   }
 
   for page in positions(@loose.bitmap) {
-    invariant (_rest.rest & ~@loose.bitmap) == 0
     invariant every other in 0..64 {
       bitmaps[other]
         == if is_set(_rest.rest, other) {
@@ -438,16 +437,6 @@ pub fn Group.put_lines(
   }
 
   @put_on_sheet(again, make)
-  prove every page in 0..64 {
-    every position in 0..64 {
-      @stored(page, position)
-        == if is_set(widened, page) and is_set(wanted[page], position) {
-          some(make(page, position))
-        } else {
-          (old self).stored(page, position)
-        }
-    }
-  }
 
   left = pages_of(wanted) & ~widened
   prove every page in 0..64 {
@@ -455,7 +444,6 @@ pub fn Group.put_lines(
   }
 
   for page in positions(left) {
-    invariant _rest.is_part_of(left)
     invariant every other in 0..64 {
       every position in 0..64 {
         @stored(other, position)
@@ -623,10 +611,6 @@ pub fn Group.narrow_sheet(edit self, edit account: Usage, dropped: Bitmaps) {
       is_set(dropped[page], position)
         or @stored(page, position) == (old self).stored(page, position)
     }
-  }
-
-  prove every page in 0..64 {
-    not is_set(pages_of(dropped), page) or is_set(@sheet_pages(), page)
   }
 
   prove every page in 0..64 { dropped[page] == 0 or @is_on_sheet(page) }

@@ -66,12 +66,8 @@ pub fn bounds_in_order(offsets: [Int], first: Size, last: Size) -> List<Size> {
 
   var bounds = List.filled(last + 2 - first, Size(0))
   for job in 1..bounds.size {
-    invariant bounds.size == last + 2 - first and bounds[0] == 0
-    invariant every done in 0..job { is_bound(bounds[done], offsets, first + done) }
-
     start = bounds[job - 1]
     bounds[job] = start + offsets[start..].partition_point(at => at / group_size < first + job)
-    prove is_bound(bounds[job], offsets, first + job)
   }
 
   bounds
@@ -96,12 +92,9 @@ pub fn sort_by_group(offsets: [Int], first: Size, last: Size) -> (List<Int>, Lis
   bounds = counted_bounds(offsets, first, last)
   var next = copy bounds, sorted = List.filled(offsets.size, 0)
   for i, at in offsets {
-    invariant next.size == bounds.size and sorted.size == offsets.size
     invariant every job in 0..bounds.size {
       next[job] == bounds[job] + count_in(offsets, i, first + job)
     }
-
-    invariant every done in 0..i { is_placed(offsets, done, sorted, bounds, first) }
 
     prove every done in 0..i {
       place_for(offsets, done, bounds, first) != place_for(offsets, i, bounds, first)
@@ -109,7 +102,6 @@ pub fn sort_by_group(offsets: [Int], first: Size, last: Size) -> (List<Int>, Lis
       places_differ(offsets, done, i, bounds, first)
     }
 
-    proof counting_one_more(offsets, i)
     edit place = next[at / group_size - first]
     sorted[place] = at
     place += 1
@@ -124,15 +116,11 @@ fn counted_bounds(offsets: [Int], first: Size, last: Size) -> List<Size> {
 
   var bounds = List.filled(last + 2 - first, Size(0))
   for i, at in offsets {
-    invariant bounds.size == last + 2 - first
-    invariant every job in 1..bounds.size { bounds[job] == count_in(offsets, i, first + job - 1) }
-
     proof counting_one_more(offsets, i)
     bounds[at / group_size - first + 1] += 1
   }
 
   for job in 1..bounds.size {
-    invariant bounds.size == last + 2 - first
     invariant every later in job..bounds.size {
       bounds[later] == count_in(offsets, offsets.size, first + later - 1)
     }

@@ -335,7 +335,6 @@ pub fn Layer.add_missing(edit self, take other: Layer) {
 
   spec larger = self
   for index, source in other.groups {
-    invariant @groups.size == other.groups.size
     invariant every group: Size {
       every page in 0..64 {
         every position in 0..64 {

@@ -23,7 +23,6 @@ pub inline fn Part.add(edit self, group: Size, lines: Bitmaps) {
   @count += count_lines(lines)
   @groups.push((group, lines))
   proof one_more_group(@groups, @groups.size - 1)
-  prove identical(@groups[..@groups.size - 1], old @groups)
 }
 
 pub fn Part.list(self) -> List<Int> {
@@ -39,11 +38,7 @@ pub fn join(parts: [Part]) -> List<Int> {
   claim result == joined(parts, parts.size)
 
   var bounds: List<Int> = [0]
-  for i, part in parts {
-    invariant bounds.size == i + 1 and every k in 0..i + 1 { bounds[k] == joined(parts, k).size }
-
-    bounds.push(bounds[i] + part.count)
-  }
+  for i, part in parts { bounds.push(bounds[i] + part.count) }
 
   var numbers = List.filled(bounds[parts.size], 0)
   parallel.parts(edit numbers, bounds, (i, edit out) => {
@@ -66,7 +61,6 @@ simd fn Part.list_into(self, edit numbers: [Int]) {
     invariant size <= numbers.size and numbers[..size] == numbers_in(@groups[..i])
 
     list_group(edit numbers, edit size, group, lines)
-    proof one_more_group(@groups, i)
   }
 }
 

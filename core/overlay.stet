@@ -48,7 +48,8 @@ pub spec fn has_written(
   }
 }
 
-// Writes bytes at an offset in the page. `original` gives the lines that lie under the overlay.
+// Writes bytes at an offset in the page. `original` gives the lines that lie under the overlay, and
+// `under` lists them for the claims.
 pub fn write(
   edit overlay: Overlay,
   offset: Size,
@@ -57,14 +58,15 @@ pub fn write(
   under: ProofOnly<List<Line>>,
   original: pure fn(Position) -> Line,
 ) {
+  require bytes.size > 0, offset + bytes.size <= page_size
   proved require under.size == 64
   proved require every position in 0..64 { original(position) == under[position] }
-
-  require bytes.size > 0, offset + bytes.size <= page_size
 
   // No overlay is left past the density, and a full page stays full.
   claim is_full(overlay) or overlay.size() <= max_lines
   claim if is_full(old overlay) { is_full(overlay) }
+
+  // It stores the right bytes, keeps no line that's unchanged, and never makes a full page early.
   claim has_written(overlay, old overlay, under, offset, bytes)
   claim if is_minimal(old overlay, under) { is_minimal(overlay, under) }
   claim if is_minimal(old overlay, under) and is_full(overlay) and not is_full(old overlay) {
@@ -111,7 +113,6 @@ fn write_in_line(
   if differ(line, before) { overlay.put(position, line) } else { overlay.remove(position) }
 
   prove has_written(overlay, old overlay, under, offset, bytes)
-  prove if is_minimal(old overlay, under) { marks_changes(overlay.bitmap, overlay, under) }
   spec changed = overlay.bitmap
   held = lines_to_hold(overlay.bitmap, max_lines)
   if held != overlay.bitmap {
@@ -179,7 +180,6 @@ fn write_across_lines(
     })
   }
 
-  prove overlay.bitmap == held
   prove every position in 0..64 {
     seen(overlay, under, position)
       == if is_set(touched, position) {

@@ -261,10 +261,6 @@ pub fn Sheet.ends_by(self, page: Position) -> Bool {
     every later in page + 1..64 { @bitmaps[later] == 0 }
   }
 
-  prove if (@pages >> page) <= 1 {
-    every later in page + 1..64 { not is_set(@pages, later) }
-  }
-
   (@pages >> page) <= 1
 }
 
@@ -286,7 +282,6 @@ pub inline fn Sheet.append(edit self, page: Position, position: Position, line: 
   proof adding_counts_one(bitmap, position)
   proof rank_shifts(bitmap, position, position)
   for later in reverse index..@size {
-    invariant @lines.size == old @lines.size
     invariant every i in 0..later + 1 { @lines[i] == (old @lines)[i] }
     invariant every i in later + 1..@size + 1 { @lines[i] == (old @lines)[i - 1] }
 

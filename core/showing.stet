@@ -7,7 +7,7 @@ import ./packed { Position, all_positions, counts_positions, is_set }
 import ./replica { Replica, touches }
 import ./units { group_size, line_in, number_of, patched }
 import ./view { View, overlay_counts_changes }
-import ./writer { Writer, is_touched }
+import ./writer { Writer }
 
 // Whether a version of the base is the one that a replica started from.
 pub spec fn is_start_of(base: Base, version: Version, model: Replica) -> Bool {
@@ -101,8 +101,6 @@ pub proof fn original_is_start(base: Base, version: Version, bytes: [u8], group:
         == line_in(bytes, number_of(group, page, position))
     }
   }
-
-  unfold reads_as(base, version, bytes)
 }
 
 // A page that's shown reads as the replica's does.
@@ -119,9 +117,6 @@ pub proof fn shown_page_reads_right(view: View, model: Replica, group: Size, pag
     and view.is_full(group, page) == model.is_full(group * 64 + page)
   claim view.is_full(group, page)
     or view.changes.bitmap(group, page).count_ones() <= model.max_lines
-
-  original_is_start(view.base, view.version, model.start, group)
-  unfold shows_page(view.changes.groups[group], model, group, page)
 }
 
 pub proof fn shown_byte_reads_right(view: View, model: Replica, at: Size) {
@@ -132,9 +127,6 @@ pub proof fn shown_byte_reads_right(view: View, model: Replica, at: Size) {
     shows_page(view.changes.groups[group], model, group, at / 4096 % 64)
 
   claim view.byte(at) == model.bytes[at]
-
-  shown_page_reads_right(view, model, group, at / 4096 % 64)
-  prove number_of(group, at / 4096 % 64, at / 64 % 64) * 64 + at % 64 == at
 }
 
 // A page whose changed lines are all held has changed no more than it holds.
@@ -145,7 +137,6 @@ pub proof fn changes_are_among(model: Replica, page: Int, held: u64) {
 
   claim model.changed_count(page) <= held.count_ones()
 
-  unfold model.changed_count(page)
   counts_positions(held, position => 0 <= position < 64 and is_set(held, position))
 }
 
@@ -163,24 +154,12 @@ pub proof fn replica_page_written(was: Replica, at: Int, part: [u8], group: Int,
       at - number_of(group, page, position) * 64,
       part,
     )
-  } by {
-    replica_line_written(was, at, part, number_of(group, page, position))
   }
 
   claim now.is_full(number)
       == (was.is_full(number)
         or (touches(at, part.size, number) and now.changed_count(number) > was.max_lines)) by {
     replica_density_judged(was, at, part, number)
-  }
-}
-
-proof fn replica_line_written(was: Replica, at: Int, part: [u8], number: Int) {
-  require 0 <= at <= was.bytes.size - part.size
-  claim was.write(at, part).line(number) == patched(was.line(number), at - number * 64, part)
-
-  unfold was.write(at, part)
-  prove every i in 0..64 {
-    was.write(at, part).line(number)[i] == patched(was.line(number), at - number * 64, part)[i]
   }
 }
 
@@ -195,10 +174,6 @@ proof fn replica_density_judged(was: Replica, at: Int, part: [u8], page: Int) {
       or (touches(at, part.size, page) and now.changed_count(page) > was.max_lines))
 
   unfold was.write(at, part)
-  written = Replica { ..was, bytes: now.bytes }
-  unfold written.changed_count(page)
-  unfold now.changed_count(page)
-  prove written.changed_count(page) == now.changed_count(page)
 }
 
 pub proof fn untouched_page_is_the_same(
@@ -212,15 +187,6 @@ pub proof fn untouched_page_is_the_same(
     was.full_pages.size == was.bytes.size.ceil_div(4096)
   require not touches(at, part.size, group * 64 + page)
   claim has_same_page(was, was.write(at, part), group, page)
-
-  replica_page_written(was, at, part, group, page)
-  prove every position in 0..64 {
-    patched(
-      was.line(number_of(group, page, position)),
-      at - number_of(group, page, position) * 64,
-      part,
-    ) == was.line(number_of(group, page, position))
-  }
 }
 
 pub proof fn same_page_is_shown(
@@ -235,9 +201,6 @@ pub proof fn same_page_is_shown(
     after.agrees_on(before, page),
     has_same_page(was, now, group, page)
   claim shows_page(after, now, group, page)
-
-  unfold shows_page(before, was, group, page)
-  unfold shows_page(after, now, group, page)
 }
 
 // A write does to a page just what it does to the replica's.
@@ -264,15 +227,9 @@ pub proof fn written_page_is_shown(
   shown_page_reads_right(writer.view(before), was, group, page)
   replica_page_written(was, at, part, group, page)
   unfold writer.has_written_page(before, after, group, page, at, part)
-  prove writer.is_tidy(before, group, page)
-  prove every position in 0..64 {
-    view.seen(group, page, position) == now.line(number_of(group, page, position))
-      and view.original(group, page, position) == now.original(number_of(group, page, position))
-  }
 
   same_lines_have_same_count(view, now, group, page)
   if not view.is_full(group, page) { overlay_counts_changes(view, group, page) }
-  prove view.is_full(group, page) == now.is_full(group * 64 + page)
   right_page_is_shown(view, now, group, page)
 }
 
@@ -283,9 +240,6 @@ pub proof fn same_lines_have_same_count(view: View, model: Replica, group: Size,
   }
 
   claim view.changed_count(group, page) == model.changed_count(group * 64 + page)
-
-  unfold view.changed_count(group, page)
-  unfold model.changed_count(group * 64 + page)
 }
 
 proof fn right_page_is_shown(view: View, model: Replica, group: Size, page: Position) {
@@ -300,8 +254,6 @@ proof fn right_page_is_shown(view: View, model: Replica, group: Size, page: Posi
   require view.is_full(group, page)
     or view.changes.bitmap(group, page).count_ones() <= model.max_lines
   claim shows_page(view.changes.groups[group], model, group, page)
-
-  unfold shows_page(view.changes.groups[group], model, group, page)
 }
 
 // The same for a run of groups that has all of the write's bytes.
@@ -363,7 +315,6 @@ pub proof fn page_follows(
   claim has_followed(before.groups[group], after.groups[group], was, at, part, group, page)
 
   is_shown = shows_page(before.groups[group], was, group, page)
-  prove is_touched(group, page, at, part.size) == touches(at, part.size, group * 64 + page)
   if touches(at, part.size, group * 64 + page) {
     if is_shown {
       written_page_is_shown(writer, before, after, was, group, page, at, part)

@@ -27,10 +27,6 @@ pub inline fn count_missing(wanted: Bitmaps, held: Bitmaps) -> Size {
 
   var count: Size = 0
   for page in 0..pages_per_group {
-    invariant if count == 0 {
-      every done in 0..page { (held[done] | wanted[done]) == held[done] }
-    }
-
     prove (wanted[page] & ~held[page]).count_ones() > 0 or (held[page] | wanted[page]) == held[page]
     count += (wanted[page] & ~held[page]).count_ones()
   }
@@ -42,11 +38,7 @@ pub inline fn is_empty(bitmaps: Bitmaps) -> Bool {
   claim result == every page in 0..64 { bitmaps[page] == 0 }
 
   var joined: u64 = 0
-  for page in 0..pages_per_group {
-    invariant (joined == 0) == every earlier in 0..page { bitmaps[earlier] == 0 }
-
-    joined |= bitmaps[page]
-  }
+  for page in 0..pages_per_group { joined |= bitmaps[page] }
 
   joined == 0
 }

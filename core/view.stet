@@ -3,10 +3,10 @@ part proofs/view
 
 import ./base { Base, Version, newest_is_bytes }
 import ./layer { Layer }
-import ./packed { Position, all_positions, counts_positions, is_set }
+import ./packed { Position, all_positions, counts_positions }
 import ./units {
-  Line, differ, group_size, line_in, line_size, lines_touched, number_at, number_of, padded,
-  page_size, pieces, place_of,
+  Line, differ, group_size, line_in, line_size, lines_touched, number_at, padded, page_size, pieces,
+  place_of,
 }
 
 pub data View { base: read Base, version: Version, changes: read Layer }
@@ -62,11 +62,6 @@ pub inline fn View.read_u64(self, at: Size) -> u64 {
 
   (number, offset) = (at / line_size, at % line_size)
   if offset <= line_size - 8 {
-    spec line = @seen(number / 4096, number / 64 % 64, number % 64)
-    prove every i in 0..8 { @byte(at + i) == line[offset + i] } by {
-      byte_is_in_line(self, at + i, number)
-    }
-
     if @changes.lacks(number) and @base.is_current(@version, number) {
       return number_at(@base.bytes, at)
     }
@@ -84,10 +79,6 @@ pub simd fn View.read_into(self, at: Size, edit out: [u8]) {
   claim every i in 0..out.size { out[i] == @byte(at + i) }
 
   for piece in pieces(at, out.size, page_size) {
-    invariant _rest.at == at
-      and _rest.size == out.size
-      and _rest.unit == page_size
-      and _rest.done <= out.size
     invariant every i in 0.._rest.done { out[i] == @byte(at + i) }
 
     @read_in_page(at + piece.start, edit out[piece.start..piece.end()])
@@ -104,22 +95,9 @@ inline fn View.read_in_page(self, at: Size, edit out: [u8]) {
   if @changes.held(group, page) != all_positions { @base.read_newest(at, edit out) }
 
   var wanted = lines_touched(offset, out.size)
-  prove every i in 0..out.size { is_set(wanted, (offset + i) / 64) }
-  prove @is_full(group, page) or every i in 0..out.size {
-    out[i] == line_in(@base.bytes, number_of(group, page, (offset + i) / 64))[(offset + i) % 64]
-  }
 
   @changes.read_lines(group, page, offset, edit out, edit wanted)
   @base.read_replaced(@version, group, page, offset, edit out, wanted)
-  prove every i in 0..out.size {
-    out[i] == @seen(group, page, (offset + i) / 64)[(offset + i) % 64]
-  }
-
-  prove every i in 0..out.size {
-    @byte(at + i) == @seen(group, page, (offset + i) / 64)[(offset + i) % 64]
-  } by {
-    byte_is_in_page(self, at + i, group, page, offset + i)
-  }
 }
 
 // Whether the newest base has changed a line to something that this view doesn't have.

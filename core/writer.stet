@@ -5,9 +5,7 @@ import ./base { Base, Version }
 import ./layer { Layer }
 import ./overlay { Density, Overlay }
 import ./packed { Position, all_positions }
-import ./units {
-  Line, group_size, line_in, line_size, number_of, page_size, patched, pieces, place_of,
-}
+import ./units { Line, group_size, line_size, number_of, page_size, patched, pieces, place_of }
 import ./view { View, same_lines_count_the_same }
 
 // What a write has to know besides the changes: the base that they lie over, and the density.
@@ -128,19 +126,8 @@ inline fn Writer.write_on_sheet(
   // Only bytes that match the original can restore a line, which a sheet couldn't let go of.
   number = units.line_number(group, page, position)
   original = @base.line(@version, number)
-  spec whole = @base.line_at(@version, group, page, position)
-  prove line_in(original, 0) == whole
-  if original[offset..offset + bytes.size] == bytes {
-    proof same_bytes_change_nothing(original, offset, bytes)
-    return changes.lacks(number)
-  }
+  if original[offset..offset + bytes.size] == bytes { return changes.lacks(number) }
 
-  proof other_bytes_change_it(
-    original,
-    changes.stored(group, page, position) else whole,
-    offset,
-    bytes,
-  )
   changes.write_on_sheet(group, page, position, offset, bytes, original, @max_lines)
 }
 
@@ -156,6 +143,8 @@ pub fn Writer.write_loose(self, edit changes: Layer, at: Size, bytes: [u8]) {
       and _rest.done == done
     invariant 0 <= done <= bytes.size
       and (done == 0 or done == bytes.size or (at + done) % page_size == 0)
+
+    // The pages so far have had the whole write, and the rest are as they were.
     invariant @has_written_up_to(old changes, changes, at, bytes, done)
 
     part = bytes[piece.start..piece.end()]

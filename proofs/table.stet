@@ -54,30 +54,10 @@ proof fn scenario_is_shown(table: Table, scenario: Scenario) {
   } else {
     table.replica(scenario) is none
   }
-
-  prove is_pair(
-    table.base,
-    table.scenarios.get(scenario),
-    table.max_overlay_lines,
-    table.replica(scenario),
-  )
-
-  unfold is_pair(
-    table.base,
-    table.scenarios.get(scenario),
-    table.max_overlay_lines,
-    table.replica(scenario),
-  )
-  scenario_is_counted(table.scenarios, scenario)
 }
 
 proof fn scenario_is_counted(scenarios: Roster<State>, scenario: Scenario) {
   claim if scenarios.get(scenario) is some(state) { started_from(scenarios, state.version) > 0 }
-
-  if scenarios.get(scenario) is some(it) {
-    value_is_counted(scenarios, scenario, state => state.version == it.version)
-    unfold started_from(scenarios, it.version)
-  }
 }
 
 proof fn users_follow(before: Roster<State>, after: Roster<State>, scenario: Scenario) {
@@ -87,8 +67,6 @@ proof fn users_follow(before: Roster<State>, after: Roster<State>, scenario: Sce
       == started_from(before, version) - Int(is_from(before.get(scenario), version))
   } by {
     count_follows(before, after, scenario, state => state.version == version)
-    unfold started_from(before, version)
-    unfold started_from(after, version)
   }
 }
 
@@ -121,7 +99,6 @@ proof fn all_are_shown(
 
   claim are_shown(base, scenarios, before.max_overlay_lines, replicas)
 
-  others_are_kept(before.scenarios, scenarios, changed)
   prove every scenario: Scenario {
     is_pair(base, scenarios.get(scenario), before.max_overlay_lines, replicas.get(scenario))
   } by {
@@ -134,7 +111,6 @@ proof fn all_are_shown(
       )
     } else {
       scenario_is_counted(scenarios, scenario)
-      is_still_shown(before, base, scenario)
     }
   }
 }
@@ -153,46 +129,6 @@ proof fn all_are_still_shown(before: Table, base: Base) {
     )
   } by {
     scenario_is_counted(before.scenarios, scenario)
-    is_still_shown(before, base, scenario)
-  }
-}
-
-proof fn is_still_shown(before: Table, base: Base, scenario: Scenario) {
-  require keeps_used_versions(before.base, base)
-  require if before.scenarios.get(scenario) is some(state) { base.users_of(state.version) > 0 }
-  claim is_pair(
-    base,
-    before.scenarios.get(scenario),
-    before.max_overlay_lines,
-    before.replica(scenario),
-  )
-
-  scenario_is_shown(before, scenario)
-  unfold is_pair(
-    base,
-    before.scenarios.get(scenario),
-    before.max_overlay_lines,
-    before.replica(scenario),
-  )
-  if before.scenarios.get(scenario) is some(state) {
-    unfold reads_as(before.base, state.version, before.model(scenario).start)
-    unfold reads_as(base, state.version, before.model(scenario).start)
-    prove reads_as(base, state.version, before.model(scenario).start)
-  }
-}
-
-proof fn newest_reads_as_bytes(base: Base) {
-  claim reads_as(base, base.newest, base.bytes)
-
-  prove every group: Size {
-    every page in 0..64 {
-      every position in 0..64 {
-        base.line_at(base.newest, group, page, position)
-          == line_in(base.bytes, number_of(group, page, position))
-      }
-    }
-  } by {
-    newest_is_bytes(base, group, page, position)
   }
 }
 
@@ -250,12 +186,6 @@ proof fn shown_page_is_counted(view: View, model: Replica, group: Size, page: Po
   if not view.is_full(group, page) { overlay_counts_changes(view, group, page) }
 }
 
-// Both tables are all zeros outside the groups.
-proof fn line_is_outside(a: [u8], b: [u8], number: Int) {
-  require a.size == b.size, number < 0 or number * 64 >= a.size
-  claim line_in(a, number) == line_in(b, number)
-}
-
 proof fn numbered_line_reads_right(view: View, model: Replica, number: Int) {
   spec is_inside = 0 <= number < view.changes.groups.size * 4096
 
@@ -269,9 +199,6 @@ proof fn numbered_line_reads_right(view: View, model: Replica, number: Int) {
 
   if is_inside {
     shown_page_reads_right(view, model, number / 4096, number / 64 % 64)
-    prove number == number_of(number / 4096, number / 64 % 64, number % 64)
-  } else {
-    line_is_outside(model.bytes, model.start, number)
   }
 }
 
@@ -291,18 +218,11 @@ proof fn shown_views_compare(a: View, b: View, ours: Replica, theirs: Replica, l
 
   shown_view_is_minimal(a, ours)
   shown_view_is_minimal(b, theirs)
-  prove are_comparable(a, b)
-  unfold lists_differences(lines, a, b, 0, a.changes.groups.size)
   prove every number: Int {
     lines.has(number) == (ours.line(number) != theirs.line(number))
   } by {
     numbered_line_reads_right(a, ours, number)
     numbered_line_reads_right(b, theirs, number)
-    if 0 <= number < a.changes.groups.size * 4096 {
-      prove lines.has(number) == differs(a, b, number)
-    } else {
-      line_is_outside(ours.bytes, theirs.bytes, number)
-    }
   }
 }
 
@@ -324,29 +244,7 @@ proof fn held_line_is_right(
     not model.has_changed(number)
   }
 
-  if group < changes.groups.size {
-    prove shows_page(changes.groups[group], model, group, page)
-    unfold shows_page(changes.groups[group], model, group, page)
-  } else {
-    line_is_outside(model.bytes, model.start, number)
-  }
-}
-
-proof fn shown_layer_is_padded(changes: Layer, model: Replica) {
-  require shows(changes, model), model.start.size == model.bytes.size
-  claim changes.is_padded(model.bytes.size)
-
-  prove every group: Size {
-    every page in 0..64 {
-      every position in 0..64 {
-        if changes.stored(group, page, position) is some(line) {
-          line == model.line(number_of(group, page, position))
-        }
-      }
-    }
-  } by {
-    held_line_is_right(changes, model, group, page, position)
-  }
+  if group < changes.groups.size { prove shows_page(changes.groups[group], model, group, page) }
 }
 
 proof fn changes_are_applied(
@@ -381,12 +279,8 @@ proof fn changes_are_applied(
     line_in(after, number)
       == if model.has_changed(number) { model.line(number) } else { line_in(before, number) }
   } by {
-    if number < 0 or number * 64 >= before.size {
-      line_is_outside(before, after, number)
-      line_is_outside(model.bytes, model.start, number)
-    } else {
+    if number < 0 or number * 64 >= before.size {} else {
       held_line_is_right(changes, model, number / 4096, number / 64 % 64, number % 64)
-      prove number == number_of(number / 4096, number / 64 % 64, number % 64)
     }
   }
 }

@@ -94,8 +94,6 @@ proof fn look_in(
       copy_in(past, index, group, page, position)
         else line_from(past, bytes, index + 1, group, page, position)
     }
-
-  unfold line_from(past, bytes, index, group, page, position)
 }
 
 proof fn look_in_group(past: [Past], bytes: [u8], index: Int, group: Size) {
@@ -109,8 +107,6 @@ proof fn look_in_group(past: [Past], bytes: [u8], index: Int, group: Size) {
             else line_from(past, bytes, index + 1, group, page, position)
         }
     }
-  } by {
-    look_in(past, bytes, index, group, page, position)
   }
 }
 
@@ -142,8 +138,6 @@ proof fn holder_has_the_line(
     == (copy_in(past, holder(past, start, group, page, position), group, page, position)
       else line_in(bytes, number_of(group, page, position)))
 
-  look_in(past, bytes, start, group, page, position)
-  unfold holder(past, start, group, page, position)
   if start < past.size {
     holder_has_the_line(past, bytes, start + 1, group, page, position)
   }
@@ -164,9 +158,6 @@ proof fn unreplaced_is_newest(
   }
 
   prove is_line_traced(base.past, base.traces, base.bytes, group, page, position)
-
-  unfold is_line_traced(base.past, base.traces, base.bytes, group, page, position)
-  holder_has_the_line(base.past, base.bytes, index, group, page, position)
 }
 
 proof fn versions_differ(
@@ -182,20 +173,12 @@ proof fn versions_differ(
 
   claim low <= high and base.tells_apart(a, b, base.past[low..high], group, page, position)
 
-  prove low <= high
   prove is_line_traced(base.past, base.traces, base.bytes, group, page, position)
-  unfold is_line_traced(base.past, base.traces, base.bytes, group, page, position)
   holder_has_the_line(base.past, base.bytes, low, group, page, position)
   holder_has_the_line(base.past, base.bytes, high, group, page, position)
   older = holder(base.past, low, group, page, position)
-  newer = holder(base.past, high, group, page, position)
-  if older < high {
-    prove base.past[low..high][older - low].replaced.stored(group, page, position) is not none
-    prove is_held_by(base.past[low..high], group, page, position)
-  } else {
+  if older < high {} else {
     prove every i in 0..high - low { copy_in(base.past, low + i, group, page, position) is none }
-    prove not is_held_by(base.past[low..high], group, page, position)
-    prove older == newer
   }
 }
 
@@ -248,16 +231,6 @@ proof fn same_lines_read_the_same(
 
   claim reads_the_same(before, after, bytes)
 
-  prove every group: Size {
-    every page in 0..64 {
-      every position in 0..64 {
-        every i in 0..after.size {
-          copy_in(after, i, group, page, position) == copy_in(before, i, group, page, position)
-        }
-      }
-    }
-  }
-
   prove every index in 0..before.size + 1 {
     every group: Size {
       every page in 0..64 {
@@ -304,11 +277,8 @@ proof fn same_copies(
   claim line_from(after, bytes, index, group, page, position)
     == line_from(before, bytes, index, group, page, position)
 
-  unfold line_from(after, bytes, index, group, page, position)
-  unfold line_from(before, bytes, index, group, page, position)
   if index < after.size {
     same_copies(before, after, bytes, index + 1, group, page, position)
-    unfold line_from(before, bytes, index + 1, group, page, position)
   }
 }
 
@@ -404,7 +374,6 @@ proof fn moved_line_is_traced(
   claim is_line_traced(after, traces, bytes, group, page, position)
 
   unfold is_line_moved(before, after, index, group, page, position)
-  unfold is_line_traced(before, old_traces, bytes, group, page, position)
   unfold is_line_traced(after, traces, bytes, group, page, position)
 }
 
@@ -424,10 +393,6 @@ proof fn moved_line_reads_the_same(
   claim line_from(after, bytes, start, group, page, position)
     == line_from(before, bytes, start + Int(start >= index), group, page, position)
 
-  unfold is_line_moved(before, after, index, group, page, position)
-  unfold line_from(after, bytes, start, group, page, position)
-  unfold line_from(before, bytes, start, group, page, position)
-  unfold line_from(before, bytes, start + 1, group, page, position)
   if start < after.size {
     moved_line_reads_the_same(before, after, index, bytes, start + 1, group, page, position)
   }
@@ -445,7 +410,6 @@ proof fn removal_keeps(before: Base, after: Base, index: Int, version: Version) 
   start = start_of(before.past, version)
   prove start_of(after.past, version) == start - Int(start > index)
   if after.users_of(version) > 0 {
-    prove start != index
     prove every group: Size {
       every page in 0..64 {
         every position in 0..64 {
@@ -466,23 +430,6 @@ proof fn removal_keeps(before: Base, after: Base, index: Int, version: Version) 
       )
     }
   }
-}
-
-proof fn new_version_keeps(before: Base, after: Base, version: Version) {
-  require identical(after.bytes, before.bytes), after.newest == before.newest + 1, after.users == 0
-  require after.past.size == before.past.size + Int(before.users > 0)
-  require every i in 0..before.past.size {
-    after.past[i].version == before.past[i].version and after.past[i].users == before.past[i].users
-  }
-
-  require before.users == 0
-    or (after.past[before.past.size].version == before.newest
-      and after.past[before.past.size].users == before.users)
-  require reads_the_same(before.past, after.past, before.bytes)
-  claim after.users_of(version) == before.users_of(version)
-  claim after.users_of(version) == 0 or after.keeps(before, version)
-
-  prove version > before.newest or start_of(after.past, version) == start_of(before.past, version)
 }
 
 spec fn plan_of(plans: [Box<Plan>?], group: Size) -> Box<Plan>? {
@@ -689,7 +636,6 @@ proof fn kept_line_is_traced(
 
   prove is_line_traced(before.past, before.traces, before.bytes, group, page, position)
 
-  unfold is_line_traced(before.past, before.traces, before.bytes, group, page, position)
   unfold is_line_traced(past, traces, bytes, group, page, position)
 }
 
@@ -711,12 +657,8 @@ proof fn kept_line_reads_the_same(
     == line_from(before.past, before.bytes, start, group, page, position)
 
   look_in(before.past, before.bytes, start, group, page, position)
-  look_in(after.past, after.bytes, start, group, page, position)
   if start + 1 < before.past.size {
     kept_line_reads_the_same(before, after, plan, changes, start + 1, group, page, position)
-  } else {
-    look_in(before.past, before.bytes, start + 1, group, page, position)
-    look_in(after.past, after.bytes, start + 1, group, page, position)
   }
 }
 
@@ -772,9 +714,7 @@ proof fn apply_keeps(
   claim after.users_of(version) == 0 or after.keeps(before, version)
 
   start = start_of(before.past, version)
-  prove start_of(after.past, version) == start
   if before.users_of(version) > 0 {
-    prove start < before.past.size
     prove every group: Size {
       every page in 0..64 {
         every position in 0..64 {

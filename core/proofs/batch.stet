@@ -13,21 +13,6 @@ spec fn Progress.is_at(self, writer: Writer, offsets: [Int], count: Int) -> Bool
     and every at in offsets { 0 <= at <= writer.base.bytes.size - 8 }
 }
 
-proof fn nothing_is_written(model: Replica, offsets: [Int]) {
-  claim identical(model.write_numbers(offsets, []), model)
-}
-
-proof fn one_more_is_written(model: Replica, offsets: [Int], values: [u64], value: u64) {
-  require values.size < offsets.size
-  claim identical(
-    model.write_numbers(offsets, values + [value]),
-    model.write_numbers(offsets, values).write(offsets[values.size], value.le_bytes()),
-  )
-
-  unfold model.write_numbers(offsets, values + [value])
-  prove identical((values + [value])[..values.size], values)
-}
-
 spec fn is_shown_at(changes: Layer, model: Replica, at: Int) -> Bool {
   0 <= at
     and at / group_size < changes.groups.size
@@ -47,25 +32,8 @@ proof fn shown_number_reads_right(
   claim has_number(model.bytes, at, value)
 
   prove every i in 0..8 { writer.view(changes).byte(at + i) == model.bytes[at + i] } by {
-    prove (at + i) / 4096 == at / 4096 or (at + i) / 4096 == (at + 7) / 4096
-    prove is_shown_at(changes, model, at + i)
     shown_byte_reads_right(writer.view(changes), model, at + i)
   }
-}
-
-proof fn confinements_join(
-  first: Layer,
-  second: Layer,
-  third: Layer,
-  at_first: Replica,
-  at_second: Replica,
-  at_third: Replica,
-  low: Int,
-  high: Int,
-) {
-  require is_confined(first, second, at_first, at_second, low, high),
-    is_confined(second, third, at_second, at_third, low, high)
-  claim is_confined(first, third, at_first, at_third, low, high)
 }
 
 // A job's own offsets.
@@ -107,56 +75,12 @@ proof fn bounds_are_in_order(bounds: [Size], offsets: [Int], first: Int, index: 
     are_within(offsets, first, first + bounds.size - 2)
   claim bounds[0] == 0 and bounds[bounds.size - 1] == offsets.size
   claim index + 1 == bounds.size or bounds[index] <= bounds[index + 1] <= offsets.size
-
-  prove grouping.is_bound(bounds[0], offsets, first)
-    and grouping.is_bound(bounds[index], offsets, first + index)
-  prove grouping.is_bound(bounds[bounds.size - 1], offsets, first + bounds.size - 1)
-  prove offsets.is_empty()
-    or first <= offsets[0] / group_size
-      and offsets[offsets.size - 1] / group_size < first + bounds.size - 1
-  prove bounds[index] == 0 or offsets[bounds[index] - 1] / group_size < first + index
-}
-
-proof fn run_is_next(job: Job, offsets: [Int], bounds: [Size], first: Int, index: Int) {
-  require 0 <= index < bounds.size - 1,
-    are_bounds(bounds, offsets, first),
-    bounds[index] <= bounds[index + 1]
-  require job.done == 0,
-    job.copies.has_slots_for(offsets_of(offsets, bounds, index)),
-    every at in offsets { at % 8 == 0 }
-  claim job.are_next(offsets, bounds[index], bounds[index + 1], first + index)
-
-  prove grouping.is_bound(bounds[index], offsets, first + index)
-    and grouping.is_bound(bounds[index + 1], offsets, first + index + 1)
-}
-
-proof fn offset_is_next(
-  job: Job,
-  prepared: Job,
-  offsets: [Int],
-  i: Int,
-  sorted: [Int],
-  bounds: [Size],
-  first: Int,
-) {
-  spec group = offsets[i] / group_size
-
-  require 0 <= i < offsets.size,
-    offsets[i] % 8 == 0,
-    first <= group < first + bounds.size - 1,
-    is_placed(offsets, i, sorted, bounds, first)
-  require prepared.copies.has_slots_for(offsets_of(sorted, bounds, group - first))
-  require job.copies.has_same_slots(prepared.copies), job.done == count_in(offsets, i, group)
-
-  claim job.are_next(offsets, i, i + 1, group)
 }
 
 proof fn group_without_copies(copies: Copies, pages: Group, model: Replica, group: Int) {
   require copies.pages == 0
   claim every page in 0..64 {
     copies.will_show(pages, model, group, page) == shows_page(pages, model, group, page)
-  } by {
-    page_without_copies(copies, pages, model, group, page)
   }
 }
 
@@ -214,14 +138,6 @@ proof fn replica_write_is_confined(changes: Layer, was: Replica, index: Size, at
     at / group_size == index,
     was.full_pages.size == was.bytes.size.ceil_div(4096)
   claim is_confined(changes, changes, was, was.write(at, value.le_bytes()), index, index + 1)
-
-  prove every group in 0..changes.groups.size {
-    every page in 0..64 {
-      group == index or has_same_page(was, was.write(at, value.le_bytes()), group, page)
-    }
-  } by {
-    untouched_page_is_the_same(was, at, value.le_bytes(), group, page)
-  }
 }
 
 // A write to a page that has no copies leaves those that do as they were.
@@ -266,20 +182,9 @@ proof fn loose_write_will_show(
   }
 
   prove every page in 0..64 { copies.will_show(after.groups[index], now, index, page) } by {
-    prove has_followed(
-      before.groups[index],
-      after.groups[index],
-      was,
-      at,
-      value.le_bytes(),
-      index,
-      page,
-    )
     if page == at / 4096 % 64 {
       page_without_copies(copies, before.groups[index], was, index, page)
-      page_without_copies(copies, after.groups[index], now, index, page)
     } else {
-      prove not touches(at, 8, index * 64 + page)
       same_page_will_show(copies, before.groups[index], after.groups[index], was, now, index, page)
     }
   }

@@ -100,10 +100,6 @@ proof fn line_without_copies_is_unfilled(
 ) {
   require count == 0 or not has_word_in(copies.words, page, position)
   claim copies.filled(line, count, page, position) == line
-
-  unfold has_word_in(copies.words, page, position)
-  prove every i in 0..64 { copies.byte(count, page, position, i) is none }
-  prove every i in 0..64 { copies.filled(line, count, page, position)[i] == line[i] }
 }
 
 // A page without copies needs nothing stored.
@@ -116,8 +112,6 @@ pub proof fn page_without_copies(
 ) {
   require not is_set(copies.pages, page)
   claim copies.will_show(pages, model, group, page) == shows_page(pages, model, group, page)
-
-  unfold copies.will_show(pages, model, group, page)
 }
 
 pub proof fn same_page_will_show(
@@ -134,8 +128,6 @@ pub proof fn same_page_will_show(
     has_same_page(was, now, group, page)
   claim copies.will_show(after, now, group, page)
 
-  unfold copies.will_show(before, was, group, page)
-  unfold copies.will_show(after, now, group, page)
   if not is_set(copies.pages, page) { same_page_is_shown(before, after, was, now, group, page) }
 }
 
@@ -201,36 +193,10 @@ proof fn word_is_indexed(slot_at: [u16], words: [u16], sheet: Sheet, word: u16) 
     slot < words.size and words[slot] == word
   }
 
-  unfold key_of(sheet, word)
   if slot_at.get(key) is some(slot) and slot != no_slot {
     other = words[slot]
-    unfold key_of(sheet, other)
     indexes_differ(sheet, word / 512 % 64, word / 8 % 64, other / 512 % 64, other / 8 % 64)
   }
-}
-
-proof fn word_is_added(
-  index_before: [u16],
-  words_before: [u16],
-  slot_at: [u16],
-  words: [u16],
-  sheet: Sheet,
-  word: u16,
-) {
-  spec key = key_of(sheet, word)
-
-  require is_index_of(index_before, words_before, sheet),
-    words_before.size < words_per_group,
-    index_before.get(key) == no_slot
-  require words == words_before + [word],
-    slot_at == index_before.with_item_at(key, u16(words_before.size))
-
-  claim is_index_of(slot_at, words, sheet)
-}
-
-proof fn indexed_words_are_distinct(slot_at: [u16], words: [u16], sheet: Sheet) {
-  require is_index_of(slot_at, words, sheet)
-  claim are_distinct(words)
 }
 
 proof fn words_cover_offsets(words: [u16], pages: u64, slots: [u16], offsets: [Int]) {
@@ -246,17 +212,6 @@ proof fn words_cover_offsets(words: [u16], pages: u64, slots: [u16], offsets: [I
     every position in 0..64 {
       has_word_in(words, page, position)
         == (is_set(pages, page) and has_offset_in(offsets, offsets.size, page, position))
-    }
-  } by {
-    unfold has_word_in(words, page, position)
-    prove every i in 0..offsets.size {
-      if is_set(pages, page)
-          and offsets[i] / 4096 % 64 == page
-          and offsets[i] / 64 % 64 == position {
-        slots[i] < words.size
-          and words[slots[i]] / 512 % 64 == page
-          and words[slots[i]] / 8 % 64 == position
-      }
     }
   }
 }
@@ -278,19 +233,6 @@ proof fn unaltered_line_is_unfilled(
   require copies.are_unaltered(pages)
   claim if pages.stored(page, position) is some(line) {
     copies.filled(line, copies.words.size, page, position) == line
-  }
-
-  if pages.stored(page, position) is some(line) {
-    prove every i in 0..64 {
-      copies.filled(line, copies.words.size, page, position)[i] == line[i]
-    } by {
-      slot = slot_of(copies.words, page * 512 + position * 8 + i / 8)
-      if slot < copies.words.size {
-        word = copies.words[slot]
-        prove word / 512 == page and word / 8 % 64 == position and word % 8 == i / 8
-        prove line[i / 8 * 8 + i % 8] == copies.values[slot].le_bytes()[i % 8]
-      }
-    }
   }
 }
 
@@ -326,18 +268,13 @@ proof fn copied_page_will_show(
 
   claim copies.will_show(after, model, group, page)
 
-  unfold copies.will_show(after, model, group, page)
   if is_set(copies.pages, page) {
-    unfold shows_page(before, model, group, page)
-    original_is_start(writer.base, writer.version, model.start, group)
     prove before.bitmap(page) != all_positions
     prove every position in 0..64 {
       copies.will_show_line(after.stored(page, position), model, group, page, position)
     } by {
       unaltered_line_is_unfilled(copies, after, page, position)
     }
-  } else {
-    same_page_is_shown(before, after, model, model, group, page)
   }
 }
 
@@ -361,14 +298,9 @@ pub proof fn slot_has_number(
 
   word = Int(copies.words[slot])
   (page, position) = (word / 512, word / 8 % 64)
-  prove at == number_of(group, page, position) * 64 + word % 8 * 8
   prove copies.will_show(pages, model, group, page)
-  unfold copies.will_show(pages, model, group, page)
-  prove has_word_in(copies.words, page, position) by {
-    unfold has_word_in(copies.words, page, position)
-  }
+  prove has_word_in(copies.words, page, position)
 
-  prove copies.will_show_line(pages.stored(page, position), model, group, page, position)
   line = pages.stored(page, position) else blank_line
   filled_line_has_value(copies, line, copies.words.size, slot)
   prove has_number(model.line(number_of(group, page, position)), word % 8 * 8, copies.values[slot])
@@ -382,12 +314,6 @@ proof fn filled_line_has_value(copies: Copies, line: Line, count: Int, slot: Int
   claim every i in 0..8 {
     copies.filled(line, count, word / 512, word / 8 % 64)[word % 8 * 8 + i]
       == if slot < count { copies.values[slot].le_bytes()[i] } else { line[word % 8 * 8 + i] }
-  }
-
-  prove slot_of(copies.words, word) == slot
-  prove every i in 0..8 {
-    word / 512 * 512 + word / 8 % 64 * 8 + (word % 8 * 8 + i) / 8 == word
-      and (word % 8 * 8 + i) % 8 == i
   }
 }
 
@@ -416,7 +342,6 @@ proof fn one_slot_patches(
 
   word = Int(after.words[slot])
   offset = word * 8 - (page * 64 + position) * 64
-  prove slot_of(after.words, word) == slot
   prove every i in 0..64 {
     after.filled(line, count, page, position)[i]
       == patched(
@@ -425,10 +350,7 @@ proof fn one_slot_patches(
         after.values[slot].le_bytes(),
       )[i]
   } by {
-    if page * 512 + position * 8 + i / 8 == word {
-      prove i - offset == i % 8
-    } else {
-      prove i - offset < 0 or i - offset >= 8
+    if page * 512 + position * 8 + i / 8 == word {} else {
       prove after.byte(count, page, position, i) == before.byte(old_count, page, position, i)
     }
   }
@@ -456,7 +378,6 @@ pub proof fn put_will_show(
   claim after.has_same_slots(before)
     and after.will_show_group(pages, was.write(at, value.le_bytes()), group)
 
-  prove is_word_at(before.words[slot], group, at)
   prove every page in 0..64 {
     after.will_show(pages, was.write(at, value.le_bytes()), group, page)
   } by {
@@ -485,7 +406,6 @@ proof fn put_page_will_show(
 
   now = was.write(at, value.le_bytes())
   unfold before.will_show(pages, was, group, page)
-  unfold after.will_show(pages, now, group, page)
   if is_set(before.pages, page) {
     replica_page_written(was, at, value.le_bytes(), group, page)
     prove every position in 0..64 {
@@ -508,9 +428,7 @@ proof fn put_page_will_show(
 
     changes_are_among(now, group * 64 + page, pages.bitmap(page))
   } else {
-    prove before.words[slot] / 512 != page
     untouched_page_is_the_same(was, at, value.le_bytes(), group, page)
-    same_page_is_shown(pages, pages, was, now, group, page)
   }
 }
 
@@ -541,10 +459,6 @@ proof fn put_line_will_show(
     one_slot_patches(
       before, after, line, before.words.size, before.words.size, slot, page, position,
     )
-  } else {
-    unfold has_word_in(before.words, page, position)
-    prove before.words[slot] / 8 != page * 64 + position
-    prove patched(was.line(number), at - number * 64, value.le_bytes()) == was.line(number)
   }
 }
 
@@ -580,21 +494,12 @@ spec fn Copies.is_altered(self, before: Group, slot: Int) -> Bool {
 proof fn nothing_is_stored(copies: Copies, pages: Group) {
   claim copies.has_stored(pages, pages, 0)
 
-  unfold copies.has_stored(pages, pages, 0)
   prove every page in 0..64 {
     every position in 0..64 {
       if pages.stored(page, position) is some(line) {
         copies.filled(line, 0, page, position) == line
       }
     }
-  } by {
-    line_without_copies_is_unfilled(
-      copies,
-      pages.stored(page, position) else blank_line,
-      0,
-      page,
-      position,
-    )
   }
 }
 
@@ -624,7 +529,6 @@ proof fn one_more_is_stored(
   claim replaced == copies.values[slot] or copies.is_altered(first, slot)
 
   unfold copies.has_stored(first, before, slot)
-  unfold copies.has_stored(first, after, slot + 1)
   packed.adding_again_changes_nothing(before.bitmap(its_page), its_position)
   prove every page in 0..64 {
     every position in 0..64 {
@@ -636,9 +540,7 @@ proof fn one_more_is_stored(
     was = first.stored(page, position) else blank_line
     one_slot_patches(copies, copies, was, slot, slot + 1, slot, page, position)
     offset = word * 8 - (page * 64 + position) * 64
-    if page == its_page and position == its_position {
-      prove offset == word % 8 * 8
-    } else {
+    if page == its_page and position == its_position {} else {
       prove patched(
         copies.filled(was, slot, page, position),
         offset,
@@ -647,10 +549,8 @@ proof fn one_more_is_stored(
     }
   }
 
-  unfold copies.is_altered(first, slot)
   earlier = first.stored(its_page, its_position) else blank_line
   filled_line_has_value(copies, earlier, slot, slot)
-  prove has_number(earlier, word % 8 * 8, replaced)
   same_bytes_are_one_number(replaced, copies.values[slot])
 }
 
@@ -688,7 +588,6 @@ proof fn stored_page_has_lines(
   }
 
   unfold copies.will_show(before, model, group, page)
-  unfold copies.has_stored(before, after, copies.words.size)
   prove every position in 0..64 {
     has_word_in(copies.words, page, position)
       or after.stored(page, position) == before.stored(page, position)
@@ -700,14 +599,6 @@ proof fn stored_page_has_lines(
       page,
       position,
     )
-  }
-
-  if not is_set(copies.pages, page) {
-    prove every position in 0..64 { not has_word_in(copies.words, page, position) } by {
-      unfold has_word_in(copies.words, page, position)
-    }
-
-    same_page_is_shown(before, after, model, model, group, page)
   }
 }
 
@@ -726,11 +617,9 @@ proof fn altered_line_has_changed(
   require copies.will_show_line(before.stored(page, position), model, group, page, position)
   claim model.has_changed(number_of(group, page, position))
 
-  unfold has_word_in(copies.words, page, position)
   slot =
     copies.words.find_where(word => word / 512 % 64 == page and word / 8 % 64 == position) else 0
   prove copies.is_altered(before, slot)
-  unfold copies.is_altered(before, slot)
   filled_line_has_value(
     copies,
     before.stored(page, position) else blank_line,
@@ -754,7 +643,6 @@ proof fn altered_page_is_shown(
 
   stored_page_has_lines(copies, before, after, model, group, page)
   if is_set(copies.pages, page) {
-    unfold copies.will_show(before, model, group, page)
     prove every position in 0..64 {
       if has_word_in(copies.words, page, position) {
         model.has_changed(number_of(group, page, position))
@@ -762,8 +650,6 @@ proof fn altered_page_is_shown(
     } by {
       altered_line_has_changed(copies, before, model, group, page, position)
     }
-
-    unfold shows_page(after, model, group, page)
   }
 }
 
@@ -823,14 +709,10 @@ proof fn lines_are_dropped(
 
   removing_counts_no_more(before.bitmap(page), dropped)
   if not is_set(copies.pages, page) {
-    prove every position in 0..64 { not has_word_in(copies.words, page, position) } by {
-      unfold has_word_in(copies.words, page, position)
-    }
+    prove every position in 0..64 { not has_word_in(copies.words, page, position) }
 
     packed.no_positions_make_zero(dropped)
   }
-
-  unfold copies.has_narrowed(writer, before, after, group, page)
 }
 
 proof fn narrowed_page_is_shown(
@@ -852,8 +734,5 @@ proof fn narrowed_page_is_shown(
   unfold copies.has_narrowed(writer, stored, after, group, page)
   if is_set(copies.pages, page) {
     original_is_start(writer.base, writer.version, model.start, group)
-    unfold shows_page(after, model, group, page)
-  } else {
-    same_page_is_shown(stored, after, model, model, group, page)
   }
 }

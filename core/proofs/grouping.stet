@@ -30,8 +30,6 @@ proof fn places_differ(offsets: [Int], earlier: Int, i: Int, bounds: [Size], fir
   claim place_for(offsets, earlier, bounds, first) != place_for(offsets, i, bounds, first)
 
   counts_rise(offsets, earlier, i)
-  counts_rise(offsets, earlier, offsets.size)
-  counts_rise(offsets, i, offsets.size)
 }
 
 proof fn counts_rise(offsets: [Int], i: Int, end: Int) {
@@ -40,6 +38,5 @@ proof fn counts_rise(offsets: [Int], i: Int, end: Int) {
   claim count_in(offsets, i, offsets[i] / group_size)
     < count_in(offsets, end, offsets[i] / group_size)
 
-  counting_one_more(offsets, end - 1)
   if end - 1 > i { counts_rise(offsets, i, end - 1) }
 }

@@ -16,8 +16,6 @@ proof fn lowest_comes_first(first: Int, bitmap: u64) {
 
   claim page_numbers(first, bitmap & (bitmap -% 1)) == all[min(1, all.size)..]
   claim all.is_empty() or all[0] == first + bitmap.trailing_zeros()
-
-  unfold page_numbers(first, bitmap)
 }
 
 // Those of a group's pages before `end`.
@@ -43,9 +41,6 @@ proof fn one_more_group(groups: [(Size, Bitmaps)], index: Int) {
   require 0 <= index < groups.size
   claim numbers_in(groups[..index + 1])
     == numbers_in(groups[..index]) + group_numbers(groups[index].0, groups[index].1)
-
-  unfold numbers_in(groups[..index + 1])
-  prove identical(groups[..index + 1][..index], groups[..index])
 }
 
 proof fn empty_pages_add_nothing(group: Size, lines: Bitmaps, start: Int, end: Int) {
@@ -78,19 +73,11 @@ proof fn page_is_listed(first: Int, low: Int, bitmap: u64, test: fn(Int) -> Bool
   decreases 64 - low
   claim is_listing(page_numbers(first, bitmap), first + low, first + 64, test)
 
-  unfold page_numbers(first, bitmap)
-  if bitmap == 0 {
-    prove every number in first + low..first + 64 {
-      not is_set(bitmap, number - first) and not test(number)
-    }
-  } else {
+  if bitmap == 0 {} else {
     lowest = bitmap.trailing_zeros()
     rest = bitmap & (bitmap - 1)
     lowest_is_taken(bitmap)
     page_is_listed(first, lowest + 1, rest, test)
-    prove every number in first + low..first + lowest {
-      not is_set(bitmap, number - first) and not test(number)
-    }
 
     listings_join(
       [first + lowest],
@@ -143,13 +130,5 @@ proof fn pages_are_listed(group: Size, lines: Bitmaps, end: Int, test: fn(Int) -
     first = number_of(group, end - 1, 0)
     pages_are_listed(group, lines, end - 1, test)
     page_is_listed(first, 0, lines[end - 1], test)
-    listings_join(
-      pages_numbers(group, lines, end - 1),
-      page_numbers(first, lines[end - 1]),
-      group * 4096,
-      first,
-      first + 64,
-      test,
-    )
   }
 }

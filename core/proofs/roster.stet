@@ -24,13 +24,6 @@ spec fn is_for<T: Owned>(slot: Slot<T>, ticket: Ticket) -> Bool {
   if slot is :taken(serial, _) { serial == ticket.serial } else { true }
 }
 
-pub proof fn others_are_kept<T: Owned>(before: Roster<T>, after: Roster<T>, ticket: Ticket) {
-  require after.agrees_except(before, ticket)
-  claim every other: Ticket {
-    other == ticket or identical(after.get(other), before.get(other))
-  }
-}
-
 pub proof fn count_follows<T: Owned>(
   before: Roster<T>,
   after: Roster<T>,
@@ -63,9 +56,4 @@ proof fn first_slots_follow<T: Owned>(
     == was - Int(ticket.slot < end and before.get(ticket) is some(value) and test(value))
 
   if end > 0 { first_slots_follow(before, after, ticket, test, end - 1) }
-}
-
-pub proof fn value_is_counted<T: Owned>(roster: Roster<T>, ticket: Ticket, test: fn(T) -> Bool) {
-  require roster.get(ticket) is some(value) and test(value)
-  claim roster.count(test) > 0
 }

@@ -75,7 +75,6 @@ proof fn overlay_written(
 
   overlay_is_page(writer, before, group, page, was)
   overlay_is_page(writer, after, group, page, now)
-  unfold writer.has_written_page(before, after, group, page, at, bytes)
 }
 
 // A write to a page holds between any two layers that have the same lines there.
@@ -98,7 +97,6 @@ proof fn written_page_carries_over(
   same_page_is_as_tidy(writer, before, other_before, group, page)
   same_page_is_as_tidy(writer, after, other_after, group, page)
   unfold writer.has_written_page(before, after, group, page, at, bytes)
-  unfold writer.has_written_page(other_before, other_after, group, page, at, bytes)
 }
 
 pub proof fn same_page_is_as_tidy(writer: Writer, a: Layer, b: Layer, group: Size, page: Position) {
@@ -172,15 +170,7 @@ proof fn page_written(
   claim writer.has_written_up_to(first, after, at, bytes, end)
 
   prove not is_touched(index, changed, at, start)
-  prove before.agrees_on(first, index, changed)
-  only_the_overlap_matters(writer, before, after, index, changed, at, bytes, start, end)
   written_page_carries_over(writer, before, after, first, after, index, changed, at, bytes)
-  prove every group: Size {
-    every page in 0..64 {
-      is_touched(group, page, at, end)
-        == (is_touched(group, page, at, start) or (group == index and page == changed))
-    }
-  }
 
   prove every group: Size {
     every page in 0..64 {
@@ -191,36 +181,6 @@ proof fn page_written(
   } by {
     written_page_carries_over(writer, first, before, first, after, group, page, at, bytes)
   }
-}
-
-proof fn only_the_overlap_matters(
-  writer: Writer,
-  before: Layer,
-  after: Layer,
-  group: Size,
-  page: Position,
-  at: Int,
-  bytes: [u8],
-  start: Int,
-  end: Int,
-) {
-  spec page_start = number_of(group, page, 0) * 64
-
-  require 0 <= start < end <= bytes.size,
-    at + start == max(at, page_start),
-    at + end == min(at + bytes.size, page_start + page_size)
-  require writer.has_written_page(before, after, group, page, at + start, bytes[start..end])
-
-  claim writer.has_written_page(before, after, group, page, at, bytes)
-
-  prove every position in 0..64 {
-    spec line = writer.view(before).seen(group, page, position)
-    spec offset = at - number_of(group, page, position) * 64
-    patched(line, offset + start, bytes[start..end]) == patched(line, offset, bytes)
-  }
-
-  unfold writer.has_written_page(before, after, group, page, at + start, bytes[start..end])
-  unfold writer.has_written_page(before, after, group, page, at, bytes)
 }
 
 // What a write within one line does, if its page is full before and after, or neither.
@@ -262,12 +222,6 @@ proof fn line_written(
 
   claim writer.has_written(before, after, at, bytes)
 
-  prove every group: Size {
-    every page in 0..64 {
-      is_touched(group, page, at, bytes.size) == (group == index and page == changed)
-    }
-  }
-
   prove every position in 0..64 {
     spec line = writer.view(before).seen(index, changed, position)
     position == its_position
@@ -287,22 +241,4 @@ proof fn line_written(
     or after.bitmap(index, changed) == before.bitmap(index, changed)
   prove writer.view(after).is_full(index, changed) == writer.view(before).is_full(index, changed)
   prove if writer.is_tidy(before, index, changed) { writer.is_tidy(after, index, changed) }
-  prove writer.has_written_page(before, after, index, changed, at, bytes) by {
-    unfold writer.has_written_page(before, after, index, changed, at, bytes)
-  }
-}
-
-proof fn same_bytes_change_nothing(original: [u8], offset: Size, bytes: [u8]) {
-  require offset + bytes.size <= original.size <= 64, original[offset..offset + bytes.size] == bytes
-  claim patched(line_in(original, 0), offset, bytes) == line_in(original, 0)
-}
-
-proof fn other_bytes_change_it(original: [u8], line: Line, offset: Size, bytes: [u8]) {
-  require offset + bytes.size <= original.size <= 64, original[offset..offset + bytes.size] != bytes
-  claim patched(line, offset, bytes) != line_in(original, 0)
-
-  if patched(line, offset, bytes) == line_in(original, 0) {
-    prove every i in 0..bytes.size { patched(line, offset, bytes)[offset + i] == bytes[i] }
-    prove every i in 0..bytes.size { original[offset + i] == bytes[i] }
-  }
 }
