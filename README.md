@@ -91,19 +91,49 @@ A scenario on an old base looks for replaced lines through the later bases that 
 so reads and comparisons slow down as those pile up.
 
 ## What's proved and what's tested
-Proved, for every input:
-- Counting bits finds the line that was put in a loose page's overlay. Putting or removing one line
-  leaves the others as they were, and the same goes for a loose page in its group.
-- The general write, which makes every change to a scenario's loose pages that aren't full, never
-  leaves an overlay past the chosen density. Given a full page, it leaves it full.
-- The density rule for loose pages, given a bitmap of changed lines, asks for a full page exactly
-  when they pass the density. That a write gives it the right bitmap is only tested.
-- The quick test of whether two lines differ agrees with comparing their bytes.
+The proofs hold each scenario to a `Replica` (core/replica.stet), which is two whole copies of the
+table and a list of full pages. Read that and the claims in line_overlays.stet to see just what they
+say. They cover every page, whether it's loose or on a sheet, and whichever call put it there.
 
-The rest is only tested. That's everything about sheets, which hold most lines in a large run,
-including finding a line on one and that a page leaves it before passing the density. It's also that
-scenarios never see each other's changes, that a batch does what its writes would, which lines a
-comparison lists, what an apply does, and the memory account. tests/model.tests takes random steps
-beside a plain version that copies the whole table, it and tests/memory.tests check the account
-against the heap, and test/cores.sh checks the answers on real threads. Any index or sum that the
-compiler can't prove safe is checked at run time.
+Proved, for every table and every order of calls:
+- **A scenario sees only its own changes, over the base that it started from.** Each read gives
+  those bytes. A write replaces just its own, a reset goes back to that base, and no call alters
+  another scenario, not even an apply or a discard.
+- **A page becomes full exactly when a write takes it past the density,** and stays full until a
+  reset. Any other page holds just the lines that differ from the original, counting bits finds each
+  of them, and `page_state` says how many there are.
+- **A comparison lists precisely the lines whose bytes differ,** in order. So do `changed_lines` and
+  `compare_with_base`. That includes the lines that it doesn't read, since a replaced line that
+  isn't marked as recurring is proved to differ in every copy that's kept.
+- **A batch does what a write at each offset in turn would,** and its pages become full at the same
+  moments. In `update_u64s`, each call of your function is given its number as the earlier ones left
+  it, and what it returns is written.
+- **An apply puts the scenario's changed lines in the base, and touches no other.** It's refused
+  just when there's a conflict and it wasn't told to overwrite, and then names just the lines in
+  conflict. No other call alters the base.
+- **These calls are refused only for such a conflict, an unknown scenario or bytes outside the
+  table,** and a refused call changes nothing.
+- **An old base is kept only while a scenario that started from it remains.**
+
+proved.stet proves five harms impossible through the public calls alone, such as that an apply
+undoes another's change without being told to.
+
+Where the proofs stop:
+- They cover calls that return. That no call panics or runs forever is only tested. Some indexes and
+  sums are checked at run time, and so are a few facts, such as that a batch's lines are still on
+  their sheet when it stores them.
+- They take it that work on several cores gives a plain loop's result. test/cores.sh checks the
+  answers on real threads.
+- Of `update_f64s`, they show that it writes some number at each offset in turn, if your function
+  has no effects. That it converts to and from floats rightly is only tested.
+
+Only tested:
+- **The memory account,** and that an old base keeps no line that it needn't. tests/model.tests
+  takes random steps beside a plain version, and checks each scenario's and old base's bytes against
+  the exact prices above, given which pages are loose. It and tests/memory.tests check the total
+  against what a copy takes from the heap, and that none of the table's lists holds more than a
+  copy's would.
+- That a discarded scenario is never mistaken for a later one.
+- Which failure a bad range or scenario gets, what `OutOfRange` holds, and the order of a conflict's
+  lines.
+- When a page goes on a sheet, which affects only speed and `index_bytes`.
