@@ -40,6 +40,15 @@ pub fn write_changes_just_its_bytes(
   table.read(scenario, 0, table.size()) == expected
 }
 
+// A float that's written back as it was read keeps its bytes, whatever they are.
+pub fn untouched_float_is_kept(edit table: Table, scenario: Scenario, at: Int) -> Bool {
+  claim if succeeds { result }
+
+  before = table.read(scenario, at, 8)
+  table.write_f64(scenario, at, table.read_f64(scenario, at))
+  table.read(scenario, at, 8) == before
+}
+
 // A reset goes back to the base that the scenario started from, and not to a newer one.
 pub fn reset_restores_the_start(edit table: Table, other: Scenario, at: Int, bytes: [u8]) -> Bool {
   claim if succeeds { result }
