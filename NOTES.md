@@ -28,4 +28,5 @@
   the same price when it's full, as any other.
 - A scenario's own earlier apply counts as a change to the base. If it alters an applied line again,
   a second apply conflicts, and if it restores the line, a second apply leaves the base's as it is.
-- `write_f64` and `update_f64s` store every NaN as the same bits.
+- `write_f64` and `update_f64s` leave a NaN's bytes alone if the new value is a NaN too. Over any
+  other number they store the one standard NaN, so a marker is copied or restored by the u64 calls.

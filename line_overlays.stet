@@ -299,15 +299,18 @@ pub inline fn Table.read_f64(self, scenario: Scenario, at: Int) -> F64
   F64.from_bits(@read_u64(scenario, at))
 }
 
+// A NaN that's written over another leaves that one's bytes. They may mark a missing number, and an
+// F64 can't carry them from a read to a write.
 pub fn Table.write_f64(edit self, scenario: Scenario, at: Int, value: F64)
     fails UnknownScenario | OutOfRange {
   claim succeeds == (old self).covers(scenario, at, 8)
-  claim if succeeds {
+  claim if succeeds and not (value.is_nan() and (old self).read_f64(scenario, at).is_nan()) {
     @has_written(old self, scenario, at, value.bits().le_bytes())
   } else {
     identical(self, old self)
   }
 
+  if value.is_nan() and @read_f64(scenario, at).is_nan() { return }
   @write_u64(scenario, at, value.bits())
 }
 
@@ -329,6 +332,7 @@ pub fn Table.update_u64s(edit self, scenario: Scenario, offsets: [Int], change: 
   proof users_follow(old @scenarios, @scenarios, scenario)
 }
 
+// The same for floats. As with `write_f64`, a NaN that stays a NaN keeps its bytes.
 pub fn Table.update_f64s(edit self, scenario: Scenario, offsets: [Int], change: fn(Int, F64) -> F64)
     fails UnknownScenario | OutOfRange {
   claim succeeds
@@ -336,7 +340,11 @@ pub fn Table.update_f64s(edit self, scenario: Scenario, offsets: [Int], change: 
       and every at in offsets { (old self).covers(scenario, at, 8) })
   claim if succeeds { @has_updated(old self, scenario, offsets) } else { identical(self, old self) }
 
-  @update_u64s(scenario, offsets, (i, bits) => change(i, F64.from_bits(bits)).bits())
+  @update_u64s(scenario, offsets, (i, bits) => {
+    before = F64.from_bits(bits)
+    after = change(i, before)
+    if after.is_nan() and before.is_nan() { bits } else { after.bits() }
+  })
 }
 
 // The numbers of the lines whose bytes differ between two scenarios, in order. Line n begins at
