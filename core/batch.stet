@@ -108,6 +108,7 @@ inline fn changed_value(
 ) -> u64 {
   proved require i == progress.values.size and i < progress.offsets.size
   proved require has_number(progress.now().bytes, progress.offsets[i], value)
+  claim result == change(i, value)  // This covers only a function with no effects.
   claim progress.has_come_from(old progress, i + 1)
   claim identical(
     progress.now(),
