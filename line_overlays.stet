@@ -68,6 +68,16 @@ pub type Table {
   // A version of the base is kept for just the scenarios that started from it.
   claim every version: Version { @base.users_of(version) == started_from(@scenarios, version) }
 
+  // No call forgets that a scenario was started, so `start` never returns the same one twice.
+  claim every pub method {
+    every earlier: Scenario {
+      if (old self).has_started(earlier) { @has_started(earlier) }
+    }
+  }
+
+// Whether a scenario has been started, even if it has since been discarded.
+pub spec fn Table.has_started(self, scenario: Scenario) -> Bool { @scenarios.has_issued(scenario) }
+
 // What a scenario has to behave like, or none if the table doesn't have it.
 pub spec fn Table.replica(self, scenario: Scenario) -> Replica? { @replicas.get(scenario) }
 
@@ -156,6 +166,7 @@ pub fn Table.base_bytes(self) -> [u8] { @base.bytes }
 pub fn Table.start(edit self) -> Scenario {
   claim (old self).replica(result) is none and @has_changed_only(old self, result)
   claim identical(@replica(result), some(Replica.of(@base_bytes(), @max_overlay_lines)))
+  claim @has_started(result) and not (old self).has_started(result)
 
   version = @base.hold()
   state = State { version, changes: Layer.new(@base.bytes.size) }

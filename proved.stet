@@ -25,6 +25,15 @@ pub fn others_are_never_seen(
   table.read(ours, 0, table.size()) == before
 }
 
+// A discarded scenario never leads to the one that takes its place.
+pub fn discarded_is_never_mistaken(edit table: Table) -> Bool {
+  claim if succeeds { result }
+
+  discarded = table.start()
+  table.discard(discarded)
+  table.start() != discarded
+}
+
 // A write is never lost, and never spills onto the bytes beside it.
 pub fn write_changes_just_its_bytes(
   edit table: Table,

@@ -5,6 +5,7 @@ test "each rule is put to work by a real table" {
   table.write(other, 70, "o")
   offsets = List.filled_by(20, page => page * 4096)
   expect others_are_never_seen(edit table, ours, theirs, 4090, "crosses a page", offsets)
+  expect discarded_is_never_mistaken(edit table)
   expect write_changes_just_its_bytes(edit table, ours, 20 * 4096 - 1, "last")
   expect untouched_float_is_kept(edit table, ours, 60)
   expect no_difference_is_missed(table, ours, other, 70)

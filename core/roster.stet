@@ -10,6 +10,7 @@ Ticket is Equal
 type Slot<T: Owned> = vacant(Size?) | taken(Int, T)
 
 pub type Roster<T: Owned> { slots: List<Slot<T>>, first_vacant: Size?, last_serial: Int }
+  claim every pub method except [get] { @last_serial >= old @last_serial }
 
 pub fn Roster.new() -> Roster<T> {
   claim result.capacity() == 0
@@ -23,6 +24,7 @@ pub fn Roster.capacity(self) -> Size { @slots.size }
 pub fn Roster.add(edit self, take value: T) -> Ticket {
   claim (old self).get(result) is none and identical(@get(result), some(value))
   claim @agrees_except(old self, result)
+  claim @has_issued(result) and not (old self).has_issued(result)
 
   slot = @first_vacant else { @grow() }
   :vacant(next) = @slots[slot] else panic("only vacant slots are linked")

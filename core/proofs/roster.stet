@@ -6,6 +6,9 @@ pub spec fn Roster.count(self, test: fn(T) -> Bool) -> Int {
   @slots.count(slot => slot is :taken(_, value) and test(value))
 }
 
+// Whether a ticket has been given out, even if its value has since been removed.
+pub spec fn Roster.has_issued(self, ticket: Ticket) -> Bool { ticket.serial <= @last_serial }
+
 // Whether two rosters have the same values under the same tickets, except perhaps for one.
 pub spec fn Roster.agrees_except(self, before: Roster<T>, ticket: Ticket) -> Bool {
   ticket.slot < @slots.size and before.slots.size <= @slots.size and every i, slot in @slots {
