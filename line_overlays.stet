@@ -17,7 +17,7 @@ import ./core/showing {
   is_start_of, reads_as, same_lines_have_same_count, shown_byte_reads_right, shown_page_reads_right,
   shows, shows_page, written_groups_are_shown,
 }
-import ./core/units { group_size, has_number, line_in, number_of }
+import ./core/units { group_size, has_number, is_ascending, line_in, number_of }
 import ./core/usage
 import ./core/view { View, overlay_counts_changes }
 import ./core/writer { Writer }
@@ -437,6 +437,7 @@ pub fn Table.apply(edit self, scenario: Scenario, on_conflict: OnConflict = :ref
 
   claim if fails Conflict(refusal) {
     (old self).replica(scenario) is some(it)
+      and is_ascending(refusal.lines)
       and every number: Int { refusal.lines.has(number) == it.conflicts_with(base, number) }
   }
 
@@ -467,12 +468,14 @@ pub fn Table.apply(edit self, scenario: Scenario, on_conflict: OnConflict = :ref
 fn conflicts(seen: View, changed: [Int], model: ProofOnly<Replica>) -> List<Int> {
   proved require is_start_of(seen.base, seen.version, model) and shows(seen.changes, model)
   proved require are_differing_lines(changed, model.bytes, model.start)
+  claim is_ascending(result)
   claim every number: Int {
     result.has(number) == model.conflicts_with(seen.base.bytes, number)
   }
 
   var lines = List<Int>()
   for i, number in changed {
+    invariant is_ascending(lines)
     invariant every it: Int {
       lines.has(it) == (changed[..i].has(it) and model.conflicts_with(seen.base.bytes, it))
     }

@@ -1,0 +1,55 @@
+// The claims say when a call is refused, and these say with which failure.
+import line_overlays { OutOfRange, Scenario, Table, UnknownScenario }
+
+// The calls that take an offset. Each is given eight bytes.
+type Access =
+  | read
+  | read_into
+  | read_u64
+  | read_f64
+  | write
+  | write_u64
+  | write_f64
+  | write_nan
+  | update_u64s
+  | update_f64s
+
+fn Access.call(self, edit table: Table, scenario: Scenario, at: Int) {
+  var bytes = [u8(1); 8]
+  match self {
+    :read => _ = table.read(scenario, at, 8)
+    :read_into => table.read_into(scenario, at, edit bytes)
+    :read_u64 => _ = table.read_u64(scenario, at)
+    :read_f64 => _ = table.read_f64(scenario, at)
+    :write => table.write(scenario, at, bytes)
+    :write_u64 => table.write_u64(scenario, at, 1)
+    :write_f64 => table.write_f64(scenario, at, 1.0)
+    :write_nan => table.write_f64(scenario, at, 0.0 / 0.0)
+    :update_u64s => table.update_u64s(scenario, [0, at], (_, _) => 1)
+    :update_f64s => table.update_f64s(scenario, [0, at], (_, _) => 1.0)
+  }
+}
+
+test "each call says which bytes were outside the table" {
+  var table = Table.new(List.filled(100, u8(0)))
+  scenario = table.start()
+  (access, at) = (each(Access.all), each(Int.min_value(), -1, 93, 100, Int.max_value()))
+  expect access.call(edit table, scenario, 92) succeeds
+  expect access.call(edit table, scenario, at) fails OutOfRange(refusal)
+    and refusal == OutOfRange { at, size: 8, table_size: 100 }
+}
+
+test "each call says that a discarded scenario is unknown" {
+  var table = Table.new(List.filled(100, u8(0)))
+  gone = table.start()
+  table.discard(gone)
+  next = table.start()
+  expect each(Access.all).call(edit table, gone, 0) fails UnknownScenario {}
+  expect table.compare(gone, next) fails UnknownScenario {}
+  expect table.compare(next, gone) fails UnknownScenario {}
+  expect table.compare_with_base(gone) fails UnknownScenario {}
+  expect table.changed_lines(gone) fails UnknownScenario {}
+  expect table.apply(gone) fails UnknownScenario {}
+  expect table.page_state(gone, 0) fails UnknownScenario {}
+  expect table.usage(gone) fails UnknownScenario {}
+}
