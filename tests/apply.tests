@@ -60,3 +60,28 @@ test "a batch on a middle base reads a line that only an earlier base had replac
   table.update_u64s(middle, offsets, (_, value) => value + 1)
   for i, at in offsets { expect table.read_u64(middle, at) == u64(i + 1) }
 }
+
+// NOTES.md asks the owner about these last two.
+test "a line that another apply has put back is no conflict" {
+  var table = small_table()
+  first = table.start()
+  table.write(first, 0, "1")
+  table.apply(first)
+  correction = table.start()
+  table.write(correction, 0, ".")
+  table.apply(correction)
+  table.apply(first)
+  expect table.base_bytes()[0] == '1'
+}
+
+test "a second apply is still judged against the base that the scenario started from" {
+  var table = small_table()
+  scenario = table.start()
+  table.write(scenario, 0, "1")
+  table.apply(scenario)
+  table.write(scenario, 0, "2")
+  expect table.apply(scenario) fails Conflict { lines: [0] }
+  table.write(scenario, 0, ".")
+  table.apply(scenario)
+  expect table.base_bytes()[0] == '1'
+}
