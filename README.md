@@ -44,9 +44,9 @@ demo/main.stet is a longer example: `stet build demo/main.stet -o tmp/demo && tm
 | `usage(s)`, `page_state(s, at)`, `memory()` | Account for a scenario, for the page at an offset, or for everything. |
 
 A call fails with `OutOfRange` for bytes outside the table, and with `UnknownScenario` after a
-discard. `apply` fails with `Conflict`, which lists the lines, if the base has changed a line since
-the scenario started and the scenario has changed it differently. With `on_conflict: :overwrite`,
-the scenario's whole line wins. A call that fails changes nothing.
+discard. `apply` fails with `Conflict`, which lists the lines, if a line of the base is now
+different from when the scenario started, and the scenario has changed it to something else. With
+`on_conflict: :overwrite`, the scenario's whole line wins. A call that fails changes nothing.
 
 ## Memory
 A group is 64 pages, or 256 KiB. If a batch, an apply or writes in order change many of its pages,
@@ -88,7 +88,8 @@ Large batches, comparisons and applies use all the cores, and `STET_CORES` limit
 function is still called in order, on the caller's thread.
 
 A scenario on an old base looks for replaced lines through the later bases that are still in use,
-so reads and comparisons slow down as those pile up.
+so its reads, writes, comparisons and checks for conflicts slow down as those pile up. Behind 3,000
+of them, reading or writing a number can take 20 us, and an apply on a 64 MiB table nearly a second.
 
 ## What's proved and what's tested
 The proofs hold each scenario to a `Replica` (core/replica.stet), which is two whole copies of the
@@ -106,17 +107,18 @@ Proved, for every table and every order of calls:
   `compare_with_base`. That includes the lines that it doesn't read, since a replaced line that
   isn't marked as recurring is proved to differ in every copy that's kept.
 - **A batch does what a write at each offset in turn would,** and its pages become full at the same
-  moments. In `update_u64s`, each call of your function is given its number as the earlier ones left
-  it, and what it returns is written.
+  moments. Each call of its function is given its number as the earlier ones left it, and what it
+  returns is written.
 - **An apply puts the scenario's changed lines in the base, and touches no other.** It's refused
   just when there's a conflict and it wasn't told to overwrite, and then names just the lines in
-  conflict. No other call alters the base.
+  conflict, in order. No other call alters the base.
 - **These calls are refused only for such a conflict, an unknown scenario or bytes outside the
   table,** and a refused call changes nothing.
+- **A discarded scenario is never mistaken for a later one** of the same table.
 - **An old base is kept only while a scenario that started from it remains.**
 
-proved.stet proves five harms impossible through the public calls alone, such as that an apply
-undoes another's change without being told to.
+proved.stet proves seven harms impossible through the public calls alone, such as that a write spills
+onto the bytes beside it.
 
 Where the proofs stop:
 - They cover calls that return. That no call panics or runs forever is only tested. Some indexes and
@@ -124,16 +126,17 @@ Where the proofs stop:
   their sheet when it stores them.
 - They take it that work on several cores gives a plain loop's result. test/cores.sh checks the
   answers on real threads.
-- Of `update_f64s`, they show that it writes some number at each offset in turn, if your function
-  has no effects. That it converts to and from floats rightly is only tested.
+- Batches are proved with the functions that this package passes, which have no effects. What the
+  function is given and what's written is proved where it's called, in core/batch.stet. Handing your
+  function down to there, and `update_f64s`'s conversion to and from floats, are only tested.
+- A conflict goes by the bytes. So if another scenario has put a line back as it was, an apply can
+  undo that with no warning (NOTES.md).
 
 Only tested:
-- **The memory account,** and that an old base keeps no line that it needn't. tests/model.tests
-  takes random steps beside a plain version, and checks each scenario's and old base's bytes against
-  the exact prices above, given which pages are loose. It and tests/memory.tests check the total
-  against what a copy takes from the heap, and that none of the table's lists holds more than a
-  copy's would.
-- That a discarded scenario is never mistaken for a later one.
-- Which failure a bad range or scenario gets, what `OutOfRange` holds, and the order of a conflict's
-  lines.
+- **The memory account,** and that an old base keeps just the lines that were replaced before the
+  next one in use. tests/model.tests takes random steps beside a plain version, and checks each
+  scenario's and old base's bytes against the exact prices above, given which pages are loose. It
+  and tests/memory.tests check the total against what a copy takes from the heap, and that none of
+  the table's lists holds more than a copy's would.
+- Which failure a bad range or scenario gets, and what `OutOfRange` holds.
 - When a page goes on a sheet, which affects only speed and `index_bytes`.
