@@ -194,7 +194,6 @@ pub fn Table.reset(edit self, scenario: Scenario) fails UnknownScenario {
   state.changes = Layer.new(@base.bytes.size)
   proof empty_layer_is_shown(@base, state, start, @max_overlay_lines)
   @replicas = proof_only(@replicas.with_entry(scenario, Replica.of(start, @max_overlay_lines)))
-  proof users_follow(old @scenarios, @scenarios, scenario)
 }
 
 // Ends a scenario and frees its memory.
@@ -274,7 +273,6 @@ pub inline fn Table.write(edit self, scenario: Scenario, at: Int, bytes: [u8])
     bytes,
   )
   @replicas = proof_only(@replicas.with_entry(scenario, was.write(at, bytes)))
-  proof users_follow(old @scenarios, @scenarios, scenario)
 }
 
 // Numbers are 8 bytes in little-endian order, and may begin at any offset.

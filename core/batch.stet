@@ -287,6 +287,7 @@ inline fn alter_shuffled(
   claim will_show(jobs, first, changes, progress.now())
 
   for i, at in offsets {
+    // Each number is written to the replica at once, and to the layer when its job is stored.
     invariant will_show(jobs, first, changes, progress.now())
     invariant every index, job in jobs {
       job.done == count_in(offsets, i, first + index)

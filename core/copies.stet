@@ -191,14 +191,6 @@ inline fn widen(
 
   if widened != 0 and not is_newest {
     added = bitmaps_by(page => if is_set(widened, page) { touched[page] & ~held[page] } else { 0 })
-    prove every page in 0..64 {
-      every position in 0..64 {
-        is_set(added[page], position)
-          == (is_set(widened, page)
-            and is_set(touched[page], position)
-            and (old pages).stored(page, position) is none)
-      }
-    }
 
     base.copy_to_sheet(writer.version, group, added, edit pages)
   }

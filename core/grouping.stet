@@ -125,6 +125,7 @@ fn counted_bounds(offsets: [Int], first: Size, last: Size) -> List<Size> {
       bounds[later] == count_in(offsets, offsets.size, first + later - 1)
     }
 
+    // The bounds that are summed so far leave room for each group's offsets.
     invariant leave_room(bounds[..job], offsets, first)
 
     bounds[job] += bounds[job - 1]

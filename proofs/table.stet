@@ -102,16 +102,7 @@ proof fn all_are_shown(
   prove every scenario: Scenario {
     is_pair(base, scenarios.get(scenario), before.max_overlay_lines, replicas.get(scenario))
   } by {
-    if scenario == changed {
-      unfold is_pair(
-        base,
-        scenarios.get(scenario),
-        before.max_overlay_lines,
-        replicas.get(scenario),
-      )
-    } else {
-      scenario_is_counted(scenarios, scenario)
-    }
+    if scenario != changed { scenario_is_counted(scenarios, scenario) }
   }
 }
 

@@ -176,10 +176,6 @@ proof fn versions_differ(
   prove is_line_traced(base.past, base.traces, base.bytes, group, page, position)
   holder_has_the_line(base.past, base.bytes, low, group, page, position)
   holder_has_the_line(base.past, base.bytes, high, group, page, position)
-  older = holder(base.past, low, group, page, position)
-  if older < high {} else {
-    prove every i in 0..high - low { copy_in(base.past, low + i, group, page, position) is none }
-  }
 }
 
 // Whether a search for some of the `wanted` lines can go on from `next`.

@@ -182,9 +182,7 @@ proof fn loose_write_will_show(
   }
 
   prove every page in 0..64 { copies.will_show(after.groups[index], now, index, page) } by {
-    if page == at / 4096 % 64 {
-      page_without_copies(copies, before.groups[index], was, index, page)
-    } else {
+    if page != at / 4096 % 64 {
       same_page_will_show(copies, before.groups[index], after.groups[index], was, now, index, page)
     }
   }

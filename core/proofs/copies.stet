@@ -493,14 +493,6 @@ spec fn Copies.is_altered(self, before: Group, slot: Int) -> Bool {
 
 proof fn nothing_is_stored(copies: Copies, pages: Group) {
   claim copies.has_stored(pages, pages, 0)
-
-  prove every page in 0..64 {
-    every position in 0..64 {
-      if pages.stored(page, position) is some(line) {
-        copies.filled(line, 0, page, position) == line
-      }
-    }
-  }
 }
 
 proof fn one_more_is_stored(
@@ -707,6 +699,7 @@ proof fn lines_are_dropped(
 
   claim copies.has_narrowed(writer, before, after, group, page)
 
+  // Dropping lines can't take a page past the density.
   removing_counts_no_more(before.bitmap(page), dropped)
   if not is_set(copies.pages, page) {
     prove every position in 0..64 { not has_word_in(copies.words, page, position) }
