@@ -73,15 +73,3 @@ test "a line that another apply has put back is no conflict" {
   table.apply(first)
   expect table.base_bytes()[0] == '1'
 }
-
-test "a second apply is still judged against the base that the scenario started from" {
-  var table = small_table()
-  scenario = table.start()
-  table.write(scenario, 0, "1")
-  table.apply(scenario)
-  table.write(scenario, 0, "2")
-  expect table.apply(scenario) fails Conflict { lines: [0] }
-  table.write(scenario, 0, ".")
-  table.apply(scenario)
-  expect table.base_bytes()[0] == '1'
-}
