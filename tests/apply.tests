@@ -61,15 +61,15 @@ test "a batch on a middle base reads a line that only an earlier base had replac
   for i, at in offsets { expect table.read_u64(middle, at) == u64(i + 1) }
 }
 
-// NOTES.md asks the owner about these last two.
-test "a line that another apply has put back is no conflict" {
+test "a line that others changed and then put back is no conflict" {
   var table = small_table()
-  first = table.start()
+  (waiting, first) = (table.start(), table.start())
+  table.write(waiting, 0, "w")
   table.write(first, 0, "1")
   table.apply(first)
   correction = table.start()
   table.write(correction, 0, ".")
   table.apply(correction)
-  table.apply(first)
-  expect table.base_bytes()[0] == '1'
+  table.apply(waiting)
+  expect table.base_bytes()[0] == 'w'
 }

@@ -69,3 +69,15 @@ test "a line that was put back and applied is left alone from then on" {
   table.apply(a, each(:refuse, :overwrite))
   expect in_base(table) == 9
 }
+
+test "a repeated apply conflicts with another's correction, unless it's told to overwrite" {
+  var table = zeros()
+  a = table.start()
+  write_and_apply(edit table, a, 5)
+  c = table.start()
+  write_and_apply(edit table, c, 0)
+  expect table.apply(a) fails Conflict { lines: [0] }
+  expect in_base(table) == 0
+  table.apply(a, :overwrite)
+  expect in_base(table) == 5
+}
