@@ -1,7 +1,7 @@
 // Harm that must never come to a modeler, stated through the public calls alone, so that a mistake
 // in Replica couldn't hide it. Each function returns whether its rule held.
 import ./core/units { line_in }
-import ./line_overlays { Scenario, Table }
+import ./line_overlays { Conflict, OnConflict, Scenario, Table }
 
 // Nothing that's done to another scenario shows in this one, not even applying it.
 pub fn others_are_never_seen(
@@ -100,4 +100,61 @@ pub fn applied_change_is_never_undone(
   table.apply(scenario)
   prove line_in(first, at / 64)[at % 64] == start and line_in(second, at / 64)[at % 64] == applied
   applied == start or table.base_bytes()[at] == applied
+}
+
+// Whatever a scenario alters after one apply reaches the base with the next, even a byte that it
+// puts back, and whatever another scenario applies in between.
+pub fn correction_is_never_lost(
+  edit table: Table,
+  ours: Scenario,
+  theirs: Scenario,
+  at: Size,
+  write_at: Int,
+  bytes: [u8],
+  on_conflict: OnConflict,
+) -> Bool {
+  require ours != theirs
+  claim if succeeds { result }
+
+  table.apply(ours, on_conflict)
+  applied = table.read(ours, at, 1)[0]
+  table.write(ours, write_at, bytes)
+  corrected = table.read(ours, at, 1)[0]
+  table.apply(theirs, :overwrite)
+  table.apply(ours, on_conflict)
+  corrected == applied or table.base_bytes()[at] == corrected
+}
+
+// Unless it's told to overwrite, a later apply never replaces a byte of the base that's different
+// from what its scenario last applied.
+pub fn correction_is_never_undone(
+  edit table: Table,
+  ours: Scenario,
+  theirs: Scenario,
+  at: Size,
+  write_at: Int,
+  bytes: [u8],
+) -> Bool {
+  require ours != theirs
+  claim if succeeds { result }
+
+  table.apply(ours, :overwrite)
+  applied = table.read(ours, at, 1)[0]
+  table.write(ours, write_at, bytes)
+  table.apply(theirs, :overwrite)
+  corrected = table.base_bytes()[at]
+  table.apply(ours)
+  corrected == applied or table.base_bytes()[at] == corrected
+}
+
+// A scenario never conflicts with its own apply.
+pub fn own_apply_is_no_conflict(edit table: Table, at: Int, first: [u8], second: [u8]) -> Bool {
+  claim if succeeds { result }
+
+  scenario = table.start()
+  table.write(scenario, at, first)
+  table.apply(scenario)
+  table.write(scenario, at, second)
+  table.apply(scenario) catch Conflict(_) { return false }
+  true
 }

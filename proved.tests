@@ -12,3 +12,13 @@ test "each rule is put to work by a real table" {
   expect applied_change_is_never_undone(edit table, other, 70, 200, "x")
   expect reset_restores_the_start(edit table, ours, 0, "y")
 }
+
+test "so is each rule for applying again" {
+  var table = Table.new(List.filled(200, u8(0)), each(0, 48))
+  (ours, theirs) = (table.start(), table.start())
+  table.write(ours, 0, [1])
+  table.write(theirs, 70, [2])
+  expect correction_is_never_lost(edit table, ours, theirs, 0, 0, [0], each(:refuse, :overwrite))
+  expect correction_is_never_undone(edit table, ours, theirs, 70, 0, [3])
+  expect own_apply_is_no_conflict(edit table, 130, [4], [5])
+}

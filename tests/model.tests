@@ -66,9 +66,10 @@ fn Pair.write(edit self, index: Int) {
   edge = [0, size / 4096 * 4096, size / 8192 * 4096, size, @rng.below(size + 1)][@rng.below(5)]
   at = (edge + @rng.below(260) - 130).clamp(0, size)
   length = min([0, 1, 8, 8, 64, 200, 3000, 4096][@rng.below(8)], size - at)
-  bytes = match @rng.below(4) {
+  bytes = match @rng.below(5) {
     0 => copy @plain.scenarios[index].original[at..at + length]
     1 => copy @plain.base[at..at + length]
+    2 => copy @plain.scenarios[index].last_applied[at..at + length]
     else => List.filled(length, u8(@rng.below(2)))
   }
 

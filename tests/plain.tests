@@ -1,4 +1,4 @@
-// The plain version, in which each scenario has two whole copies of the table. It's written from
+// The plain version, in which each scenario has three whole copies of the table. It's written from
 // SPEC.md and NOTES.md, and calls nothing in the package.
 
 // `applies` has the lines that each apply altered.
@@ -9,7 +9,13 @@ pub data Model {
   applies: List<List<Int>> = [],
 }
 
-pub data Copies { original: List<u8>, bytes: List<u8>, full_pages: Set<Int>, applies_before: Int }
+pub data Copies {
+  original: List<u8>,
+  bytes: List<u8>,
+  last_applied: List<u8>,
+  full_pages: Set<Int>,
+  applies_before: Int,
+}
 
 pub fn differing_lines(a: [u8], b: [u8]) -> List<Int> {
   var lines = List<Int>()
@@ -23,10 +29,15 @@ pub fn differing_lines(a: [u8], b: [u8]) -> List<Int> {
 
 pub fn Copies.changed_lines(self) -> List<Int> { differing_lines(@original, @bytes) }
 
+pub fn Copies.covered_lines(self) -> List<Int> {
+  Set.of(@changed_lines() + differing_lines(@last_applied, @bytes)).keys().sorted()
+}
+
 pub fn Model.start(edit self) {
   @scenarios.push(Copies {
     original: @base,
     bytes: @base,
+    last_applied: @base,
     full_pages: Set(),
     applies_before: @applies.size,
   })
@@ -47,22 +58,24 @@ pub fn Model.write(edit self, index: Int, at: Int, bytes: [u8]) {
 pub fn Model.reset(edit self, index: Int) {
   edit scenario = @scenarios[index]
   scenario.bytes = scenario.original
+  scenario.last_applied = scenario.original
   scenario.full_pages = Set()
 }
 
 pub fn Model.conflicts(self, index: Int) -> List<Int> {
   scenario = @scenarios[index]
-  moved = Set.of(differing_lines(@base, scenario.original))
+  moved = Set.of(differing_lines(@base, scenario.last_applied))
   disputed = Set.of(differing_lines(@base, scenario.bytes))
-  scenario.changed_lines().filter(line => moved.has(line) and disputed.has(line))
+  scenario.covered_lines().filter(line => moved.has(line) and disputed.has(line))
 }
 
 pub fn Model.apply(edit self, index: Int) {
   before = copy @base
-  for line in @scenarios[index].changed_lines() {
+  for line in @scenarios[index].covered_lines() {
     for at in line * 64..min(line * 64 + 64, @base.size) { @base[at] = @scenarios[index].bytes[at] }
   }
 
+  @scenarios[index].last_applied = @scenarios[index].bytes
   @applies.push(differing_lines(before, @base))
 }
 
