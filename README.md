@@ -37,16 +37,29 @@ demo/main.stet is a longer example: `stet build demo/main.stet -o tmp/demo && tm
 | `update_u64s`, `update_f64s` | Alter the numbers at many offsets. This is the fast way to fill a scenario, above all if the offsets are multiples of 8. |
 | `compare(a, b)` | Lists the numbers of the lines whose bytes differ, in order. |
 | `changed_lines(s)`, `compare_with_base(s)` | The same, against the base that `s` started from, or the base as it is now. |
-| `reset(s)` | Drops its changes. It keeps the base that it started from. |
-| `apply(s)` | Copies its changed lines into the base. No existing scenario reads any differently afterward. |
+| `reset(s)` | Drops its changes, and forgets what it has applied. It keeps the base that it started from. |
+| `apply(s)` | Copies into the base its changed lines, and those that it has put back since its last apply. No existing scenario reads any differently afterward. |
 | `discard(s)` | Ends it, and frees its memory. An applied scenario needs this too. |
 | `size()`, `base_bytes()` | Give the table's size, and the base as it is now. |
 | `usage(s)`, `page_state(s, at)`, `memory()` | Account for a scenario, for the page at an offset, or for everything. |
 
 A call fails with `OutOfRange` for bytes outside the table, and with `UnknownScenario` after a
-discard. `apply` fails with `Conflict`, which lists the lines, if a line of the base is now
-different from when the scenario started, and the scenario has changed it to something else. With
-`on_conflict: :overwrite`, the scenario's whole line wins. A call that fails changes nothing.
+discard. A call that fails changes nothing.
+
+## Applying
+A scenario's *last applied bytes* are what it read as at its latest successful apply. Before any
+apply, and after a reset, they're the base that it started from.
+
+An apply *covers* each line in which the scenario differs from the base that it started from, or
+from its last applied bytes. It copies those lines into the base, and touches no other. So a
+scenario can revise its own apply, or take it back by writing the old numbers and applying again.
+A reset never takes anything back out of the base. Neither call moves a scenario to the newest base,
+so start a new one to work on that.
+
+A covered line is a conflict if the base's line now differs both from the last applied one and from
+the scenario's. `apply` then fails with `Conflict`, which lists those lines. With
+`on_conflict: :overwrite`, the scenario's whole line wins. Conflicts go by the bytes, so a line that
+others changed and then put back isn't one.
 
 ## Memory
 A group is 64 pages, or 256 KiB. If a batch, an apply or writes in order change many of its pages,
@@ -58,9 +71,13 @@ has its own allocation. That includes every full page.
 | A changed line | 64, or 4,096 for all of a full page |
 | A loose page | 32 more |
 | A sheet | 680 more. One that single writes are filling has room for up to 16 more lines, or an eighth more if that's greater |
-| A scenario | 48 for each group of the table, and 80 in a list that doubles and never shrinks |
+| A scenario | 48 for each group of the table, and 96 in a list that doubles and never shrinks |
+| A scenario's last applied bytes | 56, and as much as its lines, their pages or sheets and each group cost at that apply |
 | An old base that a scenario still uses | 72, and its replaced lines, their pages or sheets and each group at the prices above |
 | Having any old base | 1,024 for each group of the table |
+
+The last applied bytes are counted in the `index_bytes` of the scenario's `usage`. Its next
+successful apply replaces them, and a reset or a discard frees them.
 
 These are the bytes asked of the heap in a native build. They leave out the allocator's overhead,
 which is about 14% in the run below, any spare capacity in the list given to `Table.new`, and

@@ -33,7 +33,7 @@ pub type Scenario = roster.Ticket
 
 pub type Usage = usage.Usage
 
-// For claims: a scenario as two whole copies of the table, which is what it has to behave like.
+// For claims: a scenario as whole copies of the table, which is what it has to behave like.
 pub type Replica = replica.Replica
 
 // All the bytes that a Table has asked the heap for and still holds.
@@ -51,8 +51,8 @@ pub fn Memory.bytes(self) -> Int {
 // How a scenario holds a page. An overlay comes with its number of lines.
 pub type PageState = unchanged | overlay(Int) | full
 
-// What `apply` does about a line that both the scenario and the base have changed since the
-// scenario started, and that now differs between them.
+// What `apply` does about a line that it would copy, if the base's now differs both from the
+// scenario's and from the one that the scenario last applied.
 pub type OnConflict = refuse | overwrite
 
 // A base, and the scenarios that were started from it.
@@ -118,10 +118,19 @@ pub spec fn Table.covers(self, scenario: Scenario, at: Int, size: Int) -> Bool {
   @replica(scenario) is not none and 0 <= at and 0 <= size and at + size <= @size()
 }
 
-type State { version: Version, changes: Layer }
+// `applied` is a copy of the changes as they were at the latest successful apply, unless there has
+// been none since the start or a reset.
+type State { version: Version, changes: Layer, applied: Box<Layer>? = none }
 
-// The size of a Roster's slot for a State. tests/memory.tests checks it against the heap.
-const slot_size = 80
+// The sizes of a Roster's slot for a State, and of a Layer without what it points to.
+// tests/memory.tests checks them against the heap.
+const slot_size = 96
+const layer_size = 56
+
+fn State.usage(self) -> Usage {
+  kept = if @applied is some(applied) { layer_size + applied.usage.bytes() } else { 0 }
+  Usage { ..@changes.usage, index_bytes: @changes.usage.index_bytes + kept }
+}
 
 pub data UnknownScenario {}
 pub data OutOfRange { at: Int, size: Int, table_size: Int }
@@ -179,7 +188,8 @@ pub fn Table.start(edit self) -> Scenario {
   scenario
 }
 
-// Drops a scenario's changes, so that it reads as the base that it started from.
+// Drops a scenario's changes, so that it reads as the base that it started from. It also forgets
+// what it has applied, so its next apply takes none of that back out of the base.
 pub fn Table.reset(edit self, scenario: Scenario) fails UnknownScenario {
   claim if (old self).replica(scenario) is some(was) {
     succeeds
@@ -191,7 +201,7 @@ pub fn Table.reset(edit self, scenario: Scenario) fails UnknownScenario {
 
   spec start = @model(scenario).start
   edit state = @scenarios.get(scenario) else fail UnknownScenario {}
-  state.changes = Layer.new(@base.bytes.size)
+  state = State { version: state.version, changes: Layer.new(@base.bytes.size) }
   proof empty_layer_is_shown(@base, state, start, @max_overlay_lines)
   @replicas = proof_only(@replicas.with_entry(scenario, Replica.of(start, @max_overlay_lines)))
 }
@@ -422,6 +432,7 @@ fn Table.compare_with_version(
 }
 
 // Copies a scenario's changed lines into the base, where scenarios that start later will see them.
+// It also copies the lines that the scenario has put back since it was last applied.
 // No existing scenario reads any differently afterward, and that includes this one.
 pub fn Table.apply(edit self, scenario: Scenario, on_conflict: OnConflict = :refuse)
     fails UnknownScenario | Conflict {
@@ -440,46 +451,81 @@ pub fn Table.apply(edit self, scenario: Scenario, on_conflict: OnConflict = :ref
   }
 
   claim if succeeds {
-    (old self).replica(scenario) is some(it) and it.is_applied(base, @base_bytes())
+    (old self).replica(scenario) is some(it)
+      and it.is_applied(base, @base_bytes())
+      and identical(@replica(scenario), some(Replica { ..it, last_applied: it.bytes }))
   } else {
     identical(self, old self)
   }
 
   claim @max_overlay_lines == old @max_overlay_lines
-  claim every other: Scenario { identical(@replica(other), (old self).replica(other)) }
+  claim every other: Scenario {
+    other == scenario or identical(@replica(other), (old self).replica(other))
+  }
 
   proof scenario_is_shown(self, scenario)
-  changed = @changed_lines(scenario)
+  spec was = @model(scenario)
+  covered = @covered_lines(scenario)
   if on_conflict is :refuse {
-    lines = conflicts(@view(scenario), changed, proof_only(@model(scenario)))
-    prove lines.is_empty() or @model(scenario).conflicts_with(base, lines[0])
+    lines = conflicts(@base, @state(scenario), covered, proof_only(was))
+    prove lines.is_empty() or was.conflicts_with(base, lines[0])
     if not lines.is_empty() { fail Conflict { lines } }
   }
 
-  state = @scenarios.get(scenario) else fail UnknownScenario {}
-  @base.advance(state.changes, changed)
-  proof changes_are_applied(state.changes, (old self).model(scenario), changed, base, @base.bytes)
-  proof all_are_still_shown(old self, @base)
-}
+  edit state = @scenarios.get(scenario) else fail UnknownScenario {}
 
-// Those of a view's changed lines that the newest base has changed differently.
-fn conflicts(seen: View, changed: [Int], model: ProofOnly<Replica>) -> List<Int> {
-  proved require is_start_of(seen.base, seen.version, model) and shows(seen.changes, model)
-  proved require are_differing_lines(changed, model.bytes, model.start)
-  claim is_ascending(result)
-  claim every number: Int {
-    result.has(number) == model.conflicts_with(seen.base.bytes, number)
+  // A line that's been put back has left its overlay, so its bytes come from the old base.
+  if state.applied.take() is some(applied) {
+    seen = View { base: @base, version: state.version, changes: state.changes }
+    restored = seen.restored_lines(applied)
+    @base.advance(restored, covered)
   }
 
+  @base.advance(state.changes, covered)
+  state.applied = Box.of(state.changes)
+  @replicas = proof_only(@replicas.with_entry(scenario, Replica { ..was, last_applied: was.bytes }))
+}
+
+// The lines that an apply copies, in order.
+fn Table.covered_lines(self, scenario: Scenario) -> List<Int> {
+  claim if @replica(scenario) is some(it) {
+    succeeds
+      and is_ascending(result)
+      and every number: Int { result.has(number) == it.is_covered(number) }
+  } else {
+    fails
+  }
+
+  var lines = @changed_lines(scenario)
+  applied = @state(scenario).applied else return lines
+  seen = @view(scenario)
+  lines += differences(seen, View { ..seen, changes: applied })
+  lines.sort()
+  lines.dedup()
+  lines
+}
+
+// Those of a scenario's covered lines that are in conflict.
+fn conflicts(base: Base, state: State, covered: [Int], model: ProofOnly<Replica>) -> List<Int> {
+  proved require is_shown(base, state, model.max_lines, model) and is_ascending(covered)
+  proved require every number: Int { covered.has(number) == model.is_covered(number) }
+  claim is_ascending(result)
+  claim every number: Int {
+    result.has(number) == model.conflicts_with(base.bytes, number)
+  }
+
+  unchanged = Layer.new(base.bytes.size)
+  seen = View { base, version: state.version, changes: state.changes }
+  last = View { ..seen, changes: state.applied?.value else unchanged }
   var lines = List<Int>()
-  for i, number in changed {
+  for i, number in covered {
     invariant is_ascending(lines)
     invariant every it: Int {
-      lines.has(it) == (changed[..i].has(it) and model.conflicts_with(seen.base.bytes, it))
+      lines.has(it) == (covered[..i].has(it) and model.conflicts_with(base.bytes, it))
     }
 
     proof numbered_line_reads_right(seen, model, number)
-    if seen.conflicts_at(number) { lines.push(number) }
+    if seen.conflicts_at(last, number) { lines.push(number) }
   }
 
   lines
@@ -510,16 +556,16 @@ pub fn Table.page_state(self, scenario: Scenario, at: Int) -> PageState
   }
 }
 
-// The memory that a scenario's own changes take.
+// The memory that a scenario's own changes take, with the copy of them that an apply keeps.
 pub fn Table.usage(self, scenario: Scenario) -> Usage fails UnknownScenario {
-  @state(scenario).changes.usage
+  @state(scenario).usage()
 }
 
 // Takes time in proportion to the number of scenarios, and not to their changes.
 pub fn Table.memory(self) -> Memory {
   Memory {
     base_bytes: @size(),
-    scenario_bytes: @scenarios.sum(state => state.changes.usage.bytes()),
+    scenario_bytes: @scenarios.sum(state => state.usage().bytes()),
     history_bytes: @base.history_bytes(),
     roster_bytes: @scenarios.capacity() * slot_size,
   }

@@ -1,17 +1,18 @@
-// The plain version of a scenario, which the claims hold the real one to. It has two whole copies
-// of the table, and follows SPEC.md and NOTES.md. None of this is compiled.
+// The plain version of a scenario, which the claims hold the real one to. It has three whole
+// copies of the table, and follows SPEC.md and NOTES.md. None of this is compiled.
 import ./units { Line, is_ascending, line_in }
 
 pub spec data Replica {
-  start: List<u8>,  // The base that it started from.
-  bytes: List<u8>,  // What it sees now.
+  start: List<u8>,         // The base that it started from.
+  bytes: List<u8>,         // What it sees now.
+  last_applied: List<u8>,  // What it saw at its latest successful apply, or else `start`.
   full_pages: List<Bool>,
   max_lines: Int,
 }
 
 pub spec fn Replica.of(base: [u8], max_lines: Int) -> Replica {
   full_pages = range_list(0, base.size.ceil_div(4096)).map(_ => false)
-  Replica { start: base, bytes: base, full_pages, max_lines }
+  Replica { start: base, bytes: base, last_applied: base, full_pages, max_lines }
 }
 
 pub spec fn Replica.line(self, number: Int) -> Line { line_in(@bytes, number) }
@@ -35,6 +36,7 @@ pub spec fn Replica.write(self, at: Int, part: [u8]) -> Replica {
   opaque
 
   claim result.start == @start and result.max_lines == @max_lines
+  claim result.last_applied == @last_applied
   claim result.bytes.size == @bytes.size and result.full_pages.size == @full_pages.size
   claim if 0 <= at <= @bytes.size - part.size {
     result.bytes == @bytes[..at] + part + @bytes[at + part.size..]
@@ -58,6 +60,7 @@ pub spec fn touches(at: Int, size: Int, page: Int) -> Bool {
 pub spec fn Replica.write_numbers(self, offsets: [Int], values: [u64]) -> Replica {
   opaque
 
+  claim result.start == @start and result.last_applied == @last_applied
   decreases values.size
 
   value = values.last() else return self
@@ -72,16 +75,21 @@ pub spec fn are_differing_lines(numbers: [Int], a: [u8], b: [u8]) -> Bool {
   }
 }
 
-// Whether the base has changed a line since the start, and the replica has changed it differently.
-pub spec fn Replica.conflicts_with(self, base: [u8], number: Int) -> Bool {
-  now = line_in(base, number)
-  @has_changed(number) and now != @original(number) and now != @line(number)
+// Whether an apply copies a line into the base.
+pub spec fn Replica.is_covered(self, number: Int) -> Bool {
+  @has_changed(number) or @line(number) != line_in(@last_applied, number)
 }
 
-// Whether a base has gained the replica's changed lines, and kept every other.
+// Whether an apply would replace a line of the base that isn't what the replica last applied.
+pub spec fn Replica.conflicts_with(self, base: [u8], number: Int) -> Bool {
+  now = line_in(base, number)
+  @is_covered(number) and now != line_in(@last_applied, number) and now != @line(number)
+}
+
+// Whether a base has gained the replica's covered lines, and kept every other.
 pub spec fn Replica.is_applied(self, before: [u8], after: [u8]) -> Bool {
   after.size == before.size and every number: Int {
     line_in(after, number)
-      == if @has_changed(number) { @line(number) } else { line_in(before, number) }
+      == if @is_covered(number) { @line(number) } else { line_in(before, number) }
   }
 }

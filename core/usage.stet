@@ -12,7 +12,10 @@ pub data Usage {
   overlay_pages: Size = 0,  // Pages that hold just their changed lines.
   overlay_lines: Size = 0,  // The lines in those pages.
   full_pages: Size = 0,
-  index_bytes: Size = 0,  // The bitmaps and headers that lead to a line, and any room for more.
+
+  // All the rest: the bitmaps and headers that lead to a line, any room for more, and the copy of a
+  // scenario's changes that an apply keeps.
+  index_bytes: Size = 0,
 }
 
 pub fn Usage.bytes(self) -> Int {

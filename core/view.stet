@@ -5,8 +5,8 @@ import ./base { Base, Version, newest_is_bytes }
 import ./layer { Layer }
 import ./packed { Position, all_positions, counts_positions }
 import ./units {
-  Line, differ, group_size, line_in, line_size, lines_touched, number_at, padded, page_size, pieces,
-  place_of,
+  Line, bitmaps_by, differ, group_size, line_in, line_size, lines_touched, number_at, padded,
+  page_size, pieces, place_of,
 }
 
 pub data View { base: read Base, version: Version, changes: read Layer }
@@ -100,17 +100,67 @@ inline fn View.read_in_page(self, at: Size, edit out: [u8]) {
   @base.read_replaced(@version, group, page, offset, edit out, wanted)
 }
 
-// Whether the newest base has changed a line to something that this view doesn't have.
-pub fn View.conflicts_at(self, number: Size) -> Bool {
+// Whether the newest base has a line that neither this view nor `last` has.
+pub inline fn View.conflicts_at(self, last: View, number: Size) -> Bool {
   spec group = number / 4096
   spec page = number / 64 % 64
   spec position = number % 64
   spec now = line_in(@base.bytes, number)
 
-  claim result == (now != @original(group, page, position) and now != @seen(group, page, position))
+  proved require identical(last.base, @base)
+  claim result == (now != last.seen(group, page, position) and now != @seen(group, page, position))
 
   proof newest_is_bytes(@base, group, page, position)
-  if @version == @base.newest { return false }
+  if @base.is_current(last.version, number) and last.changes.lacks(number) { return false }
   newest = padded(@base.line(@base.newest, number))
-  differ(newest, padded(@base.line(@version, number))) and differ(newest, padded(@line(number)))
+  differ(newest, padded(last.line(number))) and differ(newest, padded(@line(number)))
+}
+
+// The lines that `earlier` holds and this view's changes no longer do, as the view now sees them.
+pub fn View.restored_lines(self, earlier: Layer) -> Layer {
+  proved require earlier.groups.size == @base.bytes.size.ceil_div(group_size)
+  claim result.groups.size == earlier.groups.size
+  claim every group: Size {
+    every page in 0..64 {
+      every position in 0..64 {
+        result.stored(group, page, position) == @restored(earlier, group, page, position)
+      }
+    }
+  }
+
+  var restored = Layer.new(@base.bytes.size)
+  for index in 0..earlier.groups.size {
+    invariant restored.groups.size == earlier.groups.size
+    invariant every group: Size {
+      every page in 0..64 {
+        every position in 0..64 {
+          restored.stored(group, page, position)
+            == if group < index { @restored(earlier, group, page, position) } else { none }
+        }
+      }
+    }
+
+    if earlier.groups[index].pages() == 0 { continue }
+    (was, now) = (earlier.bitmaps(index), @changes.bitmaps(index))
+    restored.put_lines(index, bitmaps_by(page => was[page] & ~now[page]), (page, position) => {
+      @base.whole_line(@version, index, page, position)
+    })
+  }
+
+  restored
+}
+
+pub spec fn View.restored(
+  self,
+  earlier: Layer,
+  group: Size,
+  page: Position,
+  position: Position,
+) -> Line? {
+  if earlier.stored(group, page, position) is not none
+      and @changes.stored(group, page, position) is none {
+    @original(group, page, position)
+  } else {
+    none
+  }
 }

@@ -16,7 +16,7 @@ test "the flood's reserves stay as they were when inflation is applied" {
     flood is refused: the base has its own changes to 3 of the lines that the scenario changed
     flood, once reset: reserves of 200000, in 768 bytes
 
-    4,190,728 bytes in all, for a base of 4,096,000
+    4,190,792 bytes in all, for a base of 4,096,000
 
     """
 }

@@ -98,7 +98,7 @@ test "an apply keeps old lines and not old pages, and only while a scenario star
   expect table.memory().history_bytes == 100 * 64 + 2 * (48 + 680 + 1024) + 72
   table.discard(other)
   expect table.memory()
-    == Memory { base_bytes: size, scenario_bytes: 0, history_bytes: 0, roster_bytes: 160 }
+    == Memory { base_bytes: size, scenario_bytes: 0, history_bytes: 0, roster_bytes: 192 }
 }
 
 test "a table takes over its base without copying it" {
@@ -117,4 +117,26 @@ test "2,000 scenarios that each alter every page take a fortieth of what page co
   }
 
   expect table.memory().bytes() < 2000 * size / 40
+}
+
+test "an apply keeps one copy of the scenario's changes, until a reset or a discard" {
+  var table = Table.new(List.filled(size, u8(0)))
+  scenario = table.start()
+  fresh = table.usage(scenario)
+  for page in 0..3 { table.write(scenario, page * 4096, "x") }
+  table.apply(scenario)
+  three_pages = fresh.bytes() + 3 * (64 + 32)
+  expect table.usage(scenario).bytes() == 2 * three_pages + 56
+
+  for page in 1..3 { table.write(scenario, page * 4096, [0]) }
+  one_page = fresh.bytes() + 64 + 32
+  expect table.usage(scenario).bytes() == one_page + three_pages + 56
+  table.apply(scenario)
+  expect table.usage(scenario).bytes() == 2 * one_page + 56
+  expect_exact_account(edit table)
+
+  is_reset = each(false, true)
+  if is_reset { table.reset(scenario) } else { table.discard(scenario) }
+  expect table.memory().scenario_bytes == if is_reset { fresh.bytes() } else { 0 }
+  expect_exact_account(edit table)
 }

@@ -4,8 +4,15 @@ import random
 import sim
 import ./plain { Model, differing_lines }
 
-// `scenarios` is in the same order as the plain version's.
-data Pair { table: Table, scenarios: List<Scenario>, plain: Model, rng: random.Rng }
+// `scenarios` is in the same order as the plain version's. `kept_bytes` has README.md's price for
+// each one's latest apply.
+data Pair {
+  table: Table,
+  scenarios: List<Scenario>,
+  kept_bytes: Map<Scenario, Int> = Map(),
+  plain: Model,
+  rng: random.Rng,
+}
 
 fn Pair.new(size: Int, max_lines: Density, seed: u32) -> Pair {
   base = List.filled_by(size, at => u8(at % 251))
@@ -29,6 +36,7 @@ fn Pair.step(edit self) {
     0 => {
       @table.reset(@scenarios[index])
       @plain.reset(index)
+      @kept_bytes[@scenarios[index]] = 0
     }
     1 | 2 => {
       @table.discard(@scenarios.remove(index))
@@ -57,7 +65,13 @@ fn Pair.apply(edit self, index: Int) {
     expect conflicts == []
   }
 
+  @record_apply(index)
+}
+
+fn Pair.record_apply(edit self, index: Int) {
   @plain.apply(index)
+  scenario = @scenarios[index]
+  @kept_bytes[scenario] = 56 + line_overlays.holding(@table, scenario).usage.bytes()
 }
 
 // Writes crowd around a few edges and use few values, so that they often meet or undo each other.
@@ -228,7 +242,10 @@ fn Pair.expect_same_pages(self, index: Int) {
 
   usage = @table.usage(@scenarios[index])
   expect usage.full_pages == copies.full_pages.size and usage.overlay_pages == overlay_pages
-  @expect_account_of(held, line_overlays.holding(@table, @scenarios[index]))
+  holding = line_overlays.holding(@table, @scenarios[index])
+  @expect_account_of(held, holding)
+  kept = @kept_bytes.get(@scenarios[index]) else 0
+  expect usage == Usage { ..holding.usage, index_bytes: holding.usage.index_bytes + kept }
 }
 
 test "a small table agrees with the plain version after every step" (
@@ -283,7 +300,29 @@ test "batches and comparisons that are large enough for several cores agree with
     if is_shuffled { pair.rng.shuffle(edit offsets) }
     pair.update(round % 3, offsets + [1100 * 4096], is_singly: false)
     pair.table.apply(pair.scenarios[round % 3], :overwrite)
-    pair.plain.apply(round % 3)
+    pair.record_apply(round % 3)
+  }
+
+  pair.expect_agreement()
+}
+
+test "an apply that puts back enough lines for several cores agrees with the plain version" {
+  var pair = Pair.new(130 * 4096 + 8, each(3, 48), 1)
+  for _ in 0..2 {
+    pair.scenarios.push(pair.table.start())
+    pair.plain.start()
+  }
+
+  lines = List.filled_by(130 * 40, i => i / 40 * 64 + i % 40) + [130 * 64]
+  for chosen in [lines, lines.filter(line => line % 5 != 1)] {
+    for line in chosen {
+      flipped = ~pair.table.read_u64(pair.scenarios[0], line * 64)
+      pair.table.write_u64(pair.scenarios[0], line * 64, flipped)
+      pair.plain.write(0, line * 64, flipped.le_bytes())
+    }
+
+    pair.table.apply(pair.scenarios[0])
+    pair.record_apply(0)
   }
 
   pair.expect_agreement()
