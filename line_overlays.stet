@@ -153,13 +153,13 @@ Conflict is Shown {
 }
 
 // Makes `bytes` the base, without copying them. There may be any number of them.
-pub fn Table.new(take bytes: List<u8>, max_overlay_lines: Density = 48) -> Table {
+pub fn Table.new(take bytes: List<u8>, max_overlay_lines: Density = 48, id: Int = 0) -> Table {
   claim result.base_bytes() == bytes and result.max_overlay_lines == max_overlay_lines
   claim every scenario: Scenario { result.replica(scenario) is none }
 
   Table {
     base: Base.new(bytes),
-    scenarios: Roster.new(),
+    scenarios: Roster.new(id),
     max_overlay_lines,
     replicas: proof_only(SpecMap<Scenario, Replica>()),
   }

@@ -9,13 +9,18 @@ Ticket is Equal
 // The vacant slots form a linked list.
 type Slot<T: Owned> = vacant(Size?) | taken(Int, T)
 
-pub type Roster<T: Owned> { slots: List<Slot<T>>, first_vacant: Size?, last_serial: Int }
+pub type Roster<T: Owned> {
+  pub readonly id: Int,
+  slots: List<Slot<T>>,
+  first_vacant: Size?,
+  last_serial: Int,
+}
   claim every pub method except [get] { @last_serial >= old @last_serial }
 
-pub fn Roster.new() -> Roster<T> {
+pub fn Roster.new(id: Int = 0) -> Roster<T> {
   claim result.capacity() == 0
 
-  Roster { slots: [], first_vacant: none, last_serial: 0 }
+  Roster { id, slots: [], first_vacant: none, last_serial: 0 }
 }
 
 // How many slots have been allocated, whether or not they're in use.

@@ -53,3 +53,17 @@ test "each call says that a discarded scenario is unknown" {
   expect table.page_state(gone, 0) fails UnknownScenario {}
   expect table.usage(gone) fails UnknownScenario {}
 }
+
+test "a table refuses the scenario of a table with another id" {
+  var first = Table.new(List.filled(8192, u8(0)), id: 1)
+  var second = Table.new(List.filled(8192, u8(0)), id: 2)
+  (a, b) = (first.start(), second.start())
+  expect second.write_u64(a, 0, 9) fails UnknownScenario {}
+  expect second.read_u64(a, 0) fails UnknownScenario {}
+  expect second.reset(a) fails UnknownScenario {}
+  expect second.apply(a) fails UnknownScenario {}
+  expect second.discard(a) fails UnknownScenario {}
+  expect second.compare(a, b) fails UnknownScenario {}
+  expect second.compare(b, a) fails UnknownScenario {}
+  expect second.read_u64(b, 0) == 0 and first.read_u64(a, 0) == 0
+}
