@@ -75,6 +75,11 @@ pub type Table {
     }
   }
 
+  claim every pub method { @id() == (old self).id() }
+
+// The `id` that the table was made with.
+pub spec fn Table.id(self) -> Int { @scenarios.id }
+
 // Whether a scenario has been started, even if it has since been discarded.
 pub spec fn Table.has_started(self, scenario: Scenario) -> Bool { @scenarios.has_issued(scenario) }
 
@@ -155,6 +160,7 @@ Conflict is Shown {
 // Makes `bytes` the base, without copying them. There may be any number of them.
 pub fn Table.new(take bytes: List<u8>, max_overlay_lines: Density = 48, id: Int = 0) -> Table {
   claim result.base_bytes() == bytes and result.max_overlay_lines == max_overlay_lines
+  claim result.id() == id
   claim every scenario: Scenario { result.replica(scenario) is none }
 
   Table {
@@ -558,6 +564,8 @@ pub fn Table.page_state(self, scenario: Scenario, at: Int) -> PageState
 
 // The memory that a scenario's own changes take, with the copy of them that an apply keeps.
 pub fn Table.usage(self, scenario: Scenario) -> Usage fails UnknownScenario {
+  claim fails == (@replica(scenario) is none)
+
   @state(scenario).usage()
 }
 

@@ -158,3 +158,22 @@ pub fn own_apply_is_no_conflict(edit table: Table, at: Int, first: [u8], second:
   table.apply(scenario) catch Conflict(_) { return false }
   true
 }
+
+// A scenario never reads or alters a table with a different id, whatever scenarios that one has.
+pub fn other_table_is_never_reached(
+  edit ours: Table,
+  edit theirs: Table,
+  at: Int,
+  bytes: [u8],
+) -> Bool {
+  claim if ours.id() != theirs.id() { result and identical(theirs, old theirs) }
+
+  scenario = ours.start()
+  var refusals = 0
+  _ = theirs.read(scenario, at, bytes.size) catch _ { refusals += 1 }
+  theirs.write(scenario, at, bytes) catch _ { refusals += 1 }
+  theirs.apply(scenario, :overwrite) catch _ { refusals += 1 }
+  theirs.reset(scenario) catch _ { refusals += 1 }
+  theirs.discard(scenario) catch _ { refusals += 1 }
+  refusals == 5
+}

@@ -22,3 +22,9 @@ test "so is each rule for applying again" {
   expect correction_is_never_undone(edit table, ours, theirs, 70, 0, [3])
   expect own_apply_is_no_conflict(edit table, 130, [4], [5])
 }
+
+test "and so is the rule for two tables" {
+  var ours = Table.new([0], id: 1), theirs = Table.new([0], id: 2)
+  _ = theirs.start()
+  expect other_table_is_never_reached(edit ours, edit theirs, 0, [9])
+}

@@ -39,19 +39,32 @@ test "each call says which bytes were outside the table" {
     and refusal == OutOfRange { at, size: 8, table_size: 100 }
 }
 
+fn expect_unknown(edit table: Table, unknown: Scenario, known: Scenario) {
+  expect each(Access.all).call(edit table, unknown, 0) fails UnknownScenario {}
+  expect table.compare(unknown, known) fails UnknownScenario {}
+  expect table.compare(known, unknown) fails UnknownScenario {}
+  expect table.compare_with_base(unknown) fails UnknownScenario {}
+  expect table.changed_lines(unknown) fails UnknownScenario {}
+  expect table.apply(unknown) fails UnknownScenario {}
+  expect table.page_state(unknown, 0) fails UnknownScenario {}
+  expect table.usage(unknown) fails UnknownScenario {}
+  expect table.reset(unknown) fails UnknownScenario {}
+  expect table.discard(unknown) fails UnknownScenario {}
+}
+
 test "each call says that a discarded scenario is unknown" {
   var table = Table.new(List.filled(100, u8(0)))
   gone = table.start()
   table.discard(gone)
   next = table.start()
-  expect each(Access.all).call(edit table, gone, 0) fails UnknownScenario {}
-  expect table.compare(gone, next) fails UnknownScenario {}
-  expect table.compare(next, gone) fails UnknownScenario {}
-  expect table.compare_with_base(gone) fails UnknownScenario {}
-  expect table.changed_lines(gone) fails UnknownScenario {}
-  expect table.apply(gone) fails UnknownScenario {}
-  expect table.page_state(gone, 0) fails UnknownScenario {}
-  expect table.usage(gone) fails UnknownScenario {}
+  expect_unknown(edit table, gone, next)
+}
+
+test "each call says the same of a scenario from a table with any other id" {
+  var table = Table.new(List.filled(100, u8(0)))
+  var other = Table.new(List.filled(100, u8(0)), id: each(Int.min_value(), -1, 1, 1 << 32))
+  (ours, theirs) = (table.start(), other.start())
+  expect_unknown(edit table, theirs, ours)
 }
 
 test "a table refuses the scenario of a table with another id" {
