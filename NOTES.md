@@ -1,9 +1,7 @@
 # Notes
 
 ## Open questions
-- **Should a table refuse another table's scenario?** It can't always tell. Two tables' first
-  scenarios look alike, so a mix-up silently reads or writes the wrong one. A random id for each
-  table would catch that, but every importer would have to grant the package `Random`.
+None.
 
 ## Rules that must always hold
 1. A scenario reads as its own changes over the base that it started from, whatever is written to,
@@ -18,6 +16,7 @@
 6. The memory account is exact. No line is kept that no scenario can see, apart from the copy of each
    one's changes at its latest apply.
 7. A call that's refused changes nothing.
+8. A scenario never reads or alters a table with a different id.
 
 ## Other rules
 - A line counts as changed only while its bytes differ from the base that the scenario started from.

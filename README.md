@@ -30,8 +30,8 @@ demo/main.stet is a longer example: `stet build demo/main.stet -o tmp/demo && tm
 ## Calls
 | Call | What it does |
 |-|-|
-| `Table.new(bytes, max_overlay_lines)` | Takes over the base. A page becomes full when more than `max_overlay_lines` of its lines are changed. That's from 0 to 63, and 48 by default. |
-| `start()` | Starts a scenario from the base as it is now. Use it only with this table, since another may take it for one of its own. |
+| `Table.new(bytes, max_overlay_lines, id)` | Takes over the base. A page becomes full when more than `max_overlay_lines` of its lines are changed. That's from 0 to 63, and 48 by default. `id` is any Int, and 0 by default. |
+| `start()` | Starts a scenario from the base as it is now. Use it only with this table. |
 | `read`, `read_into`, `write` | Read or write any range of a scenario's bytes. |
 | `read_u64`, `write_u64`, `read_f64`, `write_f64` | Read or write a little-endian number at any offset. |
 | `update_u64s`, `update_f64s` | Alter the numbers at many offsets. This is the fast way to fill a scenario, above all if the offsets are multiples of 8. |
@@ -43,8 +43,13 @@ demo/main.stet is a longer example: `stet build demo/main.stet -o tmp/demo && tm
 | `size()`, `base_bytes()` | Give the table's size, and the base as it is now. |
 | `usage(s)`, `page_state(s, at)`, `memory()` | Account for a scenario, for the page at an offset, or for everything. |
 
-A call fails with `OutOfRange` for bytes outside the table, and with `UnknownScenario` after a
-discard. A call that fails changes nothing.
+A call fails with `OutOfRange` for bytes outside the table, and with `UnknownScenario` for a
+scenario that was discarded, or was started by a table with a different id. A call that fails
+changes nothing.
+
+**If you have several tables, number them,** as in `Table.new(bytes, id: 2)`. Tables with the same
+id aren't told apart, so one may silently take another's scenario for its own. That includes a
+table's copies, and all tables that are left with the default.
 
 ## Applying
 A scenario's *last applied bytes* are what it read as at its latest successful apply. Before any

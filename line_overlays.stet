@@ -28,7 +28,7 @@ pub const page_size = units.page_size
 // The most changed lines, from 0 to 63, that a page may have before it becomes a full page.
 pub type Density = overlay.Density
 
-// Names a scenario. Use it only with the Table that started it.
+// Names a scenario. Use it only with the Table that started it. One with a different id refuses it.
 pub type Scenario = roster.Ticket
 
 pub type Usage = usage.Usage
@@ -157,7 +157,8 @@ Conflict is Shown {
   }
 }
 
-// Makes `bytes` the base, without copying them. There may be any number of them.
+// Makes `bytes` the base, without copying them. There may be any number of them. If you have
+// several tables, give each its own `id`, so that none takes another's scenario for its own.
 pub fn Table.new(take bytes: List<u8>, max_overlay_lines: Density = 48, id: Int = 0) -> Table {
   claim result.base_bytes() == bytes and result.max_overlay_lines == max_overlay_lines
   claim result.id() == id

@@ -1,8 +1,9 @@
-// Values that come and go, each under a ticket that's never given out again.
+// Values that come and go, each under a ticket that's never given out again. A ticket finds
+// nothing in a roster with a different id.
 
 part proofs/roster
 
-pub type Ticket { slot: Size, serial: Int }
+pub type Ticket { roster_id: Int, slot: Size, serial: Int }
 
 Ticket is Equal
 
@@ -15,10 +16,10 @@ pub type Roster<T: Owned> {
   first_vacant: Size?,
   last_serial: Int,
 }
-  claim every pub method except [get] { @last_serial >= old @last_serial }
+  claim every pub method except [get] { @id == old @id and @last_serial >= old @last_serial }
 
 pub fn Roster.new(id: Int = 0) -> Roster<T> {
-  claim result.capacity() == 0
+  claim result.id == id and result.capacity() == 0
 
   Roster { id, slots: [], first_vacant: none, last_serial: 0 }
 }
@@ -36,13 +37,13 @@ pub fn Roster.add(edit self, take value: T) -> Ticket {
   @first_vacant = next
   @last_serial += 1
   @slots[slot] = :taken(@last_serial, value)
-  Ticket { slot, serial: @last_serial }
+  Ticket { roster_id: @id, slot, serial: @last_serial }
 }
 
 // Doubles the slots, and returns the first new one. A list that grew by itself would have spare
 // capacity that the memory account couldn't see.
 fn Roster.grow(edit self) -> Size {
-  claim @slots.size >= old @slots.size and @last_serial == old @last_serial
+  claim @slots.size >= old @slots.size and @id == old @id and @last_serial == old @last_serial
   claim every i, slot in @slots {
     if i < old @slots.size { identical(slot, (old @slots)[i]) } else { slot is :vacant(_) }
   }
@@ -56,6 +57,7 @@ fn Roster.grow(edit self) -> Size {
 }
 
 pub fn Roster.get(self, ticket: Ticket) -> edit T? {
+  if ticket.roster_id != @id { return none }
   if edit (try @slots.get(ticket.slot)) is :taken(serial, value) and serial == ticket.serial {
     value
   } else {

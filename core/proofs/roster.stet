@@ -7,19 +7,24 @@ pub spec fn Roster.count(self, test: fn(T) -> Bool) -> Int {
 }
 
 // Whether a ticket has been given out, even if its value has since been removed.
-pub spec fn Roster.has_issued(self, ticket: Ticket) -> Bool { ticket.serial <= @last_serial }
+pub spec fn Roster.has_issued(self, ticket: Ticket) -> Bool {
+  ticket.roster_id == @id and ticket.serial <= @last_serial
+}
 
 // Whether two rosters have the same values under the same tickets, except perhaps for one.
 pub spec fn Roster.agrees_except(self, before: Roster<T>, ticket: Ticket) -> Bool {
-  ticket.slot < @slots.size and before.slots.size <= @slots.size and every i, slot in @slots {
-    if i == ticket.slot {
-      is_for(slot, ticket) and (i >= before.slots.size or is_for(before.slots[i], ticket))
-    } else if i < before.slots.size {
-      identical(slot, before.slots[i])
-    } else {
-      slot is :vacant(_)
+  ticket.roster_id == @id == before.id
+    and ticket.slot < @slots.size
+    and before.slots.size <= @slots.size
+    and every i, slot in @slots {
+      if i == ticket.slot {
+        is_for(slot, ticket) and (i >= before.slots.size or is_for(before.slots[i], ticket))
+      } else if i < before.slots.size {
+        identical(slot, before.slots[i])
+      } else {
+        slot is :vacant(_)
+      }
     }
-  }
 }
 
 // Whether no other ticket has this slot.
