@@ -3,19 +3,19 @@
 
 pub module
 
-part proofs/table
+part proofs/applying, proofs/table
 
 import ./core/base { Base, Version }
 import ./core/batch
 import ./core/comparison { are_comparable, differences, lists_differences }
 import ./core/layer { Layer }
 import ./core/overlay
-import ./core/packed { Position }
+import ./core/packed { Position, all_positions }
 import ./core/replica { are_differing_lines }
 import ./core/roster { Roster, count_follows }
 import ./core/showing {
-  is_start_of, reads_as, same_lines_have_same_count, shown_byte_reads_right, shown_page_reads_right,
-  shows, shows_page, written_groups_are_shown,
+  is_start_of, original_is_start, reads_as, same_page_is_shown, same_lines_have_same_count,
+  shown_byte_reads_right, shown_page_reads_right, shows, shows_page, written_groups_are_shown,
 }
 import ./core/units { group_size, has_number, is_ascending, line_in, number_of }
 import ./core/usage
@@ -460,7 +460,7 @@ pub fn Table.apply(edit self, scenario: Scenario, on_conflict: OnConflict = :ref
   claim if succeeds {
     (old self).replica(scenario) is some(it)
       and it.is_applied(base, @base_bytes())
-      and identical(@replica(scenario), some(Replica { ..it, last_applied: it.bytes }))
+      and identical(@replica(scenario), some(it.applied()))
   } else {
     identical(self, old self)
   }
@@ -480,17 +480,27 @@ pub fn Table.apply(edit self, scenario: Scenario, on_conflict: OnConflict = :ref
   }
 
   edit state = @scenarios.get(scenario) else fail UnknownScenario {}
+  proof shown_layer_is_overlay(state.changes, was)
 
   // A line that's been put back has left its overlay, so its bytes come from the old base.
   if state.applied.take() is some(applied) {
     seen = View { base: @base, version: state.version, changes: state.changes }
     restored = seen.restored_lines(applied)
+    proof restored_lines_remain(seen, applied, restored, was)
     @base.advance(restored, covered)
+  } else {
+    proof nothing_needs_restoring(base, state.changes, was)
   }
 
+  spec between = @base.bytes
+  prove has_restored(base, between, state.changes, was)
   @base.advance(state.changes, covered)
+  proof changes_are_applied(state.changes, was, covered, base, between, @base.bytes)
   state.applied = Box.of(state.changes)
-  @replicas = proof_only(@replicas.with_entry(scenario, Replica { ..was, last_applied: was.bytes }))
+  proof applied_state_is_shown(old @base, @base, state, was)
+  @replicas = proof_only(@replicas.with_entry(scenario, was.applied()))
+  proof users_follow(old @scenarios, @scenarios, scenario)
+  proof all_are_shown(old self, @base, @scenarios, @replicas, scenario)
 }
 
 // The lines that an apply copies, in order.
@@ -503,10 +513,14 @@ fn Table.covered_lines(self, scenario: Scenario) -> List<Int> {
     fails
   }
 
+  proof scenario_is_shown(self, scenario)
   var lines = @changed_lines(scenario)
   applied = @state(scenario).applied else return lines
   seen = @view(scenario)
-  lines += differences(seen, View { ..seen, changes: applied })
+  last = View { ..seen, changes: applied }
+  revised = differences(seen, last)
+  proof revisions_are_listed(seen, last, @model(scenario), revised)
+  lines += revised
   lines.sort()
   lines.dedup()
   lines
@@ -524,6 +538,7 @@ fn conflicts(base: Base, state: State, covered: [Int], model: ProofOnly<Replica>
   unchanged = Layer.new(base.bytes.size)
   seen = View { base, version: state.version, changes: state.changes }
   last = View { ..seen, changes: state.applied?.value else unchanged }
+  prove is_view_over(last, model.start, model.last_applied)
   var lines = List<Int>()
   for i, number in covered {
     invariant is_ascending(lines)
@@ -532,6 +547,7 @@ fn conflicts(base: Base, state: State, covered: [Int], model: ProofOnly<Replica>
     }
 
     proof numbered_line_reads_right(seen, model, number)
+    proof overlay_line_reads_right(last, model.start, model.last_applied, number)
     if seen.conflicts_at(last, number) { lines.push(number) }
   }
 

@@ -121,7 +121,11 @@ pub fn correction_is_never_lost(
   table.write(ours, write_at, bytes)
   corrected = table.read(ours, at, 1)[0]
   table.apply(theirs, :overwrite)
+  prove table.replica(ours) is some(it)
+    and line_in(it.last_applied, at / 64)[at % 64] == applied
+    and it.line(at / 64)[at % 64] == corrected
   table.apply(ours, on_conflict)
+  prove corrected == applied or line_in(table.base_bytes(), at / 64)[at % 64] == corrected
   corrected == applied or table.base_bytes()[at] == corrected
 }
 
@@ -143,7 +147,11 @@ pub fn correction_is_never_undone(
   table.write(ours, write_at, bytes)
   table.apply(theirs, :overwrite)
   corrected = table.base_bytes()[at]
+  prove table.replica(ours) is some(it)
+    and line_in(it.last_applied, at / 64)[at % 64] == applied
+    and line_in(table.base_bytes(), at / 64)[at % 64] == corrected
   table.apply(ours)
+  prove corrected == applied or line_in(table.base_bytes(), at / 64)[at % 64] == corrected
   corrected == applied or table.base_bytes()[at] == corrected
 }
 

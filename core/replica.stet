@@ -75,6 +75,9 @@ pub spec fn are_differing_lines(numbers: [Int], a: [u8], b: [u8]) -> Bool {
   }
 }
 
+// A successful apply changes nothing else of the replica.
+pub spec fn Replica.applied(self) -> Replica { Replica { ..self, last_applied: @bytes } }
+
 // Whether an apply copies a line into the base.
 pub spec fn Replica.is_covered(self, number: Int) -> Bool {
   @has_changed(number) or @line(number) != line_in(@last_applied, number)

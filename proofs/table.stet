@@ -5,6 +5,7 @@ spec fn is_shown(base: Base, state: State, max_lines: Int, model: Replica) -> Bo
   is_start_of(base, state.version, model)
     and model.max_lines == max_lines
     and shows(state.changes, model)
+    and shows_applied(state.applied, model.start, model.last_applied)
 }
 
 // Whether a scenario stands for its replica, or else there's neither.
@@ -106,23 +107,6 @@ proof fn all_are_shown(
   }
 }
 
-proof fn all_are_still_shown(before: Table, base: Base) {
-  require keeps_used_versions(before.base, base),
-    every version: Version { base.users_of(version) == before.base.users_of(version) }
-  claim are_shown(base, before.scenarios, before.max_overlay_lines, before.replicas)
-
-  prove every scenario: Scenario {
-    is_pair(
-      base,
-      before.scenarios.get(scenario),
-      before.max_overlay_lines,
-      before.replica(scenario),
-    )
-  } by {
-    scenario_is_counted(before.scenarios, scenario)
-  }
-}
-
 proof fn empty_layer_is_shown(base: Base, state: State, bytes: [u8], max_lines: Density) {
   require bytes.size == base.bytes.size,
     reads_as(base, state.version, bytes),
@@ -131,6 +115,7 @@ proof fn empty_layer_is_shown(base: Base, state: State, bytes: [u8], max_lines: 
     every page in 0..64 { state.changes.bitmap(group, page) == 0 }
   }
 
+  require state.applied is none
   claim is_shown(base, state, max_lines, Replica.of(bytes, max_lines))
 
   prove every group in 0..state.changes.groups.size {
@@ -214,64 +199,5 @@ proof fn shown_views_compare(a: View, b: View, ours: Replica, theirs: Replica, l
   } by {
     numbered_line_reads_right(a, ours, number)
     numbered_line_reads_right(b, theirs, number)
-  }
-}
-
-// A layer holds each changed line, and any line that it holds is the replica's.
-proof fn held_line_is_right(
-  changes: Layer,
-  model: Replica,
-  group: Size,
-  page: Position,
-  position: Position,
-) {
-  spec number = number_of(group, page, position)
-
-  require shows(changes, model), model.start.size == model.bytes.size
-
-  claim if changes.stored(group, page, position) is some(line) {
-    line == model.line(number)
-  } else {
-    not model.has_changed(number)
-  }
-
-  if group < changes.groups.size { prove shows_page(changes.groups[group], model, group, page) }
-}
-
-proof fn changes_are_applied(
-  changes: Layer,
-  model: Replica,
-  changed: [Int],
-  before: [u8],
-  after: [u8],
-) {
-  require shows(changes, model),
-    model.start.size == model.bytes.size,
-    before.size == model.bytes.size,
-    after.size == before.size <= 1 << 56
-  require are_differing_lines(changed, model.bytes, model.start)
-  require every group: Size {
-    every page in 0..64 {
-      every position in 0..64 {
-        spec number = number_of(group, page, position)
-        line_in(after, number)
-          == if changed.has(number) and changes.stored(group, page, position) is some(line) {
-            line
-          } else {
-            line_in(before, number)
-          }
-      }
-    }
-  }
-
-  claim model.is_applied(before, after)
-
-  prove every number: Int {
-    line_in(after, number)
-      == if model.has_changed(number) { model.line(number) } else { line_in(before, number) }
-  } by {
-    if number < 0 or number * 64 >= before.size {} else {
-      held_line_is_right(changes, model, number / 4096, number / 64 % 64, number % 64)
-    }
   }
 }
