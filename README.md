@@ -91,8 +91,8 @@ scratch space that a call frees before it returns.
 ## Speed
 `stet build bench/modeler/main.stet -o tmp/modeler && tmp/modeler` fills, reads, compares, applies
 and resets 1,000 scenarios that each alter three numbers on most pages of a 64 MiB table. On a Xeon
-server it takes 4 to 5 s on four cores, or 6 s on one. It accounts for 3,302 MiB and peaks at
-3,774, where page copies would need 60 GiB.
+server it takes 4 to 5 s on four cores, or 6 s on one. It accounts for 3,364 MiB and peaks at
+3,837, where page copies would need 60 GiB.
 
 bench/main.stet times single calls. With the arguments `64 2000`, on four cores:
 
@@ -103,7 +103,7 @@ bench/main.stet times single calls. With the arguments `64 2000`, on four cores:
 | Read a number at random | 40 ns |
 | Read a page, in order | 0.2 us |
 | Compare two scenarios | 0.2 ms |
-| Apply a scenario | 3 ms |
+| Apply a scenario | 4 ms |
 | Reset a scenario | 0.04 ms |
 
 Large batches, comparisons and applies use all the cores, and `STET_CORES` limits that. A batch's
@@ -114,7 +114,7 @@ so its reads, writes, comparisons and checks for conflicts slow down as those pi
 of them, reading or writing a number can take 20 us, and an apply on a 64 MiB table nearly a second.
 
 ## What's proved and what's tested
-The proofs hold each scenario to a `Replica` (core/replica.stet), which is two whole copies of the
+The proofs hold each scenario to a `Replica` (core/replica.stet), which is three whole copies of the
 table and a list of full pages. Read that and the claims in line_overlays.stet to see just what they
 say. They cover every page, whether it's loose or on a sheet, and whichever call put it there.
 
@@ -131,15 +131,19 @@ Proved, for every table and every order of calls:
 - **A batch does what a write at each offset in turn would,** and its pages become full at the same
   moments. Each call of its function is given its number as the earlier ones left it, and what it
   returns is written.
-- **An apply puts the scenario's changed lines in the base, and touches no other.** It's refused
-  just when there's a conflict and it wasn't told to overwrite, and then names just the lines in
-  conflict, in order. No other call alters the base.
+- **An apply puts the lines that it covers in the base, and touches no other.** Those are the
+  scenario's changed lines, and any that it has put back since its last apply. It's refused just when
+  there's a conflict and it wasn't told to overwrite, and then names just the lines in conflict, in
+  order. No other call alters the base.
+- **Unless it's told to overwrite, an apply never replaces a line that differs from the scenario's
+  last applied bytes.** Only that scenario's successful apply or its reset changes those.
 - **These calls are refused only for such a conflict, an unknown scenario or bytes outside the
   table,** and a refused call changes nothing.
 - **A discarded scenario is never mistaken for a later one** of the same table.
+- **A scenario never reads or alters a table with a different id.** Every call refuses it.
 - **An old base is kept only while a scenario that started from it remains.**
 
-proved.stet proves seven harms impossible through the public calls alone, such as that a write spills
+proved.stet proves eleven harms impossible through the public calls alone, such as that a write spills
 onto the bytes beside it.
 
 Where the proofs stop:
@@ -151,14 +155,12 @@ Where the proofs stop:
 - Batches are proved with the functions that this package passes, which have no effects. What the
   function is given and what's written is proved where it's called, in core/batch.stet. Handing your
   function down to there, and `update_f64s`'s conversion to and from floats, are only tested.
-- A conflict goes by the bytes. So if another scenario has put a line back as it was, an apply can
-  undo that with no warning (NOTES.md).
 
 Only tested:
 - **The memory account,** and that an old base keeps just the lines that were replaced before the
   next one in use. tests/model.tests takes random steps beside a plain version, and checks each
-  scenario's and old base's bytes against the exact prices above, given which pages are loose. It
-  and tests/memory.tests check the total against what a copy takes from the heap, and that none of
-  the table's lists holds more than a copy's would.
+  scenario's and old base's bytes against the exact prices above, given which pages are loose. That
+  includes what an apply keeps. It and tests/memory.tests check the total against what a copy takes
+  from the heap, and that none of the table's lists holds more than a copy's would.
 - Which failure a bad range or scenario gets, and what `OutOfRange` holds.
 - When a page goes on a sheet, which affects only speed and `index_bytes`.

@@ -28,7 +28,7 @@ pub const page_size = units.page_size
 // The most changed lines, from 0 to 63, that a page may have before it becomes a full page.
 pub type Density = overlay.Density
 
-// Names a scenario. Use it only with the Table that started it. One with a different id refuses it.
+// Names a scenario. Use it only with the Table that started it. A table with another id refuses it.
 pub type Scenario = roster.Ticket
 
 pub type Usage = usage.Usage
@@ -75,6 +75,7 @@ pub type Table {
     }
   }
 
+  // A table keeps its id, so it goes on refusing the scenarios of a table with another.
   claim every pub method { @id() == (old self).id() }
 
 // The `id` that the table was made with.

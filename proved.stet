@@ -79,8 +79,8 @@ pub fn no_difference_is_missed(table: Table, a: Scenario, b: Scenario, at: Size)
   ours[0] == theirs[0] or lines.has(at / 64)
 }
 
-// Unless it's told to overwrite, an apply never replaces a byte of the base that's now different
-// from when its scenario started.
+// Unless it's told to overwrite, a first apply never replaces a byte of the base that's now
+// different from when its scenario started.
 pub fn applied_change_is_never_undone(
   edit table: Table,
   other: Scenario,
