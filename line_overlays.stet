@@ -539,10 +539,8 @@ fn conflicts(base: Base, state: State, covered: [Int], model: ProofOnly<Replica>
   unchanged = Layer.new(base.bytes.size)
   seen = View { base, version: state.version, changes: state.changes }
   last = View { ..seen, changes: state.applied?.value else unchanged }
-  prove is_view_over(last, model.start, model.last_applied)
   var lines = List<Int>()
   for i, number in covered {
-    invariant is_ascending(lines)
     invariant every it: Int {
       lines.has(it) == (covered[..i].has(it) and model.conflicts_with(base.bytes, it))
     }

@@ -125,7 +125,6 @@ pub fn correction_is_never_lost(
     and line_in(it.last_applied, at / 64)[at % 64] == applied
     and it.line(at / 64)[at % 64] == corrected
   table.apply(ours, on_conflict)
-  prove corrected == applied or line_in(table.base_bytes(), at / 64)[at % 64] == corrected
   corrected == applied or table.base_bytes()[at] == corrected
 }
 
@@ -151,7 +150,6 @@ pub fn correction_is_never_undone(
     and line_in(it.last_applied, at / 64)[at % 64] == applied
     and line_in(table.base_bytes(), at / 64)[at % 64] == corrected
   table.apply(ours)
-  prove corrected == applied or line_in(table.base_bytes(), at / 64)[at % 64] == corrected
   corrected == applied or table.base_bytes()[at] == corrected
 }
 

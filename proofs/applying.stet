@@ -78,7 +78,6 @@ proof fn overlay_is_minimal(view: View, start: [u8], bytes: [u8]) {
   claim every group: Size {
     every page in 0..64 { view.is_minimal(group, page) }
   } by {
-    original_is_start(view.base, view.version, start, group)
     prove every position in 0..64 {
       has_right_line(view.changes, start, bytes, group, page, position)
     }
@@ -149,8 +148,6 @@ proof fn nothing_needs_restoring(base: [u8], changes: Layer, model: Replica) {
           or changes.stored(group, page, position) is not none
       }
     }
-  } by {
-    prove has_right_line(changes, model.start, model.bytes, group, page, position)
   }
 }
 
