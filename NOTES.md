@@ -8,13 +8,13 @@ None.
    reset, discarded or applied elsewhere.
 2. An overlay becomes a full page exactly when it passes the chosen density.
 3. A comparison lists precisely the lines whose bytes differ.
-4. After a successful apply, the base agrees with the scenario in every line that it has changed, and
-   in every line that it has put back since its last apply, unless it was reset in between. The apply
-   touches no other line.
+4. After a successful apply, the base agrees with the scenario in every line that it has changed,
+   and in every line that it has put back since its last apply, unless it was reset in between. The
+   apply touches no other line.
 5. Unless it's asked to overwrite, an apply never replaces a line that differs from the scenario's
    last applied bytes, which README.md defines.
-6. The memory account is exact. No line is kept that no scenario can see, apart from the copy of each
-   one's changes at its latest apply.
+6. The memory account is exact. No line is kept that no scenario can see, apart from the copy of
+   each one's changes at its latest apply.
 7. A call that's refused changes nothing.
 8. A scenario never reads or alters a table with a different id.
 

@@ -132,9 +132,9 @@ Proved, for every table and every order of calls:
   moments. Each call of its function is given its number as the earlier ones left it, and what it
   returns is written.
 - **An apply puts the lines that it covers in the base, and touches no other.** Those are the
-  scenario's changed lines, and any that it has put back since its last apply. It's refused just when
-  there's a conflict and it wasn't told to overwrite, and then names just the lines in conflict, in
-  order. No other call alters the base.
+  scenario's changed lines, and any that it has put back since its last apply. It's refused just
+  when there's a conflict and it wasn't told to overwrite, and then names just the lines in
+  conflict, in order. No other call alters the base.
 - **Unless it's told to overwrite, an apply never replaces a line that differs from the scenario's
   last applied bytes.** Only that scenario's successful apply or its reset changes those.
 - **These calls are refused only for such a conflict, an unknown scenario or bytes outside the
@@ -143,8 +143,8 @@ Proved, for every table and every order of calls:
 - **A scenario never reads or alters a table with a different id.** Every call refuses it.
 - **An old base is kept only while a scenario that started from it remains.**
 
-proved.stet proves eleven harms impossible through the public calls alone, such as that a write spills
-onto the bytes beside it.
+proved.stet proves eleven harms impossible through the public calls alone, such as that a write
+spills onto the bytes beside it.
 
 Where the proofs stop:
 - They cover calls that return. That no call panics or runs forever is only tested. Some indexes and
