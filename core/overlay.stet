@@ -1,7 +1,9 @@
 // One page's replacement lines, and the rule for when they become a full page.
 part proofs/overlay
 
-import ./packed { Packed, Position, all_positions, counts_positions, is_set, positions, ranks_rise }
+import ./packed {
+  Packed, Position, all_positions, counts_positions, is_set, positions, positions_where, ranks_rise,
+}
 import ./units {
   Line, blank_line, differ, line_size, lines_per_page, lines_touched, page_size, patch,
   patch_overlap, patched,
@@ -198,6 +200,23 @@ fn write_across_lines(
   } by {
     changes_counted(changed, overlay, under)
   }
+}
+
+// Replaces a set of whole lines as one write, so the density is judged only on the result.
+pub inline fn write_lines(
+  edit overlay: Overlay,
+  wanted: u64,
+  max_lines: Density,
+  original: pure fn(Position) -> Line,
+  make: pure fn(Position) -> Line,
+) {
+  if is_full(overlay) { return overlay.put_all(wanted, make) }
+  changed = (overlay.bitmap & ~wanted)
+    | positions_where(wanted, position => differ(make(position), original(position)))
+  overlay = Packed.of(lines_to_hold(changed, max_lines), position => {
+    if is_set(wanted, position) { return make(position) }
+    overlay.get(position) else original(position)
+  })
 }
 
 // The density rule, on bitmaps: a page holds its changed lines, or all of them if too many changed.

@@ -4,7 +4,7 @@ part proofs/writer
 import ./base { Base, Version }
 import ./layer { Layer }
 import ./overlay { Density, Overlay }
-import ./packed { Position, all_positions }
+import ./packed { Position, all_positions, positions }
 import ./units { Line, group_size, line_size, number_of, page_size, patched, pieces, place_of }
 import ./view { View, same_lines_count_the_same }
 
@@ -204,4 +204,33 @@ inline fn Writer.write_in_page(
   spec after = lines
   changes.put_page(group, page, lines)
   proof overlay_written(self, old changes, changes, group, page, before, after, offset, bytes)
+}
+
+// Writes all of a layer's lines as one write, and leaves their pages loose.
+pub simd fn Writer.write_lines(self, edit changes: Layer, lines: Layer) {
+  for group, pages in lines.groups {
+    for page in positions(pages.pages()) { @write_page_lines(edit changes, lines, group, page) }
+  }
+}
+
+inline fn Writer.write_page_lines(
+  self,
+  edit changes: Layer,
+  lines: Layer,
+  group: Size,
+  page: Position,
+) {
+  require group * group_size < @base.bytes.size
+
+  pages = lines.groups[group]
+  var held = changes.take_page(group, page)
+  overlay.write_lines(
+    edit held,
+    lines.held(group, page),
+    @max_lines,
+    position => @base.whole_line(@version, group, page, position),
+    position => pages.held_line(page, position),
+  )
+
+  changes.put_page(group, page, held)
 }
