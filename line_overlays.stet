@@ -9,6 +9,7 @@ import ./core/base { Base, Version }
 import ./core/batch
 import ./core/comparison { are_comparable, differences, lists_differences }
 import ./core/layer { Layer }
+import ./core/merge { Merge }
 import ./core/overlay
 import ./core/packed { Position, all_positions }
 import ./core/replica { are_differing_lines }
@@ -54,6 +55,10 @@ pub type PageState = unchanged | overlay(Int) | full
 // What `apply` does about a line that it would copy, if the base's now differs both from the
 // scenario's and from the one that the scenario last applied.
 pub type OnConflict = refuse | overwrite
+
+// What `catch_up` and `combine` do about a field that both sides have changed, to different bytes.
+// A field is the 8 bytes at a multiple of 8, or the shorter remainder at the table's end.
+pub type OnClash = refuse | keep_mine | take_theirs
 
 // A base, and the scenarios that were started from it.
 pub type Table {
@@ -141,6 +146,7 @@ fn State.usage(self) -> Usage {
 pub data UnknownScenario {}
 pub data OutOfRange { at: Int, size: Int, table_size: Int }
 pub data Conflict { lines: List<Int> }
+pub data Clash { offsets: List<Int> }
 
 UnknownScenario is Shown {
   fn text(self) -> Text { "the scenario was discarded, or belongs to another table" }
@@ -155,6 +161,12 @@ OutOfRange is Shown {
 Conflict is Shown {
   fn text(self) -> Text {
     "the base has its own changes to {@lines.size} of the lines that the scenario changed"
+  }
+}
+
+Clash is Shown {
+  fn text(self) -> Text {
+    "the two sides have made different changes to {@offsets.size.with_noun("field", "fields")}"
   }
 }
 
@@ -551,6 +563,27 @@ fn conflicts(base: Base, state: State, covered: [Int], model: ProofOnly<Replica>
   }
 
   lines
+}
+
+// Brings the changes that `other` has made to the base that it started from into a scenario, field
+// by field, as one write. No link is kept, so combining them again after a revision may clash.
+pub fn Table.combine(edit self, scenario: Scenario, other: Scenario, on_clash: OnClash = :refuse)
+    fails UnknownScenario | Clash {
+  unchanged = Layer.new(@size())
+  (mine, theirs) = (@view(scenario), @view(other))
+  earlier = View { ..theirs, changes: unchanged }
+  merge = Merge { target: mine, source: theirs, earlier, changed: @changed_lines(other) }
+  if on_clash is :refuse { refuse_clashes(merge) }
+  lines = merge.new_lines(source_wins: on_clash is :take_theirs)
+
+  edit state = @scenarios.get(scenario) else fail UnknownScenario {}
+  writer = Writer { base: @base, version: state.version, max_lines: @max_overlay_lines }
+  writer.write_lines(edit state.changes, lines)
+}
+
+fn refuse_clashes(merge: Merge) {
+  offsets = merge.clashes()
+  if not offsets.is_empty() { fail Clash { offsets } }
 }
 
 // Says how a scenario holds the page that the byte at offset `at` is in.

@@ -722,7 +722,7 @@ simd fn Base.plan(self, changes: Layer, numbers: [Int], group: Size) -> Box<Plan
 }
 
 // The lines of a group whose numbers are listed, which it starts loading.
-inline fn Base.listed_lines(self, numbers: [Int], group: Size) -> Bitmaps? {
+pub inline fn Base.listed_lines(self, numbers: [Int], group: Size) -> Bitmaps? {
   claim if is_ascending(numbers) {
     every page in 0..64 {
       every position in 0..64 {

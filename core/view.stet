@@ -55,6 +55,13 @@ pub inline fn View.line(self, number: Size) -> [u8] {
   @changes.line(number) else @base.line(@version, number)
 }
 
+// The same as a whole line, by its place in a group of the table.
+pub inline fn View.whole_line(self, group: Size, page: Position, position: Position) -> Line {
+  require group * group_size < @base.bytes.size, group < @changes.groups.size
+
+  @base.line_through(@changes.groups[group], @version, group, page, position)
+}
+
 // Random reads wait for memory, and the fewer instructions each takes, the more can wait at once.
 pub inline fn View.read_u64(self, at: Size) -> u64 {
   proved require at + 8 <= @base.bytes.size

@@ -1,5 +1,5 @@
 // Takes the same steps in a Table and in the plain version, and compares all that they show.
-import line_overlays { Conflict, Density, Holding, Scenario, Table, Usage }
+import line_overlays { Clash, Conflict, Density, Holding, OnClash, Scenario, Table, Usage }
 import random
 import sim
 import ./plain { Model, differing_lines }
@@ -32,7 +32,7 @@ fn Pair.step(edit self) {
   }
 
   index = @rng.below(@scenarios.size)
-  match @rng.below(16) {
+  match @rng.below(18) {
     0 => {
       @table.reset(@scenarios[index])
       @plain.reset(index)
@@ -47,6 +47,10 @@ fn Pair.step(edit self) {
       offsets = @many_offsets()
       is_singly = @rng.below(3) == 0
       @update(index, offsets, is_singly)
+    }
+    9 | 10 => {
+      (other, on_clash) = (@rng.below(@scenarios.size), OnClash.all[@rng.below(3)])
+      @combine(index, other, on_clash)
     }
     else => @write(index)
   }
@@ -72,6 +76,18 @@ fn Pair.record_apply(edit self, index: Int) {
   @plain.apply(index)
   scenario = @scenarios[index]
   @kept_bytes[scenario] = 56 + line_overlays.holding(@table, scenario).usage.bytes()
+}
+
+fn Pair.combine(edit self, index: Int, other: Int, on_clash: OnClash) {
+  merged = @plain.combined(index, other, theirs_win: on_clash is :take_theirs)
+  if on_clash is :refuse and not merged.clashes.is_empty() {
+    expect @table.combine(@scenarios[index], @scenarios[other]) fails Clash(refusal)
+      and refusal.offsets == merged.clashes
+    return
+  }
+
+  @table.combine(@scenarios[index], @scenarios[other], on_clash)
+  @plain.write(index, 0, merged.bytes)
 }
 
 // Writes crowd around a few edges and use few values, so that they often meet or undo each other.

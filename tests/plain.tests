@@ -79,6 +79,27 @@ pub fn Model.apply(edit self, index: Int) {
   @applies.push(differing_lines(before, @base))
 }
 
+// `bytes` has the winner's in each field that clashes, and `clashes` has those fields' offsets.
+pub data Merged { bytes: List<u8>, clashes: List<Int> }
+
+fn merge(mine: [u8], theirs: [u8], earlier: [u8], theirs_win: Bool) -> Merged {
+  var merged = Merged { bytes: copy mine, clashes: [] }
+  for at in 0..mine.size by 8 {
+    end = min(at + 8, mine.size)
+    if theirs[at..end] == earlier[at..end] or theirs[at..end] == mine[at..end] { continue }
+    is_clash = mine[at..end] != earlier[at..end]
+    if is_clash { merged.clashes.push(at) }
+    if theirs_win or not is_clash { merged.bytes[at..end].copy_from(theirs[at..end]) }
+  }
+
+  merged
+}
+
+pub fn Model.combined(self, index: Int, other: Int, theirs_win: Bool) -> Merged {
+  theirs = @scenarios[other]
+  merge(@scenarios[index].bytes, theirs.bytes, theirs.original, theirs_win)
+}
+
 // Each old base that's in use keeps the lines that were altered before the next one that's in use.
 pub fn Model.history(self) -> List<Set<Int>> {
   var marks = (@scenarios.map(scenario => scenario.applies_before) + [@applies.size]).sorted()
