@@ -130,7 +130,7 @@ pub spec fn Table.covers(self, scenario: Scenario, at: Int, size: Int) -> Bool {
 }
 
 // `applied` is a copy of the changes as they were at the latest successful apply, unless there has
-// been none since the start or a reset.
+// been none since it was started, reset or caught up.
 type State { version: Version, changes: Layer, applied: Box<Layer>? = none }
 
 // The sizes of a Roster's slot for a State, and of a Layer without what it points to.
@@ -563,6 +563,29 @@ fn conflicts(base: Base, state: State, covered: [Int], model: ProofOnly<Replica>
   }
 
   lines
+}
+
+// Moves a scenario onto the newest base, field by field. It keeps what it has altered since its
+// last apply, and takes the rest from the base. Afterward it's like a scenario that was started now
+// and given the result in one write.
+pub fn Table.catch_up(edit self, scenario: Scenario, on_clash: OnClash = :refuse)
+    fails UnknownScenario | Clash {
+  unchanged = Layer.new(@size())
+  mine = @view(scenario)
+  earlier = View { ..mine, changes: @state(scenario).applied?.value else unchanged }
+  newest = View { base: @base, version: @base.newest, changes: unchanged }
+
+  // The rule treats both sides alike, so this brings the scenario's few changes into the base's
+  // bytes, and never looks for the base's own.
+  merge = Merge { target: newest, source: mine, earlier, changed: differences(mine, earlier) }
+  if on_clash is :refuse { refuse_clashes(merge) }
+  lines = merge.new_lines(source_wins: on_clash is not :take_theirs)
+
+  edit state = @scenarios.get(scenario) else fail UnknownScenario {}
+  @base.release(state.version)
+  state = State { version: @base.hold(), changes: Layer.new(@base.bytes.size) }
+  writer = Writer { base: @base, version: state.version, max_lines: @max_overlay_lines }
+  writer.write_lines(edit state.changes, lines)
 }
 
 // Brings the changes that `other` has made to the base that it started from into a scenario, field

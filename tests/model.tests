@@ -32,7 +32,7 @@ fn Pair.step(edit self) {
   }
 
   index = @rng.below(@scenarios.size)
-  match @rng.below(18) {
+  match @rng.below(19) {
     0 => {
       @table.reset(@scenarios[index])
       @plain.reset(index)
@@ -51,6 +51,10 @@ fn Pair.step(edit self) {
     9 | 10 => {
       (other, on_clash) = (@rng.below(@scenarios.size), OnClash.all[@rng.below(3)])
       @combine(index, other, on_clash)
+    }
+    11 => {
+      on_clash = OnClash.all[@rng.below(3)]
+      @catch_up(index, on_clash)
     }
     else => @write(index)
   }
@@ -76,6 +80,20 @@ fn Pair.record_apply(edit self, index: Int) {
   @plain.apply(index)
   scenario = @scenarios[index]
   @kept_bytes[scenario] = 56 + line_overlays.holding(@table, scenario).usage.bytes()
+}
+
+fn Pair.catch_up(edit self, index: Int, on_clash: OnClash) {
+  scenario = @scenarios[index]
+  merged = @plain.caught_up(index, theirs_win: on_clash is :take_theirs)
+  if on_clash is :refuse and not merged.clashes.is_empty() {
+    expect @table.catch_up(scenario) fails Clash(refusal) and refusal.offsets == merged.clashes
+    return
+  }
+
+  @table.catch_up(scenario, on_clash)
+  @plain.restart(index)
+  @plain.write(index, 0, merged.bytes)
+  @kept_bytes[scenario] = 0
 }
 
 fn Pair.combine(edit self, index: Int, other: Int, on_clash: OnClash) {

@@ -95,6 +95,17 @@ fn merge(mine: [u8], theirs: [u8], earlier: [u8], theirs_win: Bool) -> Merged {
   merged
 }
 
+pub fn Model.caught_up(self, index: Int, theirs_win: Bool) -> Merged {
+  mine = @scenarios[index]
+  merge(mine.bytes, @base, mine.last_applied, theirs_win)
+}
+
+// Puts a scenario that's started now in another's place.
+pub fn Model.restart(edit self, index: Int) {
+  @start()
+  _ = @scenarios.swap_remove(index)
+}
+
 pub fn Model.combined(self, index: Int, other: Int, theirs_win: Bool) -> Merged {
   theirs = @scenarios[other]
   merge(@scenarios[index].bytes, theirs.bytes, theirs.original, theirs_win)

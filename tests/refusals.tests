@@ -46,6 +46,7 @@ fn expect_unknown(edit table: Table, unknown: Scenario, known: Scenario) {
   expect table.compare_with_base(unknown) fails UnknownScenario {}
   expect table.changed_lines(unknown) fails UnknownScenario {}
   expect table.apply(unknown) fails UnknownScenario {}
+  expect table.catch_up(unknown) fails UnknownScenario {}
   expect table.combine(unknown, known) fails UnknownScenario {}
   expect table.combine(known, unknown) fails UnknownScenario {}
   expect table.combine(unknown, unknown) fails UnknownScenario {}
