@@ -140,3 +140,17 @@ test "an apply keeps one copy of the scenario's changes, until a reset or a disc
   expect table.memory().scenario_bytes == if is_reset { fresh.bytes() } else { 0 }
   expect_exact_account(edit table)
 }
+
+test "catching up and combining a few lines take little from the heap, however large the table" {
+  var table = Table.new(List.filled(4 << 20, u8(0)))
+  (mine, other, applied) = (table.start(), table.start(), table.start())
+  table.write(mine, 0, "m")
+  table.write(other, 3 << 20, "o")
+  table.update_u64s(applied, List.filled_by(1024, page => page * 4096 + 8), (_, _) => 1)
+  table.apply(applied)
+
+  expect sim.bytes_allocated(() => table.combine(mine, other)) < 16 << 10
+  expect sim.bytes_allocated(() => table.catch_up(mine)) < 16 << 10
+  expect table.changed_lines(mine) == [0, (3 << 20) / 64]
+  expect_exact_account(edit table)
+}
