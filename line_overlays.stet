@@ -37,6 +37,10 @@ pub type Usage = usage.Usage
 // For claims: a scenario as whole copies of the table, which is what it has to behave like.
 pub type Replica = replica.Replica
 
+// For claims: the three tables that catching up or combining goes by, and what becomes of a field.
+pub type Sides = replica.Sides
+pub type Outcome = replica.Outcome
+
 // All the bytes that a Table has asked the heap for and still holds.
 pub data Memory {
   base_bytes: Int,      // The table's size, without any spare capacity that its list came with.
@@ -570,6 +574,23 @@ fn conflicts(base: Base, state: State, covered: [Int], model: ProofOnly<Replica>
 // and given the result in one write.
 pub fn Table.catch_up(edit self, scenario: Scenario, on_clash: OnClash = :refuse)
     fails UnknownScenario | Clash {
+  spec base = (old self).base_bytes()
+
+  claim if (old self).replica(scenario) is some(it) {
+    if on_clash is :refuse and it.against_base(base).has_clash() {
+      fails Clash(refusal) and it.against_base(base).are_clashes(refusal.offsets)
+    } else {
+      succeeds
+        and @has_changed_only(old self, scenario)
+        and identical(@replica(scenario), some(it.caught_up(base, on_clash is :take_theirs)))
+    }
+  } else {
+    fails UnknownScenario
+  }
+
+  claim if fails { identical(self, old self) }
+
+  spec was = @model(scenario)
   unchanged = Layer.new(@size())
   mine = @view(scenario)
   earlier = View { ..mine, changes: @state(scenario).applied?.value else unchanged }
@@ -585,13 +606,32 @@ pub fn Table.catch_up(edit self, scenario: Scenario, on_clash: OnClash = :refuse
   @base.release(state.version)
   state = State { version: @base.hold(), changes: Layer.new(@base.bytes.size) }
   writer = Writer { base: @base, version: state.version, max_lines: @max_overlay_lines }
-  writer.write_lines(edit state.changes, lines)
+  spec merged = was.against_base(base).merged(on_clash is :take_theirs)
+  writer.write_lines(edit state.changes, lines, proof_only(merged))
+  @replicas =
+    proof_only(@replicas.with_entry(scenario, was.caught_up(base, on_clash is :take_theirs)))
 }
 
 // Brings the changes that `other` has made to the base that it started from into a scenario, field
 // by field, as one write. No link is kept, so combining them again after a revision may clash.
 pub fn Table.combine(edit self, scenario: Scenario, other: Scenario, on_clash: OnClash = :refuse)
     fails UnknownScenario | Clash {
+  claim if (old self).replica(scenario) is some(it) and (old self).replica(other) is some(source) {
+    if on_clash is :refuse and it.against(source).has_clash() {
+      fails Clash(refusal) and it.against(source).are_clashes(refusal.offsets)
+    } else {
+      succeeds
+        and @has_changed_only(old self, scenario)
+        and identical(@replica(scenario), some(it.combined(source, on_clash is :take_theirs)))
+    }
+  } else {
+    fails UnknownScenario
+  }
+
+  claim if fails { identical(self, old self) }
+
+  spec was = @model(scenario)
+  spec sides = was.against(@model(other))
   unchanged = Layer.new(@size())
   (mine, theirs) = (@view(scenario), @view(other))
   earlier = View { ..theirs, changes: unchanged }
@@ -601,7 +641,9 @@ pub fn Table.combine(edit self, scenario: Scenario, other: Scenario, on_clash: O
 
   edit state = @scenarios.get(scenario) else fail UnknownScenario {}
   writer = Writer { base: @base, version: state.version, max_lines: @max_overlay_lines }
-  writer.write_lines(edit state.changes, lines)
+  spec merged = sides.merged(on_clash is :take_theirs)
+  writer.write_lines(edit state.changes, lines, proof_only(merged))
+  @replicas = proof_only(@replicas.with_entry(scenario, was.write(0, merged)))
 }
 
 fn refuse_clashes(merge: Merge) {

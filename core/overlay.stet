@@ -50,6 +50,23 @@ pub spec fn has_written(
   }
 }
 
+// No overlay is left past the density, and a full page stays full. No line that's unchanged is
+// kept, and no page is made full early.
+pub spec fn follows_density(
+  after: Overlay,
+  before: Overlay,
+  under: [Line],
+  max_lines: Int,
+) -> Bool {
+  (is_full(after) or (not is_full(before) and after.size() <= max_lines))
+    and if is_minimal(before, under) {
+      is_minimal(after, under)
+        and (is_full(before) or not is_full(after) or changed_count(after, under) > max_lines)
+    } else {
+      true
+    }
+}
+
 // Writes bytes at an offset in the page. `original` gives the lines that lie under the overlay, and
 // `under` lists them for the claims.
 pub fn write(
@@ -207,9 +224,19 @@ pub inline fn write_lines(
   edit overlay: Overlay,
   wanted: u64,
   max_lines: Density,
+  under: ProofOnly<List<Line>>,
   original: pure fn(Position) -> Line,
   make: pure fn(Position) -> Line,
 ) {
+  proved require under.size == 64
+  proved require every position in 0..64 { original(position) == under[position] }
+
+  claim follows_density(overlay, old overlay, under, max_lines)
+  claim every position in 0..64 {
+    seen(overlay, under, position)
+      == if is_set(wanted, position) { make(position) } else { seen(old overlay, under, position) }
+  }
+
   if is_full(overlay) { return overlay.put_all(wanted, make) }
   changed = (overlay.bitmap & ~wanted)
     | positions_where(wanted, position => differ(make(position), original(position)))
@@ -217,6 +244,18 @@ pub inline fn write_lines(
     if is_set(wanted, position) { return make(position) }
     overlay.get(position) else original(position)
   })
+
+  prove every position in 0..64 {
+    seen(overlay, under, position)
+      == if is_set(wanted, position) { make(position) } else { seen(old overlay, under, position) }
+  }
+
+  prove if is_minimal(old overlay, under) { marks_changes(changed, overlay, under) }
+  prove if is_minimal(old overlay, under) {
+    changed_count(overlay, under) == changed.count_ones()
+  } by {
+    changes_counted(changed, overlay, under)
+  }
 }
 
 // The density rule, on bitmaps: a page holds its changed lines, or all of them if too many changed.

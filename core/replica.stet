@@ -96,3 +96,77 @@ pub spec fn Replica.is_applied(self, before: [u8], after: [u8]) -> Bool {
       == if @is_covered(number) { @line(number) } else { line_in(before, number) }
   }
 }
+
+// Whether two tables have the same bytes in the field that the byte at offset `at` is in.
+pub spec fn has_same_field(a: [u8], b: [u8], at: Int) -> Bool {
+  at < 0 or every i in at / 8 * 8..at / 8 * 8 + 8 { a.get(i) == b.get(i) }
+}
+
+// The three tables that catching up or combining goes by.
+pub spec data Sides { mine: List<u8>, theirs: List<u8>, earlier: List<u8> }
+
+pub spec type Outcome = mine | theirs | clash
+
+// The rule for the field that the byte at offset `at` is in.
+pub spec fn Sides.outcome(self, at: Int) -> Outcome {
+  if has_same_field(@theirs, @earlier, at) or has_same_field(@theirs, @mine, at) {
+    :mine
+  } else if has_same_field(@mine, @earlier, at) {
+    :theirs
+  } else {
+    :clash
+  }
+}
+
+// Whether a field that clashes begins at this offset.
+pub spec fn Sides.clashes_at(self, at: Int) -> Bool {
+  opaque
+
+  at % 8 == 0 and @outcome(at) is :clash
+}
+
+pub spec fn Sides.has_clash(self) -> Bool {
+  any at: Int { @clashes_at(at) }
+}
+
+// Whether these are the offsets of just the fields that clash, in order.
+pub spec fn Sides.are_clashes(self, offsets: [Int]) -> Bool {
+  is_ascending(offsets) and every at: Int { offsets.has(at) == @clashes_at(at) }
+}
+
+pub spec fn Sides.merged_byte(self, at: Int, theirs_win: Bool) -> u8 {
+  is_theirs = match @outcome(at) {
+    :mine => false
+    :theirs => true
+    :clash => theirs_win
+  }
+
+  (if is_theirs { @theirs.get(at) } else { @mine.get(at) }) else 0
+}
+
+pub spec fn Sides.merged(self, theirs_win: Bool) -> List<u8> {
+  opaque
+
+  claim result.size == @mine.size
+  claim every at in 0..result.size { result[at] == @merged_byte(at, theirs_win) }
+
+  range_list(0, @mine.size).map(at => @merged_byte(at, theirs_win))
+}
+
+pub spec fn Replica.against_base(self, base: [u8]) -> Sides {
+  Sides { mine: @bytes, theirs: base, earlier: @last_applied }
+}
+
+// It's a replica that's started from the base, and given the result in one write.
+pub spec fn Replica.caught_up(self, base: [u8], theirs_win: Bool) -> Replica {
+  Replica.of(base, @max_lines).write(0, @against_base(base).merged(theirs_win))
+}
+
+pub spec fn Replica.against(self, other: Replica) -> Sides {
+  Sides { mine: @bytes, theirs: other.bytes, earlier: other.start }
+}
+
+// Combining is one write of the result.
+pub spec fn Replica.combined(self, other: Replica, theirs_win: Bool) -> Replica {
+  @write(0, @against(other).merged(theirs_win))
+}

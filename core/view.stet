@@ -58,6 +58,9 @@ pub inline fn View.line(self, number: Size) -> [u8] {
 // The same as a whole line, by its place in a group of the table.
 pub inline fn View.whole_line(self, group: Size, page: Position, position: Position) -> Line {
   require group * group_size < @base.bytes.size, group < @changes.groups.size
+  claim never panics
+  claim terminates
+  claim result == @seen(group, page, position)
 
   @base.line_through(@changes.groups[group], @version, group, page, position)
 }

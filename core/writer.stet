@@ -4,8 +4,10 @@ part proofs/writer
 import ./base { Base, Version }
 import ./layer { Layer }
 import ./overlay { Density, Overlay }
-import ./packed { Position, all_positions, positions }
-import ./units { Line, group_size, line_size, number_of, page_size, patched, pieces, place_of }
+import ./packed { Position, all_positions }
+import ./units {
+  Line, group_size, line_size, number_of, page_size, pages_per_group, patched, pieces, place_of,
+}
 import ./view { View, same_lines_count_the_same }
 
 // What a write has to know besides the changes: the base that they lie over, and the density.
@@ -206,11 +208,55 @@ inline fn Writer.write_in_page(
   proof overlay_written(self, old changes, changes, group, page, before, after, offset, bytes)
 }
 
-// Writes all of a layer's lines as one write, and leaves their pages loose.
-pub simd fn Writer.write_lines(self, edit changes: Layer, lines: Layer) {
-  for group, pages in lines.groups {
-    for page in positions(pages.pages()) { @write_page_lines(edit changes, lines, group, page) }
+// Whether putting a layer's lines over what a view sees is the same as writing `bytes` over it all.
+pub spec fn makes_write(lines: Layer, view: View, bytes: [u8]) -> Bool {
+  every group: Size {
+    every page in 0..64 { makes_page(lines, view, bytes, group, page) }
   }
+}
+
+pub spec fn makes_page(lines: Layer, view: View, bytes: [u8], group: Size, page: Position) -> Bool {
+  opaque
+
+  (lines.bitmap(group, page) == 0 or is_touched(group, page, 0, bytes.size))
+    and every position in 0..64 {
+      spec line = view.seen(group, page, position)
+      (lines.stored(group, page, position) else line)
+        == patched(line, 0 - number_of(group, page, position) * 64, bytes)
+    }
+}
+
+// Writes all of a layer's lines as one write, and leaves their pages loose. `bytes` is the whole
+// table as it then reads.
+pub simd fn Writer.write_lines(
+  self,
+  edit changes: Layer,
+  lines: Layer,
+  bytes: ProofOnly<List<u8>>,
+) {
+  proved require makes_write(lines, @view(changes), bytes)
+  claim @has_written(old changes, changes, 0, bytes)
+
+  for group, pages in lines.groups {
+    invariant @has_put_pages(old changes, changes, lines, bytes, group * 64)
+
+    if pages.pages() == 0 {
+      prove every page in 0..64 { lines.bitmap(group, page) == 0 }
+      continue
+    }
+
+    for page in 0..pages_per_group {
+      invariant @has_put_pages(old changes, changes, lines, bytes, group * 64 + page)
+
+      if lines.held(group, page) == 0 { continue }
+      spec before = changes
+      proof same_page_is_made(self, old changes, changes, lines, bytes, group, page)
+      @write_page_lines(edit changes, lines, group, page, bytes)
+      proof page_put(self, old changes, before, changes, lines, bytes, group, page)
+    }
+  }
+
+  proof all_pages_put(self, old changes, changes, lines, bytes)
 }
 
 inline fn Writer.write_page_lines(
@@ -219,18 +265,26 @@ inline fn Writer.write_page_lines(
   lines: Layer,
   group: Size,
   page: Position,
+  bytes: ProofOnly<List<u8>>,
 ) {
   require group * group_size < @base.bytes.size
+  proved require makes_page(lines, @view(changes), bytes, group, page)
+  claim changes.agrees_except(old changes, group, page)
+  claim @has_written_page(old changes, changes, group, page, 0, bytes)
 
   pages = lines.groups[group]
   var held = changes.take_page(group, page)
+  spec before = held
   overlay.write_lines(
     edit held,
     lines.held(group, page),
     @max_lines,
+    proof_only(@under(group, page)),
     position => @base.whole_line(@version, group, page, position),
     position => pages.held_line(page, position),
   )
 
+  spec after = held
   changes.put_page(group, page, held)
+  proof overlay_lines_written(self, old changes, changes, lines, bytes, group, page, before, after)
 }

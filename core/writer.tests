@@ -13,7 +13,8 @@ fn fill_lines(edit changes: Layer, max_lines: Density, filled: [(Size, u8)]) {
   }
 
   base = Base.new(List.filled(two_groups, u8(0)))
-  Writer { base, version: base.newest, max_lines }.write_lines(edit changes, lines)
+  writer = Writer { base, version: base.newest, max_lines }
+  writer.write_lines(edit changes, lines, proof_only([]))
 }
 
 test "scattered lines reach their own pages, beside those that were there" {

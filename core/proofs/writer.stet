@@ -242,3 +242,134 @@ proof fn line_written(
   prove writer.view(after).is_full(index, changed) == writer.view(before).is_full(index, changed)
   prove if writer.is_tidy(before, index, changed) { writer.is_tidy(after, index, changed) }
 }
+
+proof fn overlay_lines_written(
+  writer: Writer,
+  before: Layer,
+  after: Layer,
+  lines: Layer,
+  bytes: [u8],
+  group: Size,
+  page: Position,
+  was: Overlay,
+  now: Overlay,
+) {
+  spec under = writer.under(group, page)
+
+  require is_page_of(was, before, group, page), is_page_of(now, after, group, page)
+  require makes_page(lines, writer.view(before), bytes, group, page)
+  require overlay.follows_density(now, was, under, writer.max_lines)
+  require every position in 0..64 {
+    overlay.seen(now, under, position)
+      == (lines.stored(group, page, position) else overlay.seen(was, under, position))
+  }
+
+  claim writer.has_written_page(before, after, group, page, 0, bytes)
+
+  overlay_is_page(writer, before, group, page, was)
+  overlay_is_page(writer, after, group, page, now)
+  unfold makes_page(lines, writer.view(before), bytes, group, page)
+}
+
+// Whether the first `count` pages have had their lines, and every other page is as it was.
+spec fn Writer.has_put_pages(
+  self,
+  before: Layer,
+  after: Layer,
+  lines: Layer,
+  bytes: [u8],
+  count: Int,
+) -> Bool {
+  after.groups.size == before.groups.size and every group: Size {
+    every page in 0..64 {
+      if group * 64 + page < count and lines.bitmap(group, page) != 0 {
+        @has_written_page(before, after, group, page, 0, bytes)
+      } else {
+        after.agrees_on(before, group, page)
+      }
+    }
+  }
+}
+
+proof fn same_page_is_made(
+  writer: Writer,
+  first: Layer,
+  same: Layer,
+  lines: Layer,
+  bytes: [u8],
+  group: Size,
+  page: Position,
+) {
+  require makes_page(lines, writer.view(first), bytes, group, page)
+  require same.agrees_on(first, group, page)
+  claim makes_page(lines, writer.view(same), bytes, group, page)
+}
+
+proof fn page_put(
+  writer: Writer,
+  first: Layer,
+  before: Layer,
+  after: Layer,
+  lines: Layer,
+  bytes: [u8],
+  index: Size,
+  changed: Position,
+) {
+  spec count = index * 64 + changed
+
+  require writer.has_put_pages(first, before, lines, bytes, count)
+  require lines.bitmap(index, changed) != 0, after.agrees_except(before, index, changed)
+  require writer.has_written_page(before, after, index, changed, 0, bytes)
+
+  claim writer.has_put_pages(first, after, lines, bytes, count + 1)
+
+  written_page_carries_over(writer, before, after, first, after, index, changed, 0, bytes)
+  prove every group: Size {
+    every page in 0..64 {
+      if group * 64 + page < count and lines.bitmap(group, page) != 0 {
+        writer.has_written_page(first, after, group, page, 0, bytes)
+      }
+    }
+  } by {
+    written_page_carries_over(writer, first, before, first, after, group, page, 0, bytes)
+  }
+}
+
+// Writing what a page already has is the same as leaving it alone.
+proof fn page_needs_no_lines(
+  writer: Writer,
+  before: Layer,
+  after: Layer,
+  lines: Layer,
+  bytes: [u8],
+  group: Size,
+  page: Position,
+) {
+  require makes_page(lines, writer.view(before), bytes, group, page)
+  require lines.bitmap(group, page) == 0, after.agrees_on(before, group, page)
+  claim writer.has_written_page(before, after, group, page, 0, bytes)
+
+  unfold makes_page(lines, writer.view(before), bytes, group, page)
+  same_page_is_as_tidy(writer, before, after, group, page)
+}
+
+proof fn all_pages_put(writer: Writer, before: Layer, after: Layer, lines: Layer, bytes: [u8]) {
+  require makes_write(lines, writer.view(before), bytes)
+  require writer.has_put_pages(before, after, lines, bytes, lines.groups.size * 64)
+  claim writer.has_written(before, after, 0, bytes)
+
+  prove every group: Size {
+    every page in 0..64 {
+      if is_touched(group, page, 0, bytes.size) {
+        writer.has_written_page(before, after, group, page, 0, bytes)
+      } else {
+        after.agrees_on(before, group, page)
+      }
+    }
+  } by {
+    unfold makes_page(lines, writer.view(before), bytes, group, page)
+    if lines.bitmap(group, page) == 0 {
+      page_needs_no_lines(writer, before, after, lines, bytes, group, page)
+    }
+  }
+}
