@@ -3,13 +3,13 @@
 
 pub module
 
-part proofs/applying, proofs/table
+part proofs/applying, proofs/merging, proofs/table
 
 import ./core/base { Base, Version }
 import ./core/batch
 import ./core/comparison { are_comparable, differences, lists_differences }
 import ./core/layer { Layer }
-import ./core/merge { Merge }
+import ./core/merge { Merge, difference_makes_write, is_difference, sees }
 import ./core/overlay
 import ./core/packed { Position, all_positions }
 import ./core/replica { are_differing_lines }
@@ -590,26 +590,62 @@ pub fn Table.catch_up(edit self, scenario: Scenario, on_clash: OnClash = :refuse
 
   claim if fails { identical(self, old self) }
 
+  proof scenario_is_shown(self, scenario)
   spec was = @model(scenario)
-  unchanged = Layer.new(@size())
-  mine = @view(scenario)
-  earlier = View { ..mine, changes: @state(scenario).applied?.value else unchanged }
-  newest = View { base: @base, version: @base.newest, changes: unchanged }
-
-  // The rule treats both sides alike, so this brings the scenario's few changes into the base's
-  // bytes, and never looks for the base's own.
-  merge = Merge { target: newest, source: mine, earlier, changed: differences(mine, earlier) }
-  if on_clash is :refuse { refuse_clashes(merge) }
-  lines = merge.new_lines(source_wins: on_clash is not :take_theirs)
+  spec merged = was.against_base(base).merged(on_clash is :take_theirs)
+  lines = @lines_over_base(scenario, on_clash)
 
   edit state = @scenarios.get(scenario) else fail UnknownScenario {}
   @base.release(state.version)
   state = State { version: @base.hold(), changes: Layer.new(@base.bytes.size) }
   writer = Writer { base: @base, version: state.version, max_lines: @max_overlay_lines }
-  spec merged = was.against_base(base).merged(on_clash is :take_theirs)
+  spec (before, fresh) = (state.changes, Replica.of(base, @max_overlay_lines))
+  proof newest_reads_as_bytes(@base)
+  proof empty_layer_is_shown(@base, state, base, @max_overlay_lines)
+  proof unchanged_view_sees(writer.view(before), base)
+  proof difference_makes_write(lines, writer.view(before), base, merged)
   writer.write_lines(edit state.changes, lines, proof_only(merged))
-  @replicas =
-    proof_only(@replicas.with_entry(scenario, was.caught_up(base, on_clash is :take_theirs)))
+  proof rewritten_state_is_shown(writer, before, state, fresh, merged)
+  @replicas = proof_only(@replicas.with_entry(scenario, fresh.write(0, merged)))
+  proof users_follow(old @scenarios, @scenarios, scenario)
+  proof all_are_shown(old self, @base, @scenarios, @replicas, scenario)
+}
+
+// The lines in which a scenario will differ from the newest base, once it has caught up.
+fn Table.lines_over_base(self, scenario: Scenario, on_clash: OnClash) -> Layer
+    fails UnknownScenario | Clash {
+  claim if @replica(scenario) is some(it) {
+    spec sides = it.against_base(@base_bytes())
+    if on_clash is :refuse and sides.has_clash() {
+      fails Clash(refusal) and sides.are_clashes(refusal.offsets)
+    } else {
+      succeeds and is_difference(result, sides.theirs, sides.merged(on_clash is :take_theirs))
+    }
+  } else {
+    fails UnknownScenario
+  }
+
+  proof scenario_is_shown(self, scenario)
+  spec was = @model(scenario)
+  spec sides = was.against_base(@base.bytes)
+  unchanged = Layer.new(@size())
+  mine = @view(scenario)
+  earlier = View { ..mine, changes: @state(scenario).applied?.value else unchanged }
+  newest = View { base: @base, version: @base.newest, changes: unchanged }
+  revised = differences(mine, earlier)
+  proof unchanged_view_sees(View { ..mine, changes: unchanged }, was.start)
+  proof revisions_are_listed(mine, earlier, was, revised)
+  proof shown_view_sees(mine, was)
+  proof overlay_sees(earlier, was.start, was.last_applied)
+  proof newest_reads_as_bytes(@base)
+  proof unchanged_view_sees(newest, @base.bytes)
+
+  // The rule treats both sides alike, so this brings the scenario's few changes into the base's
+  // bytes, and never looks for the base's own.
+  merge = Merge { target: newest, source: mine, earlier, changed: revised }
+  proof sides_can_swap(sides, on_clash is :take_theirs)
+  if on_clash is :refuse { refuse_clashes(merge, proof_only(swapped(sides))) }
+  merge.new_lines(source_wins: on_clash is not :take_theirs, sides: proof_only(swapped(sides)))
 }
 
 // Brings the changes that `other` has made to the base that it started from into a scenario, field
@@ -630,24 +666,42 @@ pub fn Table.combine(edit self, scenario: Scenario, other: Scenario, on_clash: O
 
   claim if fails { identical(self, old self) }
 
-  spec was = @model(scenario)
-  spec sides = was.against(@model(other))
+  proof scenario_is_shown(self, scenario)
+  proof scenario_is_shown(self, other)
+  spec (was, source) = (@model(scenario), @model(other))
+  spec sides = was.against(source)
+  spec merged = sides.merged(on_clash is :take_theirs)
   unchanged = Layer.new(@size())
   (mine, theirs) = (@view(scenario), @view(other))
   earlier = View { ..theirs, changes: unchanged }
+  proof shown_view_sees(mine, was)
+  proof shown_view_sees(theirs, source)
+  proof unchanged_view_sees(earlier, source.start)
   merge = Merge { target: mine, source: theirs, earlier, changed: @changed_lines(other) }
-  if on_clash is :refuse { refuse_clashes(merge) }
-  lines = merge.new_lines(source_wins: on_clash is :take_theirs)
+  if on_clash is :refuse { refuse_clashes(merge, proof_only(sides)) }
+  lines = merge.new_lines(source_wins: on_clash is :take_theirs, sides: proof_only(sides))
+  proof difference_makes_write(lines, mine, was.bytes, merged)
 
   edit state = @scenarios.get(scenario) else fail UnknownScenario {}
   writer = Writer { base: @base, version: state.version, max_lines: @max_overlay_lines }
-  spec merged = sides.merged(on_clash is :take_theirs)
+  spec before = state.changes
   writer.write_lines(edit state.changes, lines, proof_only(merged))
+  proof rewritten_state_is_shown(writer, before, state, was, merged)
   @replicas = proof_only(@replicas.with_entry(scenario, was.write(0, merged)))
+  proof users_follow(old @scenarios, @scenarios, scenario)
+  proof all_are_shown(old self, @base, @scenarios, @replicas, scenario)
 }
 
-fn refuse_clashes(merge: Merge) {
-  offsets = merge.clashes()
+fn refuse_clashes(merge: Merge, sides: ProofOnly<Sides>) fails Clash {
+  proved require merge.stands_for(sides)
+  claim if sides.has_clash() {
+    fails Clash(refusal) and sides.are_clashes(refusal.offsets)
+  } else {
+    succeeds
+  }
+
+  offsets = merge.clashes(sides)
+  prove offsets.is_empty() or sides.clashes_at(offsets[0])
   if not offsets.is_empty() { fail Clash { offsets } }
 }
 

@@ -22,6 +22,21 @@ pub spec fn Triple.takes_source(self, field: Int, source_wins: Bool) -> Bool {
   not agree_on(@source, @earlier, field) and (source_wins or agree_on(@target, @earlier, field))
 }
 
+pub spec fn Triple.merged_line(self, source_wins: Bool) -> Line {
+  opaque
+
+  claim every i in 0..64 {
+    result[i] == if @takes_source(i / 8, source_wins) { @source[i] } else { @target[i] }
+  }
+
+  var line = @target
+  for i in 0..64 {
+    line[i] = if @takes_source(i / 8, source_wins) { @source[i] } else { @target[i] }
+  }
+
+  line
+}
+
 // Whether both sides have changed a field, and not to the same bytes.
 pub inline fn Triple.clashes(self, field: Size) -> Bool {
   require field < fields_per_line
@@ -35,9 +50,7 @@ pub inline fn Triple.clashes(self, field: Size) -> Bool {
 // The target with each field that only the source changed, and with those that clash if it wins.
 pub inline fn Triple.merged(self, source_wins: Bool) -> Line {
   claim never panics
-  claim every i in 0..64 {
-    result[i] == if @takes_source(i / 8, source_wins) { @source[i] } else { @target[i] }
-  }
+  claim result == @merged_line(source_wins)
 
   var line = copy @target
   for field in 0..fields_per_line {
