@@ -96,6 +96,15 @@ pub spec fn Table.has_started(self, scenario: Scenario) -> Bool { @scenarios.has
 // What a scenario has to behave like, or none if the table doesn't have it.
 pub spec fn Table.replica(self, scenario: Scenario) -> Replica? { @replicas.get(scenario) }
 
+// Each of a replica's copies is as long as the table.
+pub proof fn replica_has_table_size(table: Table, scenario: Scenario) {
+  claim if table.replica(scenario) is some(it) {
+    it.start.size == it.bytes.size == it.last_applied.size == table.size()
+  }
+
+  scenario_is_shown(table, scenario)
+}
+
 // Whether the base and all other scenarios are as they were.
 pub spec fn Table.has_changed_only(self, before: Table, scenario: Scenario) -> Bool {
   @base_bytes() == before.base_bytes()

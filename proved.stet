@@ -1,7 +1,10 @@
 // Harm that must never come to a modeler, stated through the public calls alone, so that a mistake
 // in Replica couldn't hide it. Each function returns whether its rule held.
+import ./core/replica { has_same_field }
 import ./core/units { line_in }
-import ./line_overlays { Conflict, OnConflict, Scenario, Table }
+import ./line_overlays {
+  Conflict, OnClash, OnConflict, Replica, Scenario, Sides, Table, replica_has_table_size,
+}
 
 // Nothing that's done to another scenario shows in this one, not even applying it.
 pub fn others_are_never_seen(
@@ -179,7 +182,160 @@ pub fn other_table_is_never_reached(
   _ = theirs.read(scenario, at, bytes.size) catch _ { refusals += 1 }
   theirs.write(scenario, at, bytes) catch _ { refusals += 1 }
   theirs.apply(scenario, :overwrite) catch _ { refusals += 1 }
+  theirs.catch_up(scenario, :keep_mine) catch _ { refusals += 1 }
+  theirs.combine(scenario, scenario) catch _ { refusals += 1 }
   theirs.reset(scenario) catch _ { refusals += 1 }
   theirs.discard(scenario) catch _ { refusals += 1 }
-  refusals == 5
+  refusals == 7
+}
+
+// A whole field, as each side had it and as it was earlier.
+data Field { mine: List<u8>, theirs: List<u8>, earlier: List<u8> }
+
+// Whether a field has lost no change, has no invented value, and went to a winner only by choice.
+fn Field.is_fair(self, now: [u8], on_clash: OnClash) -> Bool {
+  if @mine == @earlier { return now == @theirs }
+  if @theirs == @earlier or @theirs == @mine { return now == @mine }
+  (on_clash is :keep_mine and now == @mine) or (on_clash is :take_theirs and now == @theirs)
+}
+
+// Catching up loses neither what a scenario has altered since its apply, nor what another has.
+pub fn catching_up_loses_nothing(
+  edit table: Table,
+  ours: Scenario,
+  other: Scenario,
+  at: Size,
+  write_at: Int,
+  bytes: [u8],
+  on_clash: OnClash,
+) -> Bool {
+  require ours != other, at % 8 == 0, at < table.size()
+  claim if succeeds { result }
+
+  size = min(8, table.size() - at)
+  table.apply(ours, :overwrite)
+  earlier = table.read(ours, at, size)
+  table.write(ours, write_at, bytes)
+  table.apply(other, :overwrite)
+  field = Field {
+    mine: table.read(ours, at, size),
+    theirs: table.base_bytes()[at..at + size],
+    earlier,
+  }
+
+  proof replica_has_table_size(table, ours)
+  spec sides = replica_of(table, ours).against_base(table.base_bytes())
+  proof field_is_merged(field, sides, at, on_clash is :take_theirs)
+  table.catch_up(ours, on_clash)
+  field.is_fair(table.read(ours, at, size), on_clash)
+}
+
+// Combining loses neither side's change, whichever base the first one started from.
+pub fn combining_loses_nothing(
+  edit table: Table,
+  ours: Scenario,
+  at: Size,
+  write_at: Int,
+  bytes: [u8],
+  on_clash: OnClash,
+) -> Bool {
+  require at % 8 == 0, at < table.size()
+  claim if succeeds { result }
+
+  size = min(8, table.size() - at)
+  mine = table.read(ours, at, size)
+  other = table.start()
+  earlier = table.read(other, at, size)
+  table.write(other, write_at, bytes)
+  table.apply(other, :overwrite)
+  field = Field { mine, theirs: table.read(other, at, size), earlier }
+  proof replica_has_table_size(table, ours)
+  proof replica_has_table_size(table, other)
+  spec sides = replica_of(table, ours).against(replica_of(table, other))
+  proof field_is_merged(field, sides, at, on_clash is :take_theirs)
+  table.combine(ours, other, on_clash)
+  field.is_fair(table.read(ours, at, size), on_clash)
+}
+
+// An apply straight after catching up never conflicts, and leaves the base equal to the scenario.
+pub fn caught_up_scenario_applies(
+  edit table: Table,
+  scenario: Scenario,
+  on_clash: OnClash,
+) -> Bool {
+  claim if succeeds { result }
+
+  table.catch_up(scenario, on_clash)
+  table.apply(scenario) catch _ { return false }
+  prove table.replica(scenario) is some(it) and every at in 0..table.size() {
+    line_in(table.base_bytes(), at / 64)[at % 64] == it.line(at / 64)[at % 64]
+  }
+
+  table.read(scenario, 0, table.size()) == table.base_bytes()
+}
+
+// Neither call alters the base or another scenario, not even the one whose changes are taken.
+pub fn merging_alters_nothing_else(
+  edit table: Table,
+  ours: Scenario,
+  source: Scenario,
+  other: Scenario,
+  on_clash: OnClash,
+) -> Bool {
+  require ours != other
+  claim if succeeds { result }
+
+  (base, before) = (copy table.base_bytes(), table.read(other, 0, table.size()))
+  table.combine(ours, source, on_clash) catch _ {}
+  table.catch_up(ours, on_clash) catch _ {}
+  table.base_bytes() == base and table.read(other, 0, table.size()) == before
+}
+
+// Combining a scenario into itself is never refused, and leaves its bytes alone.
+pub fn combining_with_itself_is_harmless(
+  edit table: Table,
+  scenario: Scenario,
+  on_clash: OnClash,
+) -> Bool {
+  claim if succeeds { result }
+
+  before = table.read(scenario, 0, table.size())
+  table.combine(scenario, scenario, on_clash) catch _ { return false }
+  table.read(scenario, 0, table.size()) == before
+}
+
+spec fn replica_of(table: Table, scenario: Scenario) -> Replica {
+  table.replica(scenario) else Replica.of([], 0)
+}
+
+// The rule, which goes by single bytes, takes a field whole.
+proof fn field_is_merged(field: Field, sides: Sides, at: Int, theirs_win: Bool) {
+  spec end = min(at + 8, sides.mine.size)
+  spec is_settled = field.theirs == field.earlier or field.theirs == field.mine
+
+  require 0 <= at < sides.mine.size, at % 8 == 0
+  require sides.mine.size == sides.theirs.size == sides.earlier.size
+  require field.mine == sides.mine[at..end],
+    field.theirs == sides.theirs[at..end],
+    field.earlier == sides.earlier[at..end]
+
+  claim sides.clashes_at(at) == (not is_settled and field.mine != field.earlier)
+  claim sides.merged(theirs_win)[at..end]
+    == if not is_settled and (theirs_win or field.mine == field.earlier) {
+      field.theirs
+    } else {
+      field.mine
+    }
+
+  same_field_is_same_slice(sides.theirs, sides.earlier, at)
+  same_field_is_same_slice(sides.theirs, sides.mine, at)
+  same_field_is_same_slice(sides.mine, sides.earlier, at)
+}
+
+proof fn same_field_is_same_slice(a: [u8], b: [u8], at: Int) {
+  spec end = min(at + 8, a.size)
+
+  require 0 <= at < a.size == b.size, at % 8 == 0
+
+  claim every i in at..end { has_same_field(a, b, i) == (a[at..end] == b[at..end]) }
 }

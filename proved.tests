@@ -28,3 +28,16 @@ test "and so is the rule for two tables" {
   _ = theirs.start()
   expect other_table_is_never_reached(edit ours, edit theirs, 0, [9])
 }
+
+test "and so is each rule for catching up and combining" {
+  var table = Table.new(List.filled(204, u8(0)), each(0, 48))
+  (ours, other) = (table.start(), table.start())
+  (at, on_clash) = (each(0, 8, 200), each(OnClash.keep_mine, :take_theirs))
+  table.write(other, 8, [1])
+  table.write(other, 200, [1])
+  expect catching_up_loses_nothing(edit table, ours, other, at, 203, [2], on_clash)
+  expect combining_loses_nothing(edit table, ours, at, 201, [3], on_clash)
+  expect combining_with_itself_is_harmless(edit table, ours, :refuse)
+  expect merging_alters_nothing_else(edit table, ours, other, other, on_clash)
+  expect caught_up_scenario_applies(edit table, other, on_clash)
+}
