@@ -101,8 +101,6 @@ pub proof fn replica_has_table_size(table: Table, scenario: Scenario) {
   claim if table.replica(scenario) is some(it) {
     it.start.size == it.bytes.size == it.last_applied.size == table.size()
   }
-
-  scenario_is_shown(table, scenario)
 }
 
 // Whether the base and all other scenarios are as they were.
@@ -609,7 +607,6 @@ pub fn Table.catch_up(edit self, scenario: Scenario, on_clash: OnClash = :refuse
   state = State { version: @base.hold(), changes: Layer.new(@base.bytes.size) }
   writer = Writer { base: @base, version: state.version, max_lines: @max_overlay_lines }
   spec (before, fresh) = (state.changes, Replica.of(base, @max_overlay_lines))
-  proof newest_reads_as_bytes(@base)
   proof empty_layer_is_shown(@base, state, base, @max_overlay_lines)
   proof unchanged_view_sees(writer.view(before), base)
   proof difference_makes_write(lines, writer.view(before), base, merged)
@@ -647,7 +644,6 @@ fn Table.lines_over_base(self, scenario: Scenario, on_clash: OnClash) -> Layer
   proof shown_view_sees(mine, was)
   proof overlay_sees(earlier, was.start, was.last_applied)
   proof newest_reads_as_bytes(@base)
-  proof unchanged_view_sees(newest, @base.bytes)
 
   // The rule treats both sides alike, so this brings the scenario's few changes into the base's
   // bytes, and never looks for the base's own.
@@ -675,8 +671,6 @@ pub fn Table.combine(edit self, scenario: Scenario, other: Scenario, on_clash: O
 
   claim if fails { identical(self, old self) }
 
-  proof scenario_is_shown(self, scenario)
-  proof scenario_is_shown(self, other)
   spec (was, source) = (@model(scenario), @model(other))
   spec sides = was.against(source)
   spec merged = sides.merged(on_clash is :take_theirs)

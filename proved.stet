@@ -250,7 +250,6 @@ pub fn combining_loses_nothing(
   table.apply(other, :overwrite)
   field = Field { mine, theirs: table.read(other, at, size), earlier }
   proof replica_has_table_size(table, ours)
-  proof replica_has_table_size(table, other)
   spec sides = replica_of(table, ours).against(replica_of(table, other))
   proof field_is_merged(field, sides, at, on_clash is :take_theirs)
   table.combine(ours, other, on_clash)
@@ -327,6 +326,7 @@ proof fn field_is_merged(field: Field, sides: Sides, at: Int, theirs_win: Bool) 
       field.mine
     }
 
+  // Each of the rule's three comparisons is one of whole fields.
   same_field_is_same_slice(sides.theirs, sides.earlier, at)
   same_field_is_same_slice(sides.theirs, sides.mine, at)
   same_field_is_same_slice(sides.mine, sides.earlier, at)

@@ -48,12 +48,10 @@ pub simd fn Merge.clashes(self, sides: ProofOnly<Sides>) -> List<Int> {
 
   var offsets = List<Int>()
   for i, number in @changed {
-    invariant is_ascending(offsets)
     invariant every at: Int {
       offsets.has(at) == (@changed[..i].has(at.floor_div(64)) and sides.clashes_at(at))
     }
 
-    proof nothing_is_past_the_end(sides.earlier, sides.theirs)
     (group, page, position) = place_of(number)
     triple = @triple(group, page, position)
     proof line_clashes(sides, number)
@@ -85,7 +83,6 @@ inline fn add_clashes(
   for field in 0..fields_per_line {
     spec next = number * 64 + field * 8
 
-    invariant is_ascending(offsets) and every at in offsets { at < next }
     invariant every at: Int {
       offsets.has(at)
         == ((old offsets).has(at) or (number * 64 <= at < next and sides.clashes_at(at)))
@@ -104,7 +101,6 @@ pub simd fn Merge.new_lines(self, source_wins: Bool, sides: ProofOnly<Sides>) ->
 
   var lines = Layer.new(@target.base.bytes.size)
   for index in 0..lines.groups.size {
-    invariant lines.groups.size == sides.mine.size.ceil_div(group_size)
     invariant every group: Size {
       every page in 0..64 {
         every position in 0..64 {
@@ -121,7 +117,6 @@ pub simd fn Merge.new_lines(self, source_wins: Bool, sides: ProofOnly<Sides>) ->
     @add_new_lines(edit lines, index, source_wins, sides)
   }
 
-  proof nothing_is_past_the_end(sides.mine, merged)
   lines
 }
 
@@ -172,13 +167,6 @@ inline fn Merge.add_new_lines(
     triple = @triple(index, page, position)
     differ(triple.merged(source_wins), triple.target)
   })
-
-  prove every page in 0..64 {
-    every position in 0..64 {
-      is_set(altered[page], position)
-        == (new_line(sides.mine, merged, number_of(index, page, position)) is not none)
-    }
-  }
 
   lines.put_lines(index, altered, (page, position) => {
     @triple(index, page, position).merged(source_wins)

@@ -238,6 +238,7 @@ pub simd fn Writer.write_lines(
   claim @has_written(old changes, changes, 0, bytes)
 
   for group, pages in lines.groups {
+    // The pages so far have had their lines, and the rest are as they were.
     invariant @has_put_pages(old changes, changes, lines, bytes, group * 64)
 
     if pages.pages() == 0 {

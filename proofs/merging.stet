@@ -48,10 +48,6 @@ proof fn sides_can_swap(sides: Sides, theirs_win: Bool) {
   require sides.mine.size == sides.theirs.size
   claim every at: Int { swapped(sides).clashes_at(at) == sides.clashes_at(at) }
   claim swapped(sides).merged(not theirs_win) == sides.merged(theirs_win)
-
-  prove every at in 0..sides.mine.size {
-    swapped(sides).merged_byte(at, not theirs_win) == sides.merged_byte(at, theirs_win)
-  }
 }
 
 // A scenario that has had the whole table written to it stands for a replica that has too.

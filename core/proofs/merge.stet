@@ -26,6 +26,7 @@ proof fn byte_is_merged(sides: Sides, number: Int, offset: Int, source_wins: Boo
   claim triple.merged_line(source_wins)[offset]
     == line_in(sides.merged(source_wins), number)[offset]
 
+  // The rule makes three comparisons, and each gives the same answer on the lines.
   field_is_in_line(sides.theirs, sides.earlier, number, offset)
   field_is_in_line(sides.theirs, sides.mine, number, offset)
   field_is_in_line(sides.mine, sides.earlier, number, offset)
@@ -35,8 +36,6 @@ proof fn line_clashes(sides: Sides, number: Int) {
   require has_one_size(sides), 0 <= number
   claim every field in 0..8 {
     triple_in(sides, number).is_clash(field) == sides.clashes_at(number * 64 + field * 8)
-  } by {
-    byte_is_merged(sides, number, field * 8, false)
   }
 }
 
@@ -45,10 +44,6 @@ proof fn clashes_are_in_changed_lines(sides: Sides) {
   claim every at: Int {
     if sides.clashes_at(at) {
       at >= 0 and line_in(sides.theirs, at / 64) != line_in(sides.earlier, at / 64)
-    }
-  } by {
-    if at >= 0 {
-      field_is_in_line(sides.theirs, sides.earlier, at / 64, at % 64)
     }
   }
 }
@@ -81,13 +76,6 @@ proof fn group_is_merged(sides: Sides, group: Size, source_wins: Bool) {
   }
 }
 
-proof fn nothing_is_past_the_end(before: [u8], after: [u8]) {
-  require before.size == after.size
-  claim every number: Int {
-    number * 64 < before.size or new_line(before, after, number) is none
-  }
-}
-
 // Putting in the lines that differ is the same as writing the whole table.
 pub proof fn difference_makes_write(lines: Layer, view: View, before: [u8], after: [u8]) {
   require sees(view, before), before.size == after.size, is_difference(lines, before, after)
@@ -117,7 +105,6 @@ proof fn difference_makes_page(
   }
 
   if not is_touched(group, page, 0, after.size) {
-    nothing_is_past_the_end(before, after)
     prove every position in 0..64 { lines.stored(group, page, position) is none }
     no_positions_make_zero(lines.bitmap(group, page))
   }

@@ -268,7 +268,6 @@ proof fn overlay_lines_written(
 
   overlay_is_page(writer, before, group, page, was)
   overlay_is_page(writer, after, group, page, now)
-  unfold makes_page(lines, writer.view(before), bytes, group, page)
 }
 
 // Whether the first `count` pages have had their lines, and every other page is as it was.
@@ -349,7 +348,6 @@ proof fn page_needs_no_lines(
   require lines.bitmap(group, page) == 0, after.agrees_on(before, group, page)
   claim writer.has_written_page(before, after, group, page, 0, bytes)
 
-  unfold makes_page(lines, writer.view(before), bytes, group, page)
   same_page_is_as_tidy(writer, before, after, group, page)
 }
 
@@ -367,7 +365,6 @@ proof fn all_pages_put(writer: Writer, before: Layer, after: Layer, lines: Layer
       }
     }
   } by {
-    unfold makes_page(lines, writer.view(before), bytes, group, page)
     if lines.bitmap(group, page) == 0 {
       page_needs_no_lines(writer, before, after, lines, bytes, group, page)
     }
