@@ -39,6 +39,8 @@ demo/main.stet is a longer example: `stet build demo/main.stet -o tmp/demo && tm
 | `changed_lines(s)`, `compare_with_base(s)` | The same, against the base that `s` started from, or the base as it is now. |
 | `reset(s)` | Drops its changes, and forgets what it has applied. It keeps the base that it started from. |
 | `apply(s)` | Copies into the base its changed lines, and those that it has put back since its last apply. No existing scenario reads any differently afterward. |
+| `catch_up(s, on_clash)` | Moves it onto the newest base, and keeps its own changes, field by field. |
+| `combine(s, other, on_clash)` | Brings another scenario's changes into `s`, field by field. |
 | `discard(s)` | Ends it, and frees its memory. An applied scenario needs this too. |
 | `size()`, `base_bytes()` | Give the table's size, and the base as it is now. |
 | `usage(s)`, `page_state(s, at)`, `memory()` | Account for a scenario, for the page at an offset, or for everything. |
@@ -53,23 +55,66 @@ table's copies, and all tables that are left with the default.
 
 ## Applying
 A scenario's *last applied bytes* are what it read as at its latest successful apply. Before any
-apply, and after a reset, they're the base that it started from.
+apply, and after a reset or catching up, they're the base that it started from.
 
 An apply *covers* each line in which the scenario differs from the base that it started from, or
 from its last applied bytes. It copies those lines into the base, and touches no other. So a
 scenario can revise its own apply, or take it back by writing the old numbers and applying again.
 A reset never takes anything back out of the base. Neither call moves a scenario to the newest base,
-so start a new one to work on that.
+which only `catch_up` does.
 
 A covered line is a conflict if the base's line now differs both from the last applied one and from
 the scenario's. `apply` then fails with `Conflict`, which lists those lines. With
 `on_conflict: :overwrite`, the scenario's whole line wins. Conflicts go by the bytes, so a line that
 others changed and then put back isn't one.
 
+## Catching up and combining
+Applying goes by whole lines, so two scenarios may conflict though they altered different numbers.
+These two calls go by *fields*. A field is the 8 bytes at an offset that's a multiple of 8, or the
+shorter remainder at the table's end. Fields are compared by their bytes, and are taken whole.
+
+```stet
+table.combine(flood, inflation)  // Now flood has both sets of changes.
+table.catch_up(flood)            // And it has what others have applied,
+table.apply(flood)               // so this can't conflict.
+```
+
+**A number that lies across two fields isn't kept whole.** Its parts may come from different sides,
+with no clash, and make a number that neither wrote. So keep your numbers at multiples of 8.
+
+Each field has my value, the other side's value and an *earlier* value:
+
+| Call | The other side | The earlier values |
+|-|-|-|
+| `catch_up(s)` | The base as it is now | The last applied bytes of `s` |
+| `combine(s, other)` | `other` | The base that `other` started from, whether or not it has been applied |
+
+If the other side's equals the earlier one, or equals mine, mine stays. Otherwise, if mine equals
+the earlier one, I get the other side's. Otherwise the field is a *clash*, and the call fails with
+`Clash`, which lists the offsets of all such fields in order. With `on_clash: :keep_mine` or
+`:take_theirs`, that side wins the clashes, and the other fields go as before. Neither call alters
+the base or any other scenario.
+
+**Catching up** picks up a later correction of something that the scenario applied, and keeps what
+it has put back but not yet applied. Afterward it has the same handle, but is otherwise just like a
+scenario that was started now and given the result in one write, even if the base hasn't moved:
+- The newest base is the one that it started from, for its changed lines, a reset and an apply.
+- What it had applied is forgotten, and that copy is freed. So is its old base, unless another
+  scenario uses it.
+- Each page is judged afresh against the density, so a full page may become an overlay, or
+  unchanged.
+
+**Combining** counts as one write, so density is judged once, on the result, and a full page stays
+full. The scenario keeps the base that it started from and its last applied bytes, and `other` may
+have started from a different base. Combining a scenario into itself changes nothing. **No link is
+kept between the two,** so if `other` revises a number that you took from it, combining again may
+clash. If it puts that number back, it no longer has a change there, and you keep what you took.
+
 ## Memory
 A group is 64 pages, or 256 KiB. If a batch, an apply or writes in order change many of its pages,
 their bitmaps and packed lists go end to end on one *sheet*. Any other changed page is *loose*, and
-has its own allocation. That includes every full page.
+has its own allocation. That includes every full page, every page that combining alters, and all of
+a scenario's changed pages when it has just caught up.
 
 | What | Bytes |
 |-|-|
@@ -82,7 +127,7 @@ has its own allocation. That includes every full page.
 | Having any old base | 1,024 for each group of the table |
 
 The last applied bytes are counted in the `index_bytes` of the scenario's `usage`. Its next
-successful apply replaces them, and a reset or a discard frees them.
+successful apply replaces them, and a reset, catching up or a discard frees them.
 
 These are the bytes asked of the heap in a native build. They leave out the allocator's overhead,
 which is about 14% in the run below, any spare capacity in the list given to `Table.new`, and
@@ -106,12 +151,28 @@ bench/main.stet times single calls. With the arguments `64 2000`, on four cores:
 | Apply a scenario | 4 ms |
 | Reset a scenario | 0.04 ms |
 
+bench/merging/main.stet, with the arguments `64 3 20`, has two scenarios each alter three random
+numbers on every page of a 64 MiB table. One is combined into the other, or is applied before the
+other catches up. The ranges are from runs on a shared Xeon server:
+
+| To | With a winner chosen | Looking for clashes first adds |
+|-|-|-|
+| Catch up | 9 to 19 ms | 4 to 9 ms |
+| Combine | 11 to 20 ms | 3 to 7 ms |
+
+A call that's refused takes only the second time. Both calls run mostly on one core, and neither
+copies the table. Their time and scratch memory follow the lines that changed, on top of a little
+for each group, as in `start`. Catching up reads only the lines that the scenario has altered since
+its last apply, and combining only those that `other` has changed. A batch on loose pages is no
+quicker than single writes, so fill a scenario before you make these calls if you can.
+
 Large batches, comparisons and applies use all the cores, and `STET_CORES` limits that. A batch's
 function is still called in order, on the caller's thread.
 
 A scenario on an old base looks for replaced lines through the later bases that are still in use,
-so its reads, writes, comparisons and checks for conflicts slow down as those pile up. Behind 3,000
-of them, reading or writing a number can take 20 us, and an apply on a 64 MiB table nearly a second.
+so its reads, writes, comparisons, checks for conflicts, catching up and combining slow down as
+those pile up. Behind 3,000 of them, reading or writing a number can take 20 us, and an apply on a
+64 MiB table nearly a second.
 
 ## What's proved and what's tested
 The proofs hold each scenario to a `Replica` (core/replica.stet), which is three whole copies of the
@@ -123,8 +184,8 @@ Proved, for every table and every order of calls:
   those bytes. A write replaces just its own, a reset goes back to that base, and no call alters
   another scenario, not even an apply or a discard.
 - **A page becomes full exactly when a write takes it past the density,** and stays full until a
-  reset. Any other page holds just the lines that differ from the original, counting bits finds each
-  of them, and `page_state` says how many there are.
+  reset or catching up. Any other page holds just the lines that differ from the original, counting
+  bits finds each of them, and `page_state` says how many there are.
 - **A comparison lists precisely the lines whose bytes differ,** in order. So do `changed_lines` and
   `compare_with_base`. That includes the lines that it doesn't read, since a replaced line that
   isn't marked as recurring is proved to differ in every copy that's kept.
@@ -136,14 +197,21 @@ Proved, for every table and every order of calls:
   when there's a conflict and it wasn't told to overwrite, and then names just the lines in
   conflict, in order. No other call alters the base.
 - **Unless it's told to overwrite, an apply never replaces a line that differs from the scenario's
-  last applied bytes.** Only that scenario's successful apply or its reset changes those.
-- **These calls are refused only for such a conflict, an unknown scenario or bytes outside the
-  table,** and a refused call changes nothing.
+  last applied bytes.** Only that scenario's successful apply, reset or catching up changes those.
+- **Catching up and combining lose no change and invent no value.** Each field goes by the rule
+  above, and is taken whole. A call is refused just when there's a clash and no winner was chosen,
+  and then lists just the fields that clash, in order. Neither alters the base or another scenario.
+- **Catching up is a start from the newest base and one write of the result, and combining is one
+  write.** No other call moves a scenario to another base.
+- **An apply straight after catching up never conflicts,** and leaves the base equal to the
+  scenario.
+- **These calls are refused only for such a conflict or clash, an unknown scenario or bytes outside
+  the table,** and a refused call changes nothing.
 - **A discarded scenario is never mistaken for a later one** of the same table.
 - **A scenario never reads or alters a table with a different id.** Every call refuses it.
 - **An old base is kept only while a scenario that started from it remains.**
 
-proved.stet proves eleven harms impossible through the public calls alone, such as that a write
+proved.stet proves sixteen harms impossible through the public calls alone, such as that a write
 spills onto the bytes beside it.
 
 Where the proofs stop:
@@ -162,5 +230,7 @@ Only tested:
   scenario's and old base's bytes against the exact prices above, given which pages are loose. That
   includes what an apply keeps. It and tests/memory.tests check the total against what a copy takes
   from the heap, and that none of the table's lists holds more than a copy's would.
+- That catching up and combining take little scratch memory, and that a combine which brings nothing
+  new leaves `usage` as it was. Their time is only measured.
 - Which failure a bad range or scenario gets, and what `OutOfRange` holds.
 - When a page goes on a sheet, which affects only speed and `index_bytes`.
