@@ -30,8 +30,8 @@ None.
 - Two scenarios with the same changes may have different `index_bytes`, since the order of the writes
   decides which pages are on sheets. A sheet's room for more lines is counted there too.
 - A full page stays full until its scenario is reset or caught up, even if its lines are restored.
-- Combining leaves a page as it's held if none of its bytes change, so a call that brings nothing new
-  leaves `usage` as it was too.
+- Combining leaves a page as it's held if none of its bytes change, so a call that brings nothing
+  new leaves `usage` as it was too.
 - A table may end partway through a line or a page. That last page has the same density limit, and
   the same price when it's full, as any other.
 - `write_f64` and `update_f64s` leave a NaN's bytes alone if the new value is a NaN too. Over any
