@@ -10,17 +10,20 @@ None.
 2. An overlay becomes a full page exactly when it passes the chosen density.
 3. A comparison lists precisely the lines whose bytes differ.
 4. After a successful apply, the base agrees with the scenario in every line that it has changed,
-   and in every line that it has put back since its last apply, unless it was reset or caught up in
-   between. The apply touches no other line.
+   and in every line that it has put back since that line was last applied, unless it was reset or
+   caught up in between. With a list of lines, that goes for the listed ones alone. The apply
+   touches no other line, so with a list the base changes only in lines that were listed.
 5. Unless it's asked to overwrite, an apply never replaces a line that differs from the scenario's
-   last applied bytes, which README.md defines.
+   last applied bytes, which README.md defines. An apply with a list moves those only in the listed
+   lines, so it never hides another line's conflict, or drops a change that's still to be applied.
 6. The memory account is exact. No line is kept that no scenario can see, apart from the copy of
-   each one's changes at its latest apply.
+   each one's changes as it last applied them.
 7. A call that's refused changes nothing.
 8. A scenario never reads or alters a table with a different id.
 9. Neither catching up nor combining loses a change or invents a value. A field that only one side
    changed ends with that side's bytes, and a clash is settled only as the caller chose.
-10. An apply straight after catching up never conflicts, and leaves the base equal to the scenario.
+10. An apply straight after catching up never conflicts. With no list, it leaves the base equal to
+    the scenario.
 11. Neither catching up nor combining alters the base or any other scenario.
 
 ## Other rules
@@ -32,6 +35,10 @@ None.
 - A full page stays full until its scenario is reset or caught up, even if its lines are restored.
 - Combining leaves a page as it's held if none of its bytes change, so a call that brings nothing
   new leaves `usage` as it was too.
+- An apply with a list is refused first for an unknown scenario, then for the first number in the
+  list that's out of range, and only then for conflicts. `OutOfRange` names that line's first byte,
+  or the nearest Int if its offset doesn't fit in one.
+- An apply whose list has no covered line changes nothing at all, not even the memory account.
 - A table may end partway through a line or a page. That last page has the same density limit, and
   the same price when it's full, as any other.
 - `write_f64` and `update_f64s` leave a NaN's bytes alone if the new value is a NaN too. Over any
