@@ -12,6 +12,7 @@ import ./core/layer { Layer }
 import ./core/merge { Merge, difference_makes_write, is_difference, sees }
 import ./core/overlay
 import ./core/packed { Position, all_positions }
+import ./core/picking
 import ./core/replica { are_differing_lines }
 import ./core/roster { Roster, count_follows }
 import ./core/showing {
@@ -56,7 +57,7 @@ pub fn Memory.bytes(self) -> Int {
 // How a scenario holds a page. An overlay comes with its number of lines.
 pub type PageState = unchanged | overlay(Int) | full
 
-// What `apply` does about a line that it would copy, if the base's now differs both from the
+// What an apply does about a line that it would copy, if the base's now differs both from the
 // scenario's and from the one that the scenario last applied.
 pub type OnConflict = refuse | overwrite
 
@@ -140,8 +141,8 @@ pub spec fn Table.covers(self, scenario: Scenario, at: Int, size: Int) -> Bool {
   @replica(scenario) is not none and 0 <= at and 0 <= size and at + size <= @size()
 }
 
-// `applied` is a copy of the changes as they were at the latest successful apply, unless there has
-// been none since it was started, reset or caught up.
+// `applied` is a copy of the changes, each line as it was last applied, unless there has been no
+// apply since it was started, reset or caught up.
 type State { version: Version, changes: Layer, applied: Box<Layer>? = none }
 
 // The sizes of a Roster's slot for a State, and of a Layer without what it points to.
@@ -550,7 +551,44 @@ fn Table.covered_lines(self, scenario: Scenario) -> List<Int> {
   lines
 }
 
-// Those of a scenario's covered lines that are in conflict.
+// Does what `apply` does, in just the lines with these numbers. They may be in any order, and may
+// repeat. Every other line stays as it was in the base, and in the scenario's last applied bytes.
+pub fn Table.apply_lines(
+  edit self,
+  scenario: Scenario,
+  lines: [Int],
+  on_conflict: OnConflict = :refuse,
+) fails UnknownScenario | OutOfRange | Conflict {
+  spec was = @model(scenario)
+  covered = @covered_among(scenario, lines)
+  if covered.is_empty() { return }
+  if on_conflict is :refuse {
+    disputed = conflicts(@base, @state(scenario), covered, proof_only(was))
+    if not disputed.is_empty() { fail Conflict { lines: disputed } }
+  }
+
+  picked = picking.pick(@view(scenario), covered)
+  edit state = @scenarios.get(scenario) else fail UnknownScenario {}
+  var applied = state.applied.take() else Box.of(Layer.new(@base.bytes.size))
+  picking.record(edit applied, picked, @base, state.version)
+  state.applied = applied
+  @base.advance(picked, covered)
+}
+
+// Those of the listed lines that an apply copies, in order. It reads no other line.
+fn Table.covered_among(self, scenario: Scenario, lines: [Int]) -> List<Int>
+    fails UnknownScenario | OutOfRange {
+  seen = @view(scenario)
+  for number in lines { @check_line(number) }
+  unchanged = Layer.new(@size())
+  last = View { ..seen, changes: @state(scenario).applied?.value else unchanged }
+  var covered = lines.filter(number => seen.is_covered(last, number))
+  covered.sort()
+  covered.dedup()
+  covered
+}
+
+// Those of some covered lines that are in conflict.
 fn conflicts(base: Base, state: State, covered: [Int], model: ProofOnly<Replica>) -> List<Int> {
   proved require is_shown(base, state, model.max_lines, model) and is_ascending(covered)
   proved require every number: Int { covered.has(number) == model.is_covered(number) }
@@ -758,6 +796,10 @@ inline fn Table.view(self, scenario: Scenario) -> View {
   state = @state(scenario)
   View { base: @base, version: state.version, changes: state.changes }
 }
+
+// A line is in the table if its first byte is. An offset that's too far out to fit in an Int is
+// reported as the nearest one that does.
+inline fn Table.check_line(self, number: Int) { @check_range(number.saturating_mul(line_size), 1) }
 
 inline fn Table.check_range(self, at: Int, size: Int) {
   if at < 0 or size < 0 or at > @size() - size { fail OutOfRange { at, size, table_size: @size() } }

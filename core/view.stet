@@ -110,6 +110,12 @@ inline fn View.read_in_page(self, at: Size, edit out: [u8]) {
   @base.read_replaced(@version, group, page, offset, edit out, wanted)
 }
 
+// Whether this view has a line that differs from its original, or from the one that `last` has.
+pub inline fn View.is_covered(self, last: View, number: Size) -> Bool {
+  line = padded(@line(number))
+  differ(line, padded(@base.line(@version, number))) or differ(line, padded(last.line(number)))
+}
+
 // Whether the newest base has a line that neither this view nor `last` has.
 pub inline fn View.conflicts_at(self, last: View, number: Size) -> Bool {
   spec group = number / 4096

@@ -39,6 +39,20 @@ test "each call says which bytes were outside the table" {
     and refusal == OutOfRange { at, size: 8, table_size: 100 }
 }
 
+test "an apply names the first listed line that's outside the table, even beside a conflict" {
+  var table = Table.new(List.filled(128, u8(0)))
+  (scenario, other) = (table.start(), table.start())
+  table.write(scenario, 0, "s")
+  table.write(other, 0, "o")
+  table.apply(other)
+  (lowest, highest) = (Int.min_value(), Int.max_value())
+  (line, at) = each((-1, -64), (2, 128), (1 << 58, highest), (highest, highest), (lowest, lowest))
+  expect table.apply_lines(scenario, [0, line, 9], each(:refuse, :overwrite)) fails OutOfRange(
+    refusal
+  ) and refusal == OutOfRange { at, size: 1, table_size: 128 }
+  expect table.base_bytes()[0] == 'o'
+}
+
 fn expect_unknown(edit table: Table, unknown: Scenario, known: Scenario) {
   expect each(Access.all).call(edit table, unknown, 0) fails UnknownScenario {}
   expect table.compare(unknown, known) fails UnknownScenario {}
@@ -46,6 +60,10 @@ fn expect_unknown(edit table: Table, unknown: Scenario, known: Scenario) {
   expect table.compare_with_base(unknown) fails UnknownScenario {}
   expect table.changed_lines(unknown) fails UnknownScenario {}
   expect table.apply(unknown) fails UnknownScenario {}
+  for lines in [List<Int>(), [0], [-1]] {
+    expect table.apply_lines(unknown, lines) fails UnknownScenario {}
+  }
+
   expect table.catch_up(unknown) fails UnknownScenario {}
   expect table.combine(unknown, known) fails UnknownScenario {}
   expect table.combine(known, unknown) fails UnknownScenario {}
