@@ -10,6 +10,11 @@ pub fn holding(table: Table, scenario: Scenario) -> Holding fails UnknownScenari
   holding_of(table.state(scenario).changes)
 }
 
+// That copy, if there is one.
+pub fn applied_holding(table: Table, scenario: Scenario) -> Holding? fails UnknownScenario {
+  holding_of(try table.state(scenario).applied)
+}
+
 // One for each old base that's still in use, oldest first.
 pub fn history(table: Table) -> List<Holding> {
   table.base.between(0, table.base.newest).map(past => holding_of(past.replaced))

@@ -154,3 +154,42 @@ test "catching up and combining a few lines take little from the heap, however l
   expect table.changed_lines(mine) == [0, (3 << 20) / 64]
   expect_exact_account(edit table)
 }
+
+test "applying a list keeps just the lines that it has applied and not yet taken back" {
+  var table = Table.new(List.filled(size, u8(0)), each(0, 48))
+  scenario = table.start()
+  for page in 0..3 { table.write(scenario, page * 4096, "x") }
+  copy_bytes = 56 + 2 * 48
+  for (lines, pages) in [([0, 1], 1), ([64, 0], 2)] {
+    table.apply_lines(scenario, lines)
+    own_bytes = line_overlays.holding(table, scenario).usage.bytes()
+    expect table.usage(scenario).bytes() == own_bytes + copy_bytes + pages * (64 + 32)
+  }
+
+  table.write(scenario, 0, [0])
+  before = table.usage(scenario).bytes()
+  table.apply_lines(scenario, [0])
+  expect table.usage(scenario).bytes() == before - (64 + 32)
+  expect_exact_account(edit table)
+}
+
+test "a list with no covered line leaves the account as it was" {
+  var table = Table.new(List.filled(size, u8(0)))
+  scenario = table.start()
+  table.write(scenario, 0, "x")
+  before = table.memory()
+  table.apply_lines(scenario, each(List<Int>(), [1, 64]))
+  expect table.memory() == before
+}
+
+test "applying a few lines takes little from the heap, however many others have changed" {
+  var table = Table.new(List.filled(4 << 20, u8(0)))
+  scenario = table.start()
+  offsets = List.filled_by(1024, page => page * 4096)
+  table.update_u64s(scenario, offsets, (_, _) => 1)
+  table.apply(scenario)
+  table.update_u64s(scenario, offsets, (i, _) => u64(i % 2 * 2))
+  expect sim.bytes_allocated(() => table.apply_lines(scenario, [0, 64])) < 24 << 10
+  expect table.compare_with_base(scenario).size == 1022
+  expect_exact_account(edit table)
+}

@@ -1,15 +1,18 @@
 // Takes the same steps in a Table and in the plain version, and compares all that they show.
-import line_overlays { Clash, Conflict, Density, Holding, OnClash, Scenario, Table, Usage }
+import line_overlays {
+  Clash, Conflict, Density, Holding, OnClash, OutOfRange, Scenario, Table, Usage,
+}
 import random
 import sim
 import ./plain { Model, differing_lines }
 
 // `scenarios` is in the same order as the plain version's. `kept_bytes` has README.md's price for
-// each one's latest apply.
+// each one's last applied bytes, and `kept_full_pages` the pages that are whole in that copy.
 data Pair {
   table: Table,
   scenarios: List<Scenario>,
   kept_bytes: Map<Scenario, Int> = Map(),
+  kept_full_pages: Map<Scenario, Set<Int>> = Map(),
   plain: Model,
   rng: random.Rng,
 }
@@ -32,11 +35,11 @@ fn Pair.step(edit self) {
   }
 
   index = @rng.below(@scenarios.size)
-  match @rng.below(19) {
+  match @rng.below(22) {
     0 => {
       @table.reset(@scenarios[index])
       @plain.reset(index)
-      @kept_bytes[@scenarios[index]] = 0
+      @forget_applies(@scenarios[index])
     }
     1 | 2 => {
       @table.discard(@scenarios.remove(index))
@@ -55,6 +58,10 @@ fn Pair.step(edit self) {
     11 => {
       on_clash = OnClash.all[@rng.below(3)]
       @catch_up(index, on_clash)
+    }
+    12..=14 => {
+      listed = @some_lines(index)
+      @apply_lines(index, listed)
     }
     else => @write(index)
   }
@@ -80,6 +87,61 @@ fn Pair.record_apply(edit self, index: Int) {
   @plain.apply(index)
   scenario = @scenarios[index]
   @kept_bytes[scenario] = 56 + line_overlays.holding(@table, scenario).usage.bytes()
+  @kept_full_pages[scenario] = @plain.scenarios[index].full_pages
+}
+
+fn Pair.forget_applies(edit self, scenario: Scenario) {
+  @kept_bytes[scenario] = 0
+  @kept_full_pages[scenario] = Set()
+}
+
+// Some of the covered lines and a few others, in any order. Now and then one is past the end.
+fn Pair.some_lines(edit self, index: Int) -> List<Int> {
+  count = @plain.base.size.ceil_div(64)
+  one_in = [1, 2, 2, 20][@rng.below(4)]
+  var listed = @plain.scenarios[index].covered_lines().filter(_ => @rng.below(one_in) == 0)
+  for _ in 0..@rng.below(4) {
+    listed.push([0, count - 1, @rng.below(count + 1)][@rng.below(3)])
+  }
+
+  if @rng.below(3) == 0 { listed += listed.reversed() }
+  if @rng.below(2) == 0 { @rng.shuffle(edit listed) }
+  listed
+}
+
+fn Pair.apply_lines(edit self, index: Int, listed: [Int]) {
+  (scenario, conflicts) = (@scenarios[index], @plain.conflicts_among(index, listed))
+  is_overwriting = @rng.below(2) == 0
+  if listed.any(line => line * 64 >= @plain.base.size) {
+    expect @table.apply_lines(scenario, listed) fails OutOfRange { .. }
+  } else if not is_overwriting and not conflicts.is_empty() {
+    expect @table.apply_lines(scenario, listed) fails Conflict(refusal)
+      and refusal.lines == conflicts
+  } else {
+    @table.apply_lines(scenario, listed, if is_overwriting { :overwrite } else { :refuse })
+    @record_apply_lines(index, listed)
+  }
+}
+
+// In each page that has a line applied, the copy is left with just the lines that differ from the
+// base that the scenario started from.
+fn Pair.record_apply_lines(edit self, index: Int, listed: [Int]) {
+  scenario = @scenarios[index]
+  applied = Set.of(@plain.scenarios[index].covered_lines()).intersection(Set.of(listed))
+  @plain.apply_lines(index, listed)
+  if applied.is_empty() { return }
+
+  var held =
+    Set.of(differing_lines(@plain.scenarios[index].original, @plain.scenarios[index].last_applied))
+  edit full_pages = @kept_full_pages.get_or_insert(scenario, Set())
+  for line in applied { _ = full_pages.swap_remove(line / 64) }
+  for page in full_pages {
+    for line in page * 64..page * 64 + 64 { held.add(line) }
+  }
+
+  holding = line_overlays.applied_holding(@table, scenario) else panic("an apply keeps a copy")
+  @expect_account_of(held, holding)
+  @kept_bytes[scenario] = 56 + holding.usage.bytes()
 }
 
 fn Pair.catch_up(edit self, index: Int, on_clash: OnClash) {
@@ -93,7 +155,7 @@ fn Pair.catch_up(edit self, index: Int, on_clash: OnClash) {
   @table.catch_up(scenario, on_clash)
   @plain.restart(index)
   @plain.write(index, 0, merged.bytes)
-  @kept_bytes[scenario] = 0
+  @forget_applies(scenario)
 }
 
 fn Pair.combine(edit self, index: Int, other: Int, on_clash: OnClash) {
@@ -360,4 +422,25 @@ test "an apply that puts back enough lines for several cores agrees with the pla
   }
 
   pair.expect_agreement()
+}
+
+test "lists that are long enough for several cores agree with the plain version" {
+  var pair = Pair.new(130 * 4096 + 8, each(3, 48), 1)
+  for _ in 0..2 {
+    pair.scenarios.push(pair.table.start())
+    pair.plain.start()
+  }
+
+  // The lines are changed and put back in turn, and a different part is applied each time.
+  lines = List.filled_by(130 * 40, i => i / 40 * 64 + i % 40) + [130 * 64]
+  for left_out in 1..=3 {
+    for line in lines {
+      flipped = ~pair.table.read_u64(pair.scenarios[0], line * 64)
+      pair.table.write_u64(pair.scenarios[0], line * 64, flipped)
+      pair.plain.write(0, line * 64, flipped.le_bytes())
+    }
+
+    pair.apply_lines(0, lines.filter(line => line % 5 != left_out).reversed())
+    pair.expect_agreement()
+  }
 }

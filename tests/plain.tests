@@ -79,6 +79,25 @@ pub fn Model.apply(edit self, index: Int) {
   @applies.push(differing_lines(before, @base))
 }
 
+pub fn Model.conflicts_among(self, index: Int, listed: [Int]) -> List<Int> {
+  @conflicts(index).filter(line => listed.has(line))
+}
+
+// In the listed lines it's just like a whole apply, and it leaves every other line alone.
+pub fn Model.apply_lines(edit self, index: Int, listed: [Int]) {
+  before = copy @base
+  edit scenario = @scenarios[index]
+  covered = Set.of(scenario.covered_lines())
+  for line in listed {
+    for at in line * 64..min(line * 64 + 64, @base.size) {
+      if covered.has(line) { @base[at] = scenario.bytes[at] }
+      scenario.last_applied[at] = scenario.bytes[at]
+    }
+  }
+
+  if listed.any(line => covered.has(line)) { @applies.push(differing_lines(before, @base)) }
+}
+
 // `bytes` has the winner's in each field that clashes, and `clashes` has those fields' offsets.
 pub data Merged { bytes: List<u8>, clashes: List<Int> }
 
