@@ -1,0 +1,78 @@
+// Times applying a scenario a section at a time, and then taking it back the same way. Its
+// arguments are the table's size in MiB, the numbers that are altered on each page and the number
+// of sections. The answer goes to standard output, and the mean times to standard error.
+import io
+import line_overlays { Scenario, Table, line_size, page_size }
+import random
+
+const mib = 1 << 20
+
+type Options { table_mib: Int, per_page: Int, sections: Int }
+
+// `expected` is what the base should hold. `onlooker` started first, and should see none of it.
+type Run {
+  table: Table,
+  scenario: Scenario,
+  onlooker: Scenario,
+  expected: List<u8>,
+  wrong: Int = 0,
+}
+
+fn main() -> u8 {
+  options = read_options() else {
+    Log.line("usage: sections MIB NUMBERS_PER_PAGE SECTIONS, each from 1 to 65,536")
+    return 2
+  }
+
+  var rng = random.new(1)
+  offsets = List.filled_by(options.table_mib * mib / page_size * options.per_page, i => {
+    i / options.per_page * page_size + 8 * rng.below(page_size / 8)
+  })
+
+  var run = Run.new(options.table_mib * mib)
+  run.table.update_u64s(run.scenario, offsets, (_, _) => 1)
+  lines = run.table.changed_lines(run.scenario)
+  print_time("apply a section", run.apply_by_sections(lines, options.sections))
+  run.table.update_u64s(run.scenario, offsets, (_, _) => 0)
+  print_time("take a section back", run.apply_by_sections(lines, options.sections))
+  Console.print("{lines.size} lines, {run.wrong} wrong answers")
+  0
+}
+
+fn read_options() -> Options? {
+  [first, second, third] = Env.args() else return none
+  (table_mib, per_page, sections) = (try first.to_int(), try second.to_int(), try third.to_int())
+  if not [table_mib, per_page, sections].all(number => 1 <= number <= 65_536) { return none }
+  Options { table_mib, per_page, sections }
+}
+
+fn Run.new(size: Int) -> Run {
+  var table = Table.new(List.filled(size, u8(0)))
+  (onlooker, scenario) = (table.start(), table.start())
+  Run { table, scenario, onlooker, expected: List.filled(size, u8(0)) }
+}
+
+// Each section has lines from all over the table. It returns the mean time for one.
+fn Run.apply_by_sections(edit self, lines: [Int], sections: Int) -> Duration {
+  var total = 0s
+  for section in 0..sections {
+    listed = lines.filter(line => line % sections == section)
+    start = Clock.monotonic()
+    @table.apply_lines(@scenario, listed)
+    total += Clock.monotonic() - start
+    for line in listed {
+      at = line * line_size
+      @table.read_into(@scenario, at, edit @expected[at..at + line_size])
+    }
+
+    @wrong += Int(@table.base_bytes() != @expected)
+  }
+
+  @wrong += @table.compare_with_base(@scenario).size
+  @wrong += @table.read(@onlooker, 0, @table.size()).count(byte => byte != 0)
+  total / sections
+}
+
+fn print_time(name: Str, time: Duration) {
+  io.print_error("{name.pad_end(26)}{time.micros().with_commas().pad_start(10)} us")
+}
