@@ -3,7 +3,7 @@
 
 pub module
 
-part proofs/applying, proofs/merging, proofs/table
+part proofs/applying, proofs/applying_lines, proofs/merging, proofs/table
 
 import ./core/base { Base, Version }
 import ./core/batch
@@ -12,8 +12,8 @@ import ./core/layer { Layer }
 import ./core/merge { Merge, difference_makes_write, is_difference, sees }
 import ./core/overlay
 import ./core/packed { Position, all_positions }
-import ./core/picking
-import ./core/replica { are_differing_lines }
+import ./core/picking { has_picked, has_recorded }
+import ./core/replica { are_differing_lines, with_lines }
 import ./core/roster { Roster, count_follows }
 import ./core/showing {
   is_start_of, original_is_start, reads_as, same_page_is_shown, same_lines_have_same_count,
@@ -139,6 +139,11 @@ pub spec fn Table.has_updated(self, before: Table, scenario: Scenario, offsets: 
 // Whether the table has this scenario, and these bytes.
 pub spec fn Table.covers(self, scenario: Scenario, at: Int, size: Int) -> Bool {
   @replica(scenario) is not none and 0 <= at and 0 <= size and at + size <= @size()
+}
+
+// Whether each of these lines begins inside the table.
+pub spec fn Table.has_lines(self, numbers: [Int]) -> Bool {
+  every number in numbers { 0 <= number and number * line_size < @size() }
 }
 
 // `applied` is a copy of the changes, each line as it was last applied, unless there has been no
@@ -522,7 +527,7 @@ pub fn Table.apply(edit self, scenario: Scenario, on_conflict: OnConflict = :ref
   @base.advance(state.changes, covered)
   proof changes_are_applied(state.changes, was, covered, base, between, @base.bytes)
   state.applied = Box.of(state.changes)
-  proof applied_state_is_shown(old @base, @base, state, was)
+  proof applied_state_is_shown(old @base, @base, state, was, was.bytes)
   @replicas = proof_only(@replicas.with_entry(scenario, was.applied()))
   proof users_follow(old @scenarios, @scenarios, scenario)
   proof all_are_shown(old self, @base, @scenarios, @replicas, scenario)
@@ -559,30 +564,94 @@ pub fn Table.apply_lines(
   lines: [Int],
   on_conflict: OnConflict = :refuse,
 ) fails UnknownScenario | OutOfRange | Conflict {
+  spec base = (old self).base_bytes()
+
+  claim if (old self).replica(scenario) is some(it) {
+    if not (old self).has_lines(lines) {
+      fails OutOfRange
+    } else if on_conflict is :refuse and any number in lines { it.conflicts_with(base, number) } {
+      fails Conflict(refusal) and is_ascending(refusal.lines) and every number: Int {
+        refusal.lines.has(number) == (lines.has(number) and it.conflicts_with(base, number))
+      }
+    } else {
+      succeeds
+        and it.is_applied_in(lines, base, @base_bytes())
+        and identical(@replica(scenario), some(it.applied_in(lines)))
+    }
+  } else {
+    fails UnknownScenario
+  }
+
+  claim if fails or lines.is_empty() { identical(self, old self) }
+  claim @max_overlay_lines == old @max_overlay_lines
+  claim every other: Scenario {
+    other == scenario or identical(@replica(other), (old self).replica(other))
+  }
+
+  proof scenario_is_shown(self, scenario)
   spec was = @model(scenario)
   covered = @covered_among(scenario, lines)
-  if covered.is_empty() { return }
+  if covered.is_empty() {
+    proof uncovered_lines_are_applied(was, lines)
+    return
+  }
+
+  prove lines.has(covered[0])
   if on_conflict is :refuse {
     disputed = conflicts(@base, @state(scenario), covered, proof_only(was))
+    prove disputed.is_empty() or (lines.has(disputed[0]) and was.conflicts_with(base, disputed[0]))
     if not disputed.is_empty() { fail Conflict { lines: disputed } }
   }
 
   picked = picking.pick(@view(scenario), covered)
+  proof picked_lines_are_listed(@view(scenario), was, picked, lines, covered)
   edit state = @scenarios.get(scenario) else fail UnknownScenario {}
   var applied = state.applied.take() else Box.of(Layer.new(@base.bytes.size))
+  spec before = View { base: @base, version: state.version, changes: applied.value }
+  prove is_view_over(before, was.start, was.last_applied)
   picking.record(edit applied, picked, @base, state.version)
+  proof recorded_lines_are_applied(before, applied, picked, was, lines)
   state.applied = applied
   @base.advance(picked, covered)
+  proof picked_lines_are_applied(picked, was, lines, covered, base, @base.bytes)
+  proof applied_state_is_shown(old @base, @base, state, was, was.applied_in(lines).last_applied)
+  @replicas = proof_only(@replicas.with_entry(scenario, was.applied_in(lines)))
+  proof users_follow(old @scenarios, @scenarios, scenario)
+  proof all_are_shown(old self, @base, @scenarios, @replicas, scenario)
 }
 
 // Those of the listed lines that an apply copies, in order. It reads no other line.
 fn Table.covered_among(self, scenario: Scenario, lines: [Int]) -> List<Int>
     fails UnknownScenario | OutOfRange {
+  claim if @replica(scenario) is some(it) {
+    if @has_lines(lines) {
+      succeeds and is_ascending(result) and every number: Int {
+        result.has(number) == (lines.has(number) and it.is_covered(number))
+      }
+    } else {
+      fails OutOfRange
+    }
+  } else {
+    fails UnknownScenario
+  }
+
+  proof scenario_is_shown(self, scenario)
+  spec model = @model(scenario)
   seen = @view(scenario)
   for number in lines { @check_line(number) }
   unchanged = Layer.new(@size())
   last = View { ..seen, changes: @state(scenario).applied?.value else unchanged }
-  var covered = lines.filter(number => seen.is_covered(last, number))
+  var covered = List<Int>()
+  for i, number in lines {
+    invariant every it: Int {
+      covered.has(it) == (lines[..i].has(it) and model.is_covered(it))
+    }
+
+    proof numbered_line_reads_right(seen, model, number)
+    proof overlay_line_reads_right(last, model.start, model.last_applied, number)
+    if seen.is_covered(last, number) { covered.push(number) }
+  }
+
   covered.sort()
   covered.dedup()
   covered
@@ -591,10 +660,10 @@ fn Table.covered_among(self, scenario: Scenario, lines: [Int]) -> List<Int>
 // Those of some covered lines that are in conflict.
 fn conflicts(base: Base, state: State, covered: [Int], model: ProofOnly<Replica>) -> List<Int> {
   proved require is_shown(base, state, model.max_lines, model) and is_ascending(covered)
-  proved require every number: Int { covered.has(number) == model.is_covered(number) }
+  proved require every number in covered { model.is_covered(number) }
   claim is_ascending(result)
   claim every number: Int {
-    result.has(number) == model.conflicts_with(base.bytes, number)
+    result.has(number) == (covered.has(number) and model.conflicts_with(base.bytes, number))
   }
 
   unchanged = Layer.new(base.bytes.size)

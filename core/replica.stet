@@ -5,7 +5,7 @@ import ./units { Line, is_ascending, line_in }
 pub spec data Replica {
   start: List<u8>,         // The base that it started from.
   bytes: List<u8>,         // What it sees now.
-  last_applied: List<u8>,  // What it saw at its latest successful apply, or else `start`.
+  last_applied: List<u8>,  // Each line as it was when it was last applied, or else `start`.
   full_pages: List<Bool>,
   max_lines: Int,
 }
@@ -94,6 +94,38 @@ pub spec fn Replica.is_applied(self, before: [u8], after: [u8]) -> Bool {
   after.size == before.size and every number: Int {
     line_in(after, number)
       == if @is_covered(number) { @line(number) } else { line_in(before, number) }
+  }
+}
+
+// An apply with a list moves the last applied bytes in just the listed lines.
+pub spec fn Replica.applied_in(self, listed: [Int]) -> Replica {
+  Replica { ..self, last_applied: with_lines(@last_applied, @bytes, listed) }
+}
+
+// A table with the listed lines of another.
+pub spec fn with_lines(bytes: [u8], source: [u8], listed: [Int]) -> List<u8> {
+  opaque
+
+  claim result.size == bytes.size
+  claim every at in 0..bytes.size {
+    result[at] == if listed.has(at / 64) { source.get(at) else 0 } else { bytes[at] }
+  }
+
+  range_list(0, bytes.size).map(at => {
+    if listed.has(at / 64) { source.get(at) else 0 } else { bytes[at] }
+  })
+}
+
+// Whether a base has gained those of the replica's covered lines that are listed, and kept every
+// other.
+pub spec fn Replica.is_applied_in(self, listed: [Int], before: [u8], after: [u8]) -> Bool {
+  after.size == before.size and every number: Int {
+    line_in(after, number)
+      == if listed.has(number) and @is_covered(number) {
+        @line(number)
+      } else {
+        line_in(before, number)
+      }
   }
 }
 

@@ -112,6 +112,14 @@ inline fn View.read_in_page(self, at: Size, edit out: [u8]) {
 
 // Whether this view has a line that differs from its original, or from the one that `last` has.
 pub inline fn View.is_covered(self, last: View, number: Size) -> Bool {
+  spec group = number / 4096
+  spec page = number / 64 % 64
+  spec position = number % 64
+  spec now = @seen(group, page, position)
+
+  claim result
+    == (now != @original(group, page, position) or now != last.seen(group, page, position))
+
   line = padded(@line(number))
   differ(line, padded(@base.line(@version, number))) or differ(line, padded(last.line(number)))
 }

@@ -233,20 +233,26 @@ proof fn changes_are_applied(
   }
 }
 
-// A scenario that has kept a copy of its changes stands for a replica that has been applied.
-proof fn applied_state_is_shown(before: Base, after: Base, state: State, was: Replica) {
+// A scenario whose copy reads as `last_applied` stands for a replica with those last applied bytes.
+proof fn applied_state_is_shown(
+  before: Base,
+  after: Base,
+  state: State,
+  was: Replica,
+  last_applied: [u8],
+) {
+  spec now = Replica { ..was, last_applied }
+
   require is_start_of(before, state.version, was), after.keeps(before, state.version)
   require shows(state.changes, was),
-    state.applied is some(it) and identical(it.value, state.changes)
-  claim is_shown(after, state, was.max_lines, was.applied())
+    state.applied is some(it) and is_overlay_of(it.value, was.start, last_applied)
 
-  shown_layer_is_overlay(state.changes, was)
+  claim is_shown(after, state, was.max_lines, now)
+
   prove every group in 0..state.changes.groups.size {
-    every page in 0..64 {
-      shows_page(state.changes.groups[group], was.applied(), group, page)
-    }
+    every page in 0..64 { shows_page(state.changes.groups[group], now, group, page) }
   } by {
     pages = state.changes.groups[group]
-    same_page_is_shown(pages, pages, was, was.applied(), group, page)
+    same_page_is_shown(pages, pages, was, now, group, page)
   }
 }
