@@ -168,6 +168,92 @@ pub fn own_apply_is_no_conflict(edit table: Table, at: Int, first: [u8], second:
   true
 }
 
+// A line that wasn't signed off never reaches the base, even if the call is told to overwrite.
+pub fn unlisted_line_is_never_applied(
+  edit table: Table,
+  scenario: Scenario,
+  lines: [Int],
+  on_conflict: OnConflict,
+  at: Size,
+) -> Bool {
+  require at < table.size()
+  claim result
+
+  before = table.base_bytes()[at]
+  prove line_in(table.base_bytes(), at / 64)[at % 64] == before
+  table.apply_lines(scenario, lines, on_conflict) catch _ {}
+  prove line_in(table.base_bytes(), at / 64)[at % 64] == table.base_bytes()[at]
+  lines.has(at / 64) or table.base_bytes()[at] == before
+}
+
+// Applying a list shows in no scenario, not even the one that's applied.
+pub fn applied_list_is_never_seen(
+  edit table: Table,
+  applied: Scenario,
+  reader: Scenario,
+  lines: [Int],
+  on_conflict: OnConflict,
+) -> Bool {
+  claim if succeeds { result }
+
+  before = table.read(reader, 0, table.size())
+  table.apply_lines(applied, lines, on_conflict) catch _ {}
+  table.read(reader, 0, table.size()) == before
+}
+
+// Signing off one section and then another never wipes out a correction that another scenario
+// applied.
+pub fn sections_never_undo_a_correction(
+  edit table: Table,
+  other: Scenario,
+  at: Size,
+  write_at: Int,
+  bytes: [u8],
+  first: [Int],
+  second: [Int],
+) -> Bool {
+  claim if succeeds { result }
+
+  start = table.base_bytes()[at]
+  prove line_in(table.base_bytes(), at / 64)[at % 64] == start
+  scenario = table.start()
+  table.write(scenario, write_at, bytes)
+  table.apply(other, :overwrite)
+  corrected = table.base_bytes()[at]
+  prove line_in(table.base_bytes(), at / 64)[at % 64] == corrected
+  table.apply_lines(scenario, first)
+  table.apply_lines(scenario, second)
+  prove line_in(table.base_bytes(), at / 64)[at % 64] == table.base_bytes()[at]
+  corrected == start or table.base_bytes()[at] == corrected
+}
+
+// What a scenario alters after an apply reaches the base once either of two lists has its line,
+// even a byte that it puts back.
+pub fn waiting_change_is_never_lost(
+  edit table: Table,
+  scenario: Scenario,
+  at: Size,
+  write_at: Int,
+  bytes: [u8],
+  first: [Int],
+  second: [Int],
+) -> Bool {
+  require first.has(at / 64) or second.has(at / 64)
+  claim if succeeds { result }
+
+  table.apply(scenario, :overwrite)
+  applied = table.read(scenario, at, 1)[0]
+  table.write(scenario, write_at, bytes)
+  altered = table.read(scenario, at, 1)[0]
+  prove table.replica(scenario) is some(it)
+    and line_in(it.last_applied, at / 64)[at % 64] == applied
+    and it.line(at / 64)[at % 64] == altered
+  table.apply_lines(scenario, first)
+  table.apply_lines(scenario, second)
+  prove line_in(table.base_bytes(), at / 64)[at % 64] == table.base_bytes()[at]
+  altered == applied or table.base_bytes()[at] == altered
+}
+
 // A scenario never reads or alters a table with a different id, whatever scenarios that one has.
 pub fn other_table_is_never_reached(
   edit ours: Table,
@@ -182,11 +268,12 @@ pub fn other_table_is_never_reached(
   _ = theirs.read(scenario, at, bytes.size) catch _ { refusals += 1 }
   theirs.write(scenario, at, bytes) catch _ { refusals += 1 }
   theirs.apply(scenario, :overwrite) catch _ { refusals += 1 }
+  theirs.apply_lines(scenario, [], :overwrite) catch _ { refusals += 1 }
   theirs.catch_up(scenario, :keep_mine) catch _ { refusals += 1 }
   theirs.combine(scenario, scenario) catch _ { refusals += 1 }
   theirs.reset(scenario) catch _ { refusals += 1 }
   theirs.discard(scenario) catch _ { refusals += 1 }
-  refusals == 7
+  refusals == 8
 }
 
 // A whole field, as each side had it and as it was earlier.

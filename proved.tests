@@ -23,6 +23,17 @@ test "so is each rule for applying again" {
   expect own_apply_is_no_conflict(edit table, 130, [4], [5])
 }
 
+test "and so is each rule for applying a list" {
+  var table = Table.new(List.filled(200, u8(0)), each(0, 48))
+  (ours, other) = (table.start(), table.start())
+  table.write(ours, 63, [1, 1])
+  table.write(other, 130, [2])
+  expect unlisted_line_is_never_applied(edit table, ours, [0], each(:refuse, :overwrite), 64)
+  expect applied_list_is_never_seen(edit table, ours, each(ours, other), [1], :refuse)
+  expect waiting_change_is_never_lost(edit table, ours, 64, 63, [0, 0], [0], [1])
+  expect sections_never_undo_a_correction(edit table, other, 130, 191, [3, 3], [3], [0])
+}
+
 test "and so is the rule for two tables" {
   var ours = Table.new([0], id: 1), theirs = Table.new([0], id: 2)
   _ = theirs.start()
