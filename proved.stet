@@ -180,9 +180,7 @@ pub fn unlisted_line_is_never_applied(
   claim result
 
   before = table.base_bytes()[at]
-  prove line_in(table.base_bytes(), at / 64)[at % 64] == before
   table.apply_lines(scenario, lines, on_conflict) catch _ {}
-  prove line_in(table.base_bytes(), at / 64)[at % 64] == table.base_bytes()[at]
   lines.has(at / 64) or table.base_bytes()[at] == before
 }
 
@@ -250,7 +248,6 @@ pub fn waiting_change_is_never_lost(
     and it.line(at / 64)[at % 64] == altered
   table.apply_lines(scenario, first)
   table.apply_lines(scenario, second)
-  prove line_in(table.base_bytes(), at / 64)[at % 64] == table.base_bytes()[at]
   altered == applied or table.base_bytes()[at] == altered
 }
 

@@ -13,7 +13,6 @@ pub simd fn pick(view: View, numbers: [Int]) -> Layer {
 
   var picked = Layer.new(view.base.bytes.size)
   for index in 0..picked.groups.size {
-    invariant picked.groups.size == view.base.bytes.size.ceil_div(group_size)
     invariant has_picked(picked, view, numbers, index)
 
     pick_in_group(edit picked, view, numbers, index)

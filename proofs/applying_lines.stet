@@ -12,24 +12,6 @@ proof fn uncovered_lines_are_applied(model: Replica, listed: [Int]) {
   require model.last_applied.size == model.bytes.size
   require every number in listed { not model.is_covered(number) }
   claim identical(model.applied_in(listed), model)
-
-  same_lines_change_nothing(model.last_applied, model.bytes, listed)
-}
-
-proof fn same_lines_change_nothing(bytes: [u8], source: [u8], listed: [Int]) {
-  require bytes.size == source.size
-  require every number in listed { line_in(bytes, number) == line_in(source, number) }
-  claim with_lines(bytes, source, listed) == bytes
-
-  prove every at in 0..bytes.size { with_lines(bytes, source, listed)[at] == bytes[at] } by {
-    byte_is_in_line(bytes, at)
-    byte_is_in_line(source, at)
-  }
-}
-
-proof fn byte_is_in_line(bytes: [u8], at: Int) {
-  require 0 <= at < bytes.size
-  claim line_in(bytes, at / 64)[at % 64] == bytes[at]
 }
 
 // Whether a layer holds just those of a replica's covered lines that are listed.
@@ -124,8 +106,6 @@ proof fn picked_lines_are_applied(
   } by {
     if number < 0 or number * 64 >= before.size {} else {
       prove number == number_of(number / 4096, number / 64 % 64, number % 64)
-      prove (picked.stored(number / 4096, number / 64 % 64, number % 64) is not none)
-        == covered.has(number)
     }
   }
 }
