@@ -39,14 +39,15 @@ demo/main.stet is a longer example: `stet build demo/main.stet -o tmp/demo && tm
 | `changed_lines(s)`, `compare_with_base(s)` | The same, against the base that `s` started from, or the base as it is now. |
 | `reset(s)` | Drops its changes, and forgets what it has applied. It keeps the base that it started from. |
 | `apply(s)` | Copies into the base its changed lines, and those that it has put back since its last apply. No existing scenario reads any differently afterward. |
+| `apply_lines(s, lines, on_conflict)` | The same, in just the lines with these numbers. |
 | `catch_up(s, on_clash)` | Moves it onto the newest base, and keeps its own changes, field by field. |
 | `combine(s, other, on_clash)` | Brings another scenario's changes into `s`, field by field. |
 | `discard(s)` | Ends it, and frees its memory. An applied scenario needs this too. |
 | `size()`, `base_bytes()` | Give the table's size, and the base as it is now. |
 | `usage(s)`, `page_state(s, at)`, `memory()` | Account for a scenario, for the page at an offset, or for everything. |
 
-A call fails with `OutOfRange` for bytes outside the table, and with `UnknownScenario` for a
-scenario that was discarded, or was started by a table with a different id. A call that fails
+A call fails with `OutOfRange` for bytes or lines outside the table, and with `UnknownScenario` for
+a scenario that was discarded, or was started by a table with a different id. A call that fails
 changes nothing.
 
 **If you have several tables, number them,** as in `Table.new(bytes, id: 2)`. Tables with the same
@@ -54,8 +55,9 @@ id aren't told apart, so one may silently take another's scenario for its own. T
 table's copies, and all tables that are left with the default.
 
 ## Applying
-A scenario's *last applied bytes* are what it read as at its latest successful apply. Before any
-apply, and after a reset or catching up, they're the base that it started from.
+A scenario's *last applied bytes* are, for each line, what it read as at the latest successful apply
+that had no list, or listed that line. Before any such apply, and after a reset or catching up,
+they're the base that it started from.
 
 An apply *covers* each line in which the scenario differs from the base that it started from, or
 from its last applied bytes. It copies those lines into the base, and touches no other. So a
@@ -67,6 +69,30 @@ A covered line is a conflict if the base's line now differs both from the last a
 the scenario's. `apply` then fails with `Conflict`, which lists those lines. With
 `on_conflict: :overwrite`, the scenario's whole line wins. Conflicts go by the bytes, so a line that
 others changed and then put back isn't one.
+
+### Only the lines that you pick
+`apply` takes everything. To sign off a section at a time, give `apply_lines` a list of line
+numbers, such as you get from `changed_lines` or a comparison. Line n begins at offset n * 64.
+
+```stet
+mortality = table.changed_lines(flood).filter(line => line < 1024)  // The first 64 KiB.
+table.apply_lines(flood, mortality)              // The other changes stay in flood, for later.
+table.apply_lines(flood, [2048, 2049], :overwrite)
+```
+
+In the listed lines it's just like a whole apply: the same lines are covered, and the same ones
+conflict. A listed line that isn't covered is left alone, and only a listed line can be a conflict.
+The scenario keeps its changes, its pages and the base that it started from.
+
+A line that's left out keeps its last applied bytes. So its change, or its conflict, is still there
+for a later apply, and catching up treats it as one that hasn't been applied.
+
+The list may be in any order, and may repeat a line. An empty one changes nothing, though an unknown
+scenario is still refused. A negative number, or a line that begins at or past the table's end, is
+`OutOfRange`. A short last line is a line like any other.
+
+**A line that you've put back isn't in `changed_lines`,** so a list made from those won't take it
+back out of the base. Add it yourself, or find it with `compare_with_base`.
 
 ## Catching up and combining
 Applying goes by whole lines, so two scenarios may conflict though they altered different numbers.
@@ -122,12 +148,15 @@ a scenario's changed pages when it has just caught up.
 | A loose page | 32 more |
 | A sheet | 680 more. One that single writes are filling has room for up to 16 more lines, or an eighth more if that's greater |
 | A scenario | 48 for each group of the table, and 96 in a list that doubles and never shrinks |
-| A scenario's last applied bytes | 56, and as much as its lines, their pages or sheets and each group cost at that apply |
+| A scenario's last applied bytes | 56, and a copy of its changes with its lines, their pages or sheets and each group at the prices above |
 | An old base that a scenario still uses | 72, and its replaced lines, their pages or sheets and each group at the prices above |
 | Having any old base | 1,024 for each group of the table |
 
-The last applied bytes are counted in the `index_bytes` of the scenario's `usage`. Its next
-successful apply replaces them, and a reset, catching up or a discard frees them.
+The last applied bytes are counted in the `index_bytes` of the scenario's `usage`. A whole apply
+replaces the copy with one that costs what the scenario's changes then do. `apply_lines` alters just
+the copy's pages in which it covers a line. It leaves each of those loose, with only the lines whose
+last applied bytes differ from the base that the scenario started from. A reset, catching up or a
+discard frees the copy.
 
 These are the bytes asked of the heap in a native build. They leave out the allocator's overhead,
 which is about 14% in the run below, any spare capacity in the list given to `Table.new`, and
@@ -166,6 +195,11 @@ for each group, as in `start`. Catching up reads only the lines that the scenari
 its last apply, and combining only those that `other` has changed. A batch on loose pages is no
 quicker than single writes, so fill a scenario before you make these calls if you can.
 
+bench/sections/main.stet, with the arguments `64 3 10`, applies such a scenario in ten lists, each
+of about 4,800 lines from all over the table. Each takes 2 to 4 ms, and a list of ten lines about
+0.06 ms. The time follows the listed lines and their pages, on top of a little for each group. One
+list of all the lines takes 6 to 17 ms, so use `apply` when you want everything.
+
 Large batches, comparisons and applies use all the cores, and `STET_CORES` limits that. A batch's
 function is still called in order, on the caller's thread.
 
@@ -195,7 +229,10 @@ Proved, for every table and every order of calls:
 - **An apply puts the lines that it covers in the base, and touches no other.** Those are the
   scenario's changed lines, and any that it has put back since its last apply. It's refused just
   when there's a conflict and it wasn't told to overwrite, and then names just the lines in
-  conflict, in order. No other call alters the base.
+  conflict, in order.
+- **An apply with a list does the same in the listed lines, and changes the base in no other.** Only
+  a listed line can be a conflict, and only the listed lines' last applied bytes move. The scenario
+  keeps its changes, its pages and its base. No call but these two alters the base.
 - **Unless it's told to overwrite, an apply never replaces a line that differs from the scenario's
   last applied bytes.** Only that scenario's successful apply, reset or catching up changes those.
 - **Catching up and combining lose no change and invent no value.** Each field goes by the rule
@@ -203,15 +240,15 @@ Proved, for every table and every order of calls:
   and then lists just the fields that clash, in order. Neither alters the base or another scenario.
 - **Catching up is a start from the newest base and one write of the result, and combining is one
   write.** No other call moves a scenario to another base.
-- **An apply straight after catching up never conflicts,** and leaves the base equal to the
+- **A whole apply straight after catching up never conflicts,** and leaves the base equal to the
   scenario.
-- **These calls are refused only for such a conflict or clash, an unknown scenario or bytes outside
-  the table,** and a refused call changes nothing.
+- **These calls are refused only for such a conflict or clash, an unknown scenario, or bytes or
+  lines outside the table,** and a refused call changes nothing.
 - **A discarded scenario is never mistaken for a later one** of the same table.
 - **A scenario never reads or alters a table with a different id.** Every call refuses it.
 - **An old base is kept only while a scenario that started from it remains.**
 
-proved.stet proves sixteen harms impossible through the public calls alone, such as that a write
+proved.stet proves twenty harms impossible through the public calls alone, such as that a write
 spills onto the bytes beside it.
 
 Where the proofs stop:
@@ -230,7 +267,9 @@ Only tested:
   scenario's and old base's bytes against the exact prices above, given which pages are loose. That
   includes what an apply keeps. It and tests/memory.tests check the total against what a copy takes
   from the heap, and that none of the table's lists holds more than a copy's would.
-- That catching up and combining take little scratch memory, and that a combine which brings nothing
-  new leaves `usage` as it was. Their time is only measured.
-- Which failure a bad range or scenario gets, and what `OutOfRange` holds.
+- That catching up, combining and applying a short list take little scratch memory, and that a
+  combine which brings nothing new, or a list with no covered line, leaves `usage` as it was. Their
+  time is only measured.
+- Which failure a bad range or scenario gets, except from `apply_lines`, and what `OutOfRange`
+  holds.
 - When a page goes on a sheet, which affects only speed and `index_bytes`.
