@@ -85,7 +85,7 @@ conflict. A listed line that isn't covered is left alone, and only a listed line
 The scenario keeps its changes, its pages and the base that it started from.
 
 A line that's left out keeps its last applied bytes. So its change, or its conflict, is still there
-for a later apply, and catching up treats it as one that hasn't been applied.
+for a later apply, and catching up counts that change as not yet applied.
 
 The list may be in any order, and may repeat a line. An empty one changes nothing, though an unknown
 scenario is still refused. A negative number, or a line that begins at or past the table's end, is
