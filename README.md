@@ -50,6 +50,10 @@ A call fails with `OutOfRange` for bytes or lines outside the table, and with `U
 a scenario that was discarded, or was started by a table with a different id. A call that fails
 changes nothing.
 
+**The float calls don't carry a NaN's bits.** A NaN written over a NaN leaves the old bytes, and
+over any other number it's stored as the one standard NaN. So if a special NaN marks your missing
+numbers, copy or restore it with the u64 calls.
+
 **If you have several tables, number them,** as in `Table.new(bytes, id: 2)`. Tables with the same
 id aren't told apart, so one may silently take another's scenario for its own. That includes a
 table's copies, and all tables that are left with the default.
@@ -104,6 +108,10 @@ table.combine(flood, inflation)  // Now flood has both sets of changes.
 table.catch_up(flood)            // And it has what others have applied,
 table.apply(flood)               // so this can't conflict.
 ```
+
+**If `inflation` started from a newer base than `flood`, catch `flood` up before you combine.**
+Otherwise, where `inflation` has set a number back to what `flood` still has, combining sees nothing
+to bring, and catching up then takes the base's number with no clash.
 
 **A number that lies across two fields isn't kept whole.** Its parts may come from different sides,
 with no clash, and make a number that neither wrote. So keep your numbers at multiples of 8.
@@ -209,41 +217,41 @@ those pile up. Behind 3,000 of them, reading or writing a number can take 20 us,
 64 MiB table nearly a second.
 
 ## What's proved and what's tested
-The proofs hold each scenario to a `Replica` (core/replica.stet), which is three whole copies of the
-table and a list of full pages. Read that and the claims in line_overlays.stet to see just what they
-say. They cover every page, whether it's loose or on a sheet, and whichever call put it there.
+The proofs show that each scenario behaves like a plain version that keeps whole copies of the
+table. That's `Replica`, in core/replica.stet. Read it and the claims in line_overlays.stet to see
+just what they say. They cover every page, however it's stored.
 
 Proved, for every table and every order of calls:
 - **A scenario sees only its own changes, over the base that it started from.** Each read gives
-  those bytes. A write replaces just its own, a reset goes back to that base, and no call alters
-  another scenario, not even an apply or a discard.
+  those bytes. A write replaces just the bytes that it's given, and a reset goes back to that base.
+  No call alters another scenario, not even an apply or a discard.
 - **A page becomes full exactly when a write takes it past the density,** and stays full until a
-  reset or catching up. Any other page holds just the lines that differ from the original, counting
-  bits finds each of them, and `page_state` says how many there are.
+  reset or catching up. Any other page holds just its changed lines, and `page_state` says how many
+  there are.
 - **A comparison lists precisely the lines whose bytes differ,** in order. So do `changed_lines` and
-  `compare_with_base`. That includes the lines that it doesn't read, since a replaced line that
-  isn't marked as recurring is proved to differ in every copy that's kept.
-- **A batch does what a write at each offset in turn would,** and its pages become full at the same
-  moments. Each call of its function is given its number as the earlier ones left it, and what it
-  returns is written.
+  `compare_with_base`.
+- **A batch (`update_u64s` or `update_f64s`) does what a write at each offset in turn would,** and
+  its pages become full at the same moments. Which numbers it writes is partly proved, as below.
 - **An apply puts the lines that it covers in the base, and touches no other.** Those are the
   scenario's changed lines, and any that it has put back since its last apply. It's refused just
-  when there's a conflict and it wasn't told to overwrite, and then names just the lines in
+  when there's a conflict and it wasn't told to overwrite. A `Conflict` names just the lines in
   conflict, in order.
 - **An apply with a list does the same in the listed lines, and changes the base in no other.** Only
   a listed line can be a conflict, and only the listed lines' last applied bytes move. The scenario
   keeps its changes, its pages and its base. No call but these two alters the base.
 - **Unless it's told to overwrite, an apply never replaces a line that differs from the scenario's
-  last applied bytes.** Only that scenario's successful apply, reset or catching up changes those.
-- **Catching up and combining lose no change and invent no value.** Each field goes by the rule
-  above, and is taken whole. A call is refused just when there's a clash and no winner was chosen,
-  and then lists just the fields that clash, in order. Neither alters the base or another scenario.
-- **Catching up is a start from the newest base and one write of the result, and combining is one
-  write.** No other call moves a scenario to another base.
+  last applied bytes.** Those change only when that scenario is applied, reset or caught up.
+- **In catching up or combining, a field that only one side changed ends with that side's bytes,**
+  and a clash is settled only as you chose. A call is refused just when there's a clash and no
+  winner was chosen, and then lists just the fields that clash, in order. Neither alters the base or
+  another scenario. That's proved for one call and one field at a time. A number across two fields,
+  or a combine followed by catching up, can still go wrong, as the warnings above explain.
+- **Catching up leaves a scenario as if it had started now and been given the result in one write.**
+  No other call moves a scenario to another base. Combining counts as one write.
 - **A whole apply straight after catching up never conflicts,** and leaves the base equal to the
   scenario.
-- **These calls are refused only for such a conflict or clash, an unknown scenario, or bytes or
-  lines outside the table,** and a refused call changes nothing.
+- **A call is refused only for such a conflict or clash, an unknown scenario, or bytes or lines
+  outside the table,** and a refused call changes nothing.
 - **A discarded scenario is never mistaken for a later one** of the same table.
 - **A scenario never reads or alters a table with a different id.** Every call refuses it.
 - **An old base is kept only while a scenario that started from it remains.**
@@ -252,14 +260,14 @@ proved.stet proves twenty harms impossible through the public calls alone, such 
 spills onto the bytes beside it.
 
 Where the proofs stop:
-- They cover calls that return. That no call panics or runs forever is only tested. Some indexes and
-  sums are checked at run time, and so are a few facts, such as that a batch's lines are still on
-  their sheet when it stores them.
-- They take it that work on several cores gives a plain loop's result. test/cores.sh checks the
+- They cover calls that return. That no call panics or runs forever is only tested. Some indexes,
+  sums and facts about where a line is stored are checked at run time, and would panic if wrong.
+- They assume that work on several cores gives the same result as on one. test/cores.sh checks the
   answers on real threads.
-- Batches are proved with the functions that this package passes, which have no effects. What the
-  function is given and what's written is proved where it's called, in core/batch.stet. Handing your
-  function down to there, and `update_f64s`'s conversion to and from floats, are only tested.
+- A batch's inner loop (core/batch.stet) is proved to give your function each number as the earlier
+  writes left it, and to write what it returns. Passing your function to that loop, and converting
+  to and from floats, are only tested. The proof tries only this package's own functions, which have
+  no effects.
 
 Only tested:
 - **The memory account,** and that an old base keeps just the lines that were replaced before the
@@ -270,6 +278,7 @@ Only tested:
 - That catching up, combining and applying a short list take little scratch memory, and that a
   combine which brings nothing new, or a list with no covered line, leaves `usage` as it was. Their
   time is only measured.
-- Which failure a bad range or scenario gets, except from `apply_lines`, and what `OutOfRange`
-  holds.
+- Which failure you get when a call could give several, such as that `apply` reports a conflict as
+  `Conflict`. That's proved for `apply_lines`, `catch_up` and `combine`.
+- What `OutOfRange` holds.
 - When a page goes on a sheet, which affects only speed and `index_bytes`.
