@@ -1,7 +1,10 @@
 # Notes
 
 ## Open questions
-None.
+- Should the account include spare capacity in the list that's given to `Table.new`? It doesn't, so
+  rule 6 holds only apart from that. Stet can't tell a list's capacity, and trimming it would copy
+  the base, which takes more memory. `List.filled` leaves under 16 spare bytes, but a list that grew
+  by itself may have many. A caller can trim it first, with `shrink_to_fit`.
 
 ## Rules that must always hold
 1. A scenario reads as its own changes over the base that it started from, whatever is written to,
@@ -16,8 +19,9 @@ None.
 5. Unless it's asked to overwrite, an apply never replaces a line that differs from the scenario's
    last applied bytes, which README.md defines. An apply with a list moves those only in the listed
    lines, so it never hides another line's conflict, or drops a change that's still to be applied.
-6. The memory account is exact. No line is kept that no scenario can see, apart from the copy of
-   each one's changes as it last applied them.
+6. In a built or released program, the memory account is exactly what the table holds on the heap.
+   No line is kept that no scenario can see, apart from the copy of each one's changes as it last
+   applied them.
 7. A call that's refused changes nothing.
 8. A scenario never reads or alters a table with a different id.
 9. Neither catching up nor combining loses a change or invents a value. A field that only one side

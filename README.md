@@ -15,7 +15,7 @@ fn main() {
 
   table.write_f64(flood, 4096, 2.5)
   Console.print("{table.compare(flood, calm)}")  // [64], the line at offset 4096
-  Console.print("{table.usage(flood).bytes()}")  // 288
+  Console.print("{table.usage(flood).bytes()}")  // 256
 
   table.apply(flood)
   table.discard(flood)
@@ -154,8 +154,8 @@ a scenario's changed pages when it has just caught up.
 |-|-|
 | A changed line | 64, or 4,096 for all of a full page |
 | A loose page | 32 more |
-| A sheet | 680 more. One that single writes are filling has room for up to 16 more lines, or an eighth more if that's greater |
-| A scenario | 48 for each group of the table, and 96 in a list that doubles and never shrinks |
+| A sheet | 704 more. One that single writes are filling has room for up to 16 more lines, or an eighth more if that's greater |
+| A scenario | 40 for each group of the table, and 80 in a list that doubles and never shrinks |
 | A scenario's last applied bytes | 56, and a copy of its changes with its lines, their pages or sheets and each group at the prices above |
 | An old base that a scenario still uses | 72, and its replaced lines, their pages or sheets and each group at the prices above |
 | Having any old base | 1,024 for each group of the table |
@@ -166,14 +166,20 @@ the copy's pages in which it covers a line. It leaves each of those loose, with 
 last applied bytes differ from the base that the scenario started from. A reset, catching up or a
 discard frees the copy.
 
-These are the bytes asked of the heap in a native build. They leave out the allocator's overhead,
-which is about 14% in the run below, any spare capacity in the list given to `Table.new`, and
-scratch space that a call frees before it returns.
+These are the bytes asked of the heap in a program that `stet build` or `stet release` makes, as
+measured on x86-64 Linux. They leave out the allocator's overhead, which is about 14% in the run
+below, any spare capacity in the list given to `Table.new`, and scratch space that a call frees
+before it returns.
+
+**A development build differs.** That's what `stet run`, `stet test` and `stet build --dev` make.
+Its account has the prices above, so it tells you what the program that you ship will hold. But
+there a group really takes 48 bytes, a place in the list of scenarios 96, and a sheet 680. The
+prices aren't meant for JavaScript or Wasm.
 
 ## Speed
 `stet build bench/modeler/main.stet -o tmp/modeler && tmp/modeler` fills, reads, compares, applies
 and resets 1,000 scenarios that each alter three numbers on most pages of a 64 MiB table. On a Xeon
-server it takes 4 to 5 s on four cores, or 6 s on one. It accounts for 3,364 MiB and peaks at
+server it takes 4 to 5 s on four cores, or 6 s on one. It accounts for 3,368 MiB and peaks at
 3,837, where page copies would need 60 GiB.
 
 bench/main.stet times single calls. With the arguments `64 2000`, on four cores:
@@ -273,8 +279,11 @@ Only tested:
 - **The memory account,** and that an old base keeps just the lines that were replaced before the
   next one in use. tests/model.tests takes random steps beside a plain version, and checks each
   scenario's and old base's bytes against the exact prices above, given which pages are loose. That
-  includes what an apply keeps. It and tests/memory.tests check the total against what a copy takes
-  from the heap, and that none of the table's lists holds more than a copy's would.
+  includes what an apply keeps. It and tests/memory.tests check the total against a development
+  build's heap, allowing for just the three differences above. test/heap.sh checks it against the
+  heap of built code after each of 32,000 random steps. That's a C library, since a program can't
+  ask its allocator what it holds. test/peak.sh checks that a built program's account is below its
+  peak.
 - That catching up, combining and applying a short list take little scratch memory, and that a
   combine which brings nothing new, or a list with no covered line, leaves `usage` as it was. Their
   time is only measured.

@@ -28,3 +28,16 @@ pub fn unaccounted_lists(edit table: Table) -> Int {
       in_copy + layer.unaccounted_lists(edit state.changes)
     })
 }
+
+// What the account says that a table holds in the development build that runs the tests. There a
+// place in the list of scenarios is 16 bytes larger than in built code, and each layer differs too.
+pub fn development_bytes(table: Table) -> Int {
+  in_scenarios = table.scenarios.sum(state => {
+    in_copy = if state.applied is some(it) { layer.development_excess(it) } else { 0 }
+    in_copy + layer.development_excess(state.changes)
+  })
+
+  old_bases = table.base.between(0, table.base.newest)
+  in_history = old_bases.sum(past => layer.development_excess(past.replaced))
+  table.memory().bytes() + 16 * table.scenarios.capacity() + in_scenarios + in_history
+}

@@ -42,7 +42,8 @@ pub type Replica = replica.Replica
 pub type Sides = replica.Sides
 pub type Outcome = replica.Outcome
 
-// All the bytes that a Table has asked the heap for and still holds.
+// All the bytes that a Table has asked the heap for and still holds, in a built or released
+// program. README.md says how a development build differs.
 pub data Memory {
   base_bytes: Int,      // The table's size, without any spare capacity that its list came with.
   scenario_bytes: Int,  // The sum of each scenario's `usage`.
@@ -150,9 +151,9 @@ pub spec fn Table.has_lines(self, numbers: [Int]) -> Bool {
 // apply since it was started, reset or caught up.
 type State { version: Version, changes: Layer, applied: Box<Layer>? = none }
 
-// The sizes of a Roster's slot for a State, and of a Layer without what it points to.
-// tests/memory.tests checks them against the heap.
-const slot_size = 96
+// The sizes in built code of a Roster's slot for a State, and of a Layer without what it points to.
+// test/heap.sh checks them.
+const slot_size = 80
 const layer_size = 56
 
 fn State.usage(self) -> Usage {

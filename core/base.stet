@@ -53,7 +53,7 @@ type Trace {
 
 pub data Past { version: Version, users: Size, replaced: Layer }
 
-// The sizes of a Past and a Trace. tests/memory.tests checks them against the heap.
+// The sizes of a Past and a Trace in built code. test/heap.sh checks them.
 const past_size = 72
 const trace_size = 1024
 

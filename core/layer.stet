@@ -7,10 +7,10 @@ import ./units {
   Bitmaps, Line, bitmaps_by, copy_line, group_size, line_in, line_size, lines_per_page, number_of,
   page_size, patched, place_of,
 }
-import ./usage { Usage, count_change }
+import ./usage { Usage, count_change, sheet_padding }
 
-// The size of a Group, without what it points to. layer.tests checks it against the heap.
-const group_header_size = 48
+// The size of a Group in built code, without what it points to. test/heap.sh checks it.
+const group_header_size = 40
 
 pub type Layer { pub readonly groups: List<Group>, pub readonly usage: Usage }
 
@@ -330,7 +330,7 @@ pub fn Layer.add_missing(edit self, take other: Layer) {
   }
 
   // Moving the smaller layer into the larger keeps a run of merges from taking quadratic time.
-  is_swapped = other.usage.bytes() > @usage.bytes()
+  is_swapped = other.unpadded_bytes() > @unpadded_bytes()
   if is_swapped { swap(edit self, edit other) }
 
   spec larger = self
@@ -354,6 +354,10 @@ pub fn Layer.add_missing(edit self, take other: Layer) {
 
     @take_lines(index, source, is_swapped)
   }
+}
+
+fn Layer.unpadded_bytes(self) -> Int {
+  @usage.bytes() - sheet_padding * @groups.count(pages => pages.has_sheet())
 }
 
 // Takes a group's lines from another layer. If both have one, `is_preferred` says whose is kept.

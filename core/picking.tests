@@ -44,7 +44,7 @@ test "recording adds, revises and drops the picked lines, and leaves the rest" {
   var kept = changes_of([(0, 1), (1, 1), (2, 1), (4096, 1)])
   record_from(edit kept, changes_of([(0, 2), (1, 2), (3, 2), (4, 2)]), [1, 2, 3, 4096])
   for (number, byte) in [(0, 1), (1, 2), (3, 2)] { expect (try kept.line(number))[63] == byte }
-  expect kept.usage == Usage { overlay_pages: 1, overlay_lines: 3, index_bytes: 2 * 48 + 32 }
+  expect kept.usage == Usage { overlay_pages: 1, overlay_lines: 3, index_bytes: 2 * 40 + 32 }
 }
 
 test "a full page that's recorded in keeps only its changed lines" {

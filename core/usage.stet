@@ -2,10 +2,12 @@
 import ./sheet { Sheet }
 import ./units { line_size, lines_per_page, page_size }
 
-// The sizes of an Overlay and a Sheet, without their lines. layer.tests checks them against the
-// heap.
+// The sizes of an Overlay and a Sheet in built code, without their lines. test/heap.sh checks them.
 const overlay_header_size = 32
-const sheet_header_size = 680
+const sheet_header_size = 704
+
+// How much of a Sheet's size is padding.
+pub const sheet_padding = 24
 
 // The memory that one scenario's changes take.
 pub data Usage {

@@ -1,4 +1,4 @@
-import line_overlays { Memory, Table, Usage }
+import line_overlays { Memory, Table, Usage, development_bytes }
 import sim
 
 const size = 100 * 4096
@@ -8,9 +8,9 @@ fn expect_exact_growth(
   edit table: Table,
   step: fn(edit Table) fails line_overlays.UnknownScenario | line_overlays.OutOfRange,
 ) {
-  before = table.memory().bytes()
+  before = development_bytes(table)
   allocated = sim.bytes_allocated(() => step(edit table))
-  expect table.memory().bytes() - before == allocated
+  expect development_bytes(table) - before == allocated
 }
 
 test "the account grows by just what each start and write takes from the heap" {
@@ -28,7 +28,7 @@ test "the account grows by just what each start and write takes from the heap" {
 // A copy takes just what its lists use, so it shows what the table holds if they have no more.
 fn expect_exact_account(edit table: Table) {
   var twin = Table.new([])
-  expect sim.bytes_allocated(() => { twin = copy table }) == table.memory().bytes()
+  expect sim.bytes_allocated(() => { twin = copy table }) == development_bytes(table)
   expect twin.memory() == table.memory()
   expect line_overlays.unaccounted_lists(edit table) == 0
 }
@@ -53,7 +53,7 @@ test "the history's full pages are counted, however large the apply" {
   scenario = table.start()
   table.write(scenario, 0, List.filled(pages * 4096, u8(1)))
   table.apply(scenario)
-  expect table.memory().history_bytes == pages * (4096 + 32) + groups * (48 + 1024) + 72
+  expect table.memory().history_bytes == pages * (4096 + 32) + groups * (40 + 1024) + 72
   expect_exact_account(edit table)
 }
 
@@ -61,7 +61,7 @@ test "a sheet's room goes back to the heap when writes move on to the next group
   var table = Table.new(List.filled(3 * 64 * 4096, u8(0)))
   scenario = table.start()
   for page in (List.filled_by(84, page => page) + [128]) { table.write(scenario, page * 4096, "x") }
-  expect table.usage(scenario).index_bytes == 3 * 48 + 64 * 32 + 2 * 680 + 15 * 64
+  expect table.usage(scenario).index_bytes == 3 * 40 + 64 * 32 + 2 * 704 + 15 * 64
   expect_exact_account(edit table)
 }
 
@@ -90,15 +90,15 @@ test "an apply keeps old lines and not old pages, and only while a scenario star
   for page in 0..100 { table.write(applied, page * 4096, "x") }
 
   // The first group's pages are loose, and the second's are on a sheet with room for 12 more lines.
-  index_bytes = 2 * 48 + 64 * 32 + 680 + 12 * 64
+  index_bytes = 2 * 40 + 64 * 32 + 704 + 12 * 64
   expect table.usage(applied) == Usage { overlay_pages: 100, overlay_lines: 100, index_bytes }
 
   table.apply(applied)
   table.discard(applied)
-  expect table.memory().history_bytes == 100 * 64 + 2 * (48 + 680 + 1024) + 72
+  expect table.memory().history_bytes == 100 * 64 + 2 * (40 + 704 + 1024) + 72
   table.discard(other)
   expect table.memory()
-    == Memory { base_bytes: size, scenario_bytes: 0, history_bytes: 0, roster_bytes: 192 }
+    == Memory { base_bytes: size, scenario_bytes: 0, history_bytes: 0, roster_bytes: 160 }
 }
 
 test "a table takes over its base without copying it" {
@@ -159,7 +159,7 @@ test "applying a list keeps just the lines that it has applied and not yet taken
   var table = Table.new(List.filled(size, u8(0)), each(0, 48))
   scenario = table.start()
   for page in 0..3 { table.write(scenario, page * 4096, "x") }
-  copy_bytes = 56 + 2 * 48
+  copy_bytes = 56 + 2 * 40
   for (lines, pages) in [([0, 1], 1), ([64, 0], 2)] {
     table.apply_lines(scenario, lines)
     own_bytes = line_overlays.holding(table, scenario).usage.bytes()

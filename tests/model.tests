@@ -268,7 +268,8 @@ fn Pair.expect_agreement(edit self) {
   expect memory.scenario_bytes == @scenarios.sum(scenario => @table.usage(scenario).bytes())
 
   var twin = Table.new([])
-  expect sim.bytes_allocated(() => { twin = copy @table }) == memory.bytes()
+  expect sim.bytes_allocated(() => { twin = copy @table })
+    == line_overlays.development_bytes(@table)
   expect twin.memory() == memory
   expect line_overlays.unaccounted_lists(edit @table) == 0
 }
@@ -289,9 +290,9 @@ fn Pair.expect_account_of(self, lines: Set<Int>, holding: Holding) {
   if @plain.base.size <= 15 * 4096 { expect sheets.is_empty() }
 
   full_pages = in_page.count((_, count) => count == 64)
-  index_bytes = 48 * @plain.base.size.ceil_div(256 * 1024)
+  index_bytes = 40 * @plain.base.size.ceil_div(256 * 1024)
     + 32 * loose.size
-    + sheets.sum(sheet => 680 + 64 * sheet.room)
+    + sheets.sum(sheet => 704 + 64 * sheet.room)
   expect holding.usage == Usage {
     overlay_pages: in_page.size - full_pages,
     overlay_lines: lines.size - 64 * full_pages,
