@@ -1,0 +1,34 @@
+#!/bin/sh
+# Callers copy README.md's steps, so this takes them from the page and checks what they do.
+set -eu
+mkdir -p tmp/readme
+
+# Prints the first block of code after a heading.
+steps_under() {
+  awk -v heading="$1" '
+    $0 == heading { is_under = 1 }
+    is_code && /^```/ { exit }
+    is_code { print "  " $0 }
+    is_under && /^```stet/ { is_code = 1 }
+  ' README.md
+}
+
+cat > tmp/readme/steps.tests <<END
+import line_overlays { Table }
+import /tests/numbers { in_base, write_all, zeros }
+
+test "merging keeps a number that a newer scenario set back to what the older one still has" {
+  var table = zeros()
+  flood = table.start()
+  table.write_u64(flood, 64, 2)
+  p = table.start()
+  table.write_u64(p, 0, 5)
+  table.apply(p)
+  inflation = table.start()
+  write_all(edit table, inflation, [(0, 0), (8, 3)])
+$(steps_under '## Catching up and combining')
+  expect in_base(table, [0, 8, 64]) == [0, 3, 2]
+}
+END
+
+stet test tmp/readme/steps.tests
