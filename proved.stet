@@ -357,6 +357,28 @@ pub fn caught_up_scenario_applies(
   table.read(scenario, 0, table.size()) == table.base_bytes()
 }
 
+// With no clash, README.md's steps for merging end in an apply that succeeds. The base then has the
+// other scenario's bytes in each field that it changed, whichever bases the two started from.
+pub fn merged_change_reaches_the_base(
+  edit table: Table,
+  ours: Scenario,
+  other: Scenario,
+  at: Size,
+) -> Bool {
+  require ours != other, at % 8 == 0, at < table.size()
+  claim if succeeds { result }
+
+  size = min(8, table.size() - at)
+  theirs = table.read(other, at, size)
+  table.combine(ours, other)
+  table.catch_up(ours)
+  table.apply(ours) catch _ { return false }
+
+  // After a reset it reads as the base that it started from.
+  table.reset(other)
+  theirs == table.read(other, at, size) or table.base_bytes()[at..at + size] == theirs
+}
+
 // Neither call alters the base or another scenario, not even the one whose changes are taken.
 pub fn merging_alters_nothing_else(
   edit table: Table,

@@ -52,3 +52,13 @@ test "and so is each rule for catching up and combining" {
   expect merging_alters_nothing_else(edit table, ours, other, other, on_clash)
   expect caught_up_scenario_applies(edit table, other, on_clash)
 }
+
+test "and so is the rule for merging, where the other scenario is newer and sets a number back" {
+  var table = Table.new(List.filled(204, u8(0)), each(0, 48))
+  (ours, earlier, at) = (table.start(), table.start(), each(0, 200))
+  table.write(earlier, at, [5])
+  table.apply(earlier)
+  other = table.start()
+  table.write(other, at, [0])
+  expect merged_change_reaches_the_base(edit table, ours, other, at)
+}
