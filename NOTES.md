@@ -29,6 +29,8 @@
 10. An apply straight after catching up never conflicts. With no list, it leaves the base equal to
     the scenario.
 11. Neither catching up nor combining alters the base or any other scenario.
+12. After catching up and then combining, with no clash, an apply straight afterward succeeds. The
+    base then has the other scenario's bytes in every field that it changed.
 
 ## Other rules
 - A line counts as changed only while its bytes differ from the base that the scenario started from.

@@ -104,14 +104,14 @@ These two calls go by *fields*. A field is the 8 bytes at an offset that's a mul
 shorter remainder at the table's end. Fields are compared by their bytes, and are taken whole.
 
 ```stet
-table.combine(flood, inflation)  // Now flood has both sets of changes.
-table.catch_up(flood)            // And it has what others have applied,
-table.apply(flood)               // so this can't conflict.
+table.catch_up(flood)            // Now flood has what others have applied,
+table.combine(flood, inflation)  // and inflation's changes too.
+table.apply(flood)               // This can't conflict, since flood has just caught up.
 ```
 
-**If `inflation` started from a newer base than `flood`, catch `flood` up before you combine.**
-Otherwise, where `inflation` has set a number back to what `flood` still has, combining sees nothing
-to bring, and catching up then takes the base's number with no clash.
+**Catch up before you combine.** The other order can lose a change if `inflation` started from a
+newer base than `flood`. Where `inflation` has set a number back to what `flood` still has,
+combining sees nothing to bring, and catching up then takes the base's number with no clash.
 
 **A number that lies across two fields isn't kept whole.** Its parts may come from different sides,
 with no clash, and make a number that neither wrote. So keep your numbers at multiples of 8.
@@ -256,13 +256,15 @@ Proved, for every table and every order of calls:
   No other call moves a scenario to another base. Combining counts as one write.
 - **A whole apply straight after catching up never conflicts,** and leaves the base equal to the
   scenario.
+- **If you catch up and then combine, with no clash, a whole apply straight afterward succeeds.**
+  The base then has the other scenario's bytes in every field that it changed.
 - **A call is refused only for such a conflict or clash, an unknown scenario, or bytes or lines
   outside the table,** and a refused call changes nothing.
 - **A discarded scenario is never mistaken for a later one** of the same table.
 - **A scenario never reads or alters a table with a different id.** Every call refuses it.
 - **An old base is kept only while a scenario that started from it remains.**
 
-proved.stet proves twenty harms impossible through the public calls alone, such as that a write
+proved.stet proves twenty-one harms impossible through the public calls alone, such as that a write
 spills onto the bytes beside it.
 
 Where the proofs stop:

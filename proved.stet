@@ -369,10 +369,22 @@ pub fn merged_change_reaches_the_base(
   claim if succeeds { result }
 
   size = min(8, table.size() - at)
+  spec source = replica_of(table, other)
   theirs = table.read(other, at, size)
-  table.combine(ours, other)
   table.catch_up(ours)
+  proof replica_has_table_size(table, ours)
+  proof replica_has_table_size(table, other)
+  proof change_is_taken(replica_of(table, ours).against(source), at)
+  table.combine(ours, other)
+  spec merged = replica_of(table, ours)
+  prove theirs == source.start[at..at + size] or merged.bytes[at..at + size] == theirs
+  prove merged.start == table.base_bytes() == merged.last_applied
   table.apply(ours) catch _ { return false }
+  prove every i in 0..table.size() {
+    line_in(table.base_bytes(), i / 64)[i % 64] == merged.line(i / 64)[i % 64]
+  }
+
+  prove table.base_bytes() == merged.bytes
 
   // After a reset it reads as the base that it started from.
   table.reset(other)
@@ -436,6 +448,25 @@ proof fn field_is_merged(field: Field, sides: Sides, at: Int, theirs_win: Bool) 
   same_field_is_same_slice(sides.theirs, sides.earlier, at)
   same_field_is_same_slice(sides.theirs, sides.mine, at)
   same_field_is_same_slice(sides.mine, sides.earlier, at)
+}
+
+// A field that the other side changed ends with its bytes, unless it clashes.
+proof fn change_is_taken(sides: Sides, at: Int) {
+  spec end = min(at + 8, sides.mine.size)
+  spec field = Field {
+    mine: sides.mine[at..end],
+    theirs: sides.theirs[at..end],
+    earlier: sides.earlier[at..end],
+  }
+
+  require 0 <= at < sides.mine.size, at % 8 == 0
+  require sides.mine.size == sides.theirs.size == sides.earlier.size
+
+  claim sides.clashes_at(at)
+    or field.theirs == field.earlier
+    or sides.merged(false)[at..end] == field.theirs
+
+  field_is_merged(field, sides, at, false)
 }
 
 proof fn same_field_is_same_slice(a: [u8], b: [u8], at: Int) {
