@@ -29,6 +29,16 @@ test "merging keeps a number that a newer scenario set back to what the older on
 $(steps_under '## Catching up and combining')
   expect in_base(table, [0, 8, 64]) == [0, 3, 2]
 }
+
+test "signing off a section takes back a number that was applied and then put back" {
+  var table = Table.new(List.filled(1 << 20, u8(0)))
+  flood = table.start()
+  table.write_u64(flood, 0, 5)
+  table.apply_lines(flood, [0])
+  write_all(edit table, flood, [(0, 0), (64, 6), (65_536, 7)])
+$(steps_under '### Only the lines that you pick')
+  expect in_base(table, [0, 64, 65_536]) == [0, 6, 0]
+}
 END
 
 stet test tmp/readme/steps.tests
