@@ -251,6 +251,30 @@ pub fn waiting_change_is_never_lost(
   altered == applied or table.base_bytes()[at] == altered
 }
 
+// Whatever a scenario alters after a line was signed off reaches the base with the list that
+// README.md's steps use, even a byte that it puts back.
+pub fn correction_is_never_left_off_the_list(
+  edit table: Table,
+  scenario: Scenario,
+  at: Size,
+  write_at: Int,
+  bytes: [u8],
+  on_conflict: OnConflict,
+) -> Bool {
+  claim if succeeds { result }
+
+  table.apply_lines(scenario, [at / 64], on_conflict)
+  applied = table.read(scenario, at, 1)[0]
+  table.write(scenario, write_at, bytes)
+  corrected = table.read(scenario, at, 1)[0]
+  prove table.replica(scenario) is some(it)
+    and line_in(it.last_applied, at / 64)[at % 64] == applied
+    and it.line(at / 64)[at % 64] == corrected
+  lines = table.changed_lines(scenario)
+  table.apply_lines(scenario, lines, on_conflict)
+  corrected == applied or table.base_bytes()[at] == corrected
+}
+
 // A scenario never reads or alters a table with a different id, whatever scenarios that one has.
 pub fn other_table_is_never_reached(
   edit ours: Table,

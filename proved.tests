@@ -32,6 +32,8 @@ test "and so is each rule for applying a list" {
   expect applied_list_is_never_seen(edit table, ours, each(ours, other), [1], :refuse)
   expect waiting_change_is_never_lost(edit table, ours, 64, 63, [0, 0], [0], [1])
   expect sections_never_undo_a_correction(edit table, other, 130, 191, [3, 3], [3], [0])
+  table.write(ours, 0, [5])
+  expect correction_is_never_left_off_the_list(edit table, ours, 0, 0, [0], :refuse)
 }
 
 test "and so is the rule for two tables" {
