@@ -31,6 +31,8 @@
 11. Neither catching up nor combining alters the base or any other scenario.
 12. After catching up and then combining, with no clash, an apply straight afterward succeeds. The
     base then has the other scenario's bytes in every field that it changed.
+13. A scenario's waiting lines are precisely those that differ from its last applied bytes, so none
+    is left once that list has been applied.
 
 ## Other rules
 - A line counts as changed only while its bytes differ from the base that the scenario started from.

@@ -37,6 +37,7 @@ demo/main.stet is a longer example: `stet build demo/main.stet -o tmp/demo && tm
 | `update_u64s`, `update_f64s` | Alter the numbers at many offsets. This is the fast way to fill a scenario, above all if the offsets are multiples of 8. |
 | `compare(a, b)` | Lists the numbers of the lines whose bytes differ, in order. |
 | `changed_lines(s)`, `compare_with_base(s)` | The same, against the base that `s` started from, or the base as it is now. |
+| `waiting_lines(s)` | The same, against the last applied bytes of `s`. These are the lines that it has yet to apply. |
 | `reset(s)` | Drops its changes, and forgets what it has applied. It keeps the base that it started from. |
 | `apply(s)` | Copies into the base its changed lines, and those that it has put back since its last apply. No existing scenario reads any differently afterward. |
 | `apply_lines(s, lines, on_conflict)` | The same, in just the lines with these numbers. |
@@ -76,10 +77,10 @@ others changed and then put back isn't one.
 
 ### Only the lines that you pick
 `apply` takes everything. To sign off a section at a time, give `apply_lines` a list of line
-numbers, such as you get from `changed_lines` or a comparison. Line n begins at offset n * 64.
+numbers, taken from `waiting_lines`. Line n begins at offset n * 64.
 
 ```stet
-mortality = table.changed_lines(flood).filter(line => line < 1024)  // The first 64 KiB.
+mortality = table.waiting_lines(flood).filter(line => line < 1024)  // The first 64 KiB.
 table.apply_lines(flood, mortality)              // The other changes stay in flood, for later.
 table.apply_lines(flood, [2048, 2049], :overwrite)
 ```
@@ -95,8 +96,10 @@ The list may be in any order, and may repeat a line. An empty one changes nothin
 scenario is still refused. A negative number, or a line that begins at or past the table's end, is
 `OutOfRange`. A short last line is a line like any other.
 
-**A line that you've put back isn't in `changed_lines`,** so a list made from those won't take it
-back out of the base. Add it yourself, or find it with `compare_with_base`.
+A line is *waiting* if the scenario differs there from its last applied bytes, whatever others have
+applied. `waiting_lines` lists those in order, each once, and none is left once you've applied that
+list. **Don't make the list from `changed_lines`.** A line that you've put back isn't one of those,
+so your earlier number would stay in the base.
 
 ## Catching up and combining
 Applying goes by whole lines, so two scenarios may conflict though they altered different numbers.
@@ -212,7 +215,9 @@ quicker than single writes, so fill a scenario before you make these calls if yo
 bench/sections/main.stet, with the arguments `64 3 10`, applies such a scenario in ten lists, each
 of about 4,800 lines from all over the table. Each takes 2 to 4 ms, and a list of ten lines about
 0.06 ms. The time follows the listed lines and their pages, on top of a little for each group. One
-list of all the lines takes 6 to 17 ms, so use `apply` when you want everything.
+list of all the lines takes 6 to 17 ms, so use `apply` when you want everything. Listing its waiting
+lines takes under 1 ms. As in a comparison, the time and scratch memory for that follow the lines
+that it has changed or applied, on top of a little for each group.
 
 Large batches, comparisons and applies use all the cores, and `STET_CORES` limits that. A batch's
 function is still called in order, on the caller's thread.
@@ -234,8 +239,8 @@ Proved, for every table and every order of calls:
 - **A page becomes full exactly when a write takes it past the density,** and stays full until a
   reset or catching up. Any other page holds just its changed lines, and `page_state` says how many
   there are.
-- **A comparison lists precisely the lines whose bytes differ,** in order. So do `changed_lines` and
-  `compare_with_base`.
+- **A comparison lists precisely the lines whose bytes differ,** in order. So do `changed_lines`,
+  `compare_with_base` and `waiting_lines`.
 - **A batch (`update_u64s` or `update_f64s`) does what a write at each offset in turn would,** and
   its pages become full at the same moments. Which numbers it writes is partly proved, as below.
 - **An apply puts the lines that it covers in the base, and touches no other.** Those are the
@@ -264,7 +269,7 @@ Proved, for every table and every order of calls:
 - **A scenario never reads or alters a table with a different id.** Every call refuses it.
 - **An old base is kept only while a scenario that started from it remains.**
 
-proved.stet proves twenty-one harms impossible through the public calls alone, such as that a write
+proved.stet proves twenty-two harms impossible through the public calls alone, such as that a write
 spills onto the bytes beside it.
 
 Where the proofs stop:
@@ -286,9 +291,9 @@ Only tested:
   heap of built code after each of 32,000 random steps. That's a C library, since a program can't
   ask its allocator what it holds. test/peak.sh checks that a built program's account is below its
   peak.
-- That catching up, combining and applying a short list take little scratch memory, and that a
-  combine which brings nothing new, or a list with no covered line, leaves `usage` as it was. Their
-  time is only measured.
+- That catching up, combining, applying a short list and listing a few waiting lines take little
+  scratch memory, and that a combine which brings nothing new, or a list with no covered line,
+  leaves `usage` as it was. Their time is only measured.
 - Which failure you get when a call could give several, such as that `apply` reports a conflict as
   `Conflict`. That's proved for `apply_lines`, `catch_up` and `combine`.
 - What `OutOfRange` holds.

@@ -441,6 +441,24 @@ pub fn Table.changed_lines(self, scenario: Scenario) -> List<Int> fails UnknownS
   @compare_with_version(scenario, @state(scenario).version, proof_only(@model(scenario).start))
 }
 
+// The lines in which a scenario differs from its last applied bytes, in order. That's what it has
+// yet to apply, including what it has put back. What others have applied makes no difference.
+pub fn Table.waiting_lines(self, scenario: Scenario) -> List<Int> fails UnknownScenario {
+  claim if @replica(scenario) is some(it) {
+    succeeds and are_differing_lines(result, it.bytes, it.last_applied)
+  } else {
+    fails
+  }
+
+  proof scenario_is_shown(self, scenario)
+  applied = @state(scenario).applied else return @changed_lines(scenario)
+  seen = @view(scenario)
+  last = View { ..seen, changes: applied }
+  lines = differences(seen, last)
+  proof revisions_are_listed(seen, last, @model(scenario), lines)
+  lines
+}
+
 // `bytes` are those of the version.
 fn Table.compare_with_version(
   self,
@@ -546,12 +564,8 @@ fn Table.covered_lines(self, scenario: Scenario) -> List<Int> {
 
   proof scenario_is_shown(self, scenario)
   var lines = @changed_lines(scenario)
-  applied = @state(scenario).applied else return lines
-  seen = @view(scenario)
-  last = View { ..seen, changes: applied }
-  revised = differences(seen, last)
-  proof revisions_are_listed(seen, last, @model(scenario), revised)
-  lines += revised
+  if @state(scenario).applied is none { return lines }
+  lines += @waiting_lines(scenario)
   lines.sort()
   lines.dedup()
   lines

@@ -270,7 +270,7 @@ pub fn correction_is_never_left_off_the_list(
   prove table.replica(scenario) is some(it)
     and line_in(it.last_applied, at / 64)[at % 64] == applied
     and it.line(at / 64)[at % 64] == corrected
-  lines = table.changed_lines(scenario)
+  lines = table.waiting_lines(scenario)
   table.apply_lines(scenario, lines, on_conflict)
   corrected == applied or table.base_bytes()[at] == corrected
 }

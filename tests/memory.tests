@@ -193,3 +193,14 @@ test "applying a few lines takes little from the heap, however many others have 
   expect table.compare_with_base(scenario).size == 1022
   expect_exact_account(edit table)
 }
+
+test "listing a few waiting lines takes little from the heap, whatever others have applied" {
+  var table = Table.new(List.filled(4 << 20, u8(0)))
+  (scenario, other) = (table.start(), table.start())
+  table.write(other, 4096, List.filled(3 << 20, u8(1)))
+  table.apply(other)
+  table.write(scenario, 0, "s")
+  if each(false, true) { table.apply(scenario) }
+  table.write(scenario, 0, "t")
+  expect sim.bytes_allocated(() => { expect table.waiting_lines(scenario) == [0] }) < 4 << 10
+}

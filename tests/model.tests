@@ -314,6 +314,7 @@ fn Pair.expect_same_bytes(self, index: Int) {
   }
 
   expect @table.changed_lines(scenario) == copies.changed_lines()
+  expect @table.waiting_lines(scenario) == copies.waiting_lines()
   expect @table.compare_with_base(scenario) == differing_lines(copies.bytes, @plain.base)
   for i, other in @scenarios {
     expect @table.compare(scenario, other)

@@ -29,8 +29,10 @@ pub fn differing_lines(a: [u8], b: [u8]) -> List<Int> {
 
 pub fn Copies.changed_lines(self) -> List<Int> { differing_lines(@original, @bytes) }
 
+pub fn Copies.waiting_lines(self) -> List<Int> { differing_lines(@last_applied, @bytes) }
+
 pub fn Copies.covered_lines(self) -> List<Int> {
-  Set.of(@changed_lines() + differing_lines(@last_applied, @bytes)).keys().sorted()
+  Set.of(@changed_lines() + @waiting_lines()).keys().sorted()
 }
 
 pub fn Model.start(edit self) {

@@ -59,6 +59,7 @@ fn expect_unknown(edit table: Table, unknown: Scenario, known: Scenario) {
   expect table.compare(known, unknown) fails UnknownScenario {}
   expect table.compare_with_base(unknown) fails UnknownScenario {}
   expect table.changed_lines(unknown) fails UnknownScenario {}
+  expect table.waiting_lines(unknown) fails UnknownScenario {}
   expect table.apply(unknown) fails UnknownScenario {}
   for lines in [List<Int>(), [0], [-1]] {
     expect table.apply_lines(unknown, lines) fails UnknownScenario {}

@@ -54,6 +54,7 @@ fn Run.new(size: Int) -> Run {
 
 // Each section has lines from all over the table. It returns the mean time for one.
 fn Run.apply_by_sections(edit self, lines: [Int], sections: Int) -> Duration {
+  @expect_waiting(lines)
   var total = 0s
   for section in 0..sections {
     listed = lines.filter(line => line % sections == section)
@@ -68,9 +69,17 @@ fn Run.apply_by_sections(edit self, lines: [Int], sections: Int) -> Duration {
     @wrong += Int(@table.base_bytes() != @expected)
   }
 
+  @expect_waiting([])
   @wrong += @table.compare_with_base(@scenario).size
   @wrong += @table.read(@onlooker, 0, @table.size()).count(byte => byte != 0)
   total / sections
+}
+
+fn Run.expect_waiting(edit self, lines: [Int]) {
+  start = Clock.monotonic()
+  waiting = @table.waiting_lines(@scenario)
+  print_time("list {waiting.size} waiting lines", Clock.monotonic() - start)
+  @wrong += Int(waiting != lines)
 }
 
 fn print_time(name: Str, time: Duration) {
