@@ -250,6 +250,8 @@ Proved, for every table and every order of calls:
 - **An apply with a list does the same in the listed lines, and changes the base in no other.** Only
   a listed line can be a conflict, and only the listed lines' last applied bytes move. The scenario
   keeps its changes, its pages and its base. No call but these two alters the base.
+- **Once you've applied a scenario's list of waiting lines, none is left.** The base then has the
+  scenario's bytes in each of those lines, even one that it had put back.
 - **Unless it's told to overwrite, an apply never replaces a line that differs from the scenario's
   last applied bytes.** Those change only when that scenario is applied, reset or caught up.
 - **In catching up or combining, a field that only one side changed ends with that side's bytes,**
@@ -269,7 +271,7 @@ Proved, for every table and every order of calls:
 - **A scenario never reads or alters a table with a different id.** Every call refuses it.
 - **An old base is kept only while a scenario that started from it remains.**
 
-proved.stet proves twenty-two harms impossible through the public calls alone, such as that a write
+proved.stet proves twenty-three harms impossible through the public calls alone, such as that a write
 spills onto the bytes beside it.
 
 Where the proofs stop:

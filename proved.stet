@@ -275,6 +275,29 @@ pub fn correction_is_never_left_off_the_list(
   corrected == applied or table.base_bytes()[at] == corrected
 }
 
+// No line is left waiting once a scenario has applied all those that were.
+pub fn applied_list_leaves_none_waiting(
+  edit table: Table,
+  scenario: Scenario,
+  on_conflict: OnConflict,
+) -> Bool {
+  claim if succeeds { result }
+
+  lines = table.waiting_lines(scenario)
+  spec was = replica_of(table, scenario)
+  proof replica_has_table_size(table, scenario)
+  table.apply_lines(scenario, lines, on_conflict)
+  prove every at in 0..table.size() {
+    line_in(was.bytes, at / 64)[at % 64] == was.bytes[at]
+      and line_in(was.last_applied, at / 64)[at % 64] == was.last_applied[at]
+  }
+
+  prove replica_of(table, scenario).last_applied == was.bytes
+  left = table.waiting_lines(scenario)
+  prove left.is_empty() or left.has(left[0])
+  left.is_empty()
+}
+
 // A scenario never reads or alters a table with a different id, whatever scenarios that one has.
 pub fn other_table_is_never_reached(
   edit ours: Table,

@@ -34,6 +34,8 @@ test "and so is each rule for applying a list" {
   expect sections_never_undo_a_correction(edit table, other, 130, 191, [3, 3], [3], [0])
   table.write(ours, 0, [5])
   expect correction_is_never_left_off_the_list(edit table, ours, 0, 0, [0], :refuse)
+  table.write(ours, 70, [6])
+  expect applied_list_leaves_none_waiting(edit table, ours, :refuse)
 }
 
 test "and so is the rule for two tables" {
