@@ -75,6 +75,12 @@ the scenario's. `apply` then fails with `Conflict`, which lists those lines. Wit
 `on_conflict: :overwrite`, the scenario's whole line wins. Conflicts go by the bytes, so a line that
 others changed and then put back isn't one.
 
+**Neither `apply` nor `apply_lines` keeps a number whole if it lies across two lines.** The table
+can't know where your numbers are, so their parts may come from different scenarios, with no
+conflict. If A writes 1 at offset 60, B writes 4,294,967,296 there and both apply, the base has
+4,294,967,297, which neither wrote. A list with just one of the two lines applies just that part of
+the number. So keep your numbers at multiples of 8.
+
 ### Only the lines that you pick
 `apply` takes everything. To sign off a section at a time, give `apply_lines` a list of line
 numbers, taken from `waiting_lines`. Line n begins at offset n * 64.
@@ -246,7 +252,7 @@ Proved, for every table and every order of calls:
 - **An apply puts the lines that it covers in the base, and touches no other.** Those are the
   scenario's changed lines, and any that it has put back since its last apply. It's refused just
   when there's a conflict and it wasn't told to overwrite. A `Conflict` names just the lines in
-  conflict, in order.
+  conflict, in order. That's all by lines, so a number across two can still go wrong, as above.
 - **An apply with a list does the same in the listed lines, and changes the base in no other.** Only
   a listed line can be a conflict, and only the listed lines' last applied bytes move. The scenario
   keeps its changes, its pages and its base. No call but these two alters the base.

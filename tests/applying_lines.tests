@@ -108,3 +108,24 @@ test "catching up takes a correction to an applied line, and keeps a line that w
   table.catch_up(a)
   expect read_all(table, a, [0, 64]) == [7, 2] and table.changed_lines(a) == [1]
 }
+
+test "a list with one of a number's two lines applies just that part of it" {
+  var table = zeros()
+  a = table.start()
+  table.write_u64(a, 60, 4_294_967_297)
+  table.apply_lines(a, [0])
+  expect in_base(table, [60]) == [1]
+  table.apply_lines(a, [1])
+  expect in_base(table, [60]) == [4_294_967_297]
+}
+
+test "in either kind of apply, a number across two lines takes a part from each scenario" {
+  var table = zeros()
+  (a, b, is_whole) = (table.start(), table.start(), each(false, true))
+  for (scenario, value) in [(a, u64(1)), (b, u64(4_294_967_296))] {
+    table.write_u64(scenario, 60, value)
+    if is_whole { table.apply(scenario) } else { table.apply_lines(scenario, [0, 1]) }
+  }
+
+  expect in_base(table, [60]) == [4_294_967_297]
+}
