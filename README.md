@@ -153,6 +153,12 @@ have started from a different base. Combining a scenario into itself changes not
 kept between the two,** so if `other` revises a number that you took from it, combining again may
 clash. If it puts that number back, it no longer has a change there, and you keep what you took.
 
+**Combining can bring back a number that was corrected.** It takes all of the changes in `other`,
+even those that it has already applied. Say that P applies a 5, and a later scenario corrects that
+to the 0 that it was. If P is combined into one that starts after that, it reads 5 with no clash,
+and applying it undoes the correction. To avoid that, catch P up first, which leaves it with only
+the changes that it hasn't yet applied.
+
 ## Memory
 A group is 64 pages, or 256 KiB. If a batch, an apply or writes in order change many of its pages,
 their bitmaps and packed lists go end to end on one *sheet*. Any other changed page is *loose*, and
@@ -264,7 +270,8 @@ Proved, for every table and every order of calls:
   and a clash is settled only as you chose. A call is refused just when there's a clash and no
   winner was chosen, and then lists just the fields that clash, in order. Neither alters the base or
   another scenario. That's proved for one call and one field at a time. A number across two fields,
-  or a combine followed by catching up, can still go wrong, as the warnings above explain.
+  a combine followed by catching up, or combining in a scenario that was applied can still go wrong,
+  as the warnings above explain.
 - **Catching up leaves a scenario as if it had started now and been given the result in one write.**
   No other call moves a scenario to another base. Combining counts as one write.
 - **A whole apply straight after catching up never conflicts,** and leaves the base equal to the

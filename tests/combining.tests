@@ -37,6 +37,26 @@ test "the other's changes are those to its own base, whether or not it has been 
   expect read_all(table, a, [0, 64, 128]) == [5, 6, 5]
 }
 
+test "an applied number that was corrected comes back, unless its scenario has caught up" {
+  var table = zeros()
+  p = table.start()
+  table.write_u64(p, 0, 5)
+  table.apply(p)
+  fix = table.start()
+  table.write_u64(fix, 0, 0)
+  table.apply(fix)
+  table.write_u64(p, 64, 8)
+  is_caught_up = each(false, true)
+  if is_caught_up { table.catch_up(p) }
+
+  late = table.start()
+  table.combine(late, p)
+  expected: List<u64> = if is_caught_up { [0, 8] } else { [5, 8] }
+  expect read_all(table, late, [0, 64]) == expected
+  table.apply(late)
+  expect in_base(table, [0, 64]) == expected
+}
+
 test "combining is one write, and the next apply takes back what it restores" {
   var table = zeros(1)
   a = table.start()
