@@ -814,7 +814,6 @@ pub fn Table.combine(edit self, scenario: Scenario, other: Scenario, on_clash: O
   proof rewritten_state_is_shown(writer, before, state, was, merged)
   @replicas = proof_only(@replicas.with_entry(scenario, was.write(0, merged)))
   proof users_follow(old @scenarios, @scenarios, scenario)
-  proof all_are_shown(old self, @base, @scenarios, @replicas, scenario)
 }
 
 fn refuse_clashes(merge: Merge, sides: ProofOnly<Sides>) fails Clash {

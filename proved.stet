@@ -513,6 +513,7 @@ proof fn change_is_taken(sides: Sides, at: Int) {
     or field.theirs == field.earlier
     or sides.merged(false)[at..end] == field.theirs
 
+  // This is one case of the rule for a whole field.
   field_is_merged(field, sides, at, false)
 }
 
