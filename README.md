@@ -155,9 +155,9 @@ clash. If it puts that number back, it no longer has a change there, and you kee
 
 **Combining can bring back a number that was corrected.** It takes all of the changes in `other`,
 even those that it has already applied. Say that P applies a 5, and a later scenario corrects that
-to the 0 that it was. If P is combined into one that starts after that, it reads 5 with no clash,
-and applying it undoes the correction. To avoid that, catch P up first, which leaves it with only
-the changes that it hasn't yet applied.
+to the 0 that it was. Then Late starts, and P is combined into it. Late reads 5, with no clash, and
+applying it undoes the correction. To avoid that, catch P up first, which leaves it with only the
+changes that it hasn't yet applied.
 
 ## Memory
 A group is 64 pages, or 256 KiB. If a batch, an apply or writes in order change many of its pages,
@@ -284,8 +284,8 @@ Proved, for every table and every order of calls:
 - **A scenario never reads or alters a table with a different id.** Every call refuses it.
 - **An old base is kept only while a scenario that started from it remains.**
 
-proved.stet proves twenty-three harms impossible through the public calls alone, such as that a write
-spills onto the bytes beside it.
+proved.stet proves twenty-three harms impossible through the public calls alone, such as that a
+write spills onto the bytes beside it.
 
 Where the proofs stop:
 - They cover calls that return. That no call panics or runs forever is only tested. Some indexes,
