@@ -184,7 +184,8 @@ discard frees the copy.
 These are the bytes asked of the heap in a program that `stet build` or `stet release` makes, as
 measured on x86-64 Linux. They leave out the allocator's overhead, which is about 14% in the run
 below, any spare capacity in the list given to `Table.new`, and scratch space that a call frees
-before it returns.
+before it returns. The base is never copied to trim that spare capacity, so if it matters to you,
+call `shrink_to_fit` on the list first.
 
 **A development build differs.** That's what `stet run`, `stet test` and `stet build --dev` make.
 Its account has the prices above, so it tells you what the program that you ship will hold. But
