@@ -161,6 +161,22 @@ fn State.usage(self) -> Usage {
   Usage { ..@changes.usage, index_bytes: @changes.usage.index_bytes + kept }
 }
 
+// What the scenario sees.
+inline fn State.view(self, base: Base) -> View {
+  View { base, version: @version, changes: @changes }
+}
+
+// Its last applied bytes. `unchanged` is an empty layer, which is read only if it has kept no copy.
+inline fn State.last_applied(self, base: Base, unchanged: Layer) -> View {
+  View { base, version: @version, changes: @applied?.value else unchanged }
+}
+
+inline fn State.writer(self, base: Base, max_lines: Density) -> Writer {
+  from base
+
+  Writer { base, version: @version, max_lines }
+}
+
 pub data UnknownScenario {}
 pub data OutOfRange { at: Int, size: Int, table_size: Int }
 pub data Conflict { lines: List<Int> }
@@ -307,7 +323,7 @@ pub inline fn Table.write(edit self, scenario: Scenario, at: Int, bytes: [u8])
   spec was = @model(scenario)
   @check_range(at, bytes.size)
   edit state = @scenarios.get(scenario) else fail UnknownScenario {}
-  writer = Writer { base: @base, version: state.version, max_lines: @max_overlay_lines }
+  writer = state.writer(@base, @max_overlay_lines)
   spec before = state.changes
   writer.write(edit state.changes, at, bytes)
   proof written_groups_are_shown(
@@ -383,7 +399,7 @@ pub fn Table.update_u64s(edit self, scenario: Scenario, offsets: [Int], change: 
   spec was = @model(scenario)
   for at in offsets { @check_range(at, 8) }
   edit state = @scenarios.get(scenario) else fail UnknownScenario {}
-  writer = Writer { base: @base, version: state.version, max_lines: @max_overlay_lines }
+  writer = state.writer(@base, @max_overlay_lines)
   values = batch.update(writer, edit state.changes, offsets, change, proof_only(was))
   @replicas = proof_only(@replicas.with_entry(scenario, was.write_numbers(offsets, values)))
   proof users_follow(old @scenarios, @scenarios, scenario)
@@ -451,9 +467,11 @@ pub fn Table.waiting_lines(self, scenario: Scenario) -> List<Int> fails UnknownS
   }
 
   proof scenario_is_shown(self, scenario)
-  applied = @state(scenario).applied else return @changed_lines(scenario)
-  seen = @view(scenario)
-  last = View { ..seen, changes: applied }
+  state = @state(scenario)
+
+  // Making an empty layer can take as long as the comparison, so it has groups only if it's read.
+  unchanged = Layer.new(if state.applied is none { @size() } else { 0 })
+  (seen, last) = (state.view(@base), state.last_applied(@base, unchanged))
   lines = differences(seen, last)
   proof revisions_are_listed(seen, last, @model(scenario), lines)
   lines
@@ -475,7 +493,7 @@ fn Table.compare_with_version(
 
   unchanged = State { version, changes: Layer.new(@size()) }
   proof empty_layer_is_shown(@base, unchanged, bytes, @max_overlay_lines)
-  (ours, theirs) = (@view(scenario), View { base: @base, version, changes: unchanged.changes })
+  (ours, theirs) = (@view(scenario), unchanged.view(@base))
   lines = differences(ours, theirs)
   proof shown_views_compare(
     ours,
@@ -533,7 +551,7 @@ pub fn Table.apply(edit self, scenario: Scenario, on_conflict: OnConflict = :ref
 
   // A line that's been put back has left its overlay, so its bytes come from the old base.
   if state.applied.take() is some(applied) {
-    seen = View { base: @base, version: state.version, changes: state.changes }
+    seen = state.view(@base)
     restored = seen.restored_lines(applied)
     proof restored_lines_remain(seen, applied, restored, was)
     @base.advance(restored, covered)
@@ -655,7 +673,7 @@ fn Table.covered_among(self, scenario: Scenario, lines: [Int]) -> List<Int>
   seen = @view(scenario)
   for number in lines { @check_line(number) }
   unchanged = Layer.new(@size())
-  last = View { ..seen, changes: @state(scenario).applied?.value else unchanged }
+  last = @state(scenario).last_applied(@base, unchanged)
   var covered = List<Int>()
   for i, number in lines {
     invariant every it: Int {
@@ -682,8 +700,7 @@ fn conflicts(base: Base, state: State, covered: [Int], model: ProofOnly<Replica>
   }
 
   unchanged = Layer.new(base.bytes.size)
-  seen = View { base, version: state.version, changes: state.changes }
-  last = View { ..seen, changes: state.applied?.value else unchanged }
+  (seen, last) = (state.view(base), state.last_applied(base, unchanged))
   var lines = List<Int>()
   for i, number in covered {
     invariant every it: Int {
@@ -727,7 +744,7 @@ pub fn Table.catch_up(edit self, scenario: Scenario, on_clash: OnClash = :refuse
   edit state = @scenarios.get(scenario) else fail UnknownScenario {}
   @base.release(state.version)
   state = State { version: @base.hold(), changes: Layer.new(@base.bytes.size) }
-  writer = Writer { base: @base, version: state.version, max_lines: @max_overlay_lines }
+  writer = state.writer(@base, @max_overlay_lines)
   spec (before, fresh) = (state.changes, Replica.of(base, @max_overlay_lines))
   proof empty_layer_is_shown(@base, state, base, @max_overlay_lines)
   proof unchanged_view_sees(writer.view(before), base)
@@ -758,7 +775,7 @@ fn Table.lines_over_base(self, scenario: Scenario, on_clash: OnClash) -> Layer
   spec sides = was.against_base(@base.bytes)
   unchanged = Layer.new(@size())
   mine = @view(scenario)
-  earlier = View { ..mine, changes: @state(scenario).applied?.value else unchanged }
+  earlier = @state(scenario).last_applied(@base, unchanged)
   newest = View { base: @base, version: @base.newest, changes: unchanged }
   revised = differences(mine, earlier)
   proof unchanged_view_sees(View { ..mine, changes: unchanged }, was.start)
@@ -808,7 +825,7 @@ pub fn Table.combine(edit self, scenario: Scenario, other: Scenario, on_clash: O
   proof difference_makes_write(lines, mine, was.bytes, merged)
 
   edit state = @scenarios.get(scenario) else fail UnknownScenario {}
-  writer = Writer { base: @base, version: state.version, max_lines: @max_overlay_lines }
+  writer = state.writer(@base, @max_overlay_lines)
   spec before = state.changes
   writer.write_lines(edit state.changes, lines, proof_only(merged))
   proof rewritten_state_is_shown(writer, before, state, was, merged)
@@ -875,10 +892,7 @@ inline fn Table.state(self, scenario: Scenario) -> read State {
   @scenarios.get(scenario) else fail UnknownScenario {}
 }
 
-inline fn Table.view(self, scenario: Scenario) -> View {
-  state = @state(scenario)
-  View { base: @base, version: state.version, changes: state.changes }
-}
+inline fn Table.view(self, scenario: Scenario) -> View { @state(scenario).view(@base) }
 
 // A line is in the table if its first byte is. An offset that's too far out to fit in an Int is
 // reported as the nearest one that does.
