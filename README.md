@@ -310,7 +310,7 @@ Only tested:
 - That catching up, combining, applying a short list and listing a few waiting lines take little
   scratch memory, and that a combine which brings nothing new, or a list with no covered line,
   leaves `usage` as it was. Their time is only measured.
-- Which failure you get when a call could give several, such as that `apply` reports a conflict as
-  `Conflict`. That's proved for `apply_lines`, `catch_up` and `combine`.
+- Which failure you get when a call could give several. That's proved for `apply`, `apply_lines`,
+  `catch_up` and `combine`.
 - What `OutOfRange` holds.
 - When a page goes on a sheet, which affects only speed and `index_bytes`.

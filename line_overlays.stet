@@ -513,25 +513,20 @@ pub fn Table.apply(edit self, scenario: Scenario, on_conflict: OnConflict = :ref
   spec base = (old self).base_bytes()
 
   claim if (old self).replica(scenario) is some(it) {
-    fails == (on_conflict is :refuse and any number: Int { it.conflicts_with(base, number) })
+    if on_conflict is :refuse and any number: Int { it.conflicts_with(base, number) } {
+      fails Conflict(refusal)
+        and is_ascending(refusal.lines)
+        and every number: Int { refusal.lines.has(number) == it.conflicts_with(base, number) }
+    } else {
+      succeeds
+        and it.is_applied(base, @base_bytes())
+        and identical(@replica(scenario), some(it.applied()))
+    }
   } else {
     fails UnknownScenario
   }
 
-  claim if fails Conflict(refusal) {
-    (old self).replica(scenario) is some(it)
-      and is_ascending(refusal.lines)
-      and every number: Int { refusal.lines.has(number) == it.conflicts_with(base, number) }
-  }
-
-  claim if succeeds {
-    (old self).replica(scenario) is some(it)
-      and it.is_applied(base, @base_bytes())
-      and identical(@replica(scenario), some(it.applied()))
-  } else {
-    identical(self, old self)
-  }
-
+  claim if fails { identical(self, old self) }
   claim @max_overlay_lines == old @max_overlay_lines
   claim every other: Scenario {
     other == scenario or identical(@replica(other), (old self).replica(other))
@@ -541,9 +536,7 @@ pub fn Table.apply(edit self, scenario: Scenario, on_conflict: OnConflict = :ref
   spec was = @model(scenario)
   covered = @covered_lines(scenario)
   if on_conflict is :refuse {
-    lines = conflicts(@base, @state(scenario), covered, proof_only(was))
-    prove lines.is_empty() or was.conflicts_with(base, lines[0])
-    if not lines.is_empty() { fail Conflict { lines } }
+    refuse_conflicts(@base, @state(scenario), covered, proof_only(was))
   }
 
   edit state = @scenarios.get(scenario) else fail UnknownScenario {}
@@ -631,9 +624,7 @@ pub fn Table.apply_lines(
 
   prove lines.has(covered[0])
   if on_conflict is :refuse {
-    disputed = conflicts(@base, @state(scenario), covered, proof_only(was))
-    prove disputed.is_empty() or (lines.has(disputed[0]) and was.conflicts_with(base, disputed[0]))
-    if not disputed.is_empty() { fail Conflict { lines: disputed } }
+    refuse_conflicts(@base, @state(scenario), covered, proof_only(was))
   }
 
   picked = picking.pick(@view(scenario), covered)
@@ -690,13 +681,18 @@ fn Table.covered_among(self, scenario: Scenario, lines: [Int]) -> List<Int>
   covered
 }
 
-// Those of some covered lines that are in conflict.
-fn conflicts(base: Base, state: State, covered: [Int], model: ProofOnly<Replica>) -> List<Int> {
+// Fails with those of some covered lines that are in conflict, if there are any.
+fn refuse_conflicts(base: Base, state: State, covered: [Int], model: ProofOnly<Replica>)
+    fails Conflict {
   proved require is_shown(base, state, model.max_lines, model) and is_ascending(covered)
   proved require every number in covered { model.is_covered(number) }
-  claim is_ascending(result)
-  claim every number: Int {
-    result.has(number) == (covered.has(number) and model.conflicts_with(base.bytes, number))
+  claim if any number in covered { model.conflicts_with(base.bytes, number) } {
+    fails Conflict(refusal) and is_ascending(refusal.lines) and every number: Int {
+      refusal.lines.has(number)
+        == (covered.has(number) and model.conflicts_with(base.bytes, number))
+    }
+  } else {
+    succeeds
   }
 
   unchanged = Layer.new(base.bytes.size)
@@ -712,7 +708,8 @@ fn conflicts(base: Base, state: State, covered: [Int], model: ProofOnly<Replica>
     if seen.conflicts_at(last, number) { lines.push(number) }
   }
 
-  lines
+  prove lines.is_empty() or (covered.has(lines[0]) and model.conflicts_with(base.bytes, lines[0]))
+  if not lines.is_empty() { fail Conflict { lines } }
 }
 
 // Moves a scenario onto the newest base, field by field. It keeps what it has altered since its
