@@ -1,8 +1,11 @@
 // Many scenarios over one large table of bytes. Each records its changes a 64-byte line at a time,
 // and gets its own copy of a 4,096-byte page only once it has changed enough of that page's lines.
+//
+// This file has every call, with its claims. The terms that those use are in table/specs.stet.
 
 pub module
 
+part table/applying, table/merging, table/specs, table/state
 part proofs/applying, proofs/applying_lines, proofs/merging, proofs/table
 
 import ./core/base { Base, Version }
@@ -34,13 +37,6 @@ pub type Density = overlay.Density
 pub type Scenario = roster.Ticket
 
 pub type Usage = usage.Usage
-
-// For claims: a scenario as whole copies of the table, which is what it has to behave like.
-pub type Replica = replica.Replica
-
-// For claims: the three tables that catching up or combining goes by, and what becomes of a field.
-pub type Sides = replica.Sides
-pub type Outcome = replica.Outcome
 
 // All the bytes that a Table has asked the heap for and still holds, in a built or released
 // program. README.md says how a development build differs.
@@ -88,94 +84,6 @@ pub type Table {
 
   // A table keeps its id, so it goes on refusing the scenarios of a table with another.
   claim every pub method { @id() == (old self).id() }
-
-// The `id` that the table was made with.
-pub spec fn Table.id(self) -> Int { @scenarios.id }
-
-// Whether a scenario has been started, even if it has since been discarded.
-pub spec fn Table.has_started(self, scenario: Scenario) -> Bool { @scenarios.has_issued(scenario) }
-
-// What a scenario has to behave like, or none if the table doesn't have it.
-pub spec fn Table.replica(self, scenario: Scenario) -> Replica? { @replicas.get(scenario) }
-
-// Each of a replica's copies is as long as the table.
-pub proof fn replica_has_table_size(table: Table, scenario: Scenario) {
-  claim if table.replica(scenario) is some(it) {
-    it.start.size == it.bytes.size == it.last_applied.size == table.size()
-  }
-}
-
-// Whether the base and all other scenarios are as they were.
-pub spec fn Table.has_changed_only(self, before: Table, scenario: Scenario) -> Bool {
-  @base_bytes() == before.base_bytes()
-    and @max_overlay_lines == before.max_overlay_lines
-    and every other: Scenario {
-      other == scenario or identical(@replica(other), before.replica(other))
-    }
-}
-
-// Whether one scenario has had these bytes written to it, and nothing else has changed.
-pub spec fn Table.has_written(
-  self,
-  before: Table,
-  scenario: Scenario,
-  at: Int,
-  bytes: [u8],
-) -> Bool {
-  @has_changed_only(before, scenario)
-    and before.replica(scenario) is some(was)
-    and identical(@replica(scenario), some(was.write(at, bytes)))
-}
-
-// The same for a number at each offset in turn.
-pub spec fn Table.has_updated(self, before: Table, scenario: Scenario, offsets: [Int]) -> Bool {
-  @has_changed_only(before, scenario)
-    and before.replica(scenario) is some(was)
-    and any values: List<u64> {
-      values.size == offsets.size
-        and identical(@replica(scenario), some(was.write_numbers(offsets, values)))
-    }
-}
-
-// Whether the table has this scenario, and these bytes.
-pub spec fn Table.covers(self, scenario: Scenario, at: Int, size: Int) -> Bool {
-  @replica(scenario) is not none and 0 <= at and 0 <= size and at + size <= @size()
-}
-
-// Whether each of these lines begins inside the table.
-pub spec fn Table.has_lines(self, numbers: [Int]) -> Bool {
-  every number in numbers { 0 <= number and number * line_size < @size() }
-}
-
-// `applied` is a copy of the changes, each line as it was last applied, unless there has been no
-// apply since it was started, reset or caught up.
-type State { version: Version, changes: Layer, applied: Box<Layer>? = none }
-
-// The sizes in built code of a Roster's slot for a State, and of a Layer without what it points to.
-// test/heap.sh checks them.
-const slot_size = 80
-const layer_size = 56
-
-fn State.usage(self) -> Usage {
-  kept = if @applied is some(applied) { layer_size + applied.usage.bytes() } else { 0 }
-  Usage { ..@changes.usage, index_bytes: @changes.usage.index_bytes + kept }
-}
-
-// What the scenario sees.
-inline fn State.view(self, base: Base) -> View {
-  View { base, version: @version, changes: @changes }
-}
-
-// Its last applied bytes. `unchanged` is an empty layer, which is read only if it has kept no copy.
-inline fn State.last_applied(self, base: Base, unchanged: Layer) -> View {
-  View { base, version: @version, changes: @applied?.value else unchanged }
-}
-
-inline fn State.writer(self, base: Base, max_lines: Density) -> Writer {
-  from base
-
-  Writer { base, version: @version, max_lines }
-}
 
 pub data UnknownScenario {}
 pub data OutOfRange { at: Int, size: Int, table_size: Int }
@@ -477,34 +385,6 @@ pub fn Table.waiting_lines(self, scenario: Scenario) -> List<Int> fails UnknownS
   lines
 }
 
-// `bytes` are those of the version.
-fn Table.compare_with_version(
-  self,
-  scenario: Scenario,
-  version: Version,
-  bytes: ProofOnly<List<u8>>,
-) -> List<Int> {
-  proved require bytes.size == @size() and reads_as(@base, version, bytes)
-  claim if @replica(scenario) is some(it) {
-    succeeds and are_differing_lines(result, it.bytes, bytes)
-  } else {
-    fails
-  }
-
-  unchanged = State { version, changes: Layer.new(@size()) }
-  proof empty_layer_is_shown(@base, unchanged, bytes, @max_overlay_lines)
-  (ours, theirs) = (@view(scenario), unchanged.view(@base))
-  lines = differences(ours, theirs)
-  proof shown_views_compare(
-    ours,
-    theirs,
-    @model(scenario),
-    Replica.of(bytes, @max_overlay_lines),
-    lines,
-  )
-  lines
-}
-
 // Copies a scenario's changed lines into the base, where scenarios that start later will see them.
 // It also copies the lines that the scenario has put back since it was last applied.
 // No existing scenario reads any differently afterward, and that includes this one.
@@ -561,25 +441,6 @@ pub fn Table.apply(edit self, scenario: Scenario, on_conflict: OnConflict = :ref
   @replicas = proof_only(@replicas.with_entry(scenario, was.applied()))
   proof users_follow(old @scenarios, @scenarios, scenario)
   proof all_are_shown(old self, @base, @scenarios, @replicas, scenario)
-}
-
-// The lines that an apply copies, in order.
-fn Table.covered_lines(self, scenario: Scenario) -> List<Int> {
-  claim if @replica(scenario) is some(it) {
-    succeeds
-      and is_ascending(result)
-      and every number: Int { result.has(number) == it.is_covered(number) }
-  } else {
-    fails
-  }
-
-  proof scenario_is_shown(self, scenario)
-  var lines = @changed_lines(scenario)
-  if @state(scenario).applied is none { return lines }
-  lines += @waiting_lines(scenario)
-  lines.sort()
-  lines.dedup()
-  lines
 }
 
 // Does what `apply` does, in just the lines with these numbers. They may be in any order, and may
@@ -644,74 +505,6 @@ pub fn Table.apply_lines(
   proof all_are_shown(old self, @base, @scenarios, @replicas, scenario)
 }
 
-// Those of the listed lines that an apply copies, in order. It reads no other line.
-fn Table.covered_among(self, scenario: Scenario, lines: [Int]) -> List<Int>
-    fails UnknownScenario | OutOfRange {
-  claim if @replica(scenario) is some(it) {
-    if @has_lines(lines) {
-      succeeds and is_ascending(result) and every number: Int {
-        result.has(number) == (lines.has(number) and it.is_covered(number))
-      }
-    } else {
-      fails OutOfRange
-    }
-  } else {
-    fails UnknownScenario
-  }
-
-  proof scenario_is_shown(self, scenario)
-  spec model = @model(scenario)
-  seen = @view(scenario)
-  for number in lines { @check_line(number) }
-  unchanged = Layer.new(@size())
-  last = @state(scenario).last_applied(@base, unchanged)
-  var covered = List<Int>()
-  for i, number in lines {
-    invariant every it: Int {
-      covered.has(it) == (lines[..i].has(it) and model.is_covered(it))
-    }
-
-    proof numbered_line_reads_right(seen, model, number)
-    proof overlay_line_reads_right(last, model.start, model.last_applied, number)
-    if seen.is_covered(last, number) { covered.push(number) }
-  }
-
-  covered.sort()
-  covered.dedup()
-  covered
-}
-
-// Fails with those of some covered lines that are in conflict, if there are any.
-fn refuse_conflicts(base: Base, state: State, covered: [Int], model: ProofOnly<Replica>)
-    fails Conflict {
-  proved require is_shown(base, state, model.max_lines, model) and is_ascending(covered)
-  proved require every number in covered { model.is_covered(number) }
-  claim if any number in covered { model.conflicts_with(base.bytes, number) } {
-    fails Conflict(refusal) and is_ascending(refusal.lines) and every number: Int {
-      refusal.lines.has(number)
-        == (covered.has(number) and model.conflicts_with(base.bytes, number))
-    }
-  } else {
-    succeeds
-  }
-
-  unchanged = Layer.new(base.bytes.size)
-  (seen, last) = (state.view(base), state.last_applied(base, unchanged))
-  var lines = List<Int>()
-  for i, number in covered {
-    invariant every it: Int {
-      lines.has(it) == (covered[..i].has(it) and model.conflicts_with(base.bytes, it))
-    }
-
-    proof numbered_line_reads_right(seen, model, number)
-    proof overlay_line_reads_right(last, model.start, model.last_applied, number)
-    if seen.conflicts_at(last, number) { lines.push(number) }
-  }
-
-  prove lines.is_empty() or (covered.has(lines[0]) and model.conflicts_with(base.bytes, lines[0]))
-  if not lines.is_empty() { fail Conflict { lines } }
-}
-
 // Moves a scenario onto the newest base, field by field. It keeps what it has altered since its
 // last apply, and takes the rest from the base. Afterward it's like a scenario that was started now
 // and given the result in one write.
@@ -751,42 +544,6 @@ pub fn Table.catch_up(edit self, scenario: Scenario, on_clash: OnClash = :refuse
   @replicas = proof_only(@replicas.with_entry(scenario, fresh.write(0, merged)))
   proof users_follow(old @scenarios, @scenarios, scenario)
   proof all_are_shown(old self, @base, @scenarios, @replicas, scenario)
-}
-
-// The lines in which a scenario will differ from the newest base, once it has caught up.
-fn Table.lines_over_base(self, scenario: Scenario, on_clash: OnClash) -> Layer
-    fails UnknownScenario | Clash {
-  claim if @replica(scenario) is some(it) {
-    spec sides = it.against_base(@base_bytes())
-    if on_clash is :refuse and sides.has_clash() {
-      fails Clash(refusal) and sides.are_clashes(refusal.offsets)
-    } else {
-      succeeds and is_difference(result, sides.theirs, sides.merged(on_clash is :take_theirs))
-    }
-  } else {
-    fails UnknownScenario
-  }
-
-  proof scenario_is_shown(self, scenario)
-  spec was = @model(scenario)
-  spec sides = was.against_base(@base.bytes)
-  unchanged = Layer.new(@size())
-  mine = @view(scenario)
-  earlier = @state(scenario).last_applied(@base, unchanged)
-  newest = View { base: @base, version: @base.newest, changes: unchanged }
-  revised = differences(mine, earlier)
-  proof unchanged_view_sees(View { ..mine, changes: unchanged }, was.start)
-  proof revisions_are_listed(mine, earlier, was, revised)
-  proof shown_view_sees(mine, was)
-  proof overlay_sees(earlier, was.start, was.last_applied)
-  proof newest_reads_as_bytes(@base)
-
-  // The rule treats both sides alike, so this brings the scenario's few changes into the base's
-  // bytes, and never looks for the base's own.
-  merge = Merge { target: newest, source: mine, earlier, changed: revised }
-  proof sides_can_swap(sides, on_clash is :take_theirs)
-  if on_clash is :refuse { refuse_clashes(merge, proof_only(swapped(sides))) }
-  merge.new_lines(source_wins: on_clash is not :take_theirs, sides: proof_only(swapped(sides)))
 }
 
 // Brings the changes that `other` has made to the base that it started from into a scenario, field
@@ -830,19 +587,6 @@ pub fn Table.combine(edit self, scenario: Scenario, other: Scenario, on_clash: O
   proof users_follow(old @scenarios, @scenarios, scenario)
 }
 
-fn refuse_clashes(merge: Merge, sides: ProofOnly<Sides>) fails Clash {
-  proved require merge.stands_for(sides)
-  claim if sides.has_clash() {
-    fails Clash(refusal) and sides.are_clashes(refusal.offsets)
-  } else {
-    succeeds
-  }
-
-  offsets = merge.clashes(sides)
-  prove offsets.is_empty() or sides.clashes_at(offsets[0])
-  if not offsets.is_empty() { fail Clash { offsets } }
-}
-
 // Says how a scenario holds the page that the byte at offset `at` is in.
 pub fn Table.page_state(self, scenario: Scenario, at: Int) -> PageState
     fails UnknownScenario | OutOfRange {
@@ -883,18 +627,4 @@ pub fn Table.memory(self) -> Memory {
     history_bytes: @base.history_bytes(),
     roster_bytes: @scenarios.capacity() * slot_size,
   }
-}
-
-inline fn Table.state(self, scenario: Scenario) -> read State {
-  @scenarios.get(scenario) else fail UnknownScenario {}
-}
-
-inline fn Table.view(self, scenario: Scenario) -> View { @state(scenario).view(@base) }
-
-// A line is in the table if its first byte is. An offset that's too far out to fit in an Int is
-// reported as the nearest one that does.
-inline fn Table.check_line(self, number: Int) { @check_range(number.saturating_mul(line_size), 1) }
-
-inline fn Table.check_range(self, at: Int, size: Int) {
-  if at < 0 or size < 0 or at > @size() - size { fail OutOfRange { at, size, table_size: @size() } }
 }

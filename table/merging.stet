@@ -1,0 +1,51 @@
+// The workings of `catch_up` and `combine`, which both merge field by field.
+part of line_overlays
+
+// The lines in which a scenario will differ from the newest base, once it has caught up.
+fn Table.lines_over_base(self, scenario: Scenario, on_clash: OnClash) -> Layer
+    fails UnknownScenario | Clash {
+  claim if @replica(scenario) is some(it) {
+    spec sides = it.against_base(@base_bytes())
+    if on_clash is :refuse and sides.has_clash() {
+      fails Clash(refusal) and sides.are_clashes(refusal.offsets)
+    } else {
+      succeeds and is_difference(result, sides.theirs, sides.merged(on_clash is :take_theirs))
+    }
+  } else {
+    fails UnknownScenario
+  }
+
+  proof scenario_is_shown(self, scenario)
+  spec was = @model(scenario)
+  spec sides = was.against_base(@base.bytes)
+  unchanged = Layer.new(@size())
+  mine = @view(scenario)
+  earlier = @state(scenario).last_applied(@base, unchanged)
+  newest = View { base: @base, version: @base.newest, changes: unchanged }
+  revised = differences(mine, earlier)
+  proof unchanged_view_sees(View { ..mine, changes: unchanged }, was.start)
+  proof revisions_are_listed(mine, earlier, was, revised)
+  proof shown_view_sees(mine, was)
+  proof overlay_sees(earlier, was.start, was.last_applied)
+  proof newest_reads_as_bytes(@base)
+
+  // The rule treats both sides alike, so this brings the scenario's few changes into the base's
+  // bytes, and never looks for the base's own.
+  merge = Merge { target: newest, source: mine, earlier, changed: revised }
+  proof sides_can_swap(sides, on_clash is :take_theirs)
+  if on_clash is :refuse { refuse_clashes(merge, proof_only(swapped(sides))) }
+  merge.new_lines(source_wins: on_clash is not :take_theirs, sides: proof_only(swapped(sides)))
+}
+
+fn refuse_clashes(merge: Merge, sides: ProofOnly<Sides>) fails Clash {
+  proved require merge.stands_for(sides)
+  claim if sides.has_clash() {
+    fails Clash(refusal) and sides.are_clashes(refusal.offsets)
+  } else {
+    succeeds
+  }
+
+  offsets = merge.clashes(sides)
+  prove offsets.is_empty() or sides.clashes_at(offsets[0])
+  if not offsets.is_empty() { fail Clash { offsets } }
+}
