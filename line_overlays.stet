@@ -420,24 +420,7 @@ pub fn Table.apply(edit self, scenario: Scenario, on_conflict: OnConflict = :ref
   }
 
   edit state = @scenarios.get(scenario) else fail UnknownScenario {}
-  proof shown_layer_is_overlay(state.changes, was)
-
-  // A line that's been put back has left its overlay, so its bytes come from the old base.
-  if state.applied.take() is some(applied) {
-    seen = state.view(@base)
-    restored = seen.restored_lines(applied)
-    proof restored_lines_remain(seen, applied, restored, was)
-    @base.advance(restored, covered)
-  } else {
-    proof nothing_needs_restoring(base, state.changes, was)
-  }
-
-  spec between = @base.bytes
-  prove has_restored(base, between, state.changes, was)
-  @base.advance(state.changes, covered)
-  proof changes_are_applied(state.changes, was, covered, base, between, @base.bytes)
-  state.applied = Box.of(state.changes)
-  proof applied_state_is_shown(old @base, @base, state, was, was.bytes)
+  state.apply(edit @base, covered, proof_only(was))
   @replicas = proof_only(@replicas.with_entry(scenario, was.applied()))
   proof users_follow(old @scenarios, @scenarios, scenario)
   proof all_are_shown(old self, @base, @scenarios, @replicas, scenario)
@@ -488,18 +471,8 @@ pub fn Table.apply_lines(
     refuse_conflicts(@base, @state(scenario), covered, proof_only(was))
   }
 
-  picked = picking.pick(@view(scenario), covered)
-  proof picked_lines_are_listed(@view(scenario), was, picked, lines, covered)
   edit state = @scenarios.get(scenario) else fail UnknownScenario {}
-  var applied = state.applied.take() else Box.of(Layer.new(@base.bytes.size))
-  spec before = View { base: @base, version: state.version, changes: applied.value }
-  prove is_view_over(before, was.start, was.last_applied)
-  picking.record(edit applied, picked, @base, state.version)
-  proof recorded_lines_are_applied(before, applied, picked, was, lines)
-  state.applied = applied
-  @base.advance(picked, covered)
-  proof picked_lines_are_applied(picked, was, lines, covered, base, @base.bytes)
-  proof applied_state_is_shown(old @base, @base, state, was, was.applied_in(lines).last_applied)
+  state.apply_lines(edit @base, covered, proof_only(lines), proof_only(was))
   @replicas = proof_only(@replicas.with_entry(scenario, was.applied_in(lines)))
   proof users_follow(old @scenarios, @scenarios, scenario)
   proof all_are_shown(old self, @base, @scenarios, @replicas, scenario)

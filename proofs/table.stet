@@ -78,6 +78,12 @@ spec fn keeps_used_versions(before: Base, after: Base) -> Bool {
   }
 }
 
+// Whether each version has the users that it had, and reads as it did if it has any.
+spec fn has_same_versions(before: Base, after: Base) -> Bool {
+  (every version: Version { after.users_of(version) == before.users_of(version) })
+    and keeps_used_versions(before, after)
+}
+
 // A change to one scenario leaves the others standing for their replicas.
 proof fn all_are_shown(
   before: Table,

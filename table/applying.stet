@@ -87,3 +87,62 @@ fn refuse_conflicts(base: Base, state: State, covered: [Int], model: ProofOnly<R
   prove lines.is_empty() or (covered.has(lines[0]) and model.conflicts_with(base.bytes, lines[0]))
   if not lines.is_empty() { fail Conflict { lines } }
 }
+
+// Copies all of a scenario's covered lines into the base, and keeps a copy of its changes.
+fn State.apply(edit self, edit base: Base, covered: [Int], was: ProofOnly<Replica>) {
+  proved require is_shown(base, self, was.max_lines, was) and base.users_of(@version) > 0
+  proved require is_ascending(covered)
+    and every number: Int { covered.has(number) == was.is_covered(number) }
+  claim was.is_applied(old base.bytes, base.bytes) and has_same_versions(old base, base)
+  claim @version == old @version and is_shown(base, self, was.max_lines, was.applied())
+
+  spec first = base.bytes
+  proof shown_layer_is_overlay(@changes, was)
+
+  // A line that's been put back has left its overlay, so its bytes come from the old base.
+  if @applied.take() is some(applied) {
+    seen = @view(base)
+    restored = seen.restored_lines(applied)
+    proof restored_lines_remain(seen, applied, restored, was)
+    base.advance(restored, covered)
+  } else {
+    proof nothing_needs_restoring(first, @changes, was)
+  }
+
+  spec between = base.bytes
+  prove has_restored(first, between, @changes, was)
+  base.advance(@changes, covered)
+  proof changes_are_applied(@changes, was, covered, first, between, base.bytes)
+  @applied = Box.of(@changes)
+  proof applied_state_is_shown(old base, base, self, was, was.bytes)
+}
+
+// Copies just the covered lines of a list into the base, and into the copy that the scenario keeps.
+fn State.apply_lines(
+  edit self,
+  edit base: Base,
+  covered: [Int],
+  listed: ProofOnly<List<Int>>,
+  was: ProofOnly<Replica>,
+) {
+  proved require is_shown(base, self, was.max_lines, was) and base.users_of(@version) > 0
+  proved require every number in listed { 0 <= number and number * line_size < base.bytes.size }
+  proved require is_ascending(covered) and every number: Int {
+    covered.has(number) == (listed.has(number) and was.is_covered(number))
+  }
+
+  claim was.is_applied_in(listed, old base.bytes, base.bytes) and has_same_versions(old base, base)
+  claim @version == old @version and is_shown(base, self, was.max_lines, was.applied_in(listed))
+
+  picked = picking.pick(@view(base), covered)
+  proof picked_lines_are_listed(@view(base), was, picked, listed, covered)
+  var applied = @applied.take() else Box.of(Layer.new(base.bytes.size))
+  spec before = View { base, version: @version, changes: applied.value }
+  prove is_view_over(before, was.start, was.last_applied)
+  picking.record(edit applied, picked, base, @version)
+  proof recorded_lines_are_applied(before, applied, picked, was, listed)
+  @applied = applied
+  base.advance(picked, covered)
+  proof picked_lines_are_applied(picked, was, listed, covered, old base.bytes, base.bytes)
+  proof applied_state_is_shown(old base, base, self, was, was.applied_in(listed).last_applied)
+}
