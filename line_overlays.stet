@@ -507,13 +507,9 @@ pub fn Table.catch_up(edit self, scenario: Scenario, on_clash: OnClash = :refuse
   edit state = @scenarios.get(scenario) else fail UnknownScenario {}
   @base.release(state.version)
   state = State { version: @base.hold(), changes: Layer.new(@base.bytes.size) }
-  writer = state.writer(@base, @max_overlay_lines)
-  spec (before, fresh) = (state.changes, Replica.of(base, @max_overlay_lines))
+  spec fresh = Replica.of(base, @max_overlay_lines)
   proof empty_layer_is_shown(@base, state, base, @max_overlay_lines)
-  proof unchanged_view_sees(writer.view(before), base)
-  proof difference_makes_write(lines, writer.view(before), base, merged)
-  writer.write_lines(edit state.changes, lines, proof_only(merged))
-  proof rewritten_state_is_shown(writer, before, state, fresh, merged)
+  state.write_merged(@base, @max_overlay_lines, lines, proof_only(fresh), proof_only(merged))
   @replicas = proof_only(@replicas.with_entry(scenario, fresh.write(0, merged)))
   proof users_follow(old @scenarios, @scenarios, scenario)
   proof all_are_shown(old self, @base, @scenarios, @replicas, scenario)
@@ -537,25 +533,13 @@ pub fn Table.combine(edit self, scenario: Scenario, other: Scenario, on_clash: O
 
   claim if fails { identical(self, old self) }
 
-  spec (was, source) = (@model(scenario), @model(other))
-  spec sides = was.against(source)
-  spec merged = sides.merged(on_clash is :take_theirs)
-  unchanged = Layer.new(@size())
-  (mine, theirs) = (@view(scenario), @view(other))
-  earlier = View { ..theirs, changes: unchanged }
-  proof shown_view_sees(mine, was)
-  proof shown_view_sees(theirs, source)
-  proof unchanged_view_sees(earlier, source.start)
-  merge = Merge { target: mine, source: theirs, earlier, changed: @changed_lines(other) }
-  if on_clash is :refuse { refuse_clashes(merge, proof_only(sides)) }
-  lines = merge.new_lines(source_wins: on_clash is :take_theirs, sides: proof_only(sides))
-  proof difference_makes_write(lines, mine, was.bytes, merged)
+  proof scenario_is_shown(self, scenario)
+  spec was = @model(scenario)
+  spec merged = was.against(@model(other)).merged(on_clash is :take_theirs)
+  lines = @lines_from_other(scenario, other, on_clash)
 
   edit state = @scenarios.get(scenario) else fail UnknownScenario {}
-  writer = state.writer(@base, @max_overlay_lines)
-  spec before = state.changes
-  writer.write_lines(edit state.changes, lines, proof_only(merged))
-  proof rewritten_state_is_shown(writer, before, state, was, merged)
+  state.write_merged(@base, @max_overlay_lines, lines, proof_only(was), proof_only(merged))
   @replicas = proof_only(@replicas.with_entry(scenario, was.write(0, merged)))
   proof users_follow(old @scenarios, @scenarios, scenario)
 }
