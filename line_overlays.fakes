@@ -29,8 +29,7 @@ pub fn unaccounted_lists(edit table: Table) -> Int {
     })
 }
 
-// What the account says that a table holds in the development build that runs the tests. There a
-// place in the list of scenarios is 16 bytes larger than in built code, and each layer differs too.
+// What the account says that a table holds in the development build that runs the tests.
 pub fn development_bytes(table: Table) -> Int {
   in_scenarios = table.scenarios.sum(state => {
     in_copy = if state.applied is some(it) { layer.development_excess(it) } else { 0 }
@@ -39,5 +38,6 @@ pub fn development_bytes(table: Table) -> Int {
 
   old_bases = table.base.between(0, table.base.newest)
   in_history = old_bases.sum(past => layer.development_excess(past.replaced))
-  table.memory().bytes() + 16 * table.scenarios.capacity() + in_scenarios + in_history
+  in_roster = prices.development_slot_excess * table.scenarios.capacity()
+  table.memory().bytes() + in_roster + in_scenarios + in_history
 }

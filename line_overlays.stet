@@ -16,6 +16,7 @@ import ./core/merge { Merge, difference_makes_write, is_difference, sees }
 import ./core/overlay
 import ./core/packed { Position, all_positions }
 import ./core/picking { has_picked, has_recorded }
+import ./core/prices
 import ./core/replica { are_differing_lines, with_lines }
 import ./core/roster { Roster, count_follows }
 import ./core/showing {
@@ -582,6 +583,6 @@ pub fn Table.memory(self) -> Memory {
     base_bytes: @size(),
     scenario_bytes: @scenarios.sum(state => state.usage().bytes()),
     history_bytes: @base.history_bytes(),
-    roster_bytes: @scenarios.capacity() * slot_size,
+    roster_bytes: @scenarios.capacity() * prices.slot,
   }
 }

@@ -9,6 +9,7 @@ import parallel
 import ./group { Group }
 import ./layer { Layer }
 import ./packed { Position, is_set }
+import ./prices
 import ./units {
   Bitmaps, Line, add_line, add_lines, bitmaps_by, copy_line, count_below, differ, group_size,
   is_ascending, is_empty, line_in, line_number, line_size, lines_per_group, lines_where, no_lines,
@@ -52,10 +53,6 @@ type Trace {
 }
 
 pub data Past { version: Version, users: Size, replaced: Layer }
-
-// The sizes of a Past and a Trace in built code. test/heap.sh checks them.
-const past_size = 72
-const trace_size = 1024
 
 // With more past versions, an apply takes a line that's replaced again for a recurring one, so that
 // its time doesn't grow with their number.
@@ -991,5 +988,5 @@ simd fn copy_lines(pages: Group, wanted: Bitmaps, edit bytes: [u8]) {
 }
 
 pub fn Base.history_bytes(self) -> Int {
-  trace_size * @traces.size + @past.sum(past => past_size + past.replaced.usage.bytes())
+  prices.trace * @traces.size + @past.sum(past => prices.old_base + past.replaced.usage.bytes())
 }

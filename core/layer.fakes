@@ -25,7 +25,7 @@ pub fn layout(layer: Layer) -> Layout {
 }
 
 // How much more a layer takes than its account says, in the development build that runs the tests.
-// There a group is 8 bytes larger than in built code, and a sheet 24 smaller.
 pub fn development_excess(layer: Layer) -> Int {
-  8 * layer.groups.size - 24 * layer.groups.count(pages => pages.has_sheet())
+  prices.development_group_excess * layer.groups.size
+    + prices.development_sheet_excess * layer.groups.count(pages => pages.has_sheet())
 }

@@ -3,14 +3,12 @@ import parallel
 import ./group { Group, min_sheet_pages }
 import ./overlay { Density, Overlay }
 import ./packed { Position, all_positions, bit, is_set, positions, rank }
+import ./prices
 import ./units {
   Bitmaps, Line, bitmaps_by, copy_line, group_size, line_in, line_size, lines_per_page, number_of,
   page_size, patched, place_of,
 }
-import ./usage { Usage, count_change, sheet_padding }
-
-// The size of a Group in built code, without what it points to. test/heap.sh checks it.
-const group_header_size = 40
+import ./usage { Usage, count_change }
 
 pub type Layer { pub readonly groups: List<Group>, pub readonly usage: Usage }
 
@@ -84,7 +82,7 @@ pub fn Layer.new(table_size: Size) -> Layer {
   group_count = table_size.ceil_div(group_size)
   Layer {
     groups: List.filled_by(group_count, _ => Group.new()),
-    usage: Usage { index_bytes: group_count * group_header_size },
+    usage: Usage { index_bytes: group_count * prices.group },
   }
 }
 
@@ -356,8 +354,11 @@ pub fn Layer.add_missing(edit self, take other: Layer) {
   }
 }
 
+// A layer's size for choosing which way `add_missing` goes. That choice decides which pages stay on
+// sheets, so it shows in the account. A sheet's padding isn't anything to move, and counting it
+// could tip a close choice toward keeping a sheet, where the result then takes more memory.
 fn Layer.unpadded_bytes(self) -> Int {
-  @usage.bytes() - sheet_padding * @groups.count(pages => pages.has_sheet())
+  @usage.bytes() - prices.sheet_padding * @groups.count(pages => pages.has_sheet())
 }
 
 // Takes a group's lines from another layer. If both have one, `is_preferred` says whose is kept.

@@ -61,7 +61,7 @@ test "a sheet is made for enough pages, and takes from the heap what the account
   var layer = Layer.new(two_groups), widened: u64 = 0
   expect layer.widen(15, 0b101) == 0 and layer == Layer.new(two_groups)
   allocated = sim.bytes_allocated(() => { widened = layer.widen(16, 0b101) })
-  expect widened == 0xffff and allocated == 680 + 32 * 64  // Built code pads a sheet to 704.
+  expect widened == 0xffff and allocated == 704 + prices.development_sheet_excess + 32 * 64
   expect layer.usage == Usage { overlay_pages: 16, overlay_lines: 32, index_bytes: 80 + 704 }
   expect (try layer.line(79 * 64 + 2))[0] == 79 and layer.line(79 * 64 + 1) is none
 }

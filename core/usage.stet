@@ -1,13 +1,7 @@
 // The account of a layer's memory.
+import ./prices
 import ./sheet { Sheet }
 import ./units { line_size, lines_per_page, page_size }
-
-// The sizes of an Overlay and a Sheet in built code, without their lines. test/heap.sh checks them.
-const overlay_header_size = 32
-const sheet_header_size = 704
-
-// How much of a Sheet's size is padding.
-pub const sheet_padding = 24
 
 // The memory that one scenario's changes take.
 pub data Usage {
@@ -27,7 +21,7 @@ pub fn Usage.bytes(self) -> Int {
 // Counts a loose page that holds so many lines in (+1) or out (-1).
 pub fn count_page(edit usage: Usage, lines: Size, sign: Int) {
   if lines == 0 { return }
-  usage.index_bytes += sign * overlay_header_size
+  usage.index_bytes += sign * prices.loose_page
   if lines == lines_per_page {
     usage.full_pages += sign
   } else {
@@ -38,7 +32,7 @@ pub fn count_page(edit usage: Usage, lines: Size, sign: Int) {
 
 // The same for a sheet, which never has a full page.
 pub fn count_sheet(edit usage: Usage, sheet: Sheet, sign: Int) {
-  usage.index_bytes += sign * (sheet_header_size + sheet.room() * line_size)
+  usage.index_bytes += sign * (prices.sheet + sheet.room() * line_size)
   usage.overlay_pages += sign * sheet.pages.count_ones()
   usage.overlay_lines += sign * sheet.size
 }

@@ -5,13 +5,8 @@ part of line_overlays
 // apply since it was started, reset or caught up.
 type State { version: Version, changes: Layer, applied: Box<Layer>? = none }
 
-// The sizes in built code of a Roster's slot for a State, and of a Layer without what it points to.
-// test/heap.sh checks them.
-const slot_size = 80
-const layer_size = 56
-
 fn State.usage(self) -> Usage {
-  kept = if @applied is some(applied) { layer_size + applied.usage.bytes() } else { 0 }
+  kept = if @applied is some(applied) { prices.applied_layer + applied.usage.bytes() } else { 0 }
   Usage { ..@changes.usage, index_bytes: @changes.usage.index_bytes + kept }
 }
 
