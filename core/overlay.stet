@@ -81,16 +81,8 @@ pub fn write(
   proved require under.size == 64
   proved require every position in 0..64 { original(position) == under[position] }
 
-  // No overlay is left past the density, and a full page stays full.
-  claim is_full(overlay) or overlay.size() <= max_lines
-  claim if is_full(old overlay) { is_full(overlay) }
-
-  // It stores the right bytes, keeps no line that's unchanged, and never makes a full page early.
   claim has_written(overlay, old overlay, under, offset, bytes)
-  claim if is_minimal(old overlay, under) { is_minimal(overlay, under) }
-  claim if is_minimal(old overlay, under) and is_full(overlay) and not is_full(old overlay) {
-    changed_count(overlay, under) > max_lines
-  }
+  claim follows_density(overlay, old overlay, under, max_lines)
 
   if offset % line_size + bytes.size <= line_size {
     write_in_line(edit overlay, offset, bytes, max_lines, under, original)
@@ -112,13 +104,8 @@ fn write_in_line(
   proved require every position in 0..64 { original(position) == under[position] }
 
   proved require offset % line_size + bytes.size <= line_size
-  claim is_full(overlay) or overlay.size() <= max_lines
-  claim if is_full(old overlay) { is_full(overlay) }
   claim has_written(overlay, old overlay, under, offset, bytes)
-  claim if is_minimal(old overlay, under) { is_minimal(overlay, under) }
-  claim if is_minimal(old overlay, under) and is_full(overlay) and not is_full(old overlay) {
-    changed_count(overlay, under) > max_lines
-  }
+  claim follows_density(overlay, old overlay, under, max_lines)
 
   position: Position = offset / line_size
   if is_full(overlay) {
@@ -158,13 +145,8 @@ fn write_across_lines(
   proved require under.size == 64
   proved require every position in 0..64 { original(position) == under[position] }
 
-  claim is_full(overlay) or overlay.size() <= max_lines
-  claim if is_full(old overlay) { is_full(overlay) }
   claim has_written(overlay, old overlay, under, offset, bytes)
-  claim if is_minimal(old overlay, under) { is_minimal(overlay, under) }
-  claim if is_minimal(old overlay, under) and is_full(overlay) and not is_full(old overlay) {
-    changed_count(overlay, under) > max_lines
-  }
+  claim follows_density(overlay, old overlay, under, max_lines)
 
   touched = lines_touched(offset, bytes.size)
   var written = [[u8(0); line_size]; lines_per_page], changed = overlay.bitmap & ~touched

@@ -61,15 +61,8 @@ proof fn overlay_written(
   spec at = number_of(group, page, 0) * 64 + offset
 
   require is_page_of(was, before, group, page), is_page_of(now, after, group, page)
-  require overlay.is_full(now) or now.size() <= writer.max_lines
-  require overlay.is_full(now) or not overlay.is_full(was)
   require overlay.has_written(now, was, under, offset, bytes)
-  require if overlay.is_minimal(was, under) {
-    overlay.is_minimal(now, under)
-      and (overlay.is_full(was)
-        or not overlay.is_full(now)
-        or overlay.changed_count(now, under) > writer.max_lines)
-  }
+  require overlay.follows_density(now, was, under, writer.max_lines)
 
   claim writer.has_written_page(before, after, group, page, at, bytes)
 
