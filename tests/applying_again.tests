@@ -1,10 +1,5 @@
-import line_overlays { Conflict, Density, Scenario, Table }
-
-fn zeros(max_overlay_lines: Density = 48) -> Table {
-  Table.new(List.filled(8192, u8(0)), max_overlay_lines)
-}
-
-fn in_base(table: Table, at: Int = 0) -> u64 { table.base_bytes().load_le64(at) }
+import line_overlays { Conflict, Scenario, Table }
+import ./numbers { in_base, zeros }
 
 fn write_and_apply(edit table: Table, scenario: Scenario, value: u64, at: Int = 0) {
   table.write_u64(scenario, at, value)
@@ -21,12 +16,12 @@ test "a scenario revises its own apply and then takes it back, and no other sees
   expect table.read_u64(b, 0) == 0 and table.read_u64(c, 0) == 5
 
   write_and_apply(edit table, a, 6)
-  expect in_base(table) == 6 and table.changed_lines(a) == [0]
+  expect in_base(table, [0]) == [6] and table.changed_lines(a) == [0]
   expect table.page_state(a, 0) == if is_full { :full } else { :overlay(1) }
   expect table.read_u64(b, 0) == 0 and table.read_u64(c, 0) == 5
 
   write_and_apply(edit table, a, 0)
-  expect in_base(table) == 0 and table.changed_lines(a) == []
+  expect in_base(table, [0]) == [0] and table.changed_lines(a) == []
   expect table.page_state(a, 0) == if is_full { :full } else { :unchanged }
   expect table.read_u64(b, 0) == 0 and table.read_u64(c, 0) == 5
 }
@@ -42,9 +37,9 @@ test "a line that's put back conflicts with another's change, and a refusal forg
   table.write_u64(a, 0, 6)
   table.write_u64(a, 64, 0)
   expect table.apply(a) fails Conflict { lines: [1] }
-  expect in_base(table) == 5 and in_base(table, 64) == 7
+  expect in_base(table, [0, 64]) == [5, 7]
   write_and_apply(edit table, a, 7, at: 64)
-  expect in_base(table) == 6 and in_base(table, 64) == 7
+  expect in_base(table, [0, 64]) == [6, 7]
 }
 
 test "a reset forgets an apply, and takes nothing back out of the base" {
@@ -55,7 +50,7 @@ test "a reset forgets an apply, and takes nothing back out of the base" {
   table.reset(a)
   expect table.usage(a) == fresh
   table.apply(a)
-  expect in_base(table) == 5
+  expect in_base(table, [0]) == [5]
   table.write_u64(a, 0, 6)
   expect table.apply(a) fails Conflict { lines: [0] }
 }
@@ -67,7 +62,7 @@ test "a line that was put back and applied is left alone from then on" {
   write_and_apply(edit table, a, 0)
   write_and_apply(edit table, b, 9)
   table.apply(a, each(:refuse, :overwrite))
-  expect in_base(table) == 9
+  expect in_base(table, [0]) == [9]
 }
 
 test "a repeated apply conflicts with another's correction, unless it's told to overwrite" {
@@ -77,7 +72,7 @@ test "a repeated apply conflicts with another's correction, unless it's told to 
   c = table.start()
   write_and_apply(edit table, c, 0)
   expect table.apply(a) fails Conflict { lines: [0] }
-  expect in_base(table) == 0
+  expect in_base(table, [0]) == [0]
   table.apply(a, :overwrite)
-  expect in_base(table) == 5
+  expect in_base(table, [0]) == [5]
 }

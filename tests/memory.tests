@@ -1,5 +1,6 @@
 import line_overlays { Memory, Table, Usage, development_bytes }
 import sim
+import ./account { expect_exact_account }
 
 const size = 100 * 4096
 
@@ -23,14 +24,6 @@ test "the account grows by just what each start and write takes from the heap" {
   for at in 0..size by 1000 {
     expect_exact_growth(edit table, (edit it) => it.write(scenario, at, "x"))
   }
-}
-
-// A copy takes just what its lists use, so it shows what the table holds if they have no more.
-fn expect_exact_account(edit table: Table) {
-  var twin = Table.new([])
-  expect sim.bytes_allocated(() => { twin = copy table }) == development_bytes(table)
-  expect twin.memory() == table.memory()
-  expect line_overlays.unaccounted_lists(edit table) == 0
 }
 
 test "a copy of a table with full pages and history takes just what the account says" {

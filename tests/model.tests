@@ -3,7 +3,7 @@ import line_overlays {
   Clash, Conflict, Density, Holding, OnClash, OutOfRange, Scenario, Table, Usage,
 }
 import random
-import sim
+import ./account { expect_exact_account }
 import ./plain { Model, differing_lines }
 
 // `scenarios` is in the same order as the plain version's. `kept_bytes` has README.md's price for
@@ -27,10 +27,14 @@ fn Pair.new(size: Int, max_lines: Density, seed: u32) -> Pair {
   }
 }
 
+fn Pair.start(edit self) {
+  @scenarios.push(@table.start())
+  @plain.start()
+}
+
 fn Pair.step(edit self) {
   if @rng.below(6) >= @scenarios.size and @rng.below(3) == 0 or @scenarios.is_empty() {
-    @scenarios.push(@table.start())
-    @plain.start()
+    @start()
     return
   }
 
@@ -266,12 +270,7 @@ fn Pair.expect_agreement(edit self) {
   for i, holding in history { @expect_account_of(kept[i], holding) }
   expect memory.history_bytes == history.sum(it => it.usage.bytes()) + @plain.history_overhead()
   expect memory.scenario_bytes == @scenarios.sum(scenario => @table.usage(scenario).bytes())
-
-  var twin = Table.new([])
-  expect sim.bytes_allocated(() => { twin = copy @table })
-    == line_overlays.development_bytes(@table)
-  expect twin.memory() == memory
-  expect line_overlays.unaccounted_lists(edit @table) == 0
+  expect_exact_account(edit @table)
 }
 
 // The table chooses which pages are loose. Given that, README.md's prices say what its lines cost.
@@ -389,11 +388,7 @@ test "batches and comparisons that are large enough for several cores agree with
   is_shuffled = each(false, true)
   var pair = Pair.new(1100 * 4096 + 8, 11, 1)
   for round in 0..4 {
-    if round < 3 {
-      pair.scenarios.push(pair.table.start())
-      pair.plain.start()
-    }
-
+    if round < 3 { pair.start() }
     var offsets = List.filled_by(9000, i => i / 9 * 4096 + 8 * pair.rng.below(512))
     if is_shuffled { pair.rng.shuffle(edit offsets) }
     pair.update(round % 3, offsets + [1100 * 4096], is_singly: false)
@@ -404,21 +399,26 @@ test "batches and comparisons that are large enough for several cores agree with
   pair.expect_agreement()
 }
 
-test "an apply that puts back enough lines for several cores agrees with the plain version" {
+// Two scenarios on a table of three groups, and enough of its lines for several cores.
+fn pair_with_many_lines() -> (Pair, List<Int>) {
   var pair = Pair.new(130 * 4096 + 8, each(3, 48), 1)
-  for _ in 0..2 {
-    pair.scenarios.push(pair.table.start())
-    pair.plain.start()
+  for _ in 0..2 { pair.start() }
+  (pair, List.filled_by(130 * 40, i => i / 40 * 64 + i % 40) + [130 * 64])
+}
+
+// Inverts the first number in each of these lines, so doing it again puts them back.
+fn Pair.flip(edit self, index: Int, lines: [Int]) {
+  for line in lines {
+    flipped = ~@table.read_u64(@scenarios[index], line * 64)
+    @table.write_u64(@scenarios[index], line * 64, flipped)
+    @plain.write(index, line * 64, flipped.le_bytes())
   }
+}
 
-  lines = List.filled_by(130 * 40, i => i / 40 * 64 + i % 40) + [130 * 64]
+test "an apply that puts back enough lines for several cores agrees with the plain version" {
+  var (pair, lines) = pair_with_many_lines()
   for chosen in [lines, lines.filter(line => line % 5 != 1)] {
-    for line in chosen {
-      flipped = ~pair.table.read_u64(pair.scenarios[0], line * 64)
-      pair.table.write_u64(pair.scenarios[0], line * 64, flipped)
-      pair.plain.write(0, line * 64, flipped.le_bytes())
-    }
-
+    pair.flip(0, chosen)
     pair.table.apply(pair.scenarios[0])
     pair.record_apply(0)
   }
@@ -427,21 +427,11 @@ test "an apply that puts back enough lines for several cores agrees with the pla
 }
 
 test "lists that are long enough for several cores agree with the plain version" {
-  var pair = Pair.new(130 * 4096 + 8, each(3, 48), 1)
-  for _ in 0..2 {
-    pair.scenarios.push(pair.table.start())
-    pair.plain.start()
-  }
+  var (pair, lines) = pair_with_many_lines()
 
   // The lines are changed and put back in turn, and a different part is applied each time.
-  lines = List.filled_by(130 * 40, i => i / 40 * 64 + i % 40) + [130 * 64]
   for left_out in 1..=3 {
-    for line in lines {
-      flipped = ~pair.table.read_u64(pair.scenarios[0], line * 64)
-      pair.table.write_u64(pair.scenarios[0], line * 64, flipped)
-      pair.plain.write(0, line * 64, flipped.le_bytes())
-    }
-
+    pair.flip(0, lines)
     pair.apply_lines(0, lines.filter(line => line % 5 != left_out).reversed())
     pair.expect_agreement()
   }

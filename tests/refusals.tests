@@ -83,23 +83,11 @@ test "each call says that a discarded scenario is unknown" {
   expect_unknown(edit table, gone, next)
 }
 
-test "each call says the same of a scenario from a table with any other id" {
-  var table = Table.new(List.filled(100, u8(0)))
-  var other = Table.new(List.filled(100, u8(0)), id: each(Int.min_value(), -1, 1, 1 << 32))
+test "each call says that a scenario from a table with another id is unknown, and alters neither" {
+  (our_id, their_id) = each((0, Int.min_value()), (0, -1), (0, 1), (0, 1 << 32), (2, 1))
+  var table = Table.new(List.filled(100, u8(0)), id: our_id)
+  var other = Table.new(List.filled(100, u8(0)), id: their_id)
   (ours, theirs) = (table.start(), other.start())
   expect_unknown(edit table, theirs, ours)
-}
-
-test "a table refuses the scenario of a table with another id" {
-  var first = Table.new(List.filled(8192, u8(0)), id: 1)
-  var second = Table.new(List.filled(8192, u8(0)), id: 2)
-  (a, b) = (first.start(), second.start())
-  expect second.write_u64(a, 0, 9) fails UnknownScenario {}
-  expect second.read_u64(a, 0) fails UnknownScenario {}
-  expect second.reset(a) fails UnknownScenario {}
-  expect second.apply(a) fails UnknownScenario {}
-  expect second.discard(a) fails UnknownScenario {}
-  expect second.compare(a, b) fails UnknownScenario {}
-  expect second.compare(b, a) fails UnknownScenario {}
-  expect second.read_u64(b, 0) == 0 and first.read_u64(a, 0) == 0
+  expect table.read_u64(ours, 0) == 0 and other.read_u64(theirs, 0) == 0
 }
