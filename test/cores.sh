@@ -1,19 +1,30 @@
 #!/bin/sh
-# Tests run parallel loops on one thread, so this runs them on real ones. The checksums are those of
-# the package as it was before it used sheets or threads.
+# Fills, reads, compares, applies and resets 50 scenarios on a 64 MiB table, on real threads. The
+# checksums are those of the package as it was before it used sheets or threads.
 set -eu
-mkdir -p tmp
-stet build bench/modeler/main.stet -o tmp/modeler
+. test/shared/on_cores.sh
+build_bench modeler
 
-expect() {
-  for cores in 1 4; do
-    answers=$(STET_CORES=$cores tmp/modeler 64 50 "$1" | sed 's/.*: //' | tr '\n' ' ')
-    if [ "$answers" != "$2 " ]; then
-      echo "$1 on $cores cores gave $answers" >&2
-      exit 1
-    fi
-  done
-}
+expect_output tmp/modeler 64 50 by_page <<END
+start and fill: 3077581
+read at random: 112963478657
+compare: 33275135
+total: 6683333810
+apply, start and fill: 61432
+read old and new: 12525117220
+compare old and new: 6473264
+reset and fill: 615871
+discard: 51
+END
 
-expect by_page "3077581 112963478657 33275135 6683333810 61432 12525117220 6473264 615871 51"
-expect shuffled "3078007 96019759207 33225953 5359687362 61444 12300754753 6469191 614587 51"
+expect_output tmp/modeler 64 50 shuffled <<END
+start and fill: 3078007
+read at random: 96019759207
+compare: 33225953
+total: 5359687362
+apply, start and fill: 61444
+read old and new: 12300754753
+compare old and new: 6469191
+reset and fill: 614587
+discard: 51
+END

@@ -1,15 +1,13 @@
 // Times catching up and combining, where two scenarios each alter some random numbers on every
 // page. Its arguments are the table's size in MiB, the numbers on each page and the number of
 // rounds. The answers go to standard output, and the mean times to standard error.
-import io
 import line_overlays { Clash, OnClash, Scenario, Table, page_size }
 import random
+import ../support { print_time, read_counts }
 
 const mib = 1 << 20
 
 type Call = combine | catch_up
-
-type Options { table_mib: Int, per_page: Int, rounds: Int }
 
 // Each side sets its own bit in its numbers, so those that both alter are the clashes.
 type Side { scenario: Scenario, offsets: List<Int>, bit: u64 }
@@ -17,35 +15,28 @@ type Side { scenario: Scenario, offsets: List<Int>, bit: u64 }
 type Totals { refusing: Duration = 0s, settling: Duration = 0s, clashes: Int = 0, wrong: Int = 0 }
 
 fn main() -> u8 {
-  options = read_options() else {
+  (table_mib, per_page, rounds) = read_counts() else {
     Log.line("usage: merging MIB NUMBERS_PER_PAGE ROUNDS, each from 1 to 65,536")
     return 2
   }
 
   for call in Call.all {
     var totals = Totals {}, rng = random.new(1)
-    for _ in 0..options.rounds { run_round(call, options, edit rng, edit totals) }
+    for _ in 0..rounds { run_round(call, table_mib, per_page, edit rng, edit totals) }
     Console.print("{call}: {totals.clashes} clashes, {totals.wrong} wrong answers")
-    print_time("{call}, refused", totals.refusing / options.rounds)
-    print_time("{call}, with a winner", totals.settling / options.rounds)
+    print_time("{call}, refused", totals.refusing / rounds)
+    print_time("{call}, with a winner", totals.settling / rounds)
   }
 
   0
 }
 
-fn read_options() -> Options? {
-  [first, second, third] = Env.args() else return none
-  (table_mib, per_page, rounds) = (try first.to_int(), try second.to_int(), try third.to_int())
-  if not [table_mib, per_page, rounds].all(number => 1 <= number <= 65_536) { return none }
-  Options { table_mib, per_page, rounds }
-}
-
-fn run_round(call: Call, options: Options, edit rng: random.Rng, edit totals: Totals) {
-  var bytes = List.filled(options.table_mib * mib, u8(0))
+fn run_round(call: Call, table_mib: Int, per_page: Int, edit rng: random.Rng, edit totals: Totals) {
+  var bytes = List.filled(table_mib * mib, u8(0))
   for at in 0..bytes.size by 8 { bytes.store_le64(at, u64(at)) }
   var table = Table.new(bytes)
-  mine = start_side(edit table, options.per_page, 1, edit rng)
-  theirs = start_side(edit table, options.per_page, 2, edit rng)
+  mine = start_side(edit table, per_page, 1, edit rng)
+  theirs = start_side(edit table, per_page, 2, edit rng)
   if call is :catch_up { table.apply(theirs.scenario) }
 
   var clashes = List<Int>()
@@ -92,8 +83,4 @@ fn count_wrong(table: Table, mine: Side, theirs: Side, clashes: [Int]) -> Int {
   }
 
   wrong + Int(clashes != in_both)
-}
-
-fn print_time(name: Str, time: Duration) {
-  io.print_error("{name.pad_end(26)}{time.micros().with_commas().pad_start(10)} us")
 }

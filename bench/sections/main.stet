@@ -1,13 +1,11 @@
 // Times applying a scenario a section at a time, and then taking it back the same way. Its
 // arguments are the table's size in MiB, the numbers that are altered on each page and the number
 // of sections. The answer goes to standard output, and the mean times to standard error.
-import io
 import line_overlays { Scenario, Table, line_size, page_size }
 import random
+import ../support { print_time, read_counts }
 
 const mib = 1 << 20
-
-type Options { table_mib: Int, per_page: Int, sections: Int }
 
 // `expected` is what the base should hold. `onlooker` started first, and should see none of it.
 type Run {
@@ -19,31 +17,24 @@ type Run {
 }
 
 fn main() -> u8 {
-  options = read_options() else {
+  (table_mib, per_page, sections) = read_counts() else {
     Log.line("usage: sections MIB NUMBERS_PER_PAGE SECTIONS, each from 1 to 65,536")
     return 2
   }
 
   var rng = random.new(1)
-  offsets = List.filled_by(options.table_mib * mib / page_size * options.per_page, i => {
-    i / options.per_page * page_size + 8 * rng.below(page_size / 8)
+  offsets = List.filled_by(table_mib * mib / page_size * per_page, i => {
+    i / per_page * page_size + 8 * rng.below(page_size / 8)
   })
 
-  var run = Run.new(options.table_mib * mib)
+  var run = Run.new(table_mib * mib)
   run.table.update_u64s(run.scenario, offsets, (_, _) => 1)
   lines = run.table.changed_lines(run.scenario)
-  print_time("apply a section", run.apply_by_sections(lines, options.sections))
+  print_time("apply a section", run.apply_by_sections(lines, sections))
   run.table.update_u64s(run.scenario, offsets, (_, _) => 0)
-  print_time("take a section back", run.apply_by_sections(lines, options.sections))
+  print_time("take a section back", run.apply_by_sections(lines, sections))
   Console.print("{lines.size} lines, {run.wrong} wrong answers")
   0
-}
-
-fn read_options() -> Options? {
-  [first, second, third] = Env.args() else return none
-  (table_mib, per_page, sections) = (try first.to_int(), try second.to_int(), try third.to_int())
-  if not [table_mib, per_page, sections].all(number => 1 <= number <= 65_536) { return none }
-  Options { table_mib, per_page, sections }
 }
 
 fn Run.new(size: Int) -> Run {
@@ -80,8 +71,4 @@ fn Run.expect_waiting(edit self, lines: [Int]) {
   waiting = @table.waiting_lines(@scenario)
   print_time("list {waiting.size} waiting lines", Clock.monotonic() - start)
   @wrong += Int(waiting != lines)
-}
-
-fn print_time(name: Str, time: Duration) {
-  io.print_error("{name.pad_end(26)}{time.micros().with_commas().pad_start(10)} us")
 }
