@@ -382,7 +382,7 @@ pub fn Table.waiting_lines(self, scenario: Scenario) -> List<Int> fails UnknownS
   unchanged = Layer.new(if state.applied is none { @size() } else { 0 })
   (seen, last) = (state.view(@base), state.last_applied(@base, unchanged))
   lines = differences(seen, last)
-  proof revisions_are_listed(seen, last, @model(scenario), lines)
+  proof waiting_lines_are_listed(seen, last, @model(scenario), lines)
   lines
 }
 

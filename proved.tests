@@ -1,5 +1,5 @@
-// A rule is claimed only of calls that succeed, so this shows that they can.
-test "each rule is put to work by a real table" {
+// A rule is claimed only of calls that succeed, so these show that they can.
+test "a real table meets the rules for writing, comparing, resetting, discarding and applying" {
   var table = Table.new(List.filled(20 * 4096 + 3, u8(0)), each(0, 48))
   (ours, theirs, other) = (table.start(), table.start(), table.start())
   table.write(other, 70, "o")
@@ -13,7 +13,7 @@ test "each rule is put to work by a real table" {
   expect reset_restores_the_start(edit table, ours, 0, "y")
 }
 
-test "so is each rule for applying again" {
+test "a real table meets the rules for applying again" {
   var table = Table.new(List.filled(200, u8(0)), each(0, 48))
   (ours, theirs) = (table.start(), table.start())
   table.write(ours, 0, [1])
@@ -23,7 +23,7 @@ test "so is each rule for applying again" {
   expect own_apply_is_no_conflict(edit table, 130, [4], [5])
 }
 
-test "and so is each rule for applying a list" {
+test "a real table meets the rules for applying a list" {
   var table = Table.new(List.filled(200, u8(0)), each(0, 48))
   (ours, other) = (table.start(), table.start())
   table.write(ours, 63, [1, 1])
@@ -38,13 +38,13 @@ test "and so is each rule for applying a list" {
   expect applied_list_leaves_none_waiting(edit table, ours, :refuse)
 }
 
-test "and so is the rule for two tables" {
+test "a real table meets the rule for a scenario from a table with another id" {
   var ours = Table.new([0], id: 1), theirs = Table.new([0], id: 2)
   _ = theirs.start()
   expect other_table_is_never_reached(edit ours, edit theirs, 0, [9])
 }
 
-test "and so is each rule for catching up and combining" {
+test "a real table meets the rules for catching up and combining" {
   var table = Table.new(List.filled(204, u8(0)), each(0, 48))
   (ours, other) = (table.start(), table.start())
   (at, on_clash) = (each(0, 8, 200), each(OnClash.keep_mine, :take_theirs))
@@ -57,7 +57,7 @@ test "and so is each rule for catching up and combining" {
   expect caught_up_scenario_applies(edit table, other, on_clash)
 }
 
-test "and so is the rule for merging, where the other scenario is newer and sets a number back" {
+test "a real table meets the rule for merging, where a newer scenario sets a number back" {
   var table = Table.new(List.filled(204, u8(0)), each(0, 48))
   (ours, earlier, at) = (table.start(), table.start(), each(0, 200))
   table.write(earlier, at, [5])

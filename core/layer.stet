@@ -270,7 +270,7 @@ pub inline fn Layer.write_in_full_page(
 
 // Writes bytes in a line and returns true, if the line is on a sheet or can go at the end of one.
 // It then starts as `original`, and its page is left with at most `max_lines`.
-pub inline fn Layer.write_on_sheet(
+pub inline fn Layer.write_or_append(
   edit self,
   group: Size,
   page: Position,
@@ -314,7 +314,7 @@ fn Layer.open_sheet_if_in_order(edit self, index: Size) {
   @groups[index].open_sheet(edit @usage)
 }
 
-// Takes each line of `other` that this layer doesn't have.
+// Folds `other` into this layer, which takes each line that it doesn't have.
 pub fn Layer.add_missing(edit self, take other: Layer) {
   proved require other.groups.size == @groups.size
   claim @groups.size == old @groups.size
@@ -327,7 +327,7 @@ pub fn Layer.add_missing(edit self, take other: Layer) {
     }
   }
 
-  // Moving the smaller layer into the larger keeps a run of merges from taking quadratic time.
+  // Moving the smaller layer into the larger keeps a run of folds from taking quadratic time.
   is_swapped = other.unpadded_bytes() > @unpadded_bytes()
   if is_swapped { swap(edit self, edit other) }
 

@@ -87,7 +87,7 @@ test "pages leave a sheet one at a time at first, and then all together" {
 
 // Writes a byte at the start of a line of zeros, at a density of 2.
 fn Layer.mark(edit self, page: Size, position: packed.Position) -> Bool {
-  @write_on_sheet(page / 64, page % 64, position, 0, [1], units.blank_line, 2)
+  @write_or_append(page / 64, page % 64, position, 0, [1], units.blank_line, 2)
 }
 
 test "a write opens a sheet only after a group that's well filled" {
@@ -119,7 +119,7 @@ test "a sheet's room is counted, and is given up when writes move on to the next
   }
 }
 
-test "a merge keeps a layer's own lines, whichever is larger and however they're held" {
+test "folding in another layer keeps a layer's own lines, whichever is larger and however they're held" {
   var ours = Layer.new(two_groups), theirs = Layer.new(two_groups), wanted = copy no_lines
   (our_pages, their_pages) = (each(2, 20, 60), each(3, 30))
   wanted[..our_pages].fill(0b011)
@@ -146,7 +146,7 @@ test "a merge keeps a layer's own lines, whichever is larger and however they're
 
 // These two take the same memory but for the padding. Moving the loose pages would keep the sheet,
 // and so take more.
-test "a sheet's padding doesn't decide which way a merge goes" {
+test "a sheet's padding doesn't decide which way two layers are folded" {
   var ours = Layer.new(3 * group_size), theirs = Layer.new(3 * group_size), wanted = copy no_lines
   wanted[..16].fill(0b11)
   ours.put_lines(0, wanted, (_, _) => [u8(1); 64])

@@ -2,7 +2,7 @@ import sim
 
 type Step = put(Position, u8) | remove(Position)
 
-test "it agrees with a plain array of optional items" (steps: List<Step>) {
+test "a Packed agrees with a plain array of optional items" (steps: List<Step>) {
   var packed = Packed<u8>.new(), model = List<u8?>.filled(64, none)
   for step in steps {
     match step {

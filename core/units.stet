@@ -183,6 +183,13 @@ pub spec fn number_of(group: Int, page: Int, position: Int) -> Int {
   group * 4096 + page * 64 + position
 }
 
+// The reverse of `line_number`: a line's group, its page in that, and its position in the page.
+pub inline fn place_of(number: Size) -> (Size, Position, Position) {
+  claim number == number_of(result.0, result.1, result.2)
+
+  (number / lines_per_group, number / lines_per_page % pages_per_group, number % lines_per_page)
+}
+
 pub spec fn is_ascending(numbers: [Int]) -> Bool {
   every later in 0..numbers.size {
     every i in 0..later { numbers[i] < numbers[later] }
@@ -197,13 +204,6 @@ pub fn count_below(numbers: [Int], limit: Int) -> Size {
   }
 
   numbers.partition_point(number => number < limit)
-}
-
-// The reverse: the group, the page in that and the position in that of a line.
-pub inline fn place_of(number: Size) -> (Size, Position, Position) {
-  claim number == number_of(result.0, result.1, result.2)
-
-  (number / lines_per_group, number / lines_per_page % pages_per_group, number % lines_per_page)
 }
 
 // Makes a whole line, with zeros for any part that's past the table's end.

@@ -100,7 +100,7 @@ inline fn Writer.write_in_place(self, edit changes: Layer, at: Size, bytes: [u8]
   is_done = if changes.is_loose(group, page) {
     changes.write_in_full_page(group, page, position, offset, bytes)
   } else {
-    @write_on_sheet(edit changes, group, page, position, offset, bytes)
+    @write_or_append(edit changes, group, page, position, offset, bytes)
   }
 
   prove if is_done { @has_written(old changes, changes, at, bytes) } by {
@@ -110,7 +110,7 @@ inline fn Writer.write_in_place(self, edit changes: Layer, at: Size, bytes: [u8]
   is_done
 }
 
-inline fn Writer.write_on_sheet(
+inline fn Writer.write_or_append(
   self,
   edit changes: Layer,
   group: Size,
@@ -130,7 +130,7 @@ inline fn Writer.write_on_sheet(
   original = @base.line(@version, number)
   if original[offset..offset + bytes.size] == bytes { return changes.lacks(number) }
 
-  changes.write_on_sheet(group, page, position, offset, bytes, original, @max_lines)
+  changes.write_or_append(group, page, position, offset, bytes, original, @max_lines)
 }
 
 // Makes any write, and leaves the pages that it touches loose.

@@ -84,7 +84,7 @@ proof fn overlay_is_minimal(view: View, start: [u8], bytes: [u8]) {
   }
 }
 
-proof fn revisions_are_listed(seen: View, last: View, model: Replica, lines: [Int]) {
+proof fn waiting_lines_are_listed(seen: View, last: View, model: Replica, lines: [Int]) {
   require is_view_of(seen, model), is_view_over(last, model.start, model.last_applied)
   require identical(seen.base, last.base)
   require if are_comparable(seen, last) {

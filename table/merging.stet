@@ -22,16 +22,16 @@ fn Table.lines_over_base(self, scenario: Scenario, on_clash: OnClash) -> Layer
   mine = @view(scenario)
   earlier = @state(scenario).last_applied(@base, unchanged)
   newest = View { base: @base, version: @base.newest, changes: unchanged }
-  revised = differences(mine, earlier)
+  waiting = differences(mine, earlier)
   proof unchanged_view_sees(View { ..mine, changes: unchanged }, was.start)
-  proof revisions_are_listed(mine, earlier, was, revised)
+  proof waiting_lines_are_listed(mine, earlier, was, waiting)
   proof shown_view_sees(mine, was)
   proof overlay_sees(earlier, was.start, was.last_applied)
   proof newest_reads_as_bytes(@base)
 
   // The rule treats both sides alike, so this brings the scenario's few changes into the base's
   // bytes, and never looks for the base's own.
-  merge = Merge { target: newest, source: mine, earlier, changed: revised }
+  merge = Merge { target: newest, source: mine, earlier, changed: waiting }
   proof sides_can_swap(sides, on_clash is :take_theirs)
   if on_clash is :refuse { refuse_clashes(merge, proof_only(swapped(sides))) }
   merge.new_lines(source_wins: on_clash is not :take_theirs, sides: proof_only(swapped(sides)))

@@ -36,7 +36,7 @@ test "clashes refuse the whole call, and the caller's choice settles just those"
   }
 }
 
-test "it picks up a correction of what it applied, and keeps what it has put back" {
+test "catching up picks up a correction of what it applied, and keeps what it has put back" {
   var table = zeros()
   a = table.start()
   write_all(edit table, a, [(0, 5), (64, 5)])
@@ -52,7 +52,7 @@ test "it picks up a correction of what it applied, and keeps what it has put bac
   expect in_base(table, [0, 64]) == [0, 7]
 }
 
-test "its pages are judged afresh, and its applied copy and old base are freed" {
+test "catching up judges the pages afresh, and frees the applied copy and the old base" {
   var table = zeros(1)
   a = table.start()
   write_all(edit table, a, [(0, 5), (64, 5)])
@@ -67,7 +67,7 @@ test "its pages are judged afresh, and its applied copy and old base are freed" 
   expect table.usage(a) == table.usage(fresh)
 }
 
-test "its pages are judged afresh even if the base hasn't moved" {
+test "catching up judges the pages afresh even if the base hasn't moved" {
   var table = zeros(1)
   a = table.start()
   write_all(edit table, a, [(0, 5), (64, 5), (0, 0), (64, 0)])
@@ -76,7 +76,7 @@ test "its pages are judged afresh even if the base hasn't moved" {
   expect table.page_state(a, 0) == :unchanged
 }
 
-test "it takes just the memory of a new scenario that's given the result in one write" {
+test "a caught-up scenario takes just the memory of a new one that's given the result in one write" {
   var table = Table.new(List.filled(130 * 4096 + 5, u8(0)), each(0, 2, 48))
   (a, b) = (table.start(), table.start())
   table.update_u64s(a, List.filled_by(130, page => page * 4096), (_, _) => 1)
@@ -103,7 +103,7 @@ test "catching up takes the short field at the table's end whole" {
   expect table.catch_up(a) fails UnknownScenario {}
 }
 
-test "both calls work on a table of no bytes" {
+test "catching up and combining work on a table of no bytes" {
   var table = Table.new([])
   (a, b) = (table.start(), table.start())
   table.apply(a)

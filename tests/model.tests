@@ -201,11 +201,11 @@ fn Pair.write(edit self, index: Int) {
 fn Pair.update(edit self, index: Int, offsets: [Int], is_singly: Bool) {
   var before = List<u64>(), after = List<u64>()
   for at in offsets {
-    copies = @plain.scenarios[index]
-    before.push(copies.bytes.load_le64(at))
+    expected = @plain.scenarios[index]
+    before.push(expected.bytes.load_le64(at))
     value = match @rng.below(8) {
-      0 => copies.bytes.load_le64(at)
-      1 | 2 => copies.original.load_le64(at)
+      0 => expected.bytes.load_le64(at)
+      1 | 2 => expected.original.load_le64(at)
       else => u64(@rng.below(3))
     }
 
@@ -304,31 +304,31 @@ fn Pair.expect_account_of(self, lines: Set<Int>, holding: Holding) {
 
 fn Pair.expect_same_bytes(self, index: Int) {
   scenario = @scenarios[index]
-  copies = @plain.scenarios[index]
-  expect @table.read(scenario, 0, @table.size()) == copies.bytes
+  expected = @plain.scenarios[index]
+  expect @table.read(scenario, 0, @table.size()) == expected.bytes
   for at in 0..@table.size() - 7 by 1021 {
-    expect @table.read_u64(scenario, at) == copies.bytes.load_le64(at)
-    part = copies.bytes[at..].first_items(200)
+    expect @table.read_u64(scenario, at) == expected.bytes.load_le64(at)
+    part = expected.bytes[at..].first_items(200)
     expect @table.read(scenario, at, part.size) == part
   }
 
-  expect @table.changed_lines(scenario) == copies.changed_lines()
-  expect @table.waiting_lines(scenario) == copies.waiting_lines()
-  expect @table.compare_with_base(scenario) == differing_lines(copies.bytes, @plain.base)
+  expect @table.changed_lines(scenario) == expected.changed_lines()
+  expect @table.waiting_lines(scenario) == expected.waiting_lines()
+  expect @table.compare_with_base(scenario) == differing_lines(expected.bytes, @plain.base)
   for i, other in @scenarios {
     expect @table.compare(scenario, other)
-      == differing_lines(copies.bytes, @plain.scenarios[i].bytes)
+      == differing_lines(expected.bytes, @plain.scenarios[i].bytes)
   }
 }
 
 fn Pair.expect_same_pages(self, index: Int) {
-  copies = @plain.scenarios[index]
-  changed = copies.changed_lines()
+  expected = @plain.scenarios[index]
+  changed = expected.changed_lines()
   var held = Set.of(changed), overlay_pages = 0
   for page in 0..@table.size().ceil_div(4096) {
     count = changed.count(line => line / 64 == page)
     state = @table.page_state(@scenarios[index], page * 4096)
-    if copies.full_pages.has(page) {
+    if expected.full_pages.has(page) {
       expect state == :full
       for line in page * 64..page * 64 + 64 { held.add(line) }
     } else {
@@ -338,7 +338,7 @@ fn Pair.expect_same_pages(self, index: Int) {
   }
 
   usage = @table.usage(@scenarios[index])
-  expect usage.full_pages == copies.full_pages.size and usage.overlay_pages == overlay_pages
+  expect usage.full_pages == expected.full_pages.size and usage.overlay_pages == overlay_pages
   holding = line_overlays.holding(@table, @scenarios[index])
   @expect_account_of(held, holding)
   kept = @kept_bytes.get(@scenarios[index]) else 0

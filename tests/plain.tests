@@ -5,11 +5,11 @@
 pub data Model {
   base: List<u8>,
   max_lines: Int,
-  scenarios: List<Copies> = [],
+  scenarios: List<PlainScenario> = [],
   applies: List<List<Int>> = [],
 }
 
-pub data Copies {
+pub data PlainScenario {
   original: List<u8>,
   bytes: List<u8>,
   last_applied: List<u8>,
@@ -27,16 +27,16 @@ pub fn differing_lines(a: [u8], b: [u8]) -> List<Int> {
   lines
 }
 
-pub fn Copies.changed_lines(self) -> List<Int> { differing_lines(@original, @bytes) }
+pub fn PlainScenario.changed_lines(self) -> List<Int> { differing_lines(@original, @bytes) }
 
-pub fn Copies.waiting_lines(self) -> List<Int> { differing_lines(@last_applied, @bytes) }
+pub fn PlainScenario.waiting_lines(self) -> List<Int> { differing_lines(@last_applied, @bytes) }
 
-pub fn Copies.covered_lines(self) -> List<Int> {
+pub fn PlainScenario.covered_lines(self) -> List<Int> {
   Set.of(@changed_lines() + @waiting_lines()).keys().sorted()
 }
 
 pub fn Model.start(edit self) {
-  @scenarios.push(Copies {
+  @scenarios.push(PlainScenario {
     original: @base,
     bytes: @base,
     last_applied: @base,

@@ -1,5 +1,6 @@
-// Times the modeler's run that TICKET.md describes. Each phase prints a checksum of its answers to
-// standard output, so that two builds can be compared, and its time to standard error.
+// Times a modeler's run, which fills, reads, compares, applies and resets many scenarios that each
+// alter three numbers on most pages. Each phase prints a checksum of its answers to standard
+// output, so that two builds can be compared, and its time to standard error.
 import io
 import line_overlays { Scenario, Table, page_size }
 import random
