@@ -29,11 +29,10 @@ README.md explains the terms.
     base then has that one's bytes in every field that it changed.
 
 ## Other rules
-- A line counts as changed only while its bytes differ from the base that the scenario started from.
-  Writing what's already there records nothing, and restoring a line takes it out of its overlay.
-- Density is judged at the end of each write, and each number in a batch is its own write.
-- Two scenarios with the same changes may have different `index_bytes`, since the order of the writes
-  decides which pages are on sheets. A sheet's room for more lines is counted there too.
+- Density is judged at the end of each write, so one that adds a line and restores another doesn't
+  pass it on the way.
+- Two scenarios with the same changes may have different `index_bytes`, since the order of the
+  writes decides which pages are on sheets. A sheet's room for more lines is counted there too.
 - Combining leaves a page as it's held if none of its bytes change.
 - An apply with a list is refused first for an unknown scenario, then for the first number in the
   list that's out of range, and only then for conflicts. `OutOfRange` names that line's first byte,

@@ -3,15 +3,22 @@
 set -eu
 mkdir -p tmp/readme
 
-# Prints the first block of code after a heading.
-steps_under() {
-  awk -v heading="$1" '
+# Prints the first block of Stet after a heading, or the first in the language that you name.
+block_under() {
+  awk -v heading="$1" -v opening="\`\`\`${2:-stet}" '
     $0 == heading { is_under = 1 }
     is_code && /^```/ { exit }
-    is_code { print "  " $0 }
-    is_under && /^```stet/ { is_code = 1 }
+    is_code { print }
+    is_under && $0 == opening { is_code = 1 }
   ' README.md
 }
+
+steps_under() { block_under "$1" | sed 's/^/  /'; }
+
+# Inside this project, the package has its own name and not the one that `stet add` gives it.
+block_under '## An example' | sed 's|^import local/|import |' > tmp/readme/main.stet
+stet run tmp/readme/main.stet > tmp/readme/printed
+block_under '## An example' text | diff - tmp/readme/printed
 
 cat > tmp/readme/steps.tests <<END
 import line_overlays { Table }
@@ -36,7 +43,7 @@ test "signing off a section takes back a number that was applied and then put ba
   table.write_u64(flood, 0, 5)
   table.apply_lines(flood, [0])
   write_all(edit table, flood, [(0, 0), (64, 6), (65_536, 7)])
-$(steps_under '### Only the lines that you pick')
+$(steps_under '### Signing off a section at a time')
   expect in_base(table, [0, 64, 65_536]) == [0, 6, 0]
 }
 END
