@@ -413,7 +413,6 @@ pub fn Table.apply(edit self, scenario: Scenario, on_conflict: OnConflict = :ref
     other == scenario or identical(@replica(other), (old self).replica(other))
   }
 
-  proof scenario_is_shown(self, scenario)
   spec was = @model(scenario)
   covered = @covered_lines(scenario)
   if on_conflict is :refuse {
@@ -459,10 +458,10 @@ pub fn Table.apply_lines(
     other == scenario or identical(@replica(other), (old self).replica(other))
   }
 
-  proof scenario_is_shown(self, scenario)
   spec was = @model(scenario)
   covered = @covered_among(scenario, lines)
   if covered.is_empty() {
+    // Each listed line already has its last applied bytes, so there's nothing to record either.
     proof uncovered_lines_are_applied(was, lines)
     return
   }
@@ -534,7 +533,6 @@ pub fn Table.combine(edit self, scenario: Scenario, other: Scenario, on_clash: O
 
   claim if fails { identical(self, old self) }
 
-  proof scenario_is_shown(self, scenario)
   spec was = @model(scenario)
   spec merged = was.against(@model(other)).merged(on_clash is :take_theirs)
   lines = @lines_from_other(scenario, other, on_clash)

@@ -110,7 +110,6 @@ fn State.apply(edit self, edit base: Base, covered: [Int], was: ProofOnly<Replic
   }
 
   spec between = base.bytes
-  prove has_restored(first, between, @changes, was)
   base.advance(@changes, covered)
   proof changes_are_applied(@changes, was, covered, first, between, base.bytes)
   @applied = Box.of(@changes)
@@ -138,7 +137,6 @@ fn State.apply_lines(
   proof picked_lines_are_listed(@view(base), was, picked, listed, covered)
   var applied = @applied.take() else Box.of(Layer.new(base.bytes.size))
   spec before = View { base, version: @version, changes: applied.value }
-  prove is_view_over(before, was.start, was.last_applied)
   picking.record(edit applied, picked, base, @version)
   proof recorded_lines_are_applied(before, applied, picked, was, listed)
   @applied = applied
