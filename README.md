@@ -10,7 +10,7 @@ A table holds the *base*, which is the bytes that all its scenarios share. A *sc
 changes over the base as it was when that scenario started. To *apply* a scenario is to copy its
 changes into the base, where scenarios that start later will see them.
 
-The bytes are divided into *lines* of 64, so line n begins at offset n * 64. A *page* is 64 lines,
+The bytes are divided into 64-byte *lines*, so line n begins at offset n * 64. A *page* is 64 lines,
 or 4,096 bytes. A line is *changed* only while its bytes differ from the base that the scenario
 started from. For each page, a scenario keeps an *overlay*, which is a bitmap and a packed list of
 just its changed lines. The *density* is the most lines that an overlay may hold. Past that, the
@@ -64,9 +64,10 @@ line now differs both from the last applied one and from the scenario's.
 
 Two scenarios may conflict in a line though they altered different numbers, so there are two finer
 ways to bring changes together. *Catching up* moves a scenario onto the newest base and keeps its
-own changes. *Combining* brings in another scenario's changes. Both go by *fields*, which are the 8
-bytes at each multiple of 8, and any shorter remainder at the table's end. A field is a *clash* if
-both sides have changed it, to different bytes.
+own changes. That base then counts as the one that it started from, and as its last applied bytes.
+*Combining* brings in another scenario's changes. Both go by *fields*, which are the 8 bytes at each
+multiple of 8, and any shorter remainder at the table's end. A field is a *clash* if both sides have
+changed it, to different bytes.
 
 ## What's proved and what's only tested
 Stet's prover shows that each scenario behaves like a plain version that keeps whole copies of the
